@@ -1,0 +1,79 @@
+// The shape of the track: a line of neighboring cells on squared paper, from Start to Finish.
+
+pub table Direction | columns: Int | rows: Int {
+  right             | 1            | 0
+  down              | 0            | 1
+  left              | -1           | 0
+  up                | 0            | -1
+}
+
+pub data Cell { column: Int, row: Int }
+
+pub fn Cell.toward(self, direction: Direction) -> Cell {
+  Cell { column: @column + direction.columns, row: @row + direction.rows }
+}
+
+// Returns none unless the cells are neighbors.
+pub fn Cell.direction_to(self, other: Cell) -> Direction? {
+  Direction.all.first_where(direction => @toward(direction) == other)
+}
+
+spec fn are_neighbors(a: Cell, b: Cell) -> Bool {
+  (a.column - b.column).abs() + (a.row - b.row).abs() == 1
+}
+
+// A rectangle of cells, which includes both of these corners.
+pub data Bounds { top_left: Cell, bottom_right: Cell }
+
+// Space number n is in `cells[n]`, so the numbers follow the track and have no gaps.
+pub type Track { pub readonly cells: List<Cell> } where cells.size >= 2
+  // The track has no breaks.
+  claim every at in 1..@cells.size { are_neighbors(@cells[at - 1], @cells[at]) }
+  // No two spaces are in the same place.
+  claim every a in 0..@cells.size {
+    every b in 0..a { @cells[a] != @cells[b] }
+  }
+
+// The shortest track, which has Start and Finish.
+pub fn Track.new(direction: Direction) -> Track {
+  start = Cell { column: 0, row: 0 }
+  Track { cells: [start, start.toward(direction)] }
+}
+
+pub fn Track.end(self) -> Cell { @cells[@cells.size - 1] }
+
+// Adds a cell at the end, or returns false if the track is already there.
+pub fn Track.extend(edit self, direction: Direction) -> Bool {
+  claim @cells.size == old @cells.size + if result { 1 } else { 0 }
+
+  next = @end().toward(direction)
+  if @cells.has(next) { return false }
+  @cells.push(next)
+  true
+}
+
+pub fn Track.shorten(edit self) {
+  require @cells.size > 2
+  claim @cells.size == old @cells.size - 1
+
+  _ = @cells.pop()
+}
+
+// The direction of each step from Start to Finish.
+pub fn Track.steps(self) -> List<Direction> {
+  List.filled_by(@cells.size - 1, at => {
+    @cells[at].direction_to(@cells[at + 1]) else panic("a track has no breaks")
+  })
+}
+
+pub fn Track.bounds(self) -> Bounds {
+  var top_left = @cells[0], bottom_right = @cells[0]
+  for cell in @cells {
+    top_left.column = min(top_left.column, cell.column)
+    top_left.row = min(top_left.row, cell.row)
+    bottom_right.column = max(bottom_right.column, cell.column)
+    bottom_right.row = max(bottom_right.row, cell.row)
+  }
+
+  Bounds { top_left, bottom_right }
+}

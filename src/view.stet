@@ -1,0 +1,32 @@
+// What the screen shows, and what each key does.
+import extra/term_ui as ui
+import extra/tui { Key, Style }
+import ./app { App }
+import ./camera { Camera }
+import ./track { Direction }
+
+table arrow(direction: Direction) -> Key {
+  :right => :right
+  :down  => :down
+  :left  => :left
+  :up    => :up
+}
+
+// This runs again after every key, so the state changes only inside a handler.
+pub fn show(edit app: App) {
+  ui.canvas((edit frame) => {
+    camera =
+      Camera {}.following(app.track.end(), 1, app.track.bounds(), (frame.columns, frame.rows))
+    for number, cell in app.track.cells {
+      (column, row) = camera.position(cell)
+      frame.put(column, row, "{number}", Style {})
+    }
+  })
+
+  for direction in Direction.all {
+    if ui.is_pressed(arrow(direction)) { app.draw(direction) }
+  }
+
+  if ui.is_pressed(:char('q'), help: "quit") { ui.quit() }
+  ui.key_help()
+}
