@@ -1,0 +1,36 @@
+// Games for the other tests.
+import ./game { Dice, Ending, Event, Game, Steps }
+
+pub fn game_with(
+  finish: Int,
+  events: [(Int, Event)],
+  dice: Dice = :six_sided,
+  ending: Ending = :any_roll,
+) -> Game {
+  var made = Game.new()
+  made.dice = dice
+  made.ending = ending
+  for number in 1..finish { made.insert(number) }
+  for (number, event) in events { made.stamp(number, event) }
+  made
+}
+
+// What a generated game has between Start and Finish.
+pub type Stamp = blank | jump(u8) | forward(Steps) | back(Steps) | miss_turn | roll_again
+pub type Stamps = List<Stamp> where it.size <= 24
+
+pub fn generated_game(stamps: Stamps, dice: Dice, ending: Ending) -> Game {
+  var made = game_with(stamps.size + 1, [], dice, ending)
+  for index, stamp in stamps {
+    made.stamp(index + 1, match stamp {
+      :blank => :nothing
+      :jump(to) => :jump(Int(to) % made.spaces.size)
+      :forward(steps) => :forward(steps)
+      :back(steps) => :back(steps)
+      :miss_turn => :miss_turn
+      :roll_again => :roll_again
+    })
+  }
+
+  made
+}
