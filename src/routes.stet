@@ -1,0 +1,250 @@
+// Works out where a piece can get to, and from where it can still finish.
+import ./chains { Moves }
+import ./game { Game }
+
+// Whether the next space that a piece lands on after `from` can be `to`.
+pub spec fn is_move(played: Game, from: Int, to: Int) -> Bool {
+  0 <= from < played.finish() and played.has(to) and match played.forced_move(from) {
+    some(forced) => to == forced
+    none => any roll in played.dice.lowest..=played.dice.highest {
+      played.rolled_move(from, roll) == to
+    }
+  }
+}
+
+pub spec fn is_reached_within(played: Game, to: Int, moves: Int) -> Bool {
+  to == 0
+    or (moves > 0 and any from in 0..played.spaces.size {
+      is_move(played, from, to) and is_reached_within(played, from, moves - 1)
+    })
+}
+
+pub spec fn finishes_within(played: Game, from: Int, moves: Int) -> Bool {
+  from == played.finish()
+    or (moves > 0 and any to in 0..played.spaces.size {
+      is_move(played, from, to) and finishes_within(played, to, moves - 1)
+    })
+}
+
+pub spec fn can_reach(played: Game, to: Int) -> Bool {
+  any moves: Moves { is_reached_within(played, to, moves.count) }
+}
+
+pub spec fn can_finish(played: Game, from: Int) -> Bool {
+  any moves: Moves { finishes_within(played, from, moves.count) }
+}
+
+// A trap is a space that a piece can reach, and from which finishing is impossible.
+pub spec fn has_no_trap(played: Game) -> Bool {
+  every at in 0..played.spaces.size {
+    if can_reach(played, at) { can_finish(played, at) }
+  }
+}
+
+// Returns the first trap.
+pub fn find_trap(played: Game) -> Int? {
+  claim (result is none) == has_no_trap(played)
+  claim if result is some(trap) { can_reach(played, trap) and not can_finish(played, trap) }
+
+  is_reached = reachable(played)
+  finishes = finishable(played)
+  for at in 0..played.spaces.size {
+    if is_reached[at] and not finishes[at] { return at }
+  }
+
+  none
+}
+
+// Every space that a piece can land on next.
+fn next_spaces(played: Game, from: Int) -> List<Int> {
+  require played.has(from)
+  claim every to in result { is_move(played, from, to) }
+  claim every to in 0..played.spaces.size {
+    if is_move(played, from, to) { result.has(to) }
+  }
+
+  if from == played.finish() { return [] }
+  if played.forced_move(from) is some(to) { return [to] }
+  var next = List<Int>()
+  for roll in played.dice.lowest..played.dice.highest + 1 {
+    invariant every to in next { is_move(played, from, to) }
+    invariant every tried in played.dice.lowest..roll {
+      if played.rolled_move(from, tried) is some(to) { next.has(to) }
+    }
+
+    if played.rolled_move(from, roll) is some(to) { next.push(to) }
+  }
+
+  next
+}
+
+// Whether every move from a marked space before `end` leads to a marked space.
+spec fn is_closed_ahead(played: Game, marked: [Bool], end: Int) -> Bool {
+  marked.size == played.spaces.size and end <= marked.size and every from in 0..end {
+    every to in 0..marked.size {
+      if marked[from] and is_move(played, from, to) { marked[to] }
+    }
+  }
+}
+
+// For each space, whether a piece can ever be there. Most moves lead ahead, so a sweep from Start
+// to Finish marks nearly all of them.
+pub fn reachable(played: Game) -> List<Bool> {
+  claim result.size == played.spaces.size
+  claim every at in 0..result.size { result[at] == can_reach(played, at) }
+
+  var marked = List.filled(played.spaces.size, false), has_grown = true
+  proof reached_in_time(played, 0, Moves { count: 0 })
+  marked[0] = true
+  while has_grown {
+    invariant marked[0] and every at in 0..marked.size { not marked[at] or can_reach(played, at) }
+    invariant has_grown or is_closed_ahead(played, marked, marked.size)
+
+    has_grown = false
+    for from in 0..played.spaces.size {
+      invariant marked[0] and every at in 0..marked.size { not marked[at] or can_reach(played, at) }
+      invariant has_grown or is_closed_ahead(played, marked, from)
+
+      if not marked[from] { continue }
+      prove every to in 0..marked.size {
+        if is_move(played, from, to) { can_reach(played, to) }
+      } by {
+        reached_after_move(played, from, to)
+      }
+
+      if mark_next(played, edit marked, from) { has_grown = true }
+    }
+  }
+
+  prove every at in 0..marked.size {
+    every moves: Moves { marked[at] or not is_reached_within(played, at, moves.count) }
+  } by {
+    no_reached_space_is_missed(played, marked, at, moves.count)
+  }
+
+  marked
+}
+
+// Marks the spaces that come after `from`, and returns whether any of them is new.
+fn mark_next(played: Game, edit marked: [Bool], from: Int) -> Bool {
+  require played.has(from), marked.size == played.spaces.size
+  claim every at in 0..marked.size {
+    marked[at] == ((old marked)[at] or is_move(played, from, at))
+  }
+
+  claim result or marked == old marked
+
+  next = next_spaces(played, from)
+  if next.all(to => marked[to]) { return false }
+  for index, to in next {
+    invariant every at in 0..marked.size {
+      marked[at] == ((old marked)[at] or next[..index].has(at))
+    }
+
+    marked[to] = true
+  }
+
+  true
+}
+
+// Whether every space from `first` on that has a move to a marked space is marked.
+spec fn is_closed_behind(played: Game, marked: [Bool], first: Int) -> Bool {
+  marked.size == played.spaces.size and first >= 0 and every from in first..marked.size {
+    every to in 0..marked.size {
+      if marked[to] and is_move(played, from, to) { marked[from] }
+    }
+  }
+}
+
+// For each space, whether a piece that lands there can still finish.
+pub fn finishable(played: Game) -> List<Bool> {
+  claim result.size == played.spaces.size
+  claim every at in 0..result.size { result[at] == can_finish(played, at) }
+
+  var marked = List.filled(played.spaces.size, false), has_grown = true
+  proof finishes_in_time(played, played.finish(), Moves { count: 0 })
+  marked[played.finish()] = true
+  while has_grown {
+    invariant marked[played.finish()]
+    invariant every at in 0..marked.size { not marked[at] or can_finish(played, at) }
+    invariant has_grown or is_closed_behind(played, marked, 0)
+
+    has_grown = false
+    for from in reverse 0..played.spaces.size {
+      invariant marked[played.finish()]
+      invariant every at in 0..marked.size { not marked[at] or can_finish(played, at) }
+      invariant has_grown or is_closed_behind(played, marked, from)
+
+      if not marked[from] and next_spaces(played, from).first_where(to => marked[to]) is some(_to) {
+        proof finishes_after_move(played, from, _to)
+        marked[from] = true
+        has_grown = true
+      }
+    }
+  }
+
+  prove every at in 0..marked.size {
+    every moves: Moves { marked[at] or not finishes_within(played, at, moves.count) }
+  } by {
+    no_finishing_space_is_missed(played, marked, at, moves.count)
+  }
+
+  marked
+}
+
+proof fn reached_in_time(played: Game, to: Int, moves: Moves) {
+  claim if is_reached_within(played, to, moves.count) { can_reach(played, to) }
+}
+
+proof fn reached_after_move(played: Game, from: Int, to: Int) {
+  claim if can_reach(played, from) and is_move(played, from, to) { can_reach(played, to) }
+
+  prove every moves: Moves {
+    if is_reached_within(played, from, moves.count) and is_move(played, from, to) {
+      can_reach(played, to)
+    }
+  } by {
+    reached_in_time(played, to, Moves { count: max(moves.count, 0) + 1 })
+  }
+}
+
+proof fn no_reached_space_is_missed(played: Game, marked: [Bool], to: Int, moves: Int) {
+  require played.has(to), is_closed_ahead(played, marked, played.spaces.size), marked[0]
+  claim if is_reached_within(played, to, moves) { marked[to] }
+
+  if moves > 0 {
+    prove every from in 0..marked.size {
+      if is_reached_within(played, from, moves - 1) { marked[from] }
+    } by {
+      no_reached_space_is_missed(played, marked, from, moves - 1)
+    }
+  }
+}
+
+proof fn finishes_in_time(played: Game, from: Int, moves: Moves) {
+  claim if finishes_within(played, from, moves.count) { can_finish(played, from) }
+}
+
+proof fn finishes_after_move(played: Game, from: Int, to: Int) {
+  require is_move(played, from, to), can_finish(played, to)
+  claim can_finish(played, from)
+
+  prove every moves: Moves {
+    if finishes_within(played, to, moves.count) { can_finish(played, from) }
+  } by {
+    finishes_in_time(played, from, Moves { count: max(moves.count, 0) + 1 })
+  }
+}
+
+proof fn no_finishing_space_is_missed(played: Game, marked: [Bool], from: Int, moves: Int) {
+  require played.has(from), is_closed_behind(played, marked, 0), marked[played.finish()]
+  claim if finishes_within(played, from, moves) { marked[from] }
+
+  if moves > 0 {
+    prove every to in 0..marked.size {
+      if finishes_within(played, to, moves - 1) { marked[to] }
+    } by {
+      no_finishing_space_is_missed(played, marked, to, moves - 1)
+    }
+  }
+}
