@@ -1,5 +1,7 @@
-// Games for the other tests.
+// Games and boards for the other tests.
+import ./board { Board }
 import ./game { Dice, Ending, Event, Game, Steps }
+import ./track { Track }
 
 pub fn game_with(
   finish: Int,
@@ -13,6 +15,19 @@ pub fn game_with(
   for number in 1..finish { made.insert(number) }
   for (number, event) in events { made.stamp(number, event) }
   made
+}
+
+// A board whose track winds down the page, in rows of this many spaces.
+pub fn board_with(finish: Int, events: [(Int, Event)], columns: Int = 8) -> Board {
+  var path = Track.new(:right)
+  for number in 2..=finish {
+    is_outward = number / columns % 2 == 0
+    expect path.extend(
+      if number % columns == 0 { :down } else if is_outward { :right } else { :left }
+    )
+  }
+
+  Board.of(path, game_with(finish, events))
 }
 
 // What a generated game has between Start and Finish.

@@ -52,6 +52,25 @@ pub fn Track.extend(edit self, direction: Direction) -> Bool {
   true
 }
 
+// Adds a cell beyond Finish, or before Start if Finish is boxed in, as in the middle of a spiral.
+// Returns false if both are.
+pub fn Track.grow(edit self) -> Bool {
+  claim @cells.size == old @cells.size + if result { 1 } else { 0 }
+
+  if @way_out(@end(), @cells[@cells.size - 2]) is some(direction) { return @extend(direction) }
+  direction = @way_out(@cells[0], @cells[1]) else return false
+  @cells.insert(0, @cells[0].toward(direction))
+  true
+}
+
+// A direction in which the cell next to `end` is free. Straight on is best.
+fn Track.way_out(self, end: Cell, behind: Cell) -> Direction? {
+  claim if result is some(direction) { not @cells.has(end.toward(direction)) }
+
+  if behind.direction_to(end) is some(ahead) and not @cells.has(end.toward(ahead)) { return ahead }
+  Direction.all.first_where(direction => not @cells.has(end.toward(direction)))
+}
+
 pub fn Track.shorten(edit self) {
   require @cells.size > 2
   claim @cells.size == old @cells.size - 1

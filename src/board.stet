@@ -1,0 +1,123 @@
+// A whole board, and the only ways to change one. A change that's refused leaves it as it was.
+import ./chains { find_endless, has_no_endless_chain, trace_chain }
+import ./game { Dice, Ending, Event, Game, has_inserted, has_removed }
+import ./routes { find_trap, has_no_trap }
+import ./track { Direction, Track }
+
+pub type Refusal =
+  | endless(chain: List<Int>)
+  | trap(number: Int)
+  | start_or_finish
+  | crossing
+  | boxed_in
+
+pub type Board {
+  pub title: Text = "Our Race",
+  pub readonly track: Track,
+  pub readonly game: Game,
+  pub readonly is_ready: Bool = false,
+}
+  // Every space has its own place on the track.
+  claim @track.cells.size == @game.spaces.size
+  // A piece is never pushed around forever.
+  claim has_no_endless_chain(@game)
+  // A ready board can be finished from wherever a piece can get to.
+  claim if @is_ready { has_no_trap(@game) }
+
+pub fn Board.new() -> Board {
+  Board.of(Track.new(:right), Game.new()) catch _ { panic("an empty board has no forced moves") }
+}
+
+// A draft with this track and game.
+pub fn Board.of(take track: Track, take game: Game) -> Board {
+  require track.cells.size == game.spaces.size
+  claim succeeds == has_no_endless_chain(game)
+  claim if succeeds {
+    result.track == track and result.game == game and not result.is_ready
+  }
+
+  if find_endless(game) is some(from) { fail Refusal.endless(trace_chain(game, from)) }
+  Board { track, game }
+}
+
+pub fn Board.mark_ready(edit self) {
+  claim succeeds == has_no_trap(@game)
+  claim if succeeds { self == Board { ..old self, is_ready: true } } else { self == old self }
+
+  if find_trap(@game) is some(number) { fail Refusal.trap(number) }
+  @is_ready = true
+}
+
+// Every change to the track or the game comes through here, and makes it a draft again.
+fn Board.replace(edit self, take track: Track, take game: Game) {
+  require track.cells.size == game.spaces.size
+  claim if succeeds { @game == game } else { self == old self }
+
+  if track == @track and game == @game { return }
+  self = Board { ..Board.of(track, game), title: @title }
+}
+
+// Moves Finish on by one cell, and leaves a blank space where it was.
+pub fn Board.extend(edit self, direction: Direction) {
+  claim if fails { self == old self }
+  claim if succeeds {
+    has_inserted(old @game.spaces, @game.spaces, old @game.finish())
+  }
+
+  var track = @track, game = @game
+  if not track.extend(direction) { fail Refusal.crossing }
+  game.insert(game.finish())
+  @replace(track, game)
+}
+
+// Inserts a blank space, which takes this number. The later spaces move along the track.
+pub fn Board.insert(edit self, number: Int) {
+  require 0 < number <= @game.finish()
+  claim if fails { self == old self }
+  claim if succeeds { has_inserted(old @game.spaces, @game.spaces, number) }
+
+  var track = @track, game = @game
+  if not track.grow() { fail Refusal.boxed_in }
+  game.insert(number)
+  @replace(track, game)
+}
+
+// Removes a space. The later spaces move back along the track.
+pub fn Board.remove(edit self, number: Int) {
+  claim if fails { self == old self }
+  claim if succeeds { has_removed(old @game.spaces, @game.spaces, number) }
+
+  if not @game.is_inner(number) { fail Refusal.start_or_finish }
+  var track = @track, game = @game
+  track.shorten()
+  game.remove(number)
+  @replace(track, game)
+}
+
+pub fn Board.stamp(edit self, number: Int, event: Event) {
+  require if event is :jump(to) { @game.has(to) }
+  claim if succeeds { @game.spaces[number].event == event } else { self == old self }
+
+  if not @game.is_inner(number) { fail Refusal.start_or_finish }
+  var game = @game
+  game.stamp(number, event)
+  @replace(@track, game)
+}
+
+pub fn Board.set_rules(edit self, dice: Dice, ending: Ending) {
+  claim if fails { self == old self }
+
+  var game = @game
+  game.dice = dice
+  game.ending = ending
+  @replace(@track, game)
+}
+
+pub fn Board.write_note(edit self, number: Int, note: Str) {
+  require @game.has(number)
+  claim if fails { self == old self }
+
+  var game = @game
+  game.write_note(number, note)
+  @replace(@track, game)
+}

@@ -1,0 +1,44 @@
+import ./samples { board_with }
+
+test "drawing keeps a shortcut on Finish" {
+  var made = board_with(4, [(1, :jump(4))])
+  made.extend(:down)
+  expect made.game.spaces[1].event == :jump(5) and made.track.cells.size == 6
+  expect made.extend(:up) fails :crossing
+}
+
+test "a stamp that would close a ring of forced moves is refused" {
+  var made = board_with(9, [(2, :jump(7))])
+  expect made.stamp(7, :back(5)) fails Refusal.endless([2, 7, 2])
+  expect made == board_with(9, [(2, :jump(7))])
+}
+
+test "so is an insertion or a removal that would close one" {
+  var made = board_with(9, [(2, :jump(5)), (5, :back(4))])
+  expect made.insert(3) fails Refusal.endless([2, 6, 2])
+  made = board_with(9, [(2, :jump(5)), (5, :back(2))])
+  expect made.remove(3) fails Refusal.endless([2, 4, 2])
+}
+
+test "Start and Finish can't be stamped or removed" {
+  var made = board_with(4, [])
+  expect made.stamp(each(0, 4), :miss_turn) fails :start_or_finish
+  expect made.remove(each(0, 4)) fails :start_or_finish
+}
+
+test "a board with a trap can't be marked ready" {
+  var made = board_with(9, [])
+  made.set_rules(:two_dice, :exact_roll)
+  expect made.mark_ready() fails Refusal.trap(8)
+  expect not made.is_ready
+}
+
+test "a change makes a ready board a draft, unless it changes nothing" {
+  var made = board_with(9, [(3, :miss_turn)])
+  made.title = "Dragon Run"
+  made.mark_ready()
+  made.stamp(3, :miss_turn)
+  expect made.is_ready
+  made.stamp(3, :roll_again)
+  expect not made.is_ready and made.title == "Dragon Run"
+}
