@@ -1,0 +1,199 @@
+// Calculates where a lone piece lands, and how many turns it needs.
+//
+// A piece's game is a random walk whose states are the spaces that it lands on.
+import ./game { Game }
+import ./markov { Link, State, Walk }
+import ./routes { finishable, reachable }
+
+// Landings in an average game.
+const rare_landings = 0.05
+const sticky_landings = 2.0
+
+// How many turns are worked out one by one. The average has no such limit.
+pub const max_turns = 1000
+
+// The guess behind a playing time.
+pub const seconds_per_turn = 15
+
+pub type Standing = usual | trap | sticky | rare | unreachable
+
+pub data SpaceForecast {
+  standing: Standing,
+  landings: F64?,    // in an average game, or none if they can't be counted
+  turns_left: F64?,  // after the turn that lands here, or none if they can't be counted
+}
+
+// `finished_by[n]` is the chance of finishing in at most n turns.
+pub data Turns { average: F64, finished_by: List<F64> }
+
+pub type Length =
+  | turns(Turns)
+  | trapped      // Some games never end.
+  | uncountable  // Every game ends, but the average is too large for a float.
+
+pub data Forecast { length: Length, spaces: List<SpaceForecast> }
+
+pub fn Forecast.of(played: Game) -> Forecast {
+  is_reached = reachable(played)
+  finishes = finishable(played)
+  size = played.spaces.size
+  is_trap = List.filled_by(size, at => is_reached[at] and not finishes[at])
+
+  // The walk ends at Finish or in a trap.
+  goes_on = List.filled_by(size, at => is_reached[at] and finishes[at] and at != played.finish())
+  walk = Walk.new(List.filled_by(size, at => if goes_on[at] {
+    next_landing(played, at)
+  } else {
+    State {}
+  }))
+
+  visits = walk.visits(on_start(played))
+  turns_left =
+    walk.totals(List.filled_by(size, at => if goes_on[at] { turns_spent(played, at) } else { 0.0 }))
+
+  is_countable =
+    visits.all(count => count.is_finite()) and turns_left.all(count => count.is_finite())
+  length: Length = if is_trap.has(true) {
+    :trapped
+  } else if is_countable {
+    :turns(Turns { average: turns_left[0], finished_by: finished_by(played, goes_on) })
+  } else {
+    :uncountable
+  }
+
+  spaces = List.filled_by(size, at => {
+    // Being put on Start isn't a landing.
+    landings: F64? = if is_trap[at] or not is_countable {
+      none
+    } else if at == 0 {
+      visits[0] - 1.0
+    } else {
+      visits[at]
+    }
+
+    SpaceForecast {
+      standing: standing(
+        is_reached[at],
+        is_trap[at],
+        if played.is_inner(at) { landings } else { none },
+      ),
+      landings,
+      turns_left: if length is :turns(_) and is_reached[at] { turns_left[at] } else { none },
+    }
+  })
+
+  Forecast { length, spaces }
+}
+
+fn standing(is_reached: Bool, is_trap: Bool, landings: F64?) -> Standing {
+  if not is_reached { return :unreachable }
+  if is_trap { return :trap }
+  count = landings else return :usual
+  if count < rare_landings { :rare } else if count >= sticky_landings { :sticky } else { :usual }
+}
+
+// The numbers of the spaces that have this standing.
+pub fn Forecast.spaces_that_are(self, wanted: Standing) -> List<Int> {
+  var numbers = List<Int>()
+  for number, space in @spaces {
+    if space.standing == wanted { numbers.push(number) }
+  }
+
+  numbers
+}
+
+// The fewest turns after which there's this chance that one of the players has finished, or none if
+// that's more than `max_turns`. Pieces don't affect each other.
+pub fn Turns.needed(self, chance: F64, players: Int = 1) -> Int? {
+  // The allowance keeps rounding from turning an exact half into a miss.
+  @finished_by.find_where(finished => 1.0 - (1.0 - finished).powi(players) >= chance - 1e-9)
+}
+
+// How long half of all games take at most, rounded up.
+pub fn Turns.minutes(self, players: Int) -> Int? {
+  rounds = try @needed(0.5, players)
+  (rounds * players * seconds_per_turn).ceil_div(60)
+}
+
+fn on_start(played: Game) -> List<F64> {
+  List.filled_by(played.spaces.size, at => if at == 0 { 1.0 } else { 0.0 })
+}
+
+// One roll from a space. It "ends" if it's too high to use.
+fn one_roll(played: Game, from: Int) -> State {
+  var state = State { ends: 0.0 }
+  for roll in played.dice.lowest..=played.dice.highest {
+    weight = played.dice.chance(roll)
+    if played.rolled_move(from, roll) is some(to) {
+      state.links.push(Link { to, weight })
+    } else {
+      state.ends += weight
+    }
+  }
+
+  state
+}
+
+fn forced(to: Int) -> State { State { links: [Link { to, weight: 1.0 }], ends: 0.0 } }
+
+// Where a piece lands next, however many rolls it wastes first.
+fn next_landing(played: Game, from: Int) -> State {
+  if played.forced_move(from) is some(to) { return forced(to) }
+  roll = one_roll(played, from)
+  links = roll.links.map(link => Link { ..link, weight: link.weight / (1.0 - roll.ends) })
+  State { links, ends: 0.0 }
+}
+
+// The average number of turns that begin between a landing on this space and the next landing.
+fn turns_spent(played: Game, from: Int) -> F64 {
+  first_roll = match played.spaces[from].event {
+    :jump(_) | :forward(_) | :back(_) => return 0.0
+    :roll_again => 0.0
+    :nothing => 1.0
+    :miss_turn => 2.0
+  }
+
+  wasted = one_roll(played, from).ends
+  first_roll + wasted / (1.0 - wasted)
+}
+
+// Plays all possible games together, a turn at a time, until nearly all have finished.
+fn finished_by(played: Game, goes_on: [Bool]) -> List<F64> {
+  size = played.spaces.size
+  rolls = List.filled_by(size, at => one_roll(played, at))
+
+  // The rest of a turn is a walk too, since "roll again" spaces can lead back to each other.
+  rest_of_turn = List.filled_by(size, at => {
+    if not goes_on[at] { return State {} }
+    if played.forced_move(at) is some(to) { return forced(to) }
+    if played.spaces[at].event is :roll_again { rolls[at] } else { State {} }
+  })
+
+  walk = Walk.new(rest_of_turn)
+
+  // The chances that the piece is on each space, about to roll or about to miss a turn.
+  var rolling = on_start(played), resting = List.filled(size, 0.0)
+  var finished = 0.0, chances: List<F64> = [0.0]
+  while finished < 0.999 and chances.size <= max_turns {
+    var arrivals = List.filled(size, 0.0)
+    for at, roll in rolls {
+      for link in roll.links { arrivals[link.to] += rolling[at] * link.weight }
+      rolling[at] = rolling[at] * roll.ends + replace(edit resting[at], 0.0)
+    }
+
+    for at, landings in walk.visits(arrivals) {
+      stays = landings * rest_of_turn[at].ends
+      if at == played.finish() {
+        finished += stays
+      } else if played.spaces[at].event is :miss_turn {
+        resting[at] = stays
+      } else {
+        rolling[at] += stays
+      }
+    }
+
+    chances.push(finished)
+  }
+
+  chances
+}

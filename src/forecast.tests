@@ -1,0 +1,87 @@
+import ./game { Event }
+import ./samples { game_with }
+
+fn turns_of(played: Game) -> Turns {
+  :turns(turns) = Forecast.of(played).length else panic("it has no average")
+  turns
+}
+
+fn is_near(actual: F64?, expected: F64) -> Bool {
+  actual is some(value) and (value - expected).abs() < 1e-9
+}
+
+// Althoen, King and Schilling, "How long is a game of snakes and ladders?" (1993), give 39.2 turns.
+test "Chutes and Ladders takes as long as the books say" {
+  jumps = [
+    (1, 38),
+    (4, 14),
+    (9, 31),
+    (21, 42),
+    (28, 84),
+    (36, 44),
+    (51, 67),
+    (71, 91),
+    (80, 100),
+    (16, 6),
+    (47, 26),
+    (49, 11),
+    (56, 53),
+    (62, 19),
+    (64, 60),
+    (87, 24),
+    (93, 73),
+    (95, 75),
+    (98, 78),
+  ]
+  turns =
+    turns_of(game_with(100, jumps.map(((from, to)) => (from, Event.jump(to))), ending: :exact_roll))
+  expect turns.average.to_fixed(1) == "39.2"
+  expect turns.finished_by.find_where(chance => chance > 0.0) == 7
+}
+
+test "a missed turn counts, and another roll doesn't" {
+  expect is_near(turns_of(game_with(2, [])).average, 7.0 / 6.0)
+  expect is_near(turns_of(game_with(2, [(1, :miss_turn)])).average, 8.0 / 6.0)
+  expect is_near(turns_of(game_with(2, [(1, :roll_again)])).average, 1.0)
+}
+
+test "waiting for an exact roll takes turns, but isn't a landing" {
+  forecast = Forecast.of(game_with(1, [], ending: :exact_roll))
+  expect is_near(forecast.spaces[0].turns_left, 6.0) and is_near(forecast.spaces[0].landings, 0.0)
+}
+
+test "more players finish in fewer rounds" {
+  turns = turns_of(game_with(1, [], ending: :exact_roll))
+  expect turns.needed(0.5) == 4 and turns.needed(0.5, players: 2) == 2 and turns.needed(0.9) == 13
+  expect turns.minutes(players: 3) == 2
+}
+
+test "traps and spaces that are never reached are pointed out" {
+  events: List<(Int, Event)> = [(1, :jump(8)), (4, :jump(2)), (5, :jump(2)), (6, :jump(2))]
+  forecast = Forecast.of(game_with(9, events, :three_sided))
+  expect forecast.length is :trapped and is_near(forecast.spaces[9].landings, 1.0 / 3.0)
+  expect forecast.spaces_that_are(:trap) == [2, 3, 4, 5, 6]
+  expect forecast.spaces_that_are(:unreachable) == [7]
+}
+
+test "rare and sticky spaces are pointed out" {
+  expect Forecast.of(game_with(20, [], :two_dice)).spaces_that_are(:rare) == [2]
+  forecast = Forecast.of(game_with(6, [(3, :jump(2)), (4, :jump(2))], :three_sided))
+  expect forecast.spaces_that_are(:sticky) == [2]
+}
+
+// Two spaces in every three slide back to Start.
+fn gauntlet(finish: Int) -> Game {
+  slides = List.filled_by(finish, at => (at, Event.jump(0))).filter(((at, _)) => at % 3 != 0)
+  game_with(finish, slides, :three_sided)
+}
+
+test "a very long game has an average, though its turns aren't listed" {
+  turns = turns_of(gauntlet(60))
+  expect turns.average > 1e8 and turns.needed(0.5) is none
+}
+
+test "a game that's too long for a float says so" {
+  forecast = Forecast.of(gauntlet(2100))
+  expect forecast.length is :uncountable and forecast.spaces.all(space => space.landings is none)
+}
