@@ -1,0 +1,164 @@
+// Compares the forecast with a plain model that moves a piece a space at a time, as a player would.
+// The model reads a game's spaces and settings, and calls none of its functions.
+import ./chains { find_endless }
+import ./forecast { Forecast }
+import ./game { Dice, Ending, Game }
+import ./routes { find_trap }
+import ./samples { Stamps, generated_game }
+
+// Every way that the dice can fall.
+fn throws(dice: Dice) -> List<Int> {
+  match dice {
+    :three_sided => [1, 2, 3]
+    :four_sided => [1, 2, 3, 4]
+    :six_sided => [1, 2, 3, 4, 5, 6]
+    :eight_sided => [1, 2, 3, 4, 5, 6, 7, 8]
+    :two_dice => List.filled_by(36, n => n / 6 + 1 + n % 6 + 1)
+  }
+}
+
+// Counts out a throw, or returns none if the piece may not move.
+fn count_out(played: Game, from: Int, throw: Int) -> Int? {
+  var at = from, step = 1
+  for _ in 0..throw {
+    if step == 1 and at == played.spaces.size - 1 {
+      match played.ending {
+        :any_roll => break
+        :exact_roll => return none
+        :bounce_back => step = -1
+      }
+    }
+
+    if at + step >= 0 { at += step }
+  }
+
+  at
+}
+
+fn sent_to(played: Game, from: Int) -> Int? {
+  var at = from
+  match played.spaces[from].event {
+    :jump(to) => at = to
+    :forward(steps) => for _ in 0..steps {
+      if at + 1 < played.spaces.size { at += 1 }
+    }
+    :back(steps) => for _ in 0..steps {
+      if at > 0 { at -= 1 }
+    }
+    else => return none
+  }
+
+  at
+}
+
+// Where the piece can land next, each as likely as the others. None is a throw that's wasted.
+fn outcomes(played: Game, from: Int) -> List<Int?> {
+  if from == played.spaces.size - 1 { return [] }
+  if sent_to(played, from) is some(to) { return [to] }
+  throws(played.dice).map(throw => count_out(played, from, throw))
+}
+
+fn spaces_after(played: Game, from: Int) -> List<Int> {
+  var seen: List<Int> = [from], done = 0
+  while done < seen.size {
+    for to in outcomes(played, seen[done]) { _ = seen.push_unique(to else continue) }
+    done += 1
+  }
+
+  seen
+}
+
+fn is_endless(played: Game, from: Int) -> Bool {
+  var at = from
+  for _ in 0..played.spaces.size { at = sent_to(played, at) else return false }
+  true
+}
+
+// The chance of finishing on each of the first turns.
+fn finishes_on(played: Game, turns: Int) -> List<F64> {
+  size = played.spaces.size
+  var due = List.filled(turns + 3, List.filled(size, 0.0)), finishes = List.filled(turns + 1, 0.0)
+  due[1][0] = 1.0
+  for turn in 1..=turns {
+    while due[turn].find_where(chance => chance > 1e-15) is some(from) {
+      all = outcomes(played, from)
+      share = replace(edit due[turn][from], 0.0) / F64(all.size)
+      for outcome in all {
+        if outcome == size - 1 {
+          finishes[turn] += share
+        } else if outcome is some(to) {
+          due[turn + turns_until_next_move(played, to)][to] += share
+        } else {
+          due[turn + 1][from] += share
+        }
+      }
+    }
+  }
+
+  finishes
+}
+
+fn turns_until_next_move(played: Game, at: Int) -> Int {
+  match played.spaces[at].event {
+    :nothing => 1
+    :miss_turn => 2
+    else => 0
+  }
+}
+
+fn is_near(actual: F64, expected: F64) -> Bool {
+  (actual - expected).abs() <= 1e-8 * (1.0 + expected.abs())
+}
+
+// Only the true averages satisfy these equations.
+fn expect_averages_to_balance(played: Game, result: Forecast) {
+  left = result.spaces.map(space => space.turns_left else 0.0)
+  var arrivals = List.filled(played.spaces.size, 0.0)
+  for from in spaces_after(played, 0) {
+    all = outcomes(played, from)
+    if all.is_empty() { continue }
+    wait = F64(turns_until_next_move(played, from))
+    after = all.sum(outcome => if outcome is some(to) { left[to] } else { left[from] - wait + 1.0 })
+    expect is_near(left[from], wait + after / F64(all.size))
+
+    departures = (result.spaces[from].landings else panic("uncounted"))
+      + if from == 0 { 1.0 } else { 0.0 }
+    usable = all.filter_map(outcome => outcome)
+    for to in usable { arrivals[to] += departures / F64(usable.size) }
+  }
+
+  for at, space in result.spaces {
+    expect is_near(space.landings else panic("uncounted"), arrivals[at])
+  }
+
+  expect is_near(arrivals[arrivals.size - 1], 1.0)
+}
+
+test "the checks and the forecast agree with the model" (
+  stamps: Stamps,
+  dice: Dice,
+  ending: Ending,
+) {
+  played = generated_game(stamps, dice, ending)
+  numbers = List.filled_by(played.spaces.size, at => at)
+  expect find_endless(played) == numbers.find_where(from => is_endless(played, from))
+  if find_endless(played) is not none { return }  // A board never holds such a game.
+
+  reached = spaces_after(played, 0).sorted()
+  traps = reached.filter(from => not spaces_after(played, from).has(numbers.size - 1))
+  result = Forecast.of(played)
+  expect result.spaces_that_are(:trap) == traps and find_trap(played) == traps.first()
+  expect result.spaces_that_are(:unreachable) == numbers.filter(at => not reached.has(at))
+  if not traps.is_empty() {
+    expect result.length is :trapped
+    return
+  }
+
+  :turns(turns) = result.length else panic("it has no average")
+  expect result.spaces[0].turns_left == turns.average
+  expect_averages_to_balance(played, result)
+  expected = finishes_on(played, min(turns.finished_by.size - 1, 12))
+  for turn in 0..expected.size {
+    expect is_near(turns.finished_by[turn], expected[..turn + 1].sum())
+  }
+}
