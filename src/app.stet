@@ -1,16 +1,145 @@
 // The editor's state, and what the user can do to it. It knows nothing about keys or the screen.
-import ./track { Direction, Track }
+import ./board { Board, Refusal }
+import ./game { Dice, Ending, Event }
+import ./track { Direction }
+import ./words
 
-pub type App { pub readonly track: Track }
+pub data Message { text: Text = "", is_problem: Bool = false }
 
-pub fn App.new() -> App { App { track: Track.new(:right) } }
+// The state is copied for each key, so the boards in it are shared.
+data Version { board: Frozen<Board>, selected: Int }
 
-// Moves Finish by one cell. Going back along the track rubs out a space.
-pub fn App.draw(edit self, direction: Direction) {
-  size = @track.cells.size
-  if size > 2 and @track.end().toward(direction) == @track.cells[size - 2] {
-    @track.shorten()
-  } else {
-    _ = @track.extend(direction)
+pub type App {
+  pub readonly board: Frozen<Board>,
+  pub readonly selected: Int = 0,
+  pub message: Message = Message {},
+  past: List<Version> = [],
+  future: List<Version> = [],
+}
+
+pub fn App.new(take opened: Board) -> App { App { board: Frozen.of(opened) } }
+
+pub fn App.say(edit self, text: Str) { @message = Message { text } }
+
+pub fn App.complain(edit self, text: Str) { @message = Message { text, is_problem: true } }
+
+pub fn App.select(edit self, number: Int) {
+  require @board.game.has(number)
+
+  @selected = number
+}
+
+// Selects the space this far along the track, if there is one.
+pub fn App.step(edit self, distance: Int) {
+  if @board.game.has(@selected + distance) { @selected += distance }
+}
+
+// Selects the nearest space that lies in this direction, favoring those that are straight ahead.
+pub fn App.move(edit self, direction: Direction) {
+  here = @board.track.cells[@selected]
+  var best = Int.max_value()
+  for number, cell in @board.track.cells {
+    (columns, rows) = (cell.column - here.column, cell.row - here.row)
+    ahead = columns * direction.columns + rows * direction.rows
+    aside = (columns * direction.rows + rows * direction.columns).abs()
+    if ahead > 0 and ahead + 3 * aside < best { (best, @selected) = (ahead + 3 * aside, number) }
   }
+}
+
+// Makes a change that can be undone. If the board refuses it, this says why and returns false.
+fn App.change(edit self, apply: fn(edit Board) fails Refusal) -> Bool {
+  var changed = @board.value
+  apply(edit changed) catch refusal {
+    @complain(words.explain(refusal))
+    return false
+  }
+
+  if changed != @board.value {
+    @past.push(@version())
+    @future.clear()
+    @restore(Version { selected: min(@selected, changed.game.finish()), board: Frozen.of(changed) })
+  }
+
+  true
+}
+
+fn App.version(self) -> Version { Version { board: @board, selected: @selected } }
+
+fn App.restore(edit self, version: Version) {
+  @board = version.board
+  @selected = version.selected
+}
+
+pub fn App.undo(edit self) {
+  version = @past.pop() else return @complain("There's nothing to undo.")
+  @future.push(@version())
+  @restore(version)
+}
+
+pub fn App.redo(edit self) {
+  version = @future.pop() else return @complain("There's nothing to redo.")
+  @past.push(@version())
+  @restore(version)
+}
+
+// Moves Finish by one cell. Going back along the track rubs out the space that's there.
+pub fn App.draw(edit self, direction: Direction) {
+  last = @board.game.finish() - 1
+  if @board.track.end().toward(direction) == @board.track.cells[last] {
+    @remove(last)
+  } else {
+    _ = @change((edit changed) => changed.extend(direction))
+  }
+
+  @selected = @board.game.finish()
+}
+
+// Inserts a space after the selected one, or before it if that's Finish.
+pub fn App.insert(edit self) {
+  number = min(@selected + 1, @board.game.finish())
+  if @change((edit changed) => changed.insert(number)) {
+    @selected = number
+    @say("Inserted space {number}.")
+  }
+}
+
+pub fn App.remove(edit self, number: Int) {
+  jumps = @board.game.spaces.count(space => space.event == :jump(number))
+  if @change((edit changed) => changed.remove(number)) {
+    others = if jumps == 0 {
+      ""
+    } else {
+      ", and {jumps.with_noun("shortcut or slide", "shortcuts or slides")} to it"
+    }
+
+    @say("Removed space {number}{others}.")
+  }
+}
+
+pub fn App.stamp(edit self, number: Int, event: Event) {
+  _ = @change((edit changed) => changed.stamp(number, event))
+}
+
+pub fn App.write_note(edit self, note: Str) {
+  number = @selected
+  _ = @change((edit changed) => changed.write_note(number, note.trim()))
+}
+
+pub fn App.rename(edit self, title: Str) {
+  if title.is_blank() { return @complain("The board needs a name.") }
+  _ = @change((edit changed) => changed.title = title.trim())
+}
+
+pub fn App.next_dice(edit self) {
+  dice = Dice.all[(Int(@board.game.dice) + 1) % Dice.all.size]
+  _ = @change((edit changed) => changed.set_rules(dice, changed.game.ending))
+}
+
+pub fn App.next_ending(edit self) {
+  ending = Ending.all[(Int(@board.game.ending) + 1) % Ending.all.size]
+  _ = @change((edit changed) => changed.set_rules(changed.game.dice, ending))
+}
+
+pub fn App.mark_ready(edit self) {
+  if @change((edit changed) => changed.mark_ready()) { @say("Ready! Every piece can finish.") }
 }

@@ -15,9 +15,13 @@ table arrow(direction: Direction) -> Key {
 // This runs again after every key, so the state changes only inside a handler.
 pub fn show(edit app: App) {
   ui.canvas((edit frame) => {
-    camera =
-      Camera {}.following(app.track.end(), 1, app.track.bounds(), (frame.columns, frame.rows))
-    for number, cell in app.track.cells {
+    camera = Camera {}.following(
+      app.board.track.end(),
+      1,
+      app.board.track.bounds(),
+      (frame.columns, frame.rows),
+    )
+    for number, cell in app.board.track.cells {
       (column, row) = camera.position(cell)
       frame.put(column, row, "{number}", Style {})
     }
