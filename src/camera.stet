@@ -2,7 +2,7 @@
 import ./track { Bounds, Cell }
 
 // Each cell has a tile, and then a gap of one character for the line to the next.
-pub const tile_width = 5
+pub const tile_width = 6
 pub const tile_height = 2
 const cell_width = tile_width + 1
 const cell_height = tile_height + 1

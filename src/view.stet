@@ -1,8 +1,9 @@
 // What the screen shows, and what each key does.
 import extra/term_ui as ui
-import extra/tui { Key, Style }
+import extra/tui { Key }
 import ./app { App }
 import ./camera { Camera }
+import ./picture { Focus }
 import ./track { Direction }
 
 table arrow(direction: Direction) -> Key {
@@ -21,10 +22,7 @@ pub fn show(edit app: App) {
       app.board.track.bounds(),
       (frame.columns, frame.rows),
     )
-    for number, cell in app.board.track.cells {
-      (column, row) = camera.position(cell)
-      frame.put(column, row, "{number}", Style {})
-    }
+    picture.draw(edit frame, app.board.value, camera, Focus { selected: app.selected })
   })
 
   for direction in Direction.all {

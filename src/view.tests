@@ -10,6 +10,6 @@ fn screen_after(keys: Str) -> Text {
 }
 
 test "the arrows draw a numbered track, and going back rubs it out" {
-  expect screen_after("\x1b[C\x1b[C").contains("0     1     2     3")
+  expect screen_after("\x1b[C\x1b[C").contains("START › 1    › 2    ›FINISH")
   expect not screen_after("\x1b[C\x1b[C\x1b[D").contains("3")
 }

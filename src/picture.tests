@@ -1,0 +1,25 @@
+import ./samples { board_with }
+import ./track { Cell }
+
+fn lines(shown: Board, focus: Focus) -> List<Text> {
+  var frame = Frame.new((28, 8))
+  draw(edit frame, shown, Camera { top_left: Cell { column: 0, row: 0 } }, focus)
+  frame.text().lines().map(line => "{line.trim_end()}")
+}
+
+test "tiles show their numbers and events, and are joined in order" {
+  shown =
+    board_with(7, [(1, :miss_turn), (2, :forward(3)), (4, :roll_again), (6, :jump(1))], columns: 4)
+  expect lines(shown, Focus { selected: 0 })[..5] == [
+    "START › 1    › 2    › 3",
+    " 0    › miss › +3   ›",
+    "          ·            ↓↓",
+    "FINISH‹ 6    ‹ 5    ‹ 4",
+    " 7    ‹ ▼1   ‹      ‹ again",
+  ]
+}
+
+test "a jump that's being dragged is drawn over the tiles that it passes" {
+  drawn = lines(board_with(11, [], columns: 4), Focus { selected: 9, dragged_from: 1 })
+  expect drawn[2..6].all(line => line.contains("●"))
+}
