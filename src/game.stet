@@ -26,9 +26,9 @@ pub fn Dice.chance(self, roll: Int) -> F64 {
 
 // What happens when a roll would pass Finish.
 pub table Ending | title: Str {
-  any_roll       | "any roll"
-  exact_roll     | "exact roll"
-  bounce_back    | "bounce back"
+  any_roll       | "any roll finishes"
+  exact_roll     | "exact roll finishes"
+  bounce_back    | "bounce off Finish"
 }
 
 // A space's number is its position in `spaces`. Start is 0, and Finish is the last.

@@ -6,8 +6,9 @@ import io
 import screen_io { ScreenIo }
 import terminal
 import extra/term_ui as ui
-import ./app { App }
+
 import ./board { Board }
+import ./controls { Editor }
 import ./view
 
 // Draws a dice-race board.
@@ -17,11 +18,13 @@ data Options is cli.Cli {}
 const time_to_stop = 5s
 
 // Takes over the terminal, runs the view until it ends, and then puts the terminal back.
-fn run_on_screen(edit app: App) -> ui.Ending {
+fn run_on_screen(edit editor: Editor) -> ui.Ending {
   (ending, received) = terminal.full_screen(time_to_stop, screen => with ScreenIo = screen.io() {
-    ui.run(edit app, (edit draft, edit provider) => with ui.View = edit provider {
-      view.show(edit draft)
-    })
+    ui.run(
+      edit editor,
+      ui.Options { uses_alt: false },
+      (edit draft, edit provider) => with ui.View = edit provider { view.show(edit draft) },
+    )
   })
 
   // If a signal stopped the program, it exits by that signal once main has returned.
@@ -31,8 +34,8 @@ fn run_on_screen(edit app: App) -> ui.Ending {
 
 fn main() -> u8 {
   _ = cli.read<Options>("raceboard") catch e { return cli.report(e) }
-  var app = App.new(Board.new())
-  ending = run_on_screen(edit app) catch e {
+  var editor = Editor.new(Board.new())
+  ending = run_on_screen(edit editor) catch e {
     return io.report(1, "raceboard: can't use the terminal: {e}")
   }
 

@@ -1,34 +1,114 @@
-// What the screen shows, and what each key does.
+// What the screen shows.
 import extra/term_ui as ui
-import extra/tui { Key }
-import ./app { App }
-import ./camera { Camera }
+import extra/tui { Style }
+import ./controls { Command, Editor, Mode }
 import ./picture { Focus }
-import ./track { Direction }
 
-table arrow(direction: Direction) -> Key {
-  :right => :right
-  :down  => :down
-  :left  => :left
-  :up    => :up
-}
+const bold = Style { bold: true }
 
 // This runs again after every key, so the state changes only inside a handler.
-pub fn show(edit app: App) {
-  ui.canvas((edit frame) => {
-    camera = Camera {}.following(
-      app.board.track.end(),
-      1,
-      app.board.track.bounds(),
-      (frame.columns, frame.rows),
-    )
-    picture.draw(edit frame, app.board.value, camera, Focus { selected: app.selected })
+pub fn show(edit editor: Editor) {
+  title_line(editor)
+  paper(edit editor)
+  status_lines(editor)
+  match editor.mode {
+    :writing_note => if ask(edit editor, "What happens on this space?") {
+      editor.app.write_note(editor.typed)
+    }
+    :naming => if ask(edit editor, "What's the board called?") { editor.app.rename(editor.typed) }
+    :help => page(edit editor, "Keys", () => keys())
+    :selecting | :drawing | :dragging(_) | :choosing_forward | :choosing_back => {}
+  }
+}
+
+fn title_line(editor: Editor) {
+  shown = editor.app.board
+  ui.row(gap: 1, () => {
+    if shown.is_ready {
+      ui.label(" READY ", style: Style { color: :green, reverse: true }, width: :fixed(7))
+    } else {
+      ui.label(" DRAFT ", style: Style { reverse: true }, width: :fixed(7))
+    }
+
+    ui.label(shown.title, style: bold, width: :fill)
+    ui.label("{shown.game.dice.title} (o), {shown.game.ending.title} (e)")
+  })
+}
+
+fn paper(edit editor: Editor) {
+  ui.with_size((columns, rows) => {
+    ui.on_event(event => {
+      :key(key, :plain) = event else return false
+      editor.press(key)
+      editor.camera = editor.camera_for((columns, rows), 1)
+      if editor.wants_to_quit { ui.quit() }
+      true
+    })
+
+    dragged_from: Int? = if editor.mode is :dragging(from) { from } else { none }
+    focus = Focus { selected: editor.app.selected, dragged_from }
+    camera = editor.camera_for((columns, rows), 0)
+    ui.canvas((edit frame) => picture.draw(edit frame, editor.app.board.value, camera, focus))
+  })
+}
+
+table hint(mode: Mode) -> Str {
+  :selecting               => "s shortcut or slide  m miss  r roll again  f forward  b back  w write  c clear"
+  :drawing                 => "Draw with the arrows. Go back to rub out. Press Enter when the track is done."
+  :dragging(_)             => "Move to where it should end, and press Enter. Esc cancels."
+  :choosing_forward        => "Go forward how many spaces? Press 1 to 9. Esc cancels."
+  :choosing_back           => "Go back how many spaces? Press 1 to 9. Esc cancels."
+  :writing_note or :naming => "Enter keeps it. Esc cancels."
+  :help                    => "The arrows scroll. Esc goes back."
+}
+
+fn status_lines(editor: Editor) {
+  is_selecting = editor.mode is :selecting
+  ui.label(hint(editor.mode), style: Style { color: :cyan, bold: not is_selecting })
+
+  message = editor.app.message
+  if not message.text.is_empty() {
+    ui.text(message.text, style: Style {
+      color: if message.is_problem { :red } else { :green },
+      bold: true,
+    })
+  } else if is_selecting {
+    ui.label("d draw  i insert  u undo  y ready  ? keys  q quit", style: Style { color: :cyan })
+  } else {
+    ui.label("")
+  }
+}
+
+// Edits `editor.typed`, and returns true when it's accepted.
+fn ask(edit editor: Editor, question: Str) -> Bool {
+  var is_accepted = false
+  ui.dialog("ask", question, () => {
+    is_accepted = ui.text_input("answer", edit editor.typed)
+    if is_accepted or ui.is_pressed(:escape) { editor.mode = :selecting }
   })
 
-  for direction in Direction.all {
-    if ui.is_pressed(arrow(direction)) { app.draw(direction) }
-  }
+  is_accepted
+}
 
-  if ui.is_pressed(:char('q'), help: "quit") { ui.quit() }
-  ui.key_help()
+// A dialog that's only for reading.
+fn page(edit editor: Editor, title: Str, content: fn()) {
+  ui.dialog("page", title, width: :at_most(76), height: :at_most(20), () => {
+    ui.scroll("content", () => content())
+    if ui.is_pressed(:escape) or ui.is_pressed(:enter) or ui.is_pressed(:char('q')) {
+      editor.mode = :selecting
+    }
+  })
+}
+
+fn keys() {
+  ui.text("The arrows, Home and End choose a space.")
+  ui.label("")
+  ui.row(
+    () => for half in Command.all.chunks(Command.all.size.ceil_div(2)) {
+      ui.column(
+        width: :fill,
+        () => for command in half { ui.label(" {command.key}  {command.help}") },
+      )
+    }
+  )
 }

@@ -1,15 +1,73 @@
 // A Session runs the view with no terminal.
 import ./board { Board }
+import ./samples { board_with }
 
-// Returns the text on the screen after these keys are typed.
-fn screen_after(keys: Str) -> Text {
-  var app = App.new(Board.new()), session = ui.Session.new((40, 10))
-  session.send_keys(keys)
-  frame = session.render((edit provider) => with ui.View = edit provider { show(edit app) })
-  frame.text()
+const up = "\x1b[A"
+const down = "\x1b[B"
+const right = "\x1b[C"
+const left = "\x1b[D"
+const escape = "\x1b"
+
+type Sitting { editor: Editor, session: ui.Session }
+
+fn Sitting.new(take opened: Board) -> Sitting {
+  Sitting { editor: Editor.new(opened), session: ui.Session.new((80, 24)) }
 }
 
-test "the arrows draw a numbered track, and going back rubs it out" {
-  expect screen_after("\x1b[C\x1b[C").contains("START › 1    › 2    ›FINISH")
-  expect not screen_after("\x1b[C\x1b[C\x1b[D").contains("3")
+// Types the keys, and returns the text on the screen.
+fn Sitting.press(edit self, pressed: Str) -> Text {
+  @session.send_keys(pressed, uses_alt: false)
+  @session.render((edit provider) => with ui.View = edit provider { show(edit @editor) }).text()
+}
+
+test "a new board opens with the pen down" {
+  var sitting = Sitting(Board.new())
+  expect sitting.press("{right}{right}").contains("START › 1    › 2    ›FINISH")
+  expect sitting.press("{down}{up}{left}u{up}").contains("START › 1    › 2    › 3")
+  expect sitting.press("\r{left}{left}").contains("d draw")
+  expect sitting.editor.app.board.game.finish() == 4
+}
+
+test "each stamp has a key" {
+  var sitting = Sitting(board_with(9, []))
+  expect sitting.press(".m.r.f3.b1.mc").contains("› miss › again› +3   › -1   ›      ›")
+}
+
+test "a shortcut is dragged with the keys, and stays attached" {
+  var sitting = Sitting(board_with(15, []))
+  expect sitting.press(".s{down}{right}\r").contains("▲13")
+  expect sitting.press("i").contains("▲14")
+  expect not sitting.press("s{down}{escape}").contains("▲13")
+}
+
+test "a refusal is shown until the next key" {
+  var sitting = Sitting(board_with(9, [(1, :forward(1))]))
+  expect sitting.press("..b1").contains("pushed around forever: 1 → 2 → 1.")
+  expect not sitting.press(".").contains("forever")
+}
+
+test "a board is ready only once its trap is gone" {
+  var sitting = Sitting(board_with(9, []))
+  screen = sitting.press("oey")
+  expect screen.contains("DRAFT") and screen.contains("can reach space 8, and could never finish")
+  expect sitting.press("\x1b[F,b2y").contains("READY")
+}
+
+test "letters that are typed into a dialog aren't commands" {
+  var sitting = Sitting(board_with(9, []))
+  expect sitting.press(".wquack\rn\x15Duck Dash\r").contains("Duck Dash")
+  expect sitting.press("w twice{escape}").contains("quack")
+  expect sitting.editor.app.board.game.spaces[1].note == "quack" and not sitting.session.has_quit()
+}
+
+test "the help lists every key" {
+  var sitting = Sitting(Board.new())
+  screen = sitting.press("?")
+  expect Command.all.all(command => screen.contains("{command.key}  {command.help}"))
+}
+
+test "the picture scrolls to keep the selection in view" {
+  var sitting = Sitting(board_with(200, [], columns: 20))
+  screen = sitting.press("\x1b[F")
+  expect screen.contains("FINISH") and not screen.contains("START")
 }

@@ -1,0 +1,177 @@
+// What each key does.
+import extra/tui { Key }
+import ./app { App, Message }
+import ./board { Board, Refusal }
+import ./camera { Camera }
+import ./game { Steps }
+import ./track { Bounds, Cell, Direction }
+import ./words
+
+pub type Mode =
+  | selecting
+  | drawing
+  | dragging(from: Int)
+  | choosing_forward
+  | choosing_back
+  | writing_note
+  | naming
+  | help
+
+pub data Editor {
+  app: App,
+  mode: Mode = :selecting,
+  camera: Camera = Camera {},
+  typed: Text = "",  // the note or the name that's being written
+  wants_to_quit: Bool = false,
+}
+
+// An empty board opens with the pen down, since drawing is all there is to do.
+pub fn Editor.new(take opened: Board) -> Editor {
+  is_empty = opened.game.finish() == 1
+  var editor = Editor { app: App.new(opened) }
+  if is_empty { editor.run(:draw) }
+  editor
+}
+
+pub table Command | key: Char | help: Str {
+  draw            | 'd'       | "Draw more track"
+  insert          | 'i'       | "Insert a space"
+  remove          | 'x'       | "Remove this space"
+  jump            | 's'       | "Drag a shortcut or slide"
+  forward         | 'f'       | "Stamp: go forward"
+  back            | 'b'       | "Stamp: go back"
+  miss_turn       | 'm'       | "Stamp: miss a turn"
+  roll_again      | 'r'       | "Stamp: roll again"
+  clear           | 'c'       | "Clear this space's stamp"
+  note            | 'w'       | "Write on this space"
+  previous        | ','       | "Go to the previous space"
+  next            | '.'       | "Go to the next space"
+  rename          | 'n'       | "Name the board"
+  dice            | 'o'       | "Other dice"
+  ending          | 'e'       | "Other way to finish"
+  ready           | 'y'       | "Mark the board ready"
+  undo            | 'u'       | "Undo"
+  redo            | 'U'       | "Redo"
+  show_help       | '?'       | "Show these keys"
+  quit            | 'q'       | "Quit"
+}
+
+table arrow(key: Key) -> Direction? {
+  :right => :right
+  :down  => :down
+  :left  => :left
+  :up    => :up
+  else   => none
+}
+
+pub fn Editor.press(edit self, key: Key) {
+  @app.message = Message {}
+  command = if key is :char(char) {
+    Command.all.first_where(each => each.key == char)
+  } else {
+    none
+  }
+
+  match @mode {
+    :drawing => @press_while_drawing(key, command)
+    :dragging(from) => @press_while_dragging(from, key, command)
+    :choosing_forward | :choosing_back => @choose_steps(key)
+    :selecting => if command is some(chosen) { @run(chosen) } else { @move(key) }
+    :writing_note | :naming | :help => {}  // Their dialogs take the keys.
+  }
+}
+
+fn Editor.move(edit self, key: Key) {
+  if arrow(key) is some(direction) { @app.move(direction) }
+  if key is :home { @app.select(0) }
+  if key is :end { @app.select(@app.board.game.finish()) }
+}
+
+fn Editor.press_while_drawing(edit self, key: Key, command: Command?) {
+  if arrow(key) is some(direction) { return @app.draw(direction) }
+  @mode = :selecting
+  if command is some(chosen) and chosen is not :draw { @run(chosen) }
+
+  // The pen stays down while a slip is taken back.
+  if command is some(:undo | :redo) { @run(:draw) }
+}
+
+fn Editor.press_while_dragging(edit self, from: Int, key: Key, command: Command?) {
+  if key is :enter | :char(' ') or command is some(:jump) {
+    @drop(from)
+  } else if key is :escape {
+    @app.select(from)
+    @mode = :selecting
+  } else if command is some(chosen) and chosen is :previous | :next | :quit {
+    @run(chosen)
+  } else {
+    @move(key)
+  }
+}
+
+// Ends a drag on the selected space. Dropping it where it began changes nothing.
+fn Editor.drop(edit self, from: Int) {
+  to = @app.selected
+  @mode = :selecting
+  @app.select(from)
+  if to != from { @app.stamp(from, :jump(to)) }
+}
+
+fn Editor.choose_steps(edit self, key: Key) {
+  is_forward = @mode is :choosing_forward
+  @mode = :selecting
+  if key is :char(char) and char.to_digit(10) is some(digit) and Steps.of(digit) is some(steps) {
+    @app.stamp(@app.selected, if is_forward { :forward(steps) } else { :back(steps) })
+  }
+}
+
+fn Editor.run(edit self, command: Command) {
+  selected = @app.selected
+  match command {
+    :draw => {
+      @mode = :drawing
+      @app.select(@app.board.game.finish())
+    }
+    :insert => @app.insert()
+    :remove => @app.remove(selected)
+    :jump => @begin_stamp(:dragging(selected))
+    :forward => @begin_stamp(:choosing_forward)
+    :back => @begin_stamp(:choosing_back)
+    :miss_turn => @app.stamp(selected, :miss_turn)
+    :roll_again => @app.stamp(selected, :roll_again)
+    :clear => @app.stamp(selected, :nothing)
+    :note => (@mode, @typed) = (:writing_note, @app.board.game.spaces[selected].note)
+    :previous => @app.step(-1)
+    :next => @app.step(1)
+    :rename => (@mode, @typed) = (:naming, @app.board.title)
+    :dice => @app.next_dice()
+    :ending => @app.next_ending()
+    :ready => @app.mark_ready()
+    :undo => @app.undo()
+    :redo => @app.redo()
+    :show_help => @mode = :help
+    :quit => @wants_to_quit = true
+  }
+}
+
+// A stamp that takes more keys is refused on Start or Finish before they're typed.
+fn Editor.begin_stamp(edit self, mode: Mode) {
+  if @app.board.game.is_inner(@app.selected) {
+    @mode = mode
+  } else {
+    @app.complain(words.explain(Refusal.start_or_finish))
+  }
+}
+
+// The camera for a picture of this size, which keeps `margin` cells in view around the selection.
+pub fn Editor.camera_for(self, size: (Size, Size), margin: Size) -> Camera {
+  var bounds = @app.board.track.bounds()
+  if @mode is :drawing {
+    bounds = Bounds {
+      top_left: bounds.top_left.toward(:up).toward(:left),
+      bottom_right: bounds.bottom_right.toward(:down).toward(:right),
+    }
+  }
+
+  @camera.following(@app.board.track.cells[@app.selected], margin, bounds, size)
+}
