@@ -1,5 +1,6 @@
 // The editor's state, and what the user can do to it. It knows nothing about keys or the screen.
 import ./board { Board, Refusal }
+import ./forecast { Forecast }
 import ./game { Dice, Ending, Event }
 import ./track { Direction }
 import ./words
@@ -11,13 +12,16 @@ data Version { board: Frozen<Board>, selected: Int }
 
 pub type App {
   pub readonly board: Frozen<Board>,
+  pub readonly forecast: Frozen<Forecast>,  // always for `board`
   pub readonly selected: Int = 0,
   pub message: Message = Message {},
   past: List<Version> = [],
   future: List<Version> = [],
 }
 
-pub fn App.new(take opened: Board) -> App { App { board: Frozen.of(opened) } }
+pub fn App.new(take opened: Board) -> App {
+  App { forecast: Frozen.of(Forecast.of(opened.game)), board: Frozen.of(opened) }
+}
 
 pub fn App.say(edit self, text: Str) { @message = Message { text } }
 
@@ -67,6 +71,7 @@ fn App.version(self) -> Version { Version { board: @board, selected: @selected }
 
 fn App.restore(edit self, version: Version) {
   @board = version.board
+  @forecast = Frozen.of(Forecast.of(@board.game))
   @selected = version.selected
 }
 

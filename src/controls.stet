@@ -16,12 +16,14 @@ pub type Mode =
   | writing_note
   | naming
   | help
+  | report
 
 pub data Editor {
   app: App,
   mode: Mode = :selecting,
   camera: Camera = Camera {},
   typed: Text = "",  // the note or the name that's being written
+  shows_heat: Bool = false,
   wants_to_quit: Bool = false,
 }
 
@@ -49,6 +51,8 @@ pub table Command | key: Char | help: Str {
   rename          | 'n'       | "Name the board"
   dice            | 'o'       | "Other dice"
   ending          | 'e'       | "Other way to finish"
+  heat            | 'h'       | "Heat map of landings"
+  report          | 'l'       | "How long will it take?"
   ready           | 'y'       | "Mark the board ready"
   undo            | 'u'       | "Undo"
   redo            | 'U'       | "Redo"
@@ -77,7 +81,7 @@ pub fn Editor.press(edit self, key: Key) {
     :dragging(from) => @press_while_dragging(from, key, command)
     :choosing_forward | :choosing_back => @choose_steps(key)
     :selecting => if command is some(chosen) { @run(chosen) } else { @move(key) }
-    :writing_note | :naming | :help => {}  // Their dialogs take the keys.
+    :writing_note | :naming | :help | :report => {}  // Their dialogs take the keys.
   }
 }
 
@@ -146,6 +150,13 @@ fn Editor.run(edit self, command: Command) {
     :rename => (@mode, @typed) = (:naming, @app.board.title)
     :dice => @app.next_dice()
     :ending => @app.next_ending()
+    :heat => {
+      @shows_heat = not @shows_heat
+      if @shows_heat {
+        @app.say("Each space shows its landings in 100 games. Press h for the stamps.")
+      }
+    }
+    :report => @mode = :report
     :ready => @app.mark_ready()
     :undo => @app.undo()
     :redo => @app.redo()

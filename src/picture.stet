@@ -2,7 +2,9 @@
 import extra/tui { Color, Frame, Style }
 import ./board { Board }
 import ./camera { Camera, tile_height, tile_width }
+import ./forecast { Forecast, SpaceForecast }
 import ./game { Game }
+import ./report
 import ./track { Direction }
 
 const ink = Color.numbered(16)
@@ -11,12 +13,12 @@ const shortcut_color = Color.numbered(77)
 const slide_color = Color.numbered(209)
 
 // What to draw besides the board. `dragged_from` is where a jump that's being dragged begins.
-pub data Focus { selected: Int, dragged_from: Int? = none }
+pub data Focus { selected: Int, dragged_from: Int? = none, shows_heat: Bool = false }
 
-pub fn draw(edit frame: Frame, shown: Board, camera: Camera, focus: Focus) {
+pub fn draw(edit frame: Frame, shown: Board, outlook: Forecast, camera: Camera, focus: Focus) {
   corners = shown.track.cells.map(cell => camera.position(cell))
   for from, space in shown.game.spaces {
-    if space.event is :jump(to) { draw_jump(edit frame, corners, from, to, "·") }
+    if space.event is :jump(to) { draw_jump(edit frame, corners, from, to, "•") }
   }
 
   for from, direction in shown.track.steps() { draw_step(edit frame, corners[from], direction) }
@@ -30,10 +32,14 @@ pub fn draw(edit frame: Frame, shown: Board, camera: Camera, focus: Focus) {
     (focus.selected, focus.selected)
   }
 
-  for number, corner in corners { draw_tile(edit frame, corner, tile(shown.game, number)) }
+  tiles = List.filled_by(corners.size, number => {
+    with_forecast(tile(shown.game, number), outlook.spaces[number], focus.shows_heat)
+  })
+
+  for number, corner in corners { draw_tile(edit frame, corner, tiles[number]) }
   draw_jump(edit frame, corners, from, to, "●")
   for number in [from, to] {
-    var marked = tile(shown.game, number)
+    var marked = copy tiles[number]
     marked.style = if number == focus.selected {
       Style { color: :numbered(21), background: :numbered(231), bold: true, reverse: true }
     } else {
@@ -44,7 +50,7 @@ pub fn draw(edit frame: Frame, shown: Board, camera: Camera, focus: Focus) {
   }
 }
 
-data Tile { top: Text, bottom: Text, style: Style }
+data Tile { top: Text, bottom: Text, style: Style, mark: Str = "" }
 
 fn tile(played: Game, number: Int) -> Tile {
   space = played.spaces[number]
@@ -66,6 +72,37 @@ fn tile(played: Game, number: Int) -> Tile {
   Tile { top: " {number}", bottom, style: Style { color: ink, background } }
 }
 
+// From cold to hot, by landings in 100 games. A plain track with one die has 29 everywhere.
+table heat_color(landings: Int) -> u8 {
+  0..=4   => 111
+  5..=14  => 153
+  15..=24 => 195
+  25..=34 => 230
+  35..=49 => 222
+  50..=99 => 215
+  else    => 203
+}
+
+fn with_forecast(take plain: Tile, space: SpaceForecast, shows_heat: Bool) -> Tile {
+  var shown = plain
+  if shows_heat and space.landings is some(landings) {
+    count = (landings * 100.0).round().to_int_clamped(0, 10_000)
+    shown.bottom = if count == 10_000 { " lots" } else { " ×{count}" }
+    shown.style.background = :numbered(heat_color(count))
+  }
+
+  if report.warning_for(space.standing) is some(warning) { shown.mark = warning.mark }
+  if space.standing is :trap {
+    shown.style = Style { color: :numbered(231), background: :numbered(160) }
+  }
+
+  if space.standing is :unreachable {
+    shown.style = Style { color: :numbered(252), background: :numbered(238) }
+  }
+
+  shown
+}
+
 fn draw_tile(edit frame: Frame, corner: (Int, Int), shown: Tile) {
   (column, row) = corner
   if not (-tile_width < column < frame.columns and -tile_height < row < frame.rows) { return }
@@ -73,6 +110,8 @@ fn draw_tile(edit frame: Frame, corner: (Int, Int), shown: Tile) {
     frame.put(column, row + line, " ".repeat(tile_width), shown.style)
     frame.put(column, row + line, tui.truncate(text, tile_width), shown.style)
   }
+
+  frame.put(column + tile_width - 1, row, shown.mark, Style { ..shown.style, bold: true })
 }
 
 // Joins a tile to the next.
@@ -86,7 +125,7 @@ fn draw_step(edit frame: Frame, corner: (Int, Int), direction: Direction) {
   }
 }
 
-// A dotted line between the middles of two tiles.
+// A dotted line between two tiles. It keeps to their right, clear of the numbers.
 fn draw_jump(edit frame: Frame, corners: [(Int, Int)], from: Int, to: Int, dot: Str) {
   style = Style { color: if to > from { shortcut_color } else { slide_color }, bold: true }
   (column, row) = corners[from]
@@ -95,6 +134,6 @@ fn draw_jump(edit frame: Frame, corners: [(Int, Int)], from: Int, to: Int, dot: 
   for step in 1..count {
     across = (2 * columns * step + count).floor_div(2 * count)
     down = (2 * rows * step + count).floor_div(2 * count)
-    frame.put(column + tile_width / 2 + across, row + 1 + down, dot, style)
+    frame.put(column + tile_width - 2 + across, row + 1 + down, dot, style)
   }
 }

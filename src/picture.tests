@@ -3,7 +3,13 @@ import ./track { Cell }
 
 fn lines(shown: Board, focus: Focus) -> List<Text> {
   var frame = Frame.new((28, 8))
-  draw(edit frame, shown, Camera { top_left: Cell { column: 0, row: 0 } }, focus)
+  draw(
+    edit frame,
+    shown,
+    Forecast.of(shown.game),
+    Camera { top_left: Cell { column: 0, row: 0 } },
+    focus,
+  )
   frame.text().lines().map(line => "{line.trim_end()}")
 }
 
@@ -13,7 +19,7 @@ test "tiles show their numbers and events, and are joined in order" {
   expect lines(shown, Focus { selected: 0 })[..5] == [
     "START › 1    › 2    › 3",
     " 0    › miss › +3   ›",
-    "          ·            ↓↓",
+    "           •           ↓↓",
     "FINISH‹ 6    ‹ 5    ‹ 4",
     " 7    ‹ ▼1   ‹      ‹ again",
   ]

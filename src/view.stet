@@ -3,20 +3,30 @@ import extra/term_ui as ui
 import extra/tui { Style }
 import ./controls { Command, Editor, Mode }
 import ./picture { Focus }
+import ./report
 
 const bold = Style { bold: true }
 
 // This runs again after every key, so the state changes only inside a handler.
 pub fn show(edit editor: Editor) {
   title_line(editor)
-  paper(edit editor)
+  ui.row(height: :fill, gap: 1, () => {
+    paper(edit editor)
+    ui.column(width: :fixed(23), () => report.sidebar(editor.app))
+  })
+
   status_lines(editor)
   match editor.mode {
     :writing_note => if ask(edit editor, "What happens on this space?") {
       editor.app.write_note(editor.typed)
     }
     :naming => if ask(edit editor, "What's the board called?") { editor.app.rename(editor.typed) }
-    :help => page(edit editor, "Keys", () => keys())
+    :help => page(edit editor.mode, "Keys", () => keys())
+    :report => page(
+      edit editor.mode,
+      "How long will it take?",
+      () => report.in_full(editor.app.forecast.value),
+    )
     :selecting | :drawing | :dragging(_) | :choosing_forward | :choosing_back => {}
   }
 }
@@ -46,9 +56,17 @@ fn paper(edit editor: Editor) {
     })
 
     dragged_from: Int? = if editor.mode is :dragging(from) { from } else { none }
-    focus = Focus { selected: editor.app.selected, dragged_from }
+    focus = Focus { selected: editor.app.selected, dragged_from, shows_heat: editor.shows_heat }
     camera = editor.camera_for((columns, rows), 0)
-    ui.canvas((edit frame) => picture.draw(edit frame, editor.app.board.value, camera, focus))
+    ui.canvas(
+      (edit frame) => picture.draw(
+        edit frame,
+        editor.app.board.value,
+        editor.app.forecast.value,
+        camera,
+        focus,
+      )
+    )
   })
 }
 
@@ -59,7 +77,7 @@ table hint(mode: Mode) -> Str {
   :choosing_forward        => "Go forward how many spaces? Press 1 to 9. Esc cancels."
   :choosing_back           => "Go back how many spaces? Press 1 to 9. Esc cancels."
   :writing_note or :naming => "Enter keeps it. Esc cancels."
-  :help                    => "The arrows scroll. Esc goes back."
+  :help or :report         => "The arrows scroll. Esc goes back."
 }
 
 fn status_lines(editor: Editor) {
@@ -73,7 +91,10 @@ fn status_lines(editor: Editor) {
       bold: true,
     })
   } else if is_selecting {
-    ui.label("d draw  i insert  u undo  y ready  ? keys  q quit", style: Style { color: :cyan })
+    ui.label(
+      "d draw  i insert  u undo  h heat map  l how long  y ready  ? keys  q quit",
+      style: Style { color: :cyan },
+    )
   } else {
     ui.label("")
   }
@@ -91,11 +112,11 @@ fn ask(edit editor: Editor, question: Str) -> Bool {
 }
 
 // A dialog that's only for reading.
-fn page(edit editor: Editor, title: Str, content: fn()) {
-  ui.dialog("page", title, width: :at_most(76), height: :at_most(20), () => {
+fn page(edit mode: Mode, title: Str, content: fn()) {
+  ui.dialog("page", title, width: :fixed(76), height: :at_most(20), () => {
     ui.scroll("content", () => content())
     if ui.is_pressed(:escape) or ui.is_pressed(:enter) or ui.is_pressed(:char('q')) {
-      editor.mode = :selecting
+      mode = :selecting
     }
   })
 }

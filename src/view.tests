@@ -20,6 +20,11 @@ fn Sitting.press(edit self, pressed: Str) -> Text {
   @session.render((edit provider) => with ui.View = edit provider { show(edit @editor) }).text()
 }
 
+fn screen_after(take opened: Board, pressed: Str) -> Text {
+  var sitting = Sitting(opened)
+  sitting.press(pressed)
+}
+
 test "a new board opens with the pen down" {
   var sitting = Sitting(Board.new())
   expect sitting.press("{right}{right}").contains("START › 1    › 2    ›FINISH")
@@ -70,4 +75,27 @@ test "the picture scrolls to keep the selection in view" {
   var sitting = Sitting(board_with(200, [], columns: 20))
   screen = sitting.press("\x1b[F")
   expect screen.contains("FINISH") and not screen.contains("START")
+}
+
+test "the forecast follows each change, and each undo" {
+  var sitting = Sitting(board_with(2, []))
+  expect sitting.press("").contains("Average: 1.2 turns")
+  expect sitting.press(".m").contains("Average: 1.3 turns")
+  expect sitting.press("u").contains("Average: 1.2 turns")
+}
+
+test "the heat map shows landings in 100 games" {
+  expect screen_after(board_with(9, []), "h").contains(" ×0   › ×17  › ×19  › ×23  ›")
+}
+
+test "traps and rare spaces are marked, and listed in the report" {
+  var sitting = Sitting(board_with(7, []))
+  expect sitting.press("oe").contains("START › 1   x› 2   ?› 3    › 4    › 5    › 6   !›FINISH")
+  screen = sitting.press("l")
+  expect screen.contains("may never end") and screen.contains("can never finish): 6")
+}
+
+test "the report gives the usual length and the playing time" {
+  screen = screen_after(board_with(1, []), "el")
+  expect screen.contains("needs 6.0 turns on average") and screen.contains("3 players: 2 min")
 }

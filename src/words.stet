@@ -1,5 +1,6 @@
 // The wording that the screen and the printout share.
 import ./board { Refusal }
+import ./forecast { Forecast, Turns, max_turns }
 import ./game { Game }
 
 // "Start", "Finish" or the number.
@@ -31,4 +32,40 @@ pub fn explain(refusal: Refusal) -> Text {
     :crossing => "The track can't cross itself."
     :boxed_in => "Start and Finish are both boxed in, so the track has no room to grow."
   }
+}
+
+// A number with as many digits as a family would care about.
+pub fn amount(value: F64) -> Text {
+  if value == 0.0 { return "0" }
+  if value < 0.05 { return "almost 0" }
+  if value < 99.95 { return value.to_fixed(1) }
+  if value.round().to_int(0, 1_000_000) is some(whole) {
+    whole.with_commas()
+  } else {
+    "over a million"
+  }
+}
+
+// How many turns a lone piece needs.
+pub fn length(outlook: Forecast) -> Text {
+  match outlook.length {
+    :trapped => "A piece can get trapped, so a game may never end."
+    :uncountable => "A game would take more turns than can be counted."
+    :turns(turns) => "A lone piece needs {amount(turns.average)} turns on average. Half of its games are over {within(turns.needed(0.5))}, and 9 in 10 {within(turns.needed(0.9))}."
+  }
+}
+
+fn within(turns: Int?) -> Text {
+  count = turns else return "only after more than {max_turns.with_commas()} turns"
+  "within {count.with_noun("turn", "turns")}"
+}
+
+pub fn playing_time(turns: Turns, players: Int) -> Text {
+  minutes = turns.minutes(players) else return "{players} players: many hours"
+  "{players} players: {minutes} min"
+}
+
+test "amounts are rounded for reading" {
+  expect [0.0, 0.01, 2.25001, 99.96, 1234.5, 1e300].map(value => amount(value))
+    == ["0", "almost 0", "2.3", "100", "1,235", "over a million"]
 }
