@@ -14,33 +14,52 @@ pub fn Camera.position(self, cell: Cell) -> (Int, Int) {
   ((cell.column - @top_left.column) * cell_width, (cell.row - @top_left.row) * cell_height)
 }
 
+// The cell at a screen column and row. A gap belongs to the tile before it.
+pub fn Camera.cell_at(self, column: Int, row: Int) -> Cell {
+  Cell {
+    column: @top_left.column + column.floor_div(cell_width),
+    row: @top_left.row + row.floor_div(cell_height),
+  }
+}
+
 // Scrolls as little as it can to show `focus`, and `margin` cells around it, on a screen of this
-// size. It never hides part of `bounds` to show empty paper.
+// size. It never hides part of `bounds` to show empty paper, if they are given.
 pub fn Camera.following(
   self,
   focus: Cell,
   margin: Size,
-  bounds: Bounds,
+  bounds: Bounds?,
   size: (Size, Size),
 ) -> Camera {
-  Bounds { top_left: low, bottom_right: high } = bounds
   columns = max((size.0 + 1) / cell_width, 1)
   rows = max((size.1 + 1) / cell_height, 1)
   Camera {
     top_left: Cell {
-      column: scrolled(@top_left.column, columns, focus.column, margin, (low.column, high.column)),
-      row: scrolled(@top_left.row, rows, focus.row, margin, (low.row, high.row)),
+      column: scrolled(
+        @top_left.column,
+        columns,
+        focus.column,
+        margin,
+        bounds.map(all => (all.top_left.column, all.bottom_right.column)),
+      ),
+      row: scrolled(
+        @top_left.row,
+        rows,
+        focus.row,
+        margin,
+        bounds.map(all => (all.top_left.row, all.bottom_right.row)),
+      ),
     },
   }
 }
 
 // Along one axis, returns the first of the `count` cells to show.
-fn scrolled(first: Int, count: Int, focus: Int, margin: Size, ends: (Int, Int)) -> Int {
+fn scrolled(first: Int, count: Int, focus: Int, margin: Size, ends: (Int, Int)?) -> Int {
   require count >= 1
 
-  (low, high) = ends
   reach = min(margin, (count - 1) / 2)
   near_focus = first.clamp(focus + reach - count + 1, focus - reach)
+  (low, high) = ends else return near_focus
   showing_end = high - count + 1
   near_focus.clamp(min(low, showing_end), max(low, showing_end))
 }

@@ -1,5 +1,5 @@
-// What each key does.
-import extra/tui { Key }
+// What each key does, and the mouse.
+import extra/tui { Key, MouseAction }
 import ./app { App, Message }
 import ./board { Board, Refusal }
 import ./camera { Camera }
@@ -24,6 +24,7 @@ pub data Editor {
   camera: Camera = Camera {},
   typed: Text = "",  // the note or the name that's being written
   shows_heat: Bool = false,
+  is_mouse_down: Bool = false,
   wants_to_quit: Bool = false,
 }
 
@@ -70,6 +71,7 @@ table arrow(key: Key) -> Direction? {
 
 pub fn Editor.press(edit self, key: Key) {
   @app.message = Message {}
+  @is_mouse_down = false
   command = if key is :char(char) {
     Command.all.first_where(each => each.key == char)
   } else {
@@ -174,8 +176,65 @@ fn Editor.begin_stamp(edit self, mode: Mode) {
   }
 }
 
+// A click selects. Dragging from Finish draws, and dragging from another space makes a jump.
+pub fn Editor.use_mouse(edit self, action: MouseAction, cell: Cell) {
+  number = @app.board.track.cells.find(cell)
+  match action {
+    :press(:left) => @grab(number else return)
+    :drag(:left) if @is_mouse_down => if @mode is :drawing {
+      @draw_to(cell)
+    } else if number is some(to) {
+      @app.select(to)
+    }
+    :release(_) if @is_mouse_down => @let_go(number)
+    :scroll_up if not @is_mouse_down and @mode is :selecting => @app.move(:up)
+    :scroll_down if not @is_mouse_down and @mode is :selecting => @app.move(:down)
+    else => {}
+  }
+}
+
+fn Editor.grab(edit self, number: Int) {
+  @app.message = Message {}
+  @app.select(number)
+  @is_mouse_down = true
+  if @mode is :dragging(_) { return }  // The click ends a drag that a key began.
+  @mode = if number == @app.board.game.finish() { :drawing } else { :dragging(number) }
+}
+
+fn Editor.let_go(edit self, number: Int?) {
+  @is_mouse_down = false
+  if @mode is :dragging(from) {
+    @app.select(number else from)
+    @drop(from)
+  }
+
+  @mode = :selecting
+}
+
+// A fast mouse skips cells, so this draws the ones in between, until the track is in the way.
+fn Editor.draw_to(edit self, goal: Cell) {
+  while @app.board.track.end() != goal {
+    end = @app.board.track.end()
+    (columns, rows) = (goal.column - end.column, goal.row - end.row)
+    @app.draw(
+      if columns.abs() >= rows.abs() {
+        if columns > 0 { :right } else { :left }
+      } else if rows > 0 {
+        :down
+      } else {
+        :up
+      }
+    )
+    if @app.board.track.end() == end { return }
+  }
+}
+
 // The camera for a picture of this size, which keeps `margin` cells in view around the selection.
 pub fn Editor.camera_for(self, size: (Size, Size), margin: Size) -> Camera {
+  focus = @app.board.track.cells[@app.selected]
+
+  // The paper mustn't slip under the mouse, unless it's dragged over the edge.
+  if @is_mouse_down { return @camera.following(focus, 0, none, size) }
   var bounds = @app.board.track.bounds()
   if @mode is :drawing {
     bounds = Bounds {
@@ -184,5 +243,5 @@ pub fn Editor.camera_for(self, size: (Size, Size), margin: Size) -> Camera {
     }
   }
 
-  @camera.following(@app.board.track.cells[@app.selected], margin, bounds, size)
+  @camera.following(focus, margin, bounds, size)
 }

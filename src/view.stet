@@ -1,6 +1,6 @@
 // What the screen shows.
 import extra/term_ui as ui
-import extra/tui { Style }
+import extra/tui { Event, Style }
 import ./controls { Command, Editor, Mode }
 import ./picture { Focus }
 import ./report
@@ -47,14 +47,7 @@ fn title_line(editor: Editor) {
 
 fn paper(edit editor: Editor) {
   ui.with_size((columns, rows) => {
-    ui.on_event(event => {
-      :key(key, :plain) = event else return false
-      editor.press(key)
-      editor.camera = editor.camera_for((columns, rows), 1)
-      if editor.wants_to_quit { ui.quit() }
-      true
-    })
-
+    ui.on_event(event => handle(edit editor, event, (columns, rows)))
     dragged_from: Int? = if editor.mode is :dragging(from) { from } else { none }
     focus = Focus { selected: editor.app.selected, dragged_from, shows_heat: editor.shows_heat }
     camera = editor.camera_for((columns, rows), 0)
@@ -70,6 +63,22 @@ fn paper(edit editor: Editor) {
   })
 }
 
+// Returns false if the event isn't for the paper, which has this size.
+fn handle(edit editor: Editor, event: Event, size: (Size, Size)) -> Bool {
+  editor.camera = editor.camera_for(size, 0)  // This is the one that the user is looking through.
+  match event {
+    :key(key, :plain) => {
+      editor.press(key)
+      editor.camera = editor.camera_for(size, 1)
+    }
+    :mouse(mouse) => editor.use_mouse(mouse.act, editor.camera.cell_at(mouse.column, mouse.row))
+    else => return false
+  }
+
+  if editor.wants_to_quit { ui.quit() }
+  true
+}
+
 table hint(mode: Mode) -> Str {
   :selecting               => "s shortcut or slide  m miss  r roll again  f forward  b back  w write  c clear"
   :drawing                 => "Draw with the arrows. Go back to rub out. Press Enter when the track is done."
@@ -82,7 +91,10 @@ table hint(mode: Mode) -> Str {
 
 fn status_lines(editor: Editor) {
   is_selecting = editor.mode is :selecting
-  ui.label(hint(editor.mode), style: Style { color: :cyan, bold: not is_selecting })
+  ui.label(
+    if editor.is_mouse_down { "Drag, and let go where it should end." } else { hint(editor.mode) },
+    style: Style { color: :cyan, bold: not is_selecting },
+  )
 
   message = editor.app.message
   if not message.text.is_empty() {
@@ -122,7 +134,8 @@ fn page(edit mode: Mode, title: Str, content: fn()) {
 }
 
 fn keys() {
-  ui.text("The arrows, Home and End choose a space.")
+  ui.text("The arrows, Home and End choose a space, and so does a click.")
+  ui.text("Drag from Finish to draw, or from a space to make a shortcut or slide.")
   ui.label("")
   ui.row(
     () => for half in Command.all.chunks(Command.all.size.ceil_div(2)) {

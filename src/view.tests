@@ -1,6 +1,9 @@
 // A Session runs the view with no terminal.
+import extra/tui { MouseAction, MouseEvent }
 import ./board { Board }
+import ./forecast { Forecast }
 import ./samples { board_with }
+import ./track { Cell }
 
 const up = "\x1b[A"
 const down = "\x1b[B"
@@ -98,4 +101,55 @@ test "traps and rare spaces are marked, and listed in the report" {
 test "the report gives the usual length and the playing time" {
   screen = screen_after(board_with(1, []), "el")
   expect screen.contains("needs 6.0 turns on average") and screen.contains("3 players: 2 min")
+}
+
+// Where the mouse is, in a terminal's words, when it points at this cell.
+fn Sitting.pointer(self, column: Int, row: Int) -> Text {
+  (across, below) = @editor.camera_for((56, 21), 0).position(Cell { column, row })
+  "{across + 2};{below + 2}"
+}
+
+fn Sitting.drag(edit self, cells: [(Int, Int)]) -> Text {
+  for index, (column, row) in cells {
+    _ = @press("\x1b[<{if index == 0 { 0 } else { 32 }};{@pointer(column, row)}M")
+  }
+
+  (column, row) = cells[cells.size - 1]
+  @press("\x1b[<0;{@pointer(column, row)}m")
+}
+
+test "the mouse draws a track, selects, and drags a slide" {
+  var sitting = Sitting(Board.new())
+  _ = sitting.drag([(1, 0), (3, 0), (3, 2), (1, 2), (2, 2)])
+  expect sitting.editor.app.board.track.steps() == [:right, :right, :right, :down, :down, :left]
+  expect sitting.drag([(2, 0)]).contains("Space 2")
+  expect sitting.drag([(3, 1), (2, 1), (1, 0)]).contains("Slide back to 1")
+}
+
+test "a jump that's dropped on empty paper is canceled" {
+  var sitting = Sitting(board_with(9, []))
+  _ = sitting.drag([(1, 0), (3, 0), (3, 4)])
+  expect sitting.editor.app.board.value == board_with(9, [])
+}
+
+const loose_keys = [up, down, left, right, "\r", escape, "1", "3", "\x1b[F"]
+
+type Action = command(Command) | key(u8) | mouse(MouseAction, i8, i8) | resize(u8, u8)
+
+test "no keys, clicks or screen sizes break the editor" (actions: List<Action>) {
+  var sitting = Sitting(board_with(11, [(2, :jump(9)), (7, :back(3))], columns: 4))
+  for action in actions {
+    match action {
+      :command(command) => sitting.session.send_keys("{command.key}")
+      :key(choice) => sitting.session.send_keys(loose_keys[choice % loose_keys.size])
+      :mouse(act, column, row) =>
+        sitting.session.send_event(:mouse(MouseEvent { act, column, row, mods: :plain }))
+      :resize(columns, rows) => sitting.session.resize((columns, rows / 4))
+    }
+
+    _ = sitting.press("")
+    shown = sitting.editor.app
+    expect shown.board.game.has(shown.selected)
+    expect shown.forecast.value == Forecast.of(shown.board.game)
+  }
 }
