@@ -46,6 +46,19 @@ pub type Game {
 
 pub fn Game.new() -> Game { Game {} }
 
+// Returns none if these spaces break one of the rules above.
+pub fn Game.of(take spaces: List<Space>, dice: Dice, ending: Ending) -> Game? {
+  require spaces.size >= 2
+  claim if result is some(made) { made.spaces == spaces }
+
+  if spaces[0].event is not :nothing or spaces[spaces.size - 1].event is not :nothing {
+    return none
+  }
+
+  if spaces.any(space => space.event is :jump(to) and not 0 <= to < spaces.size) { return none }
+  Game { spaces, dice, ending }
+}
+
 pub fn Game.finish(self) -> Size { @spaces.size - 1 }
 
 pub fn Game.has(self, number: Int) -> Bool { 0 <= number < @spaces.size }

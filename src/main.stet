@@ -1,45 +1,110 @@
-// raceboard
+// raceboard FOLDER
 //
-// A full-screen editor for dice-race boards.
+// A full-screen editor for a dice-race board, which is saved in FOLDER as it changes.
 import cli
 import io
 import screen_io { ScreenIo }
+import system
 import terminal
 import extra/term_ui as ui
-
 import ./board { Board }
 import ./controls { Editor }
+import ./saved
 import ./view
 
-// Draws a dice-race board.
-data Options is cli.Cli {}
+// Draws a dice-race board, and keeps it in FOLDER. Press ? in the editor to see its keys.
+data Options { folder: cli.File }
+
+Options is cli.Cli { folder as "FOLDER" }
 
 // How long the program has to finish after a signal such as SIGTERM.
 const time_to_stop = 5s
+const save_delay = 250ms
 
-// Takes over the terminal, runs the view until it ends, and then puts the terminal back.
-fn run_on_screen(edit editor: Editor) -> ui.Ending {
+type Failure { message: LogLine }
+
+// `on_disk` is the board that opening the folder again would give.
+type State { editor: Editor, on_disk: Frozen<Board>, has_save_failed: Bool = false }
+
+fn State.is_saved(self) -> Bool { @editor.app.board.value == @on_disk.value }
+
+fn board_file(folder: Path) -> Path { "{folder}/board.json" }
+
+fn load(folder: Path) -> Board {
+  bytes = io.read(board_file(folder)) catch e {
+    if e.reason is :missing { return Board.new() }
+    fail Failure { message: "can't read the board: {e}" }
+  }
+
+  saved.decode(bytes) catch damage {
+    fail Failure {
+      message: "board.json isn't a valid board: {system.unquoted_line(damage.reason)}",
+    }
+  }
+}
+
+fn save(folder: Path, edit state: State) {
+  io.save(board_file(folder), saved.encode(state.editor.app.board.value))
+  state.on_disk = state.editor.app.board
+}
+
+// Editing goes on after a failure, and the save is tried again.
+fn autosave(folder: Path, edit state: State) {
+  if state.is_saved() or not ui.every("save", save_delay) { return }
+  save(folder, edit state) catch e {
+    state.has_save_failed = true
+    return state.editor.app.complain("Not saved: {e}")
+  }
+
+  if replace(edit state.has_save_failed, false) { state.editor.app.say("Saved.") }
+}
+
+fn edit_board(folder: Path) -> ui.Ending {
+  io.make_folders(folder) catch e { fail Failure { message: "can't make the folder: {e}" } }
+
+  // Two editors would save over each other's work.
+  _lock = io.lock("{folder}/", 0s) catch e {
+    if e.reason is :busy {
+      fail Failure { message: "that board is open in another window" }
+    }
+
+    fail Failure { message: "can't open the folder: {e}" }
+  }
+
+  editor = Editor.new(load(folder))
+  var state = State { on_disk: editor.app.board, editor }
   (ending, received) = terminal.full_screen(time_to_stop, screen => with ScreenIo = screen.io() {
     ui.run(
-      edit editor,
+      edit state,
       ui.Options { uses_alt: false },
-      (edit draft, edit provider) => with ui.View = edit provider { view.show(edit draft) },
+      (edit draft, edit provider) => with ui.View = edit provider {
+        view.show(edit draft.editor)
+        autosave(folder, edit draft)
+      },
     )
-  })
+  }) catch e {
+    fail Failure { message: "can't use the terminal: {e}" }
+  }
 
   // If a signal stopped the program, it exits by that signal once main has returned.
   if received is some(signal) { Signals.exit_with_signal(signal) }
+
+  if not state.is_saved() {
+    save(folder, edit state) catch e {
+      Console.print(saved.encode(state.editor.app.board.value))
+      fail Failure { message: "can't save the board, so it's printed above: {e}" }
+    }
+  }
+
   ending
 }
 
 fn main() -> u8 {
-  _ = cli.read<Options>("raceboard") catch e { return cli.report(e) }
-  var editor = Editor.new(Board.new())
-  ending = run_on_screen(edit editor) catch e {
-    return io.report(1, "raceboard: can't use the terminal: {e}")
+  options = cli.read<Options>("raceboard") catch e { return cli.report(e) }
+  ending = edit_board(options.folder.path()) catch failure {
+    return io.report(1, "raceboard: {failure.message}")
   }
 
-  // Save the user's work however it ended, but act on what they chose only after a quit.
   match ending {
     :quit => 0
     :interrupted => 130  // as a shell reports Ctrl-C

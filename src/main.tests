@@ -1,38 +1,128 @@
-// These tests run the real main on a fake terminal. Time is simulated, so waiting takes no time.
-import sockets { FakeSignals }
-import system { FakeEnv, FakeLog, FakeStdin, FakeStdout }
-import unix { FakeTerminal }
-
-with Env = FakeEnv.new(),
-  Log = FakeLog.new(),
-  Signals = FakeSignals.new(),
-  Stdin = FakeStdin { input: [], stays_open: true },
-  Stdout, Console = FakeStdout.new(),
-  Terminal = FakeTerminal.new()
-
-test "q quits, and the terminal is put back" {
-  // If the q were lost, the program would rightly keep running.
-  run_as_written()
-  Stdin.after(1s, "\x1b[C")
-  Stdin.after(2s, "q")
-  expect main() == 0 and Terminal.mode is :normal
-  expect Stdout.out.contains("FINISH")
+// These tests run the real main on a simulated machine, with its own terminal, disk and clock.
+import extra/tui
+import server/scenarios {
+  HostProcess, becomes_true, power_loss, read_file, run_command, set_disk_fault, start_command,
+  wait, write_file,
 }
 
-test "Ctrl-C isn't a success" {
-  run_as_written()
-  Stdin.after(1s, "\x03")
-  expect main() == 130
+with scenarios
+
+const right = "\x1b[C"
+
+fn screen(app: HostProcess) -> Text {
+  var pane = tui.Pane.new(80, 24, 0)
+  _ = pane.push(app.terminal_output().bytes)
+  pane.frame(0).text()
 }
 
-test "the terminal is put back after SIGTERM" {
-  run_as_written()  // If the signal were lost, the program would rightly keep running.
-  Signals.after(1s, :term)
-  _ = main()
-  expect Terminal.mode is :normal and Signals.exit_signal == :term
+// Types the keys, and waits for the screen to show the text.
+fn press(app: HostProcess, keys: Str, expected: Str) {
+  app.type_text(keys)
+  expect becomes_true(2s, () => screen(app).contains(expected))
+}
+
+fn open_editor() -> HostProcess { start_command("race", has_terminal: true) }
+
+fn saved_finish() -> Int? {
+  saved.decode((try read_file("race/board.json")).bytes).game.finish()
+}
+
+test "the board is saved however the editor is closed, and opens as it was" {
+  scenarios.run(main, autostart: false, () => {
+    app = open_editor()
+    press(app, "{right}{right}\r,my", "READY")
+    match each("q", "Ctrl-C", "SIGTERM") {
+      "q" => {
+        app.type_text("q")
+        expect app.wait_for_exit(1s) == 0
+      }
+      "Ctrl-C" => {
+        app.type_text("\x03")
+        expect app.wait_for_exit(1s) == 130
+      }
+      else => {
+        app.signal(:term)
+        expect app.wait_for_exit(1s) == 143
+      }
+    }
+
+    expect app.terminal_output().contains("\x1b[?1049l")  // The terminal is put back.
+    again = open_editor()
+    press(again, "", "READY")
+    expect screen(again).contains("› miss ›")
+  })
+}
+
+test "a change outlasts a power loss a moment later" {
+  scenarios.run(main, autostart: false, () => {
+    press(open_editor(), right, "› 1    ›")
+    wait(500ms)
+    power_loss()
+    expect saved_finish() == 2
+  })
+}
+
+test "a fault during a save leaves the old board or the new one" {
+  scenarios.run(main, autostart: false, () => {
+    app = open_editor()
+    press(app, right, "› 1    ›")
+    wait(500ms)
+    simulate(() => {
+      app.type_text(right)
+      wait(500ms)
+    })
+
+    power_loss()
+    expect saved_finish() is some(2 | 3)
+  })
+}
+
+test "a second editor is kept out until the first has gone" {
+  scenarios.run(main, autostart: false, () => {
+    first = open_editor()
+    press(first, right, "› 1    ›")
+    second = open_editor()
+    expect second.wait_for_exit(1s) == 1 and screen(second).contains("open in another window")
+    first.type_text("q")
+    expect first.wait_for_exit(1s) == 0
+    press(open_editor(), "", "› 1    ›")
+  })
+}
+
+test "a save that fails is reported, and tried again" {
+  scenarios.run(main, autostart: false, () => {
+    app = open_editor()
+    press(app, "", "FINISH")
+    set_disk_fault(:full)
+    press(app, right, "Not saved")
+    set_disk_fault(:ok)
+    press(app, "", "Saved.")
+    expect saved_finish() == 2
+  })
+}
+
+test "a board that can't be saved is printed at the end" {
+  scenarios.run(main, autostart: false, () => {
+    app = open_editor()
+    press(app, "", "FINISH")
+    set_disk_fault(:full)
+    app.type_text("{right}q")
+    expect app.wait_for_exit(1s) == 1 and app.stdout().contains(`"title": "Our Race"`)
+  })
+}
+
+test "a file that isn't a board is left alone" {
+  scenarios.run(main, autostart: false, () => {
+    write_file("race/board.json", "shopping list")
+    app = open_editor()
+    expect app.wait_for_exit(1s) == 1 and screen(app).contains("isn't a valid board")
+    expect read_file("race/board.json") == "shopping list"
+  })
 }
 
 test "it says so if there's no terminal" {
-  Terminal.attached = false
-  expect main() == 1 and Log.lines.any(line => line.contains("can't use the terminal"))
+  scenarios.run(main, autostart: false, () => {
+    result = run_command("race")
+    expect result.exit_code == 1 and result.stderr.contains("can't use the terminal")
+  })
 }

@@ -1,0 +1,52 @@
+import ./chains { find_endless }
+import ./samples { Stamps, board_with, generated_game }
+
+test "a board reads back as it was saved" (
+  stamps: Stamps,
+  dice: Dice,
+  ending: Ending,
+  title: Text,
+  note: Text,
+) {
+  played = generated_game(stamps, dice, ending)
+  if find_endless(played) is not none { return }
+  var kept = Board.of(board_with(played.finish(), [], columns: 3).track, played)
+  kept.title = title
+  kept.write_note(1, note)
+  kept.mark_ready() catch :trap(_) {}
+  expect decode(encode(kept).bytes) == kept
+}
+
+fn file_with(steps: Str, spaces: Str) -> Text {
+  `{"title":"T","dice":"two_dice","ending":"exact_roll","is_ready":true,"steps":[`
+    + steps
+    + `],"spaces":[`
+    + spaces
+    + "]}"
+}
+
+test "a file that breaks a rule is refused" {
+  (steps, spaces, reason) = each(
+    ("", "\{}", "at least one step"),
+    (`"up"`, `{},{},{}`, "one more space"),
+    (`"up","down"`, `{},{},{}`, "cross itself"),
+    (`"up"`, `{"event":"miss_turn"},{}`, "Start or Finish"),
+    (`"up"`, `{},{"event":{"back":1}}`, "Start or Finish"),
+    (`"up","up"`, `{},{"event":{"jump":3}},{}`, "off the track"),
+    (`"up","up"`, `{},{"event":{"jump":-1}},{}`, "off the track"),
+    (`"up","up"`, `{},{"event":{"jump":1}},{}`, "forever"),
+    (`"up","up"`, `{},{"event":{"back":0}},{}`, "must be 1 to 9"),
+    (`"up"`, `{},{"color":"red"}`, "isn't known"),
+  )
+  _ = decode(file_with(steps, spaces).bytes) catch damage {
+    expect damage.reason.contains(reason)
+    return
+  }
+
+  panic("it was accepted")
+}
+
+test "a file can't make a board with a trap ready" {
+  expect not decode(file_with(`"up"`, `{},{}`).bytes).is_ready
+  expect decode(file_with(`"up","up"`, `{},{},{}`).bytes).is_ready
+}
