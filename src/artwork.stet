@@ -1,0 +1,143 @@
+// Draws one sheet of the board as an SVG picture, in outlines to color in. Lengths are in
+// millimeters.
+import markup
+import unicode
+import unicode/wrapping
+import ./board { Board }
+import ./game { Event, Game }
+import ./sheets { Layout, Point, Sheet, sheet_height, sheet_width }
+import ./track { Direction }
+import ./words
+
+// The strip around the board's edge, which has the labels and is cut off.
+const border = 6
+
+// What fits on a space. The rule card has the rest of a long note.
+const line_width = 14
+const max_lines = 5
+
+pub fn sheet(shown: Board, layout: Layout, index: Int) -> Html {
+  part = layout.sheets[index]
+  (width, height) = (sheet_width + 2 * border, sheet_height + 2 * border)
+  (left, top) = (part.place.column * sheet_width, part.place.row * sheet_height)
+  outlines = part.spaces.map(number => outline(shown.game, number, layout.centers[number]))
+  jumps = part.jumps.map(((from, to)) => jump(layout.centers[from], layout.centers[to], to > from))
+  captions = part.spaces.map(number => caption(shown.game, number, layout.centers[number]))
+  draft = if shown.is_ready { "" } else { "DRAFT · " }
+  """
+    <svg xmlns="http://www.w3.org/2000/svg" class="sheet" width="{width}mm" height="{height}mm" viewBox="0 0 {width} {height}" font-family="sans-serif" font-size="3.2" text-anchor="middle">
+    <text x="{border}" y="4" text-anchor="start" font-weight="bold">{unicode.truncate(shown.title, 45)}</text>
+    <text x="{width - border}" y="4" text-anchor="end">{draft}Sheet {index + 1} of {layout.sheets.size}</text>
+    {joins(layout, part)}
+    <rect x="{border}" y="{border}" width="{sheet_width}" height="{sheet_height}" fill="none" stroke="gray" stroke-width="0.2" stroke-dasharray="2 2"/>
+    <svg x="{border}" y="{border}" width="{sheet_width}" height="{sheet_height}" viewBox="{left} {top} {sheet_width} {sheet_height}">
+    <g fill="white" stroke="black" stroke-width="0.5" stroke-linejoin="round">{roads(layout, part)}{outlines}{jumps}</g>
+    <g stroke="white" stroke-width="1.2" stroke-linejoin="round" paint-order="stroke">{captions}</g>
+    </svg></svg>
+
+    """
+}
+
+// Says which sheet goes beyond each edge.
+fn joins(layout: Layout, part: Sheet) -> List<Html> {
+  var labels = List<Html>()
+  for side in Direction.all {
+    number = layout.number_at(part.place.toward(side)) else continue
+    x = border + sheet_width / 2 + side.columns * (sheet_width / 2 + 3)
+    y = border + sheet_height / 2 + side.rows * (sheet_height / 2 + 3)
+    labels.push("""
+      <text transform="translate({x} {y}) rotate({side.columns * 90})" y="1">Join to sheet {number}</text>
+      """)
+  }
+
+  labels
+}
+
+// The bits of road that lead to and from this sheet's spaces, each with an arrow.
+fn roads(layout: Layout, part: Sheet) -> List<Html> {
+  road: Html =
+    `<path d="M12 -7H23V7H12Z"/><path d="M16.3 -2.5L19 0L16.3 2.5Z" fill="black" stroke="none"/>`
+  steps = Set.of(part.spaces.flat_map(number => [number - 1, number]))
+  steps.filter_map(
+    from => along(try layout.centers.get(from), try layout.centers.get(from + 1), road)
+  )
+}
+
+// Places a drawing so that its x axis runs from one point toward the other.
+fn along(from: Point, to: Point, drawing: Html) -> Html {
+  degrees = F64(to.y - from.y).atan2(F64(to.x - from.x)).to_degrees()
+  "<g transform='translate({from.x} {from.y}) rotate({degrees.to_fixed(4)})'>{drawing}</g>"
+}
+
+fn outline(played: Game, number: Int, center: Point) -> Html {
+  shape: Html = if played.is_inner(number) {
+    "<rect x='-15' y='-15' width='30' height='30' rx='6'/>{emblem(played.spaces[number].event)}"
+  } else {
+    `<rect x="-15" y="-15" width="30" height="30" rx="2" stroke-width="1.2"/><path d="M8.5 -13L9.8 -9.8L13.2 -9.6L10.6 -7.4L11.4 -4L8.5 -5.8L5.6 -4L6.4 -7.4L3.8 -9.6L7.2 -9.8Z"/>`
+  }
+
+  "<g transform='translate({center.x} {center.y})'>{shape}</g>\n"
+}
+
+// A picture in the space's corner, for children who can't read yet.
+fn emblem(event: Event) -> Html {
+  match event {
+    :nothing | :jump(_) => ""
+    :forward(_) => `<path d="M7 -12H9.6V-9.3H12.3V-6.7H9.6V-4H7V-6.7H4.3V-9.3H7Z"/>`
+    :back(_) => `<path d="M4.3 -9.3H12.3V-6.7H4.3Z"/>`
+    :miss_turn => `<path d="M9 -12.5A4.3 4.3 0 1 0 12.5 -6.5A3.6 3.6 0 0 1 9 -12.5Z"/>`
+    :roll_again => `<rect x="4" y="-12" width="8" height="8" rx="1.5"/><path d="M6 -10h0M8 -8h0M10 -6h0" stroke-width="1.4" stroke-linecap="round"/>`
+  }
+}
+
+// A shortcut is a ladder, and a slide is a wavy chute. Each ends in an arrow.
+fn jump(from: Point, to: Point, is_shortcut: Bool) -> Html {
+  distance = F64(to.x - from.x).hypot(F64(to.y - from.y)).to_int() else panic("a board is finite")
+  (first, last) = (11, distance - 15)
+  body = if is_shortcut { ladder(first, last) } else { chute(first, last) }
+  along(from, to, "{body}<path d='M{last} -5l6 5l-6 5Z'/>\n")
+}
+
+fn ladder(first: Int, last: Int) -> Html {
+  var rungs = ""
+  for x in first + 2..last - 1 by 5 { rungs.add("M{x} -3h1.2v6h-1.2Z") }
+  "<path d='{rungs}M{first} -4H{last}v1.3H{first}ZM{first} 2.7H{last}v1.3H{first}Z'/>"
+}
+
+fn chute(first: Int, last: Int) -> Html {
+  waves = (last - first).ceil_div(22)
+  half = F64(last - first) / F64(2 * waves)
+  wave = "t{(2.0 * half).to_fixed(4)} 0"
+  line = "M{first} 0q{half.to_fixed(4)} {min(last - first, 22) / 3} {(2.0 * half).to_fixed(4)} 0{wave.repeat(waves - 1)}"
+  "<g fill='none' stroke-linecap='round'><path d='{line}' stroke-width='5'/><path d='{line}' stroke='white' stroke-width='4'/></g>"
+}
+
+fn caption(played: Game, number: Int, center: Point) -> Html {
+  var lines = List<Html>()
+  heading = if played.is_inner(number) {
+    words.instruction(played, number) else ""
+  } else {
+    words.space_name(played, number).upper_ascii()
+  }
+
+  for (text, weight) in [(heading, "bold"), (played.spaces[number].note, "normal")] {
+    if text.is_empty() { continue }
+    for line in wrapped(text, max_lines - lines.size) {
+      lines.push(
+        "<text y='{(3.5 * F64(lines.size) - 0.5).to_fixed(1)}' font-weight='{weight}'>{line}</text>"
+      )
+    }
+  }
+
+  "<g transform='translate({center.x} {center.y})'><text class='number' x='-12' y='-6.5' font-size='6.5' font-weight='bold' text-anchor='start'>{number}</text>{lines}</g>\n"
+}
+
+fn wrapped(text: Str, room: Int) -> List<Text> {
+  var lines = wrapping.at_spaces(text, F64(line_width), word => F64(unicode.display_width(word)))
+  if lines.size > room {
+    lines.truncate(room)
+    lines[room - 1].add("…")
+  }
+
+  lines.map(line => unicode.truncate(line, line_width))
+}
