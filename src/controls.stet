@@ -25,6 +25,7 @@ pub data Editor {
   typed: Text = "",  // the note or the name that's being written
   shows_heat: Bool = false,
   is_mouse_down: Bool = false,
+  wants_to_print: Bool = false,
   wants_to_quit: Bool = false,
 }
 
@@ -55,6 +56,7 @@ pub table Command | key: Char | help: Str {
   heat            | 'h'       | "Heat map of landings"
   report          | 'l'       | "How long will it take?"
   ready           | 'y'       | "Mark the board ready"
+  print           | 'p'       | "Make the page to print"
   undo            | 'u'       | "Undo"
   redo            | 'U'       | "Redo"
   show_help       | '?'       | "Show these keys"
@@ -160,6 +162,7 @@ fn Editor.run(edit self, command: Command) {
     }
     :report => @mode = :report
     :ready => @app.mark_ready()
+    :print => @wants_to_print = true
     :undo => @app.undo()
     :redo => @app.redo()
     :show_help => @mode = :help

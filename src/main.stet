@@ -7,8 +7,10 @@ import screen_io { ScreenIo }
 import system
 import terminal
 import extra/term_ui as ui
+import ./app { App }
 import ./board { Board }
 import ./controls { Editor }
+import ./printout { Printout }
 import ./saved
 import ./view
 
@@ -59,6 +61,14 @@ fn autosave(folder: Path, edit state: State) {
   if replace(edit state.has_save_failed, false) { state.editor.app.say("Saved.") }
 }
 
+fn write_printout(folder: Path, edit app: App) {
+  printout = Printout.of(app.board.value)
+  path: Path = "{folder}/print.html"
+  io.save(path, printout.html) catch e { return app.complain("Can't write the page to print: {e}") }
+  sheets = printout.sheet_count.with_noun("sheet", "sheets")
+  app.say("Open {path.display()} in a browser, and print the rule card and {sheets}.")
+}
+
 fn edit_board(folder: Path) -> ui.Ending {
   io.make_folders(folder) catch e { fail Failure { message: "can't make the folder: {e}" } }
 
@@ -79,6 +89,10 @@ fn edit_board(folder: Path) -> ui.Ending {
       ui.Options { uses_alt: false },
       (edit draft, edit provider) => with ui.View = edit provider {
         view.show(edit draft.editor)
+        if replace(edit draft.editor.wants_to_print, false) {
+          write_printout(folder, edit draft.editor.app)
+        }
+
         autosave(folder, edit draft)
       },
     )

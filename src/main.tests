@@ -111,6 +111,16 @@ test "a board that can't be saved is printed at the end" {
   })
 }
 
+test "p writes the page to print, or says why it can't" {
+  scenarios.run(main, autostart: false, () => {
+    app = open_editor()
+    press(app, "p", "Open race/print.html in a browser")
+    expect read_file("race/print.html") is some(page) and page.contains("Sheet 1 of 1")
+    set_disk_fault(:full)
+    press(app, "p", "Can't write the page to print")
+  })
+}
+
 test "a file that isn't a board is left alone" {
   scenarios.run(main, autostart: false, () => {
     write_file("race/board.json", "shopping list")

@@ -123,7 +123,7 @@ test "the mouse draws a track, selects, and drags a slide" {
   _ = sitting.drag([(1, 0), (3, 0), (3, 2), (1, 2), (2, 2)])
   expect sitting.editor.app.board.track.steps() == [:right, :right, :right, :down, :down, :left]
   expect sitting.drag([(2, 0)]).contains("Space 2")
-  expect sitting.drag([(3, 1), (2, 1), (1, 0)]).contains("Slide back to 1")
+  expect sitting.drag([(3, 1), (2, 1), (1, 0)]).contains("Slide to 1")
 }
 
 test "a jump that's dropped on empty paper is canceled" {

@@ -13,7 +13,7 @@ pub fn instruction(played: Game, number: Int) -> Text? {
   match played.spaces[number].event {
     :nothing => none
     :jump(to) if to > number => "Shortcut to {space_name(played, to)}"
-    :jump(to) => "Slide back to {space_name(played, to)}"
+    :jump(to) => "Slide to {space_name(played, to)}"
     :forward(steps) => "Go forward {steps}"
     :back(steps) => "Go back {steps}"
     :miss_turn => "Miss a turn"
