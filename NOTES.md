@@ -14,3 +14,37 @@
 5. The forecast is for the game that the rule card describes.
 6. The printed sheets have every space exactly once, and fit together.
 7. Our board is never lost: not by a refused change, a crash, or a second copy of the program.
+
+## Other rules
+Playing
+- Start is space 0. Start and Finish can have words, but no stamp. Any other space has one stamp at
+  most, and a shortcut or slide counts as one.
+- A piece that's sent to a space obeys that space too. No move goes beyond Start or Finish.
+- "Go forward" and "go back" count spaces, so an insertion can change where they lead.
+- The dice are one die, two dice, or a die of 3, 4 or 8 sides. A roll that would pass Finish either
+  finishes, is wasted, or bounces back. A wasted roll ends the turn, and isn't a landing.
+- The words on a space never affect the forecast.
+
+Editing
+- An endless chain is refused even if no piece could reach it, and whatever change would make it.
+- Inserting a space moves the later ones along the track, which grows beyond Finish. If Finish is
+  boxed in, it grows before Start, and if both are, the insertion is refused.
+- A shortcut to Finish follows Finish as the track is drawn.
+- Any change but a new name makes a ready board a draft again. Undo brings the mark back.
+- Undo reaches back to when the editor was opened.
+
+The forecast
+- A missed turn counts as a turn, and rolling again doesn't.
+- A space is rare with under 0.05 landings a game, and sticky with 2 or more. A trap is a space that
+  a piece can reach and never finish from, and a board with one has no average length.
+- Playing times are for the median game, at 15 seconds a turn. Chances are worked out for the first
+  1,000 turns, and averages for any length.
+
+Files
+- A change is saved within about a quarter of a second. A failed save is shown and tried again, and
+  if it still fails at the end, the board is written to standard output.
+- A damaged board.json is refused and left alone. One that says it's ready, but has a trap, opens as
+  a draft.
+- Only one editor can have a folder open.
+- print.html changes only when `p` is pressed. A long note is cut short on its space, and is whole on
+  the rule card.

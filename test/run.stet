@@ -1,7 +1,6 @@
 // Types into the built program, PROGRAM, on a terminal of its own, and checks what it draws.
-//
-// Keep this to starting, a key or two and quitting. Test whole screens with a ui.Session.
 import exec
+import io
 import net
 import settings
 import tasks
@@ -15,7 +14,9 @@ fn wait_for(terminal: net.Conn, edit screen: tui.Pane, text: Str) {
   }
 }
 
-fn main() {
+// Opens the folder named race, and types each group of keys, waiting after it for the text beside
+// it.
+fn visit(steps: [(Str, Str)]) {
   program = settings.program("PROGRAM") else panic("PROGRAM isn't set")
   options = exec.Start {
     input: :terminal,
@@ -28,12 +29,41 @@ fn main() {
   :started(child) = exec.start("{program} race", options) else panic("it didn't start")
   terminal = Exec.stream(child, :input) else panic("it has no terminal")
   var screen = tui.Pane.new(80, 24, 0)
-  wait_for(terminal, edit screen, "START ›FINISH")
-  terminal.add("\x1b[C".bytes)
-  wait_for(terminal, edit screen, "START › 1    ›FINISH")
+  for (keys, expected) in steps {
+    terminal.add(keys.bytes)
+    wait_for(terminal, edit screen, expected)
+  }
+
   terminal.add("q".bytes)
 
   // Read to the end, since it can't end while the terminal's buffer is full.
   while tasks.limit_waits(10s, () => terminal.next()) is not none {}
   if not exec.wait_for_end(child) is :exited(0) { panic("it didn't end cleanly") }
+}
+
+// A board of 2,000 spaces, in rows of 50. Every third space has a jump, and many are very long.
+fn large_board() -> Text {
+  steps = List.filled_by(1999, at => {
+    if (at + 1) % 50 == 0 { `"down"` } else if at / 50 % 2 == 0 { `"right"` } else { `"left"` }
+  })
+
+  spaces: List<Text> = List.filled_by(2000, at => {
+    if at % 3 == 1 and at < 1999 { `{"event":{"jump":` + "{at * 389 % 666 * 3}}}" } else { "\{}" }
+  })
+
+  `{"title":"Large","dice":"six_sided","ending":"any_roll","is_ready":false,"steps":[`
+    + steps.join(",")
+    + `],"spaces":[`
+    + spaces.join(",")
+    + "]}"
+}
+
+fn main() {
+  visit([("", "START ›FINISH"), ("\x1b[C", "START › 1    ›FINISH"), ("y", "READY")])
+  visit([("", "READY")])
+
+  io.save("race/board.json", large_board())
+  visit([("", "Average"), ("i", "Inserted space 1."), ("y", "READY"), ("p", "the rule card")])
+  numbers = io.read_text("race/print.html").count("class='number'")
+  if numbers != 2001 { panic("{numbers} spaces were printed") }
 }
