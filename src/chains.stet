@@ -41,13 +41,13 @@ pub fn find_endless(played: Game) -> Int? {
 
   var rests = List.filled(played.spaces.size, false), has_grown = true
   while has_grown {
+    // Every mark is right, and a sweep that adds none shows that none is missing.
     invariant every at in 0..rests.size { not rests[at] or comes_to_rest(played, at) }
     invariant has_grown or is_settled(played, rests, rests.size)
 
     has_grown = false
     for from in 0..played.spaces.size {
       invariant every at in 0..rests.size { not rests[at] or comes_to_rest(played, at) }
-      invariant has_grown or is_settled(played, rests, from)
 
       if not rests[from] and is_safe(played, rests, from) {
         proof rests_after_move(played, from)

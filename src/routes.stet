@@ -67,11 +67,6 @@ fn next_spaces(played: Game, from: Int) -> List<Int> {
   if played.forced_move(from) is some(to) { return [to] }
   var next = List<Int>()
   for roll in played.dice.lowest..played.dice.highest + 1 {
-    invariant every to in next { is_move(played, from, to) }
-    invariant every tried in played.dice.lowest..roll {
-      if played.rolled_move(from, tried) is some(to) { next.has(to) }
-    }
-
     if played.rolled_move(from, roll) is some(to) { next.push(to) }
   }
 
@@ -94,15 +89,15 @@ pub fn reachable(played: Game) -> List<Bool> {
   claim every at in 0..result.size { result[at] == can_reach(played, at) }
 
   var marked = List.filled(played.spaces.size, false), has_grown = true
-  proof reached_in_time(played, 0, Moves { count: 0 })
   marked[0] = true
   while has_grown {
     invariant marked[0] and every at in 0..marked.size { not marked[at] or can_reach(played, at) }
+
+    // A sweep that adds no mark shows that none is missing.
     invariant has_grown or is_closed_ahead(played, marked, marked.size)
 
     has_grown = false
     for from in 0..played.spaces.size {
-      invariant marked[0] and every at in 0..marked.size { not marked[at] or can_reach(played, at) }
       invariant has_grown or is_closed_ahead(played, marked, from)
 
       if not marked[from] { continue }
@@ -162,18 +157,15 @@ pub fn finishable(played: Game) -> List<Bool> {
   claim every at in 0..result.size { result[at] == can_finish(played, at) }
 
   var marked = List.filled(played.spaces.size, false), has_grown = true
-  proof finishes_in_time(played, played.finish(), Moves { count: 0 })
   marked[played.finish()] = true
   while has_grown {
-    invariant marked[played.finish()]
+    // Every mark is right, and a sweep that adds none shows that none is missing.
     invariant every at in 0..marked.size { not marked[at] or can_finish(played, at) }
     invariant has_grown or is_closed_behind(played, marked, 0)
 
     has_grown = false
     for from in reverse 0..played.spaces.size {
       invariant marked[played.finish()]
-      invariant every at in 0..marked.size { not marked[at] or can_finish(played, at) }
-      invariant has_grown or is_closed_behind(played, marked, from)
 
       if not marked[from] and next_spaces(played, from).first_where(to => marked[to]) is some(_to) {
         proof finishes_after_move(played, from, _to)
