@@ -41,12 +41,8 @@ pub fn Forecast.of(played: Game) -> Forecast {
 
   // The walk ends at Finish or in a trap.
   goes_on = List.filled_by(size, at => is_reached[at] and finishes[at] and at != played.finish())
-  walk = Walk.new(List.filled_by(size, at => if goes_on[at] {
-    next_landing(played, at)
-  } else {
-    State {}
-  }))
-
+  states = List.filled_by(size, at => if goes_on[at] { next_landing(played, at) } else { State {} })
+  walk = Walk.new(states)
   visits = walk.visits(on_start(played))
   turns_left =
     walk.totals(List.filled_by(size, at => if goes_on[at] { turns_spent(played, at) } else { 0.0 }))
@@ -62,11 +58,10 @@ pub fn Forecast.of(played: Game) -> Forecast {
   }
 
   spaces = List.filled_by(size, at => {
-    // Being put on Start isn't a landing.
     landings: F64? = if is_trap[at] or not is_countable {
       none
     } else if at == 0 {
-      visits[0] - 1.0
+      returns_to_start(states, visits)
     } else {
       visits[at]
     }
@@ -83,6 +78,19 @@ pub fn Forecast.of(played: Game) -> Forecast {
   })
 
   Forecast { length, spaces }
+}
+
+// Being put on Start isn't a landing. Taking 1 from its visits would leave a rounding error in
+// place of 0, so this adds up the ways back to it.
+fn returns_to_start(states: [State], visits: [F64]) -> F64 {
+  var total = 0.0
+  for at, state in states {
+    for link in state.links {
+      if link.to == 0 { total += visits[at] * link.weight }
+    }
+  }
+
+  total
 }
 
 fn standing(is_reached: Bool, is_trap: Bool, landings: F64?) -> Standing {

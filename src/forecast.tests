@@ -1,4 +1,4 @@
-import ./game { Event }
+import ./game { Dice, Event }
 import ./samples { game_with }
 
 fn turns_of(played: Game) -> Turns {
@@ -84,4 +84,8 @@ test "a very long game has an average, though its turns aren't listed" {
 test "a game that's too long for a float says so" {
   forecast = Forecast.of(gauntlet(2100))
   expect forecast.length is :uncountable and forecast.spaces.all(space => space.landings is none)
+}
+
+test "Start has no landings at all unless something leads back to it" {
+  expect Forecast.of(game_with(20, [], each(Dice.all))).spaces[0].landings == 0.0
 }
