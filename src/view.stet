@@ -104,7 +104,7 @@ fn status_lines(editor: Editor) {
     })
   } else if is_selecting {
     ui.label(
-      "d draw  i insert  u undo  h heat map  l how long  y ready  p print  ? keys  q quit",
+      "d draw  i insert  u undo  h heat  l how long  y ready  p print  ? keys  q quit",
       style: Style { color: :cyan },
     )
   } else {

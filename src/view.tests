@@ -32,7 +32,7 @@ test "a new board opens with the pen down" {
   var sitting = Sitting(Board.new())
   expect sitting.press("{right}{right}").contains("START › 1    › 2    ›FINISH")
   expect sitting.press("{down}{up}{left}u{up}").contains("START › 1    › 2    › 3")
-  expect sitting.press("\r{left}{left}").contains("d draw")
+  expect sitting.press("\r{left}{left}").contains("? keys  q quit")
   expect sitting.editor.app.board.game.finish() == 4
 }
 
