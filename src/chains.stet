@@ -1,12 +1,13 @@
 // Finds endless chains of forced moves.
 import ./game { Game }
+import ./rules { sent_to }
 
 // A number of moves with no limit, since `any n: Int` only covers 64 bits.
 pub spec data Moves { count: Int }
 
 // Whether a piece that lands on `from` is left alone after at most this many forced moves.
 pub spec fn rests_within(played: Game, from: Int, moves: Int) -> Bool {
-  played.has(from) and match played.forced_move(from) {
+  0 <= from < played.spaces.size and match sent_to(played.spaces, from) {
     none => true
     some(to) => moves > 0 and rests_within(played, to, moves - 1)
   }

@@ -1,4 +1,5 @@
 // The rules of play: what's on each space, and where a roll or an event takes a piece.
+import ./rules { can_roll, counted_ahead, sent_to }
 
 // One digit, since it's chosen with one key.
 pub type Steps = Int where 1 <= it <= 9
@@ -15,6 +16,12 @@ pub table Dice | lowest: Int | highest: Int | title: Str {
   three_sided  | 1           | 3            | "a 1-2-3 die"
   four_sided   | 1           | 4            | "a 4-sided die"
   eight_sided  | 1           | 8            | "an 8-sided die"
+}
+
+claim every dice: Dice {
+  every roll: Int {
+    (dice.lowest <= roll <= dice.highest) == can_roll(dice, roll)
+  }
 }
 
 // The chance of a roll from `lowest` to `highest`.
@@ -70,6 +77,7 @@ pub fn Game.is_inner(self, number: Int) -> Bool { 0 < number < @finish() }
 pub fn Game.forced_move(self, from: Int) -> Int? {
   require @has(from)
   claim if result is some(to) { @has(to) }
+  claim result == sent_to(@spaces, from)
 
   match @spaces[from].event {
     :jump(to) => to
@@ -83,6 +91,7 @@ pub fn Game.forced_move(self, from: Int) -> Int? {
 pub fn Game.rolled_move(self, from: Int, roll: Int) -> Int? {
   require @has(from), @dice.lowest <= roll <= @dice.highest
   claim if result is some(to) { @has(to) }
+  claim result == counted_ahead(from, roll, @spaces.size - 1, @ending)
 
   excess = from + roll - @finish()
   if excess <= 0 { return from + roll }

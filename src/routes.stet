@@ -1,13 +1,15 @@
 // Works out where a piece can get to, and from where it can still finish.
 import ./chains { Moves }
 import ./game { Game }
+import ./rules { can_roll, counted_ahead, sent_to }
 
 // Whether the next space that a piece lands on after `from` can be `to`.
 pub spec fn is_move(played: Game, from: Int, to: Int) -> Bool {
-  0 <= from < played.finish() and played.has(to) and match played.forced_move(from) {
+  finish = played.spaces.size - 1
+  0 <= from < finish and 0 <= to <= finish and match sent_to(played.spaces, from) {
     some(forced) => to == forced
-    none => any roll in played.dice.lowest..=played.dice.highest {
-      played.rolled_move(from, roll) == to
+    none => any roll: Int {
+      can_roll(played.dice, roll) and counted_ahead(from, roll, finish, played.ending) == to
     }
   }
 }
@@ -20,7 +22,7 @@ pub spec fn is_reached_within(played: Game, to: Int, moves: Int) -> Bool {
 }
 
 pub spec fn finishes_within(played: Game, from: Int, moves: Int) -> Bool {
-  from == played.finish()
+  from == played.spaces.size - 1
     or (moves > 0 and any to in 0..played.spaces.size {
       is_move(played, from, to) and finishes_within(played, to, moves - 1)
     })
