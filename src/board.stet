@@ -1,8 +1,8 @@
 // A whole board, and the only ways to change one. A change that's refused leaves it as it was.
 import ./chains { find_endless, has_no_endless_chain, trace_chain }
-import ./game { Dice, Ending, Event, Game, has_inserted, has_removed }
+import ./game { Dice, Ending, Event, Game, has_inserted, has_removed, has_stamped, has_written }
 import ./routes { find_trap, has_no_trap }
-import ./track { Direction, Track }
+import ./track { Direction, Track, has_extended, has_grown }
 
 pub type Refusal =
   | endless(chain: List<Int>)
@@ -48,10 +48,22 @@ pub fn Board.mark_ready(edit self) {
   @is_ready = true
 }
 
+spec fn keeps_name_and_rules(before: Board, after: Board) -> Bool {
+  after.title == before.title
+    and after.game.dice == before.game.dice
+    and after.game.ending == before.game.ending
+}
+
+// A board stays ready just if it's the same as it was.
+spec fn is_draft_if_changed(before: Board, after: Board) -> Bool {
+  after.is_ready == (before.is_ready and after.track == before.track and after.game == before.game)
+}
+
 // Every change to the track or the game comes through here, and makes it a draft again.
 fn Board.replace(edit self, take track: Track, take game: Game) {
   require track.cells.size == game.spaces.size
-  claim if succeeds { @game == game } else { self == old self }
+  claim if succeeds { @track == track and @game == game } else { self == old self }
+  claim @title == old @title and is_draft_if_changed(old self, self)
 
   if track == @track and game == @game { return }
   self = Board { ..Board.of(track, game), title: @title }
@@ -61,8 +73,11 @@ fn Board.replace(edit self, take track: Track, take game: Game) {
 pub fn Board.extend(edit self, direction: Direction) {
   claim if fails { self == old self }
   claim if succeeds {
-    has_inserted(old @game.spaces, @game.spaces, old @game.finish())
+    has_inserted(old @game.spaces, @game.spaces, old @game.spaces.size - 1)
+      and has_extended(old @track.cells, @track.cells, direction)
   }
+
+  claim keeps_name_and_rules(old self, self) and is_draft_if_changed(old self, self)
 
   var track = @track, game = @game
   if not track.extend(direction) { fail Refusal.crossing }
@@ -75,6 +90,8 @@ pub fn Board.insert(edit self, number: Int) {
   require 0 < number <= @game.finish()
   claim if fails { self == old self }
   claim if succeeds { has_inserted(old @game.spaces, @game.spaces, number) }
+  claim if succeeds { has_grown(old @track.cells, @track.cells) }
+  claim keeps_name_and_rules(old self, self) and is_draft_if_changed(old self, self)
 
   var track = @track, game = @game
   if not track.grow() { fail Refusal.boxed_in }
@@ -86,6 +103,11 @@ pub fn Board.insert(edit self, number: Int) {
 pub fn Board.remove(edit self, number: Int) {
   claim if fails { self == old self }
   claim if succeeds { has_removed(old @game.spaces, @game.spaces, number) }
+  claim if succeeds {
+    @track.cells == (old @track.cells)[..old @track.cells.size - 1]
+  }
+
+  claim keeps_name_and_rules(old self, self) and is_draft_if_changed(old self, self)
 
   if not @game.is_inner(number) { fail Refusal.start_or_finish }
   var track = @track, game = @game
@@ -96,7 +118,10 @@ pub fn Board.remove(edit self, number: Int) {
 
 pub fn Board.stamp(edit self, number: Int, event: Event) {
   require if event is :jump(to) { @game.has(to) }
-  claim if succeeds { @game.spaces[number].event == event } else { self == old self }
+  claim if fails { self == old self }
+  claim if succeeds { has_stamped(old @game.spaces, @game.spaces, number, event) }
+  claim @track == old @track
+  claim keeps_name_and_rules(old self, self) and is_draft_if_changed(old self, self)
 
   if not @game.is_inner(number) { fail Refusal.start_or_finish }
   var game = @game
@@ -106,6 +131,9 @@ pub fn Board.stamp(edit self, number: Int, event: Event) {
 
 pub fn Board.set_rules(edit self, dice: Dice, ending: Ending) {
   claim if fails { self == old self }
+  claim if succeeds { @game.dice == dice and @game.ending == ending }
+  claim @track == old @track and @game.spaces == old @game.spaces
+  claim @title == old @title and is_draft_if_changed(old self, self)
 
   var game = @game
   game.dice = dice
@@ -116,6 +144,9 @@ pub fn Board.set_rules(edit self, dice: Dice, ending: Ending) {
 pub fn Board.write_note(edit self, number: Int, note: Str) {
   require @game.has(number)
   claim if fails { self == old self }
+  claim if succeeds { has_written(old @game.spaces, @game.spaces, number, note) }
+  claim @track == old @track
+  claim keeps_name_and_rules(old self, self) and is_draft_if_changed(old self, self)
 
   var game = @game
   game.write_note(number, note)

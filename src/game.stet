@@ -102,16 +102,30 @@ pub fn Game.rolled_move(self, from: Int, roll: Int) -> Int? {
   }
 }
 
+// Whether `after` is `before` with this event on one space, and nothing else changed.
+pub spec fn has_stamped(before: [Space], after: [Space], number: Int, event: Event) -> Bool {
+  0 < number < before.size - 1
+    and after == before.with_item_at(number, Space { ..before[number], event })
+}
+
 pub fn Game.stamp(edit self, number: Int, event: Event) {
   require @is_inner(number), if event is :jump(to) { @has(to) }
-  claim @spaces.size == old @spaces.size and @spaces[number].event == event
+  claim has_stamped(old @spaces, @spaces, number, event)
 
   @spaces[number].event = event
 }
 
+// Whether `after` is `before` with these words on one space, and nothing else changed.
+pub spec fn has_written(before: [Space], after: [Space], number: Int, note: Str) -> Bool {
+  after.size == before.size and every at, space in after {
+    space.event == before[at].event
+      and space.note == if at == number { note } else { before[at].note }
+  }
+}
+
 pub fn Game.write_note(edit self, number: Int, note: Str) {
   require @has(number)
-  claim @spaces.size == old @spaces.size
+  claim has_written(old @spaces, @spaces, number, note)
 
   @spaces[number].note = note
 }

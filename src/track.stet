@@ -22,6 +22,15 @@ spec fn are_neighbors(a: Cell, b: Cell) -> Bool {
   (a.column - b.column).abs() + (a.row - b.row).abs() == 1
 }
 
+pub spec fn is_step(from: Cell, direction: Direction, to: Cell) -> Bool {
+  match direction {
+    :right => to.column == from.column + 1 and to.row == from.row
+    :down => to.column == from.column and to.row == from.row + 1
+    :left => to.column == from.column - 1 and to.row == from.row
+    :up => to.column == from.column and to.row == from.row - 1
+  }
+}
+
 // A rectangle of cells, which includes both of these corners.
 pub data Bounds { top_left: Cell, bottom_right: Cell }
 
@@ -42,9 +51,23 @@ pub fn Track.new(direction: Direction) -> Track {
 
 pub fn Track.end(self) -> Cell { @cells[@cells.size - 1] }
 
+// Whether `after` is `before` with one more cell, in this direction from its last.
+pub spec fn has_extended(before: [Cell], after: [Cell], direction: Direction) -> Bool {
+  before.size > 0
+    and after.size == before.size + 1
+    and after[..before.size] == before
+    and is_step(before[before.size - 1], direction, after[before.size])
+}
+
+// Whether a step in this direction from the last of these cells runs into one of them.
+pub spec fn would_cross(cells: [Cell], direction: Direction) -> Bool {
+  cells.size > 0 and any cell in cells { is_step(cells[cells.size - 1], direction, cell) }
+}
+
 // Adds a cell at the end, or returns false if the track is already there.
 pub fn Track.extend(edit self, direction: Direction) -> Bool {
-  claim @cells.size == old @cells.size + if result { 1 } else { 0 }
+  claim result == not would_cross(old @cells, direction)
+  claim if result { has_extended(old @cells, @cells, direction) } else { self == old self }
 
   next = @end().toward(direction)
   if @cells.has(next) { return false }
@@ -52,10 +75,29 @@ pub fn Track.extend(edit self, direction: Direction) -> Bool {
   true
 }
 
+// Whether the track is on all four sides of this space.
+pub spec fn is_boxed_in(cells: [Cell], number: Int) -> Bool {
+  0 <= number < cells.size and every side: Direction {
+    any cell in cells { is_step(cells[number], side, cell) }
+  }
+}
+
+pub spec fn has_room(cells: [Cell]) -> Bool {
+  not is_boxed_in(cells, cells.size - 1) or not is_boxed_in(cells, 0)
+}
+
+// Whether `after` is `before` with one more cell, which is the last unless Finish was boxed in.
+pub spec fn has_grown(before: [Cell], after: [Cell]) -> Bool {
+  after.size == before.size + 1
+    and before
+      == if is_boxed_in(before, before.size - 1) { after[1..] } else { after[..before.size] }
+}
+
 // Adds a cell beyond Finish, or before Start if Finish is boxed in, as in the middle of a spiral.
 // Returns false if both are.
 pub fn Track.grow(edit self) -> Bool {
-  claim @cells.size == old @cells.size + if result { 1 } else { 0 }
+  claim result == has_room(old @cells)
+  claim if result { has_grown(old @cells, @cells) } else { self == old self }
 
   if @way_out(@end(), @cells[@cells.size - 2]) is some(direction) { return @extend(direction) }
   direction = @way_out(@cells[0], @cells[1]) else return false
@@ -73,7 +115,7 @@ fn Track.way_out(self, end: Cell, behind: Cell) -> Direction? {
 
 pub fn Track.shorten(edit self) {
   require @cells.size > 2
-  claim @cells.size == old @cells.size - 1
+  claim @cells == (old @cells)[..old @cells.size - 1]
 
   _ = @cells.pop()
 }
