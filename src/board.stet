@@ -1,8 +1,12 @@
 // A whole board, and the only ways to change one. A change that's refused leaves it as it was.
-import ./chains { find_endless, has_no_endless_chain, trace_chain }
-import ./game { Dice, Ending, Event, Game, has_inserted, has_removed, has_stamped, has_written }
-import ./routes { find_trap, has_no_trap }
-import ./track { Direction, Track, has_extended, has_grown }
+import ./chains {
+  drawing_adds_no_chain, find_endless, has_no_endless_chain, notes_add_no_chain, trace_chain,
+}
+import ./game {
+  Dice, Ending, Event, Game, Space, has_inserted, has_removed, has_stamped, has_written,
+}
+import ./routes { can_finish, can_reach, find_trap, has_no_trap }
+import ./track { Direction, Track, has_extended, has_grown, has_room, would_cross }
 
 pub type Refusal =
   | endless(chain: List<Int>)
@@ -20,7 +24,7 @@ pub type Board {
   // Every space has its own place on the track.
   claim @track.cells.size == @game.spaces.size
   // A piece is never pushed around forever.
-  claim has_no_endless_chain(@game)
+  claim has_no_endless_chain(@game.spaces)
   // A ready board can be finished from wherever a piece can get to.
   claim if @is_ready { has_no_trap(@game) }
 
@@ -31,7 +35,7 @@ pub fn Board.new() -> Board {
 // A draft with this track and game.
 pub fn Board.of(take track: Track, take game: Game) -> Board {
   require track.cells.size == game.spaces.size
-  claim succeeds == has_no_endless_chain(game)
+  claim if has_no_endless_chain(game.spaces) { succeeds } else { fails :endless(_) }
   claim if succeeds {
     result.track == track and result.game == game and not result.is_ready
   }
@@ -42,6 +46,10 @@ pub fn Board.of(take track: Track, take game: Game) -> Board {
 
 pub fn Board.mark_ready(edit self) {
   claim succeeds == has_no_trap(@game)
+  claim if fails refusal {
+    refusal is :trap(number) and can_reach(@game, number) and not can_finish(@game, number)
+  }
+
   claim if succeeds { self == Board { ..old self, is_ready: true } } else { self == old self }
 
   if find_trap(@game) is some(number) { fail Refusal.trap(number) }
@@ -62,6 +70,7 @@ spec fn is_draft_if_changed(before: Board, after: Board) -> Bool {
 // Every change to the track or the game comes through here, and makes it a draft again.
 fn Board.replace(edit self, take track: Track, take game: Game) {
   require track.cells.size == game.spaces.size
+  claim if has_no_endless_chain(game.spaces) { succeeds } else { fails :endless(_) }
   claim if succeeds { @track == track and @game == game } else { self == old self }
   claim @title == old @title and is_draft_if_changed(old self, self)
 
@@ -71,6 +80,7 @@ fn Board.replace(edit self, take track: Track, take game: Game) {
 
 // Moves Finish on by one cell, and leaves a blank space where it was.
 pub fn Board.extend(edit self, direction: Direction) {
+  claim if would_cross(old @track.cells, direction) { fails :crossing } else { succeeds }
   claim if fails { self == old self }
   claim if succeeds {
     has_inserted(old @game.spaces, @game.spaces, old @game.spaces.size - 1)
@@ -82,12 +92,21 @@ pub fn Board.extend(edit self, direction: Direction) {
   var track = @track, game = @game
   if not track.extend(direction) { fail Refusal.crossing }
   game.insert(game.finish())
+  proof drawing_adds_no_chain(@game.spaces, game.spaces)
   @replace(track, game)
 }
 
 // Inserts a blank space, which takes this number. The later spaces move along the track.
 pub fn Board.insert(edit self, number: Int) {
   require 0 < number <= @game.finish()
+  claim if not has_room(old @track.cells) {
+    fails :boxed_in
+  } else if fails {
+    fails :endless(_) and any after: List<Space> {
+      has_inserted(old @game.spaces, after, number) and not has_no_endless_chain(after)
+    }
+  }
+
   claim if fails { self == old self }
   claim if succeeds { has_inserted(old @game.spaces, @game.spaces, number) }
   claim if succeeds { has_grown(old @track.cells, @track.cells) }
@@ -101,6 +120,14 @@ pub fn Board.insert(edit self, number: Int) {
 
 // Removes a space. The later spaces move back along the track.
 pub fn Board.remove(edit self, number: Int) {
+  claim if not 0 < number < old @game.spaces.size - 1 {
+    fails :start_or_finish
+  } else if fails {
+    fails :endless(_) and any after: List<Space> {
+      has_removed(old @game.spaces, after, number) and not has_no_endless_chain(after)
+    }
+  }
+
   claim if fails { self == old self }
   claim if succeeds { has_removed(old @game.spaces, @game.spaces, number) }
   claim if succeeds {
@@ -118,6 +145,14 @@ pub fn Board.remove(edit self, number: Int) {
 
 pub fn Board.stamp(edit self, number: Int, event: Event) {
   require if event is :jump(to) { @game.has(to) }
+  claim if not 0 < number < old @game.spaces.size - 1 {
+    fails :start_or_finish
+  } else if fails {
+    fails :endless(_) and any after: List<Space> {
+      has_stamped(old @game.spaces, after, number, event) and not has_no_endless_chain(after)
+    }
+  }
+
   claim if fails { self == old self }
   claim if succeeds { has_stamped(old @game.spaces, @game.spaces, number, event) }
   claim @track == old @track
@@ -130,8 +165,7 @@ pub fn Board.stamp(edit self, number: Int, event: Event) {
 }
 
 pub fn Board.set_rules(edit self, dice: Dice, ending: Ending) {
-  claim if fails { self == old self }
-  claim if succeeds { @game.dice == dice and @game.ending == ending }
+  claim succeeds and @game.dice == dice and @game.ending == ending
   claim @track == old @track and @game.spaces == old @game.spaces
   claim @title == old @title and is_draft_if_changed(old self, self)
 
@@ -143,12 +177,12 @@ pub fn Board.set_rules(edit self, dice: Dice, ending: Ending) {
 
 pub fn Board.write_note(edit self, number: Int, note: Str) {
   require @game.has(number)
-  claim if fails { self == old self }
-  claim if succeeds { has_written(old @game.spaces, @game.spaces, number, note) }
+  claim succeeds and has_written(old @game.spaces, @game.spaces, number, note)
   claim @track == old @track
   claim keeps_name_and_rules(old self, self) and is_draft_if_changed(old self, self)
 
   var game = @game
   game.write_note(number, note)
+  proof notes_add_no_chain(@game.spaces, game.spaces)
   @replace(@track, game)
 }
