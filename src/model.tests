@@ -75,7 +75,7 @@ fn is_endless(played: Game, from: Int) -> Bool {
 }
 
 // The chance of finishing on each of the first turns.
-fn finishes_on(played: Game, turns: Int) -> List<F64> {
+pub fn finishes_on(played: Game, turns: Int) -> List<F64> {
   size = played.spaces.size
   var due = List.filled(turns + 3, List.filled(size, 0.0)), finishes = List.filled(turns + 1, 0.0)
   due[1][0] = 1.0

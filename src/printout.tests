@@ -1,4 +1,8 @@
-import ./samples { board_with }
+import ./chains { find_endless }
+import ./game { Event, Space, Steps }
+import ./model { finishes_on }
+import ./page { Element, printed }
+import ./samples { Stamps, board_with, game_with, generated_game }
 
 test "the rule card has the board's own rules, and every special space" {
   var shown = board_with(47, [(3, :jump(47)), (9, :miss_turn), (20, :jump(0))])
@@ -27,4 +31,120 @@ test "a draft with a trap says so on its card" {
   shown.set_rules(:two_dice, :exact_roll)
   html = Printout.of(shown).html
   expect html.contains("been marked ready") and html.contains("may never end")
+}
+
+// The game that a family would play if all they had was this card and a track of this length.
+fn game_on_card(card: Element, finish: Int) -> Game {
+  [begin, roll, obey, win] = card.only("ol").all("li").map(rule => rule.text)[..] else {
+    panic("the card has other rules")
+  }
+
+  expect begin == "Everyone begins on Start. Pieces may share a space."
+  expect obey
+    == "Do what the space that you land on says. If it sends you to another, do what that one says too. No move goes beyond Start or Finish."
+
+  var played = game_with(finish, [], dice_in(roll), ending_in(win))
+  for item in card.all("ul").flat_map(list => list.all("li")) {
+    (name, note) = (item.only("b").text, item.only("i").text)
+    number = number_of(name.trim_suffix(":"), finish)
+    instruction = item.text.trim_prefix("{name} ").trim_suffix(note)
+    expect played.spaces[number] == Space {}  // No space is listed twice.
+    played.write_note(number, note)
+    if instruction.is_empty() { continue }
+    played.stamp(number, event_in(instruction.trim_suffix(". "), number, finish))
+  }
+
+  played
+}
+
+fn dice_in(rule: Str) -> Dice {
+  match rule.trim_prefix("On your turn, ").trim_suffix(" and move that many spaces.") {
+    "roll one die" => :six_sided
+    "roll two dice, add them up," => :two_dice
+    "roll a 1-2-3 die (on an ordinary die, 4 counts as 1, 5 as 2, and 6 as 3)" => :three_sided
+    "roll a 4-sided die" => :four_sided
+    "roll an 8-sided die" => :eight_sided
+    else => panic("what's rolled? {rule}")
+  }
+}
+
+fn ending_in(rule: Str) -> Ending {
+  match rule.trim_prefix("The first to land on Finish wins. ") {
+    "You don't need an exact roll." => :any_roll
+    "You need an exact roll. If yours is too high, stay where you are, and your turn is over." =>
+      :exact_roll
+    "If your roll is too high, count up to Finish and then backward." => :bounce_back
+    else => panic("how does it end? {rule}")
+  }
+}
+
+fn event_in(instruction: Str, from: Int, finish: Int) -> Event {
+  match instruction.words().list()[..] {
+    ["Shortcut", "to", to] if number_of(to, finish) > from => :jump(number_of(to, finish))
+    ["Slide", "to", to] if number_of(to, finish) < from => :jump(number_of(to, finish))
+    ["Go", "forward", count] if count.to_int() is some(steps) => :forward(steps)
+    ["Go", "back", count] if count.to_int() is some(steps) => :back(steps)
+    ["Miss", "a", "turn"] => :miss_turn
+    ["Roll", "again"] => :roll_again
+    else => panic("what happens on {from}? {instruction}")
+  }
+}
+
+fn number_of(name: Str, finish: Int) -> Int {
+  match name {
+    "Start" => 0
+    "Finish" => finish
+    else => name.to_int() else panic("which space is {name}?")
+  }
+}
+
+test "the card describes the board's game, whatever its stamps" (
+  stamps: Stamps,
+  dice: Dice,
+  ending: Ending,
+  noted: u8,
+) {
+  played = generated_game(stamps, dice, ending)
+  if find_endless(played) is not none { return }  // A board never holds such a game.
+  var shown = Board.of(board_with(played.finish(), []).track, played)
+  shown.write_note(Int(noted) % played.spaces.size, "Roar & <hop>")
+  expect game_on_card(printed(shown).only("section"), played.finish()) == shown.game
+}
+
+// The fewest turns in which one of the players has this chance to finish.
+fn turns_for(finishes: [F64], chance: F64, players: Int) -> Int {
+  turns = List.filled_by(finishes.size, turn => turn)
+  turns.find_where(turn => 1.0 - (1.0 - finishes[..turn + 1].sum()).powi(players) >= chance)
+    else panic("the model didn't play long enough")
+}
+
+test "the card's forecast is the model's, for the game that's read from the card" {
+  // Two dice couldn't finish exactly from space 18, so it has a stamp.
+  var shown = board_with(19, [
+    (2, :jump(11)),
+    (4, :miss_turn),
+    (7, :roll_again),
+    (9, :forward(4)),
+    (15, :jump(3)),
+    (18, :back(2)),
+  ])
+  shown.set_rules(each(Dice.all), each(Ending.all))
+  card = printed(shown).only("section")
+  played = game_on_card(card, 19)
+  expect played == shown.game
+
+  finishes = finishes_on(played, 1000)
+  expect finishes.sum() > 1.0 - 1e-9
+  average = List.filled_by(finishes.size, turn => F64(turn) * finishes[turn]).sum()
+  (half, most) = (turns_for(finishes, 0.5, 1), turns_for(finishes, 0.9, 1))
+  times = [2, 3, 4].map(players => {
+    seconds = turns_for(finishes, 0.5, players) * players * 15
+    "{players} players: {seconds.ceil_div(60)} min"
+  })
+
+  paragraphs = card.all("p").map(paragraph => paragraph.text)
+  expect paragraphs.has(
+    "A lone piece needs {average.to_fixed(1)} turns on average. Half of its games are over within {half} turns, and 9 in 10 within {most} turns."
+  )
+  expect paragraphs.has("A typical game, at 15 seconds a turn, for {times.join(", ")}.")
 }

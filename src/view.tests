@@ -2,6 +2,7 @@
 import extra/tui { MouseAction, MouseEvent }
 import ./board { Board }
 import ./forecast { Forecast }
+import ./game { Dice, Ending }
 import ./samples { board_with }
 import ./track { Cell }
 
@@ -151,5 +152,28 @@ test "no keys, clicks or screen sizes break the editor" (actions: List<Action>) 
     shown = sitting.editor.app
     expect shown.board.game.has(shown.selected)
     expect shown.forecast.value == Forecast.of(shown.board.game)
+  }
+}
+
+test "the title line names the dice and the ending that are in use" {
+  var sitting = Sitting(board_with(9, []))
+  for (dice, name) in [
+    (Dice.two_dice, "two dice"),
+    (:three_sided, "a 1-2-3 die"),
+    (:four_sided, "a 4-sided die"),
+    (:eight_sided, "an 8-sided die"),
+    (:six_sided, "one die"),
+  ] {
+    expect sitting.press("o").contains(" {name} (o), any roll finishes (e)")
+    expect sitting.editor.app.board.game.dice == dice
+  }
+
+  for (ending, name) in [
+    (Ending.exact_roll, "exact roll finishes"),
+    (:bounce_back, "bounce off Finish"),
+    (:any_roll, "any roll finishes"),
+  ] {
+    expect sitting.press("e").contains(" one die (o), {name} (e)")
+    expect sitting.editor.app.board.game.ending == ending
   }
 }
