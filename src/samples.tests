@@ -1,7 +1,7 @@
 // Games and boards for the other tests.
 import ./board { Board }
 import ./game { Dice, Ending, Event, Game, Steps }
-import ./track { Track }
+import ./track { Direction, Track }
 
 pub fn game_with(
   finish: Int,
@@ -36,15 +36,40 @@ pub type Stamps = List<Stamp> where it.size <= 24
 
 pub fn generated_game(stamps: Stamps, dice: Dice, ending: Ending) -> Game {
   var made = game_with(stamps.size + 1, [], dice, ending)
-  for index, stamp in stamps {
-    made.stamp(index + 1, match stamp {
-      :blank => :nothing
-      :jump(to) => :jump(Int(to) % made.spaces.size)
-      :forward(steps) => :forward(steps)
-      :back(steps) => :back(steps)
-      :miss_turn => :miss_turn
-      :roll_again => :roll_again
-    })
+  for index, stamp in stamps { made.stamp(index + 1, event_for(stamp, made)) }
+  made
+}
+
+fn event_for(stamp: Stamp, played: Game) -> Event {
+  match stamp {
+    :blank => :nothing
+    :jump(to) => :jump(Int(to) % played.spaces.size)
+    :forward(steps) => :forward(steps)
+    :back(steps) => :back(steps)
+    :miss_turn => :miss_turn
+    :roll_again => :roll_again
+  }
+}
+
+// A board that's drawn in straight strokes, each of which stops short if the track is in its way.
+pub fn drawn(strokes: [(Direction, u8)]) -> Board {
+  var made = Board.new()
+  for (direction, length) in strokes {
+    for _ in 0..length % 16 {
+      made.extend(direction) catch _ { break }
+    }
+  }
+
+  made
+}
+
+pub type Strokes = List<(Direction, u8)> where it.size <= 16
+
+// A drawn board, with those of the stamps that it accepts.
+pub fn generated_board(strokes: Strokes, stamps: [(u8, Stamp)]) -> Board {
+  var made = drawn(strokes)
+  for (number, stamp) in stamps {
+    made.stamp(Int(number) % made.game.spaces.size, event_for(stamp, made.game)) catch _ {}
   }
 
   made

@@ -1,16 +1,5 @@
-import ./samples { board_with }
+import ./samples { board_with, drawn }
 import ./track { Direction }
-
-fn drawn(strokes: [(Direction, u8)]) -> Board {
-  var made = Board.new()
-  for (direction, length) in strokes {
-    for _ in 0..length % 16 {
-      made.extend(direction) catch _ { break }
-    }
-  }
-
-  made
-}
 
 fn places(layout: Layout) -> List<(Int, Int)> {
   layout.sheets.map(sheet => (sheet.place.column, sheet.place.row))

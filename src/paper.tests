@@ -1,0 +1,138 @@
+// Puts a printout together as a family would: it cuts each sheet along its dashed line, and lays
+// it where the rule card shows. It sees only the page, and nothing of how that was laid out.
+// Lengths are in millimeters, and positions are on the table.
+import vectors { Vec2 }
+import ./board { Board }
+import ./page { Element, printed }
+
+pub type Spot = Vec2<F64>
+
+pub data Area { corner: Spot, size: Spot }
+
+pub fn Area.center(self) -> Spot { @corner + @size.scale(0.5) }
+
+pub fn Area.has(self, spot: Spot) -> Bool {
+  0.0 <= spot.x - @corner.x <= @size.x and 0.0 <= spot.y - @corner.y <= @size.y
+}
+
+pub data PrintedSpace { number: Int, outline: Area, words: Text }
+
+// `labels` has the words around the edge, which are cut off.
+pub data Paper { area: Area, labels: List<(Spot, Text)> = [], spaces: List<PrintedSpace> = [] }
+
+// The sheets, in the order of their numbers.
+pub fn laid_out(shown: Board) -> List<Paper> {
+  body = printed(shown).only("body")
+  pictures = body.children.filter(child => child.tag.get("class") == "sheet")
+  places = places_on_card(body.only("section"))
+  expect places.size == pictures.size
+  List.filled_by(pictures.size, index => cut_out(pictures[index], places[index]))
+}
+
+// The column and row of each sheet, in the card's diagram.
+fn places_on_card(card: Element) -> List<Spot> {
+  if card.text.contains("The board is one sheet.") { return [spot(0.0, 0.0)] }
+  diagram = card.only("svg")
+  boxes = diagram.all("rect").map(box => area_of(box))
+  expect card.text.contains("Lay out the {boxes.size} sheets")
+  expect boxes.all(
+    box => view_of(diagram).has(box.corner) and view_of(diagram).has(box.corner + box.size)
+  )
+  List.filled_by(boxes.size, index => {
+    label = diagram.all("text").first_where(text => text.text == "{index + 1}")
+      else panic("sheet {index + 1} isn't in the diagram")
+    box = boxes.first_where(box => box.has(position_of(label))) else panic("it's not in a box")
+    (box.corner - boxes[0].corner).over(box.size)
+  })
+}
+
+fn cut_out(picture: Element, place: Spot) -> Paper {
+  // A unit is a millimeter, and the sheet fits both A4 and Letter within its margins.
+  page = view_of(picture)
+  expect picture.tag.get("width") == "{page.size.x}mm" and page.size.x <= 279.4 - 16.0
+  expect picture.tag.get("height") == "{page.size.y}mm" and page.size.y <= 210.0 - 16.0
+
+  // The drawing fills the dashed line exactly, at its true size.
+  [dashed] = picture.children.filter(child => child.tag.name == "rect")[..] else {
+    panic("there's no line to cut along")
+  }
+
+  (cut, drawing) = (area_of(dashed), picture.only("svg"))
+  expect page.has(cut.corner) and page.has(cut.corner + cut.size)
+  expect area_of(drawing) == cut and view_of(drawing).size == cut.size
+
+  var paper = Paper { area: Area { corner: place.times(cut.size), size: cut.size } }
+  for label in picture.children.filter(child => child.tag.name == "text") {
+    on_page = Frame {}.within(label).place(position_of(label))
+    expect page.has(on_page) and not cut.has(on_page)
+    paper.labels.push((paper.area.corner + on_page - cut.corner, label.text))
+  }
+
+  frame = Frame { origin: paper.area.corner - view_of(drawing).corner }
+  [shapes, captions] = drawing.children[..] else panic("the drawing has other layers")
+  var outlines = List<Area>()
+  for shape in shapes.children {
+    box = area_of(shape.all("rect").first() else continue)
+    outlines.push(Area { ..box, corner: frame.within(shape).place(box.corner) })
+  }
+
+  expect outlines.size == captions.children.size
+  for caption in captions.children {
+    lines = caption.all("text")
+    outline = outlines.first_where(outline => {
+      lines.all(line => outline.has(frame.within(caption).place(position_of(line))))
+    }) else panic("{caption.text} isn't inside an outline")
+
+    paper.spaces.push(PrintedSpace {
+      number: lines[0].text.to_int() else panic("a space has no number"),
+      outline,
+      words: lines[1..].map(line => line.text).join(" "),
+    })
+  }
+
+  paper
+}
+
+// Where an element's own coordinates are on the table.
+data Frame { origin: Spot = spot(0.0, 0.0), angle: F64 = 0.0 }
+
+fn Frame.place(self, point: Spot) -> Spot {
+  @origin + point.rotate(spot(@angle.cos(), @angle.sin()))
+}
+
+fn Frame.within(self, element: Element) -> Frame {
+  var frame = self
+  for step in (element.tag.get("transform") else "").split(')') {
+    (name, some(arguments)) = step.trim().cut('(') else continue
+    match (name, numbers_in(arguments)[..]) {
+      ("translate", [x, y]) => frame.origin = frame.place(spot(x, y))
+      ("rotate", [degrees]) => frame.angle += degrees.to_radians()
+      else => panic("what's {step}?")
+    }
+  }
+
+  frame
+}
+
+pub fn spot(x: F64, y: F64) -> Spot { Vec2 { x, y } }
+
+fn numbers_in(text: Str) -> List<F64> {
+  text.words().map(word => word.to_float() else panic("{word} isn't a number"))
+}
+
+fn length_of(element: Element, name: Str) -> F64 { numbers_in(element.tag.get(name) else "0")[0] }
+
+fn position_of(element: Element) -> Spot { spot(length_of(element, "x"), length_of(element, "y")) }
+
+fn area_of(element: Element) -> Area {
+  size = spot(length_of(element, "width"), length_of(element, "height"))
+  Area { corner: position_of(element), size }
+}
+
+fn view_of(picture: Element) -> Area {
+  [x, y, width, height] = numbers_in(picture.tag.get("viewbox") else "")[..] else {
+    panic("a picture has no view box")
+  }
+
+  Area { corner: spot(x, y), size: spot(width, height) }
+}
