@@ -1,13 +1,15 @@
 // Checks a printout, once it's been cut out and laid on the table, against its board.
 import ./board { Board }
-import ./paper { Paper, PrintedSpace, laid_out, spot }
-import ./samples { Stamp, Strokes, board_with, generated_board }
+import ./game { Event }
+import ./paper { Area, Connector, Kind, Paper, PrintedSpace, Spot, laid_out, spot }
+import ./samples { Stamp, Strokes, board_with, drawn, generated_board }
 import ./track { Direction }
 
 fn expect_to_fit(shown: Board) {
   papers = laid_out(shown)
   expect_spaces(shown, papers)
   expect_labels(papers)
+  expect_connectors(shown, papers)
 }
 
 fn spaces_on(papers: [Paper]) -> List<PrintedSpace> {
@@ -68,6 +70,49 @@ fn expect_labels(papers: [Paper]) {
   }
 }
 
+// What a road, a ladder or a slide joins, in the direction of its arrow.
+data Link { kind: Kind, from: Int, to: Int }
+
+fn links_of(shown: Board) -> Set<Link> {
+  var links = Set<Link>()
+  for from, space in shown.game.spaces {
+    if from > 0 { links.add(Link { kind: :road, from: from - 1, to: from }) }
+    if space.event is :jump(to) {
+      links.add(Link { kind: if to > from { :ladder } else { :slide }, from, to })
+    }
+  }
+
+  links
+}
+
+fn space_under(spaces: [PrintedSpace], end: Spot) -> Int {
+  spaces.find_where(space => space.outline.has(end)) else panic("something ends between spaces")
+}
+
+// The printed links are the board's, and each is on every sheet that its ink would reach.
+fn expect_connectors(shown: Board, papers: [Paper]) {
+  spaces = spaces_on(papers)
+  var drawings = Map<Link, Connector>(), sheets = Map<Link, List<Area>>()
+  for paper in papers {
+    for drawing in paper.connectors {
+      link = Link {
+        kind: drawing.kind,
+        from: space_under(spaces, drawing.tail),
+        to: space_under(spaces, drawing.head),
+      }
+
+      first = drawings.get_or_insert(link, drawing)
+      expect (first.tail - drawing.tail).length() + (first.head - drawing.head).length() < 0.01
+      sheets.get_or_insert(link, []).push(paper.area)
+    }
+  }
+
+  expect Set.of(drawings.keys()) == links_of(shown)
+  for link, areas in sheets {
+    expect drawings[link].ink.first_where(dot => not areas.any(area => area.has(dot))) is none
+  }
+}
+
 test "the sheets make the board, whatever its shape and stamps" (
   strokes: Strokes,
   stamps: List<(u8, Stamp)>,
@@ -79,5 +124,20 @@ test "the sheets make the board when it just fits, or just doesn't" {
   (columns, rows) = (each(6, 7, 8, 14, 15), each(4, 5, 6, 11))
   var shown = board_with(columns * rows - 1, [(2, :miss_turn)], columns)
   for number in [0, 1, 2, columns * rows - 1] { shown.write_note(number, "Hop {number} times") }
+  expect_to_fit(shown)
+}
+
+// Many of these pass close to the corner where four sheets meet.
+test "a jump between any even space and any odd one is whole across four sheets" {
+  (parity, distance) = (each(0, 1), 2 * each(0..24) + 1)
+  origins = List.filled_by(46, at => at + 1).filter(from => from % 2 == parity)
+  expect_to_fit(board_with(47, origins.map(from => (from, Event.jump((from + distance) % 48)))))
+}
+
+test "a jump is whole where it crosses sheets that have no spaces" {
+  var shown = drawn([(:right, 15), (:right, 4), (:down, 14)])
+  shown.stamp(1, :jump(34))
+  shown.stamp(33, :jump(0))
+  expect laid_out(shown).any(paper => paper.spaces.is_empty())
   expect_to_fit(shown)
 }

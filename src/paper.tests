@@ -17,8 +17,18 @@ pub fn Area.has(self, spot: Spot) -> Bool {
 
 pub data PrintedSpace { number: Int, outline: Area, words: Text }
 
+pub type Kind = road | ladder | slide
+
+// A drawing with an arrow, which points from `tail` to `head`. `ink` has points all over it.
+pub data Connector { kind: Kind, tail: Spot, head: Spot, ink: List<Spot> }
+
 // `labels` has the words around the edge, which are cut off.
-pub data Paper { area: Area, labels: List<(Spot, Text)> = [], spaces: List<PrintedSpace> = [] }
+pub data Paper {
+  area: Area,
+  labels: List<(Spot, Text)> = [],
+  spaces: List<PrintedSpace> = [],
+  connectors: List<Connector> = [],
+}
 
 // The sheets, in the order of their numbers.
 pub fn laid_out(shown: Board) -> List<Paper> {
@@ -72,8 +82,13 @@ fn cut_out(picture: Element, place: Spot) -> Paper {
   [shapes, captions] = drawing.children[..] else panic("the drawing has other layers")
   var outlines = List<Area>()
   for shape in shapes.children {
-    box = area_of(shape.all("rect").first() else continue)
-    outlines.push(Area { ..box, corner: frame.within(shape).place(box.corner) })
+    if shape.all("rect").first() is some(rectangle) {
+      box = area_of(rectangle)
+      outlines.push(Area { ..box, corner: frame.within(shape).place(box.corner) })
+      expect paper.connectors.all(under => under.kind is :road)  // Its white would hide a jump.
+    } else {
+      paper.connectors.push(connector(shape, frame.within(shape)))
+    }
   }
 
   expect outlines.size == captions.children.size
@@ -91,6 +106,92 @@ fn cut_out(picture: Element, place: Spot) -> Paper {
   }
 
   paper
+}
+
+fn connector(shape: Element, frame: Frame) -> Connector {
+  paths = shape.all("path")
+  (body, arrow) = (paths[0], paths[paths.size - 1])
+  commands = commands_in(body)
+  kind: Kind = if commands.any(((letter, _)) => letter == 'q') {
+    :slide
+  } else if commands.count(((letter, _)) => letter == 'M') > 2 {
+    :ladder  // two rails, and some rungs
+  } else {
+    :road
+  }
+
+  // The arrow's tip is the corner that's as far from one of the others as from the other.
+  corners = traced(arrow, F64.infinity()).map(point => frame.place(point))[..3]
+  [tip] = corners.filter(corner => {
+    sides = corners.map(other => (other - corner).length()).sorted_by(length => length)
+    sides[2] - sides[1] < 1e-6
+  })[..] else panic("the arrow has no tip")
+
+  middle = (corners[0] + corners[1] + corners[2]).scale(1.0 / 3.0)
+  ahead = (tip - middle).normalize_or_zero()
+
+  // It begins and ends on the arrow's line, and its body reaches the arrow.
+  reach = traced(body, F64.infinity())
+    .map(point => (frame.place(point) - tip).dot(ahead))
+    .sorted_by(at => at)
+  (first, last) = (reach[0], reach[reach.size - 1])
+  expect corners.any(corner => last >= (corner - tip).dot(ahead) - 0.1)
+
+  var ink = List<Spot>()
+  for path in paths {
+    spread = max(length_of(path, "stroke-width"), 0.5) / 2.0
+    for point in traced(path, 4.0) {
+      for side in [-spread, spread] { ink.push(frame.place(point + spot(0.0, side))) }
+    }
+  }
+
+  Connector { kind, tail: tip + ahead.scale(first), head: tip + ahead.scale(max(last, 0.0)), ink }
+}
+
+fn commands_in(path: Element) -> List<(u8, List<F64>)> {
+  var commands = List<(u8, Text)>()
+  for byte in (path.tag.get("d") else "").bytes {
+    if byte.is_letter() {
+      commands.push((byte, ""))
+    } else {
+      commands[commands.size - 1].1.push(byte)
+    }
+  }
+
+  commands.map(((letter, text)) => (letter, numbers_in(text.replace("-", " -"))))
+}
+
+// Points along a path, about this far apart, which include the end of each line and curve.
+fn traced(path: Element, spacing: F64) -> List<Spot> {
+  var points = List<Spot>(), at = spot(0.0, 0.0), start = at, pull = at
+  for (letter, numbers) in commands_in(path) {
+    (control, to) = match (letter, numbers[..]) {
+      ('M', [x, y]) => {
+        (at, start) = (spot(x, y), spot(x, y))
+        (at, at)
+      }
+      ('L', [x, y]) => (at, spot(x, y))
+      ('l', [x, y]) => (at, at + spot(x, y))
+      ('H', [x]) => (at, spot(x, at.y))
+      ('h', [x]) => (at, at + spot(x, 0.0))
+      ('V', [y]) => (at, spot(at.x, y))
+      ('v', [y]) => (at, at + spot(0.0, y))
+      ('q', [pull_x, pull_y, x, y]) => (at + spot(pull_x, pull_y), at + spot(x, y))
+      ('t', [x, y]) => (at + at - pull, at + spot(x, y))
+      ('Z', []) => (at, start)
+      else => panic("what's {Char(letter)} in a path?")
+    }
+
+    count = ((to - at).length() / spacing).to_int_clamped(1, 10_000)
+    for step in 1..=count {
+      part = F64(step) / F64(count)
+      points.push(at.mix(control, part).mix(control.mix(to, part), part))
+    }
+
+    (at, pull) = (to, control)
+  }
+
+  points
 }
 
 // Where an element's own coordinates are on the table.
