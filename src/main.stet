@@ -25,10 +25,13 @@ const save_delay = 250ms
 
 type Failure { message: LogLine }
 
-// `on_disk` is the board that opening the folder again would give.
-type State { editor: Editor, on_disk: Frozen<Board>, has_save_failed: Bool = false }
+// `on_disk` is the board that opening the folder again would give. It's none after a save has
+// failed, since that may or may not have replaced the file.
+type State { editor: Editor, on_disk: Frozen<Board>? }
 
-fn State.is_saved(self) -> Bool { @editor.app.board.value == @on_disk.value }
+fn State.is_saved(self) -> Bool {
+  @on_disk is some(kept) and kept.value == @editor.app.board.value
+}
 
 fn board_file(folder: Path) -> Path { "{folder}/board.json" }
 
@@ -46,6 +49,7 @@ fn load(folder: Path) -> Board {
 }
 
 fn save(folder: Path, edit state: State) {
+  state.on_disk = none
   io.save(board_file(folder), saved.encode(state.editor.app.board.value))
   state.on_disk = state.editor.app.board
 }
@@ -53,12 +57,9 @@ fn save(folder: Path, edit state: State) {
 // Editing goes on after a failure, and the save is tried again.
 fn autosave(folder: Path, edit state: State) {
   if state.is_saved() or not ui.every("save", save_delay) { return }
-  save(folder, edit state) catch e {
-    state.has_save_failed = true
-    return state.editor.app.complain("Not saved: {e}")
-  }
-
-  if replace(edit state.has_save_failed, false) { state.editor.app.say("Saved.") }
+  is_retry = state.on_disk is none
+  save(folder, edit state) catch e { return state.editor.app.complain("Not saved: {e}") }
+  if is_retry { state.editor.app.say("Saved.") }
 }
 
 fn write_printout(folder: Path, edit app: App) {

@@ -136,3 +136,19 @@ test "it says so if there's no terminal" {
     expect result.exit_code == 1 and result.stderr.contains("can't use the terminal")
   })
 }
+
+// A save can fail after the new file is in place, when its folder is synced.
+test "a change that's undone after a failed save doesn't come back" {
+  scenarios.run(main, autostart: false, () => {
+    app = open_editor()
+    press(app, right, "› 1    ›")
+    wait(500ms)
+    set_disk_fault(:error_after(each(0, 1)))
+    press(app, right, "Not saved")
+    app.type_text("u")
+    wait(500ms)
+    set_disk_fault(:ok)
+    app.type_text("q")
+    expect app.wait_for_exit(1s) == 0 and saved_finish() == 2
+  })
+}
