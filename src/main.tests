@@ -1,9 +1,10 @@
 // These tests run the real main on a simulated machine, with its own terminal, disk and clock.
 import extra/tui
 import server/scenarios {
-  HostProcess, becomes_true, power_loss, read_file, run_command, set_disk_fault, start_command,
-  wait, write_file,
+  HostProcess, becomes_true, main_host, power_loss, read_file, run_command, set_disk_fault,
+  start_command, wait, write_file,
 }
+import ./samples { board_with }
 
 with scenarios
 
@@ -150,5 +151,84 @@ test "a change that's undone after a failed save doesn't come back" {
     set_disk_fault(:ok)
     app.type_text("q")
     expect app.wait_for_exit(1s) == 0 and saved_finish() == 2
+  })
+}
+
+test "a change is saved even if the editor is stopped before the autosave" {
+  scenarios.run(main, autostart: false, () => {
+    app = open_editor()
+    press(app, "", "FINISH")
+    app.type_text(right)
+    wait(50ms)
+    expect screen(app).contains("› 1    ›") and saved_finish() is none
+    match each("q", "Ctrl-C", "SIGTERM", "SIGHUP", "no input", "no output") {
+      "q" => app.type_text("q")
+      "Ctrl-C" => app.type_text("\x03")
+      "SIGTERM" => app.signal(:term)
+      "SIGHUP" => app.signal(:hup)
+      "no input" => app.close_input()
+      else => {
+        app.close_output()
+        app.type_text("q")
+      }
+    }
+
+    expect app.wait_for_exit(1s) is not none
+    power_loss()
+    expect saved_finish() == 2
+  })
+}
+
+test "a change is saved in about a quarter of a second, even if keys keep coming" {
+  scenarios.run(main, autostart: false, () => {
+    app = open_editor()
+    press(app, "", "FINISH")
+    for _ in 0..6 {
+      app.type_text(right)
+      wait(50ms)
+    }
+
+    app.signal(:kill)
+    expect saved_finish() is some(finish) and finish >= 2
+  })
+}
+
+test "a board that can't be read isn't taken for a new one" {
+  scenarios.run(main, autostart: false, () => {
+    kept = saved.encode(board_with(9, []))
+    write_file("race/board.json", kept)
+    main_host().edit_disk((edit disk) => disk.denied = ["race/board.json"])
+    app = open_editor()
+    expect app.wait_for_exit(1s) == 1 and screen(app).contains("can't read the board")
+    expect read_file("race/board.json") == kept
+  })
+}
+
+test "of several editors that start at once, just one gets the board" {
+  scenarios.run(main, autostart: false, () => {
+    write_file("race/board.json", saved.encode(board_with(3, [])))
+    apps = simulate(only: [], () => {
+      started = [open_editor(), open_editor(), open_editor()]
+      for app in started { app.type_text("d{right}") }
+      wait(1m)  // The simulation may pause a copy before any file operation.
+      started
+    })
+
+    expect apps.count(app => app.exit_code() is none) == 1
+    expect apps.count(app => screen(app).contains("open in another window")) == 2
+    expect saved_finish() == 4
+  })
+}
+
+test "the page to print stays as it is until p is pressed again" {
+  scenarios.run(main, autostart: false, () => {
+    app = open_editor()
+    press(app, "p", "Open race/print.html")
+    first = read_file("race/print.html")
+    press(app, "d{right}", "› 1    ›")
+    wait(1s)
+    expect read_file("race/print.html") == first
+    press(app, "p", "Open race/print.html")
+    expect read_file("race/print.html") == Printout.of(board_with(2, [])).html
   })
 }
