@@ -23,6 +23,11 @@ Options is cli.Cli { folder as "FOLDER" }
 const time_to_stop = 5s
 const save_delay = 250ms
 
+// Nothing is written unless this editor has locked the folder, and then opened its board.
+claim before load(_) { io.lock returned _ }
+claim before io.save(_, _, _) { load returned _ }
+claim never uses files except [io.make_folders, io.lock, io.read, io.save]
+
 type Failure { message: LogLine }
 
 // `on_disk` is the board that opening the folder again would give. It's none after a save has
@@ -36,6 +41,11 @@ fn State.is_saved(self) -> Bool {
 fn board_file(folder: Path) -> Path { "{folder}/board.json" }
 
 fn load(folder: Path) -> Board {
+  // A file that's damaged or can't be read is never taken for a new board.
+  claim if succeeds {
+    saved.decode returned _ or io.read failed io.Error { reason: :missing, .. }
+  }
+
   bytes = io.read(board_file(folder)) catch e {
     if e.reason is :missing { return Board.new() }
     fail Failure { message: "can't read the board: {e}" }
