@@ -2,7 +2,7 @@
 import json { Json }
 import ./board { Board }
 import ./game { Dice, Ending, Game, Space }
-import ./track { Direction, Track }
+import ./track { Direction, Track, has_steps, is_same_shape }
 import ./words
 
 // `steps[n]` leads from `spaces[n]` to the next.
@@ -19,38 +19,63 @@ SavedBoard is Json { is_saved = true }
 
 pub data Damaged { reason: Text }
 
-pub fn encode(kept: Board) -> Text {
-  json.pretty(json.encode(SavedBoard {
+pub fn encode(kept: Board) -> Text { json.pretty(json.encode(SavedBoard.of(kept))) + "\n" }
+
+pub fn decode(bytes: [u8]) -> Board {
+  file = json.decode_saved<SavedBoard>(bytes) catch e { fail Damaged { reason: "{e}" } }
+  file.open()
+}
+
+// Whether the file has all of this board.
+spec fn holds(file: SavedBoard, kept: Board) -> Bool {
+  file.title == kept.title
+    and file.dice == kept.game.dice
+    and file.ending == kept.game.ending
+    and file.is_ready == kept.is_ready
+    and has_steps(kept.track.cells, file.steps)
+    and file.spaces == kept.game.spaces
+}
+
+fn SavedBoard.of(kept: Board) -> SavedBoard {
+  claim holds(result, kept)
+
+  SavedBoard {
     title: kept.title,
     dice: kept.game.dice,
     ending: kept.game.ending,
     is_ready: kept.is_ready,
     steps: kept.track.steps(),
     spaces: kept.game.spaces,
-  })) + "\n"
+  }
 }
 
-pub fn decode(bytes: [u8]) -> Board {
-  file = json.decode_saved<SavedBoard>(bytes) catch e { fail Damaged { reason: "{e}" } }
-  if file.steps.is_empty() or file.spaces.size != file.steps.size + 1 {
+fn SavedBoard.open(self) -> Board {
+  // Whatever board was saved, it's never taken for damaged, and opens as it was.
+  claim every kept: Board {
+    if holds(self, kept) {
+      succeeds
+        and result.title == kept.title
+        and result.game == kept.game
+        and result.is_ready == kept.is_ready
+        and is_same_shape(result.track.cells, kept.track.cells)
+    }
+  }
+
+  if @steps.is_empty() or @spaces.size != @steps.size + 1 {
     fail Damaged { reason: "It needs at least one step, and one more space than steps." }
   }
 
-  var path = Track.new(file.steps[0])
-  for step in file.steps[1..] {
-    if not path.extend(step) { fail Damaged { reason: words.explain(:crossing) } }
-  }
-
-  played = Game.of(file.spaces, file.dice, file.ending)
+  path = Track.of(@steps) else fail Damaged { reason: words.explain(:crossing) }
+  played = Game.of(@spaces, @dice, @ending)
     else fail Damaged { reason: "Start or Finish has an event, or a jump leads off the track." }
   var opened = Board.of(path, played) catch refusal {
     fail Damaged { reason: words.explain(refusal) }
   }
 
-  opened.title = file.title
+  opened.title = @title
 
   // A file that claims to be ready despite a trap opens as a draft, so that it can be mended.
-  if file.is_ready {
+  if @is_ready {
     opened.mark_ready() catch _ {}
   }
 

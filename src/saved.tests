@@ -1,5 +1,5 @@
 import ./chains { find_endless }
-import ./samples { Stamps, board_with, generated_game }
+import ./samples { Stamps, board_with, drawn, generated_game }
 
 test "a board reads back as it was saved" (
   stamps: Stamps,
@@ -49,4 +49,12 @@ test "a file that breaks a rule is refused" {
 test "a file can't make a board with a trap ready" {
   expect not decode(file_with(`"up"`, `{},{}`).bytes).is_ready
   expect decode(file_with(`"up","up"`, `{},{},{}`).bytes).is_ready
+}
+
+test "a track that grew before Start reads back in the same shape" {
+  var kept = drawn([(:right, 1), (:down, 2), (:left, 2), (:up, 1), (:right, 1)])
+  kept.insert(3)
+  expect kept.track.cells[0] != Board.new().track.cells[0]
+  opened = decode(encode(kept).bytes)
+  expect opened.track.steps() == kept.track.steps() and opened.game == kept.game
 }

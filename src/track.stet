@@ -120,8 +120,47 @@ pub fn Track.shorten(edit self) {
   _ = @cells.pop()
 }
 
+// Whether these steps lead through these cells.
+pub spec fn has_steps(cells: [Cell], steps: [Direction]) -> Bool {
+  cells.size == steps.size + 1
+    and every at, step in steps { is_step(cells[at], step, cells[at + 1]) }
+}
+
+// Whether two tracks differ only in where they are on the paper.
+pub spec fn is_same_shape(a: [Cell], b: [Cell]) -> Bool {
+  a.size == b.size and every at in 0..a.size {
+    a[at].column - a[0].column == b[at].column - b[0].column
+      and a[at].row - a[0].row == b[at].row - b[0].row
+  }
+}
+
+// The track that these steps draw, or none if it would cross itself.
+pub fn Track.of(steps: [Direction]) -> Track? {
+  require not steps.is_empty()
+  claim if result is some(made) { has_steps(made.cells, steps) }
+  claim every original: Track {
+    if has_steps(original.cells, steps) {
+      result is some(made) and is_same_shape(made.cells, original.cells)
+    }
+  }
+
+  var made = Track.new(steps[0])
+  for at in 1..steps.size {
+    invariant has_steps(made.cells, steps[..at])
+    invariant every original: Track {
+      if has_steps(original.cells, steps) { is_same_shape(made.cells, original.cells[..at + 1]) }
+    }
+
+    if not made.extend(steps[at]) { return none }
+  }
+
+  made
+}
+
 // The direction of each step from Start to Finish.
 pub fn Track.steps(self) -> List<Direction> {
+  claim has_steps(@cells, result)
+
   List.filled_by(@cells.size - 1, at => {
     @cells[at].direction_to(@cells[at + 1]) else panic("a track has no breaks")
   })
