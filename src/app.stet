@@ -8,16 +8,20 @@ import ./words
 pub data Message { text: Text = "", is_problem: Bool = false }
 
 // The state is copied for each key, so the boards in it are shared.
-data Version { board: Frozen<Board>, selected: Int }
+type Version { board: Frozen<Board>, selected: Int }
+  claim 0 <= @selected < @board.game.spaces.size
 
 pub type App {
   pub readonly board: Frozen<Board>,
-  pub readonly forecast: Frozen<Forecast>,  // always for `board`
+  pub readonly forecast: Frozen<Forecast>,
   pub readonly selected: Int = 0,
   pub message: Message = Message {},
   past: List<Version> = [],
   future: List<Version> = [],
 }
+  // The forecast on the screen is never out of date.
+  claim identical(@forecast.value, Forecast.of(@board.game))
+  claim 0 <= @selected < @board.game.spaces.size
 
 pub fn App.new(take opened: Board) -> App {
   App { forecast: Frozen.of(Forecast.of(opened.game)), board: Frozen.of(opened) }
@@ -52,6 +56,13 @@ pub fn App.move(edit self, direction: Direction) {
 
 // Makes a change that can be undone. If the board refuses it, this says why and returns false.
 fn App.change(edit self, apply: fn(edit Board) fails Refusal) -> Bool {
+  claim if not result { @board == old @board }
+  claim if @board == old @board {
+    @past == old @past and @future == old @future
+  } else {
+    @past == old @past + [(old self).version()] and @future.is_empty()
+  }
+
   var changed = @board.value
   apply(edit changed) catch refusal {
     @complain(words.explain(refusal))
@@ -76,12 +87,28 @@ fn App.restore(edit self, version: Version) {
 }
 
 pub fn App.undo(edit self) {
+  claim if (old @past).last() is some(before) {
+    @version() == before
+      and @past + [before] == old @past
+      and @future == old @future + [(old self).version()]
+  } else {
+    @version() == (old self).version() and @past == old @past and @future == old @future
+  }
+
   version = @past.pop() else return @complain("There's nothing to undo.")
   @future.push(@version())
   @restore(version)
 }
 
 pub fn App.redo(edit self) {
+  claim if (old @future).last() is some(after) {
+    @version() == after
+      and @future + [after] == old @future
+      and @past == old @past + [(old self).version()]
+  } else {
+    @version() == (old self).version() and @past == old @past and @future == old @future
+  }
+
   version = @future.pop() else return @complain("There's nothing to redo.")
   @past.push(@version())
   @restore(version)
