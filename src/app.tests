@@ -46,3 +46,9 @@ test "a new change drops what was undone" {
   editor.redo()
   expect editor.board.title == "Dragon Run" and editor.board.game.finish() == 1
 }
+
+test "a board keeps its name if the new one is blank" {
+  var editor = App.new(Board.new())
+  editor.rename("  ")
+  expect editor.board.title == "Our Race" and editor.message.is_problem
+}

@@ -40,7 +40,7 @@ pub fn generated_game(stamps: Stamps, dice: Dice, ending: Ending) -> Game {
   made
 }
 
-fn event_for(stamp: Stamp, played: Game) -> Event {
+pub fn event_for(stamp: Stamp, played: Game) -> Event {
   match stamp {
     :blank => :nothing
     :jump(to) => :jump(Int(to) % played.spaces.size)

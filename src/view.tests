@@ -3,8 +3,8 @@ import extra/tui { MouseAction, MouseEvent }
 import ./board { Board }
 import ./forecast { Forecast }
 import ./game { Dice, Ending }
-import ./samples { board_with }
-import ./track { Cell }
+import ./samples { Stamp, board_with, event_for }
+import ./track { Cell, Direction }
 
 const up = "\x1b[A"
 const down = "\x1b[B"
@@ -175,5 +175,108 @@ test "the title line names the dice and the ending that are in use" {
   ] {
     expect sitting.press("e").contains(" one die (o), {name} (e)")
     expect sitting.editor.app.board.game.ending == ending
+  }
+}
+
+type Edit =
+  | insert
+  | remove
+  | stamp(Stamp)
+  | draw(Direction)
+  | note
+  | rename
+  | dice
+  | ending
+  | ready
+  | undo
+  | redo
+
+table arrow_key(direction: Direction) -> Str {
+  :right => right
+  :down  => down
+  :left  => left
+  :up    => up
+}
+
+fn keys_to_select(number: Int) -> Text { "\x1b[H{".".repeat(number)}" }
+
+// The keys that README.md gives for an edit to the selected space.
+fn keys_for(step: Edit, shown: Board) -> Text {
+  match step {
+    :insert => "i"
+    :remove => "x"
+    :stamp(stamp) => match event_for(stamp, shown.game) {
+      :nothing => "c"
+      :jump(to) => "s{keys_to_select(to)}\r"
+      :forward(steps) => "f{steps}"
+      :back(steps) => "b{steps}"
+      :miss_turn => "m"
+      :roll_again => "r"
+    }
+    :draw(direction) => "d{arrow_key(direction)}\r"
+    :note => "wla\r"
+    :rename => "n!\r"
+    :dice => "o"
+    :ending => "e"
+    :ready => "y"
+    :undo => "u"
+    :redo => "U"
+  }
+}
+
+// The change that those keys should ask for. What each change does is proved in board.stet.
+fn apply(edit shown: Board, step: Edit, selected: Int) {
+  (finish, dice, ending) = (shown.game.finish(), shown.game.dice, shown.game.ending)
+  match step {
+    :insert => shown.insert(if selected == finish { finish } else { selected + 1 })
+    :remove => shown.remove(selected)
+    :stamp(stamp) => {
+      event = event_for(stamp, shown.game)
+      shown.stamp(selected, event)
+    }
+    :draw(direction) => if shown.track.end().toward(direction) == shown.track.cells[finish - 1] {
+      shown.remove(finish - 1)
+    } else {
+      shown.extend(direction)
+    }
+    :note => {
+      note = shown.game.spaces[selected].note + "la"
+      shown.write_note(selected, note)
+    }
+    :rename => shown.title.add("!")
+    :dice => shown.set_rules(Dice.all[(Int(dice) + 1) % 5], ending)
+    :ending => shown.set_rules(dice, Ending.all[(Int(ending) + 1) % 3])
+    :ready => shown.mark_ready()
+    :undo | :redo => {}
+  }
+}
+
+// Each edit comes with the space that it's made on.
+type Edits = List<(u8, Edit)> where it.size <= 24
+
+test "each key makes its own change, and undo walks along a plain list of boards" (edits: Edits) {
+  var boards: List<Board> = [board_with(7, [(2, :jump(5)), (4, :back(1))], columns: 3)], at = 0
+  var sitting = Sitting(boards[0])
+  for (choice, step) in edits {
+    selected = Int(choice) % boards[at].game.spaces.size
+    _ = sitting.press(keys_to_select(selected) + keys_for(step, boards[at]))
+
+    var changed = boards[at]
+    apply(edit changed, step, selected) catch _ {}
+    if changed != boards[at] {
+      boards.truncate(at + 1)
+      boards.push(changed)
+      at += 1
+    }
+
+    if step is :undo { at = max(at - 1, 0) }
+    if step is :redo { at = min(at + 1, boards.size - 1) }
+    expect sitting.editor.app.board.value == boards[at]
+  }
+
+  _ = sitting.press("U".repeat(boards.size))
+  for earlier in reverse boards {
+    expect sitting.editor.app.board.value == earlier
+    _ = sitting.press("u")
   }
 }
