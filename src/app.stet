@@ -78,7 +78,11 @@ fn App.change(edit self, apply: fn(edit Board) fails Refusal) -> Bool {
   true
 }
 
-fn App.version(self) -> Version { Version { board: @board, selected: @selected } }
+fn App.version(self) -> Version {
+  claim result.board == @board and result.selected == @selected
+
+  Version { board: @board, selected: @selected }
+}
 
 fn App.restore(edit self, version: Version) {
   @board = version.board

@@ -10,6 +10,8 @@ pub table Direction | columns: Int | rows: Int {
 pub data Cell { column: Int, row: Int }
 
 pub fn Cell.toward(self, direction: Direction) -> Cell {
+  claim is_step(self, direction, result)
+
   Cell { column: @column + direction.columns, row: @row + direction.rows }
 }
 
