@@ -9,6 +9,9 @@ import ./routes { finishable, reachable }
 const rare_landings = 0.05
 const sticky_landings = 2.0
 
+// Keeps rounding from putting an exact 2 landings, or an exact half, just below its threshold.
+const allowance = 1e-9
+
 // How many turns are worked out one by one. The average has no such limit.
 pub const max_turns = 1000
 
@@ -96,7 +99,7 @@ fn returns_to_start(states: [State], visits: [F64]) -> F64 {
 fn standing(is_reached: Bool, is_trap: Bool, landings: F64?) -> Standing {
   if not is_reached { return :unreachable }
   if is_trap { return :trap }
-  count = landings else return :usual
+  count = (landings else return :usual) + allowance
   if count < rare_landings { :rare } else if count >= sticky_landings { :sticky } else { :usual }
 }
 
@@ -113,8 +116,7 @@ pub fn Forecast.spaces_that_are(self, wanted: Standing) -> List<Int> {
 // The fewest turns after which there's this chance that one of the players has finished, or none if
 // that's more than `max_turns`. Pieces don't affect each other.
 pub fn Turns.needed(self, chance: F64, players: Int = 1) -> Int? {
-  // The allowance keeps rounding from turning an exact half into a miss.
-  @finished_by.find_where(finished => 1.0 - (1.0 - finished).powi(players) >= chance - 1e-9)
+  @finished_by.find_where(finished => 1.0 - (1.0 - finished).powi(players) >= chance - allowance)
 }
 
 // How long half of all games take at most, rounded up.

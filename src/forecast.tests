@@ -89,3 +89,15 @@ test "a game that's too long for a float says so" {
 test "Start has no landings at all unless something leads back to it" {
   expect Forecast.of(game_with(20, [], each(Dice.all))).spaces[0].landings == 0.0
 }
+
+test "a space with exactly 2 landings is sticky, however the sum is rounded" {
+  forecast = Forecast.of(game_with(5, [(3, :jump(0)), (4, :jump(3))], ending: :exact_roll))
+  expect is_near(forecast.spaces[3].landings, 2.0) and forecast.spaces[3].standing is :sticky
+}
+
+test standing {
+  true, false, 0.0499       => :rare
+  true, false, 0.05 - 1e-15 => :usual
+  true, false, 1.9999       => :usual
+  true, false, 2.0 - 1e-15  => :sticky
+}
