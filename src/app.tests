@@ -1,4 +1,4 @@
-import ./samples { board_with }
+import ./samples { board_with, drawn }
 
 test "the selection moves across the paper, and stays put at its edge" {
   var editor = App.new(board_with(9, [], columns: 4))
@@ -51,4 +51,20 @@ test "a board keeps its name if the new one is blank" {
   var editor = App.new(Board.new())
   editor.rename("  ")
   expect editor.board.title == "Our Race" and editor.message.is_problem
+}
+
+test "an insertion is refused, with its reason, if Start and Finish are both boxed in" {
+  boxed = drawn([
+    (:up, 1),
+    (:left, 2),
+    (:down, 2),
+    (:right, 5),
+    (:up, 2),
+    (:left, 2),
+    (:down, 1),
+    (:right, 1),
+  ])
+  var editor = App.new(boxed)
+  editor.insert()
+  expect editor.board.value == boxed and editor.message.text.contains("both boxed in")
 }

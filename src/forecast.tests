@@ -101,3 +101,7 @@ test standing {
   true, false, 1.9999       => :usual
   true, false, 2.0 - 1e-15  => :sticky
 }
+
+test "chances are worked out for the first 1,000 turns" {
+  expect turns_of(gauntlet(60)).finished_by.size == 1001
+}

@@ -2,9 +2,9 @@
 // The model reads a game's spaces and settings, and calls none of its functions.
 import ./chains { find_endless }
 import ./forecast { Forecast }
-import ./game { Dice, Ending, Game }
+import ./game { Dice, Ending, Event, Game }
 import ./routes { find_trap }
-import ./samples { Stamps, generated_game }
+import ./samples { Stamps, game_with, generated_game }
 
 // Every way that the dice can fall.
 fn throws(dice: Dice) -> List<Int> {
@@ -113,25 +113,36 @@ fn is_near(actual: F64, expected: F64) -> Bool {
 // Only the true averages satisfy these equations.
 fn expect_averages_to_balance(played: Game, result: Forecast) {
   left = result.spaces.map(space => space.turns_left else 0.0)
-  var arrivals = List.filled(played.spaces.size, 0.0)
   for from in spaces_after(played, 0) {
     all = outcomes(played, from)
     if all.is_empty() { continue }
     wait = F64(turns_until_next_move(played, from))
     after = all.sum(outcome => if outcome is some(to) { left[to] } else { left[from] - wait + 1.0 })
     expect is_near(left[from], wait + after / F64(all.size))
+  }
+}
 
+// As many pieces leave each space as land on it, and each one ends on Finish or in a trap.
+fn expect_landings_to_balance(played: Game, result: Forecast, traps: [Int]) {
+  var arrivals = List.filled(played.spaces.size, 0.0)
+  for from in spaces_after(played, 0) {
+    if traps.has(from) { continue }
     departures = (result.spaces[from].landings else panic("uncounted"))
       + if from == 0 { 1.0 } else { 0.0 }
-    usable = all.filter_map(outcome => outcome)
+    usable = outcomes(played, from).filter_map(outcome => outcome)
     for to in usable { arrivals[to] += departures / F64(usable.size) }
   }
 
   for at, space in result.spaces {
-    expect is_near(space.landings else panic("uncounted"), arrivals[at])
+    if traps.has(at) {
+      expect space.landings is none
+    } else {
+      expect is_near(space.landings else panic("uncounted"), arrivals[at])
+    }
   }
 
-  expect is_near(arrivals[arrivals.size - 1], 1.0)
+  trapped = if traps.has(0) { 1.0 } else { traps.sum(at => arrivals[at]) }
+  expect is_near(arrivals[arrivals.size - 1] + trapped, 1.0)
 }
 
 test "the checks and the forecast agree with the model" (
@@ -139,7 +150,24 @@ test "the checks and the forecast agree with the model" (
   dice: Dice,
   ending: Ending,
 ) {
-  played = generated_game(stamps, dice, ending)
+  expect_to_agree(generated_game(stamps, dice, ending))
+}
+
+// Some of these have a trap that only some pieces fall into.
+test "they agree on every short game with up to three jumps to one space" {
+  (dice, ending, to) = (each(Dice.three_sided, :two_dice), each(Ending.all), each(0..=7))
+  for first in 1..7 {
+    for second in first..7 {
+      for third in second..7 {
+        expect_to_agree(
+          game_with(7, [first, second, third].map(from => (from, Event.jump(to))), dice, ending)
+        )
+      }
+    }
+  }
+}
+
+fn expect_to_agree(played: Game) {
   numbers = List.filled_by(played.spaces.size, at => at)
   expect find_endless(played) == numbers.find_where(from => is_endless(played, from))
   if find_endless(played) is not none { return }  // A board never holds such a game.
@@ -149,6 +177,7 @@ test "the checks and the forecast agree with the model" (
   result = Forecast.of(played)
   expect result.spaces_that_are(:trap) == traps and find_trap(played) == traps.first()
   expect result.spaces_that_are(:unreachable) == numbers.filter(at => not reached.has(at))
+  expect_landings_to_balance(played, result, traps)
   if not traps.is_empty() {
     expect result.length is :trapped
     return

@@ -148,3 +148,13 @@ test "the card's forecast is the model's, for the game that's read from the card
   )
   expect paragraphs.has("A typical game, at 15 seconds a turn, for {times.join(", ")}.")
 }
+
+test "the card doesn't make up a length for a game that's too long to work out" {
+  slides = List.filled_by(60, at => (at, Event.jump(0))).filter(((at, _)) => at % 3 != 0)
+  var shown = board_with(60, slides)
+  shown.set_rules(:three_sided, :any_roll)
+  card = printed(shown).only("section").text
+  expect card.contains("needs over a million turns on average")
+  expect card.contains("over only after more than 1,000 turns")
+    and card.contains("2 players: many hours")
+}
