@@ -107,17 +107,6 @@ pub proof fn notes_add_no_chain(before: [Space], after: [Space]) {
     every moves: Moves {
       if rests_within(before, from, moves.count) { rests_within(after, from, moves.count) }
     }
-  } by {
-    rests_despite_notes(before, after, from, moves.count)
-  }
-}
-
-proof fn rests_despite_notes(before: [Space], after: [Space], from: Int, moves: Int) {
-  require after.size == before.size, every at, space in after { space.event == before[at].event }
-  claim if rests_within(before, from, moves) { rests_within(after, from, moves) }
-
-  if moves > 0 and sent_to(before, from) is some(to) {
-    rests_despite_notes(before, after, to, moves - 1)
   }
 }
 
@@ -133,8 +122,6 @@ pub proof fn drawing_adds_no_chain(before: [Space], after: [Space]) {
   } by {
     rests_despite_drawing(before, after, from, moves.count)
   }
-
-  rests_in_time(after, before.size, Moves { count: 0 })
 }
 
 proof fn rests_despite_drawing(before: [Space], after: [Space], from: Int, moves: Int) {
