@@ -35,14 +35,16 @@ Editing
 
 The forecast
 - A missed turn counts as a turn, and rolling again doesn't.
-- A space is rare with under 0.05 landings a game, and sticky with 2 or more. A trap is a space that
-  a piece can reach and never finish from, and a board with one has no average length.
+- A space is rare with under 0.05 landings a game, and sticky with 2 or more, but Start and Finish
+  are never either. A trap is a space that a piece can reach and never finish from, and a board with
+  one has no average length.
 - Playing times are for the median game, at 15 seconds a turn. Chances are worked out for the first
   1,000 turns, and averages for any length.
 
 Files
-- A change is saved within about a quarter of a second. A failed save is shown and tried again, and
-  if it still fails at the end, the board is written to standard output.
+- A change is saved within about a quarter of a second. A failed save is shown and tried again, even if
+  the change has been undone since. If it still fails at the end, the board is written to standard
+  output.
 - A damaged board.json is refused and left alone. One that says it's ready, but has a trap, opens as
   a draft.
 - Only one editor can have a folder open.

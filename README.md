@@ -32,19 +32,44 @@ a shortcut or slide. Spaces are marked `!` if they're traps, `*` if sticky, `?` 
 ## What's proved
 For every board that the program holds, whether it was drawn or read from a file:
 - Each space is next to the one numbered before it, and no two are in the same place.
-- Inserting or removing a space keeps the others in order, with their stamps and words. Shortcuts and
-  slides still join the same spaces, except that those to a removed space go with it.
+- A roll or a stamp sends a piece where a player would end up by counting it out, for every die and
+  every way to finish. src/rules.stet has that counting, and the next two proofs rest on it.
 - No chain of forced moves is endless. The check for them finds one only if there is one.
 - A ready board can be finished from every space that a piece can reach, and any board for which
-  that's so can be marked ready.
+  that's so can be marked ready. The space that a refusal names really is a trap.
+
+For drawing, inserting, removing, stamping, writing on a space, and changing the dice or the ending:
+- The change does what was asked, and leaves the name, the rules and the other spaces as they were.
+  The track only gains or loses a cell at one end. A board stays ready just if nothing changed.
+- Inserting or removing a space keeps the others in order, with their stamps and words. Shortcuts and
+  slides still join the same spaces, except that those to a removed space go with it.
+- Drawing is refused only if the track would cross itself. Inserting is refused only if both ends are
+  boxed in, removing or stamping only on Start or Finish, and any of those three if it would make an
+  endless chain. Words and rules are never refused.
 - A change that's refused leaves the board as it was.
 
-The proofs about chains and finishing take the program's word for where a single roll or stamp sends
-a piece. That part is only tested, against a separate model that counts out each move.
+In the editor:
+- The forecast that it holds is always the one that's calculated for its current board. Whether that
+  calculation is right is only tested.
+- Undo goes back one board and redo goes forward one, and neither drops any.
+- The record that's saved for a board opens as that board, with the same shape and ready mark. Turning
+  the record into JSON and back is only tested.
+- No file is written until the folder has been locked, and board.json has either been accepted or found
+  to be missing. That the lock is then kept, and that a damaged file isn't accepted, is only tested.
+
+The proofs are about calls that return, and suppose that the forecast's does. They don't rule out a
+panic or a hang. That a change is asked for on a space that exists is checked at run time.
 
 ## What's only tested
-- The forecast: against that model on generated boards, and against the published length of Chutes
-  and Ladders.
-- The screen, the keys, the mouse and undo, and which change each key asks for.
-- Saving and reading, including a full disk, a power loss, a damaged file and a second editor.
-- The printout's contents and the sheets' layout. How a browser splits it into pages isn't tested.
+- The forecast, and the chance of each roll: against a separate model that counts out each move, on
+  generated boards, and against the published length of Chutes and Ladders.
+- The rule card. A test reads the game back from its words, for every die and ending, and compares the
+  card's turns and minutes with the model's for that game.
+- The sheets. A test lays them out as the card shows. Every space has to be there once, in the shape
+  that was drawn, and every road, ladder and slide has to join the right spaces, point the right way,
+  and be on each sheet that it crosses.
+- The screen, the mouse, which change each key asks for, and the chain that a refusal lists.
+- Saving and reading, including each way of stopping, a full or failing disk, a power loss, a damaged
+  or unreadable file, and editors that start at the same time.
+
+How a browser splits the printout into pages isn't tested, and nor are the little pictures on stamps.
