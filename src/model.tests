@@ -80,7 +80,12 @@ pub fn finishes_on(played: Game, turns: Int) -> List<F64> {
   var due = List.filled(turns + 3, List.filled(size, 0.0)), finishes = List.filled(turns + 1, 0.0)
   due[1][0] = 1.0
   for turn in 1..=turns {
-    while due[turn].find_where(chance => chance > 1e-15) is some(from) {
+    // The spaces take turns, since going back to the first each time is far too slow on a board
+    // whose "roll again" spaces lead to each other.
+    var from = -1
+    while due[turn].any(chance => chance > 1e-15) {
+      from = (from + 1) % size
+      if due[turn][from] == 0.0 { continue }
       all = outcomes(played, from)
       share = replace(edit due[turn][from], 0.0) / F64(all.size)
       for outcome in all {
@@ -165,6 +170,20 @@ test "they agree on every short game with up to three jumps to one space" {
       }
     }
   }
+}
+
+test "they agree on a game where one turn can go round many loops" {
+  rerolls = [1, 3, 5, 6, 9, 15, 16, 19].map(at => (at, Event.roll_again))
+  jumps = [(4, 5), (7, 5), (8, 5), (10, 3), (11, 1), (12, 3), (14, 3), (18, 3)].map(
+    ((from, to)) => (from, Event.jump(to))
+  )
+  others: List<(Int, Event)> = [
+    (2, :forward(2)),
+    (13, :forward(2)),
+    (17, :miss_turn),
+    (20, :forward(5)),
+  ]
+  expect_to_agree(game_with(21, rerolls + jumps + others, ending: :bounce_back))
 }
 
 fn expect_to_agree(played: Game) {
