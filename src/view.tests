@@ -133,6 +133,23 @@ test "a jump that's dropped on empty paper is canceled" {
   expect sitting.editor.app.board.value == board_with(9, [])
 }
 
+test "a click on a space that's cut off by the screen's edge only selects it" {
+  opened = board_with(59, [(13, :miss_turn)], columns: 20)
+  var sitting = Sitting(opened)
+  sitting.session.resize((120, 30))
+  expect sitting.press("").lines()[4].contains("› 13   4 players")
+  _ = sitting.press("\x1b[<0;93;5M\x1b[<0;93;5m")
+  expect sitting.editor.app.selected == 13 and sitting.editor.app.board.value == opened
+}
+
+test "a jump that's dropped on the sidebar is canceled" {
+  opened = board_with(59, [], columns: 20)
+  var sitting = Sitting(opened)
+  expect sitting.press("\x1b[<0;9;5M\x1b[<32;58;5M").contains("Space 8")
+  _ = sitting.press("\x1b[<0;58;5m")
+  expect sitting.editor.app.board.value == opened
+}
+
 const loose_keys = [up, down, left, right, "\r", escape, "1", "3", "\x1b[F"]
 
 type Action = command(Command) | key(u8) | mouse(MouseAction, i8, i8) | resize(u8, u8)
