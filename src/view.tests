@@ -150,6 +150,48 @@ test "a jump that's dropped on the sidebar is canceled" {
   expect sitting.editor.app.board.value == opened
 }
 
+// `place` is a column and a row, counted from the paper's corner, which is below the title line.
+fn Sitting.mouse(edit self, act: MouseAction, place: (Int, Int)) {
+  @session.send_event(:mouse(MouseEvent { act, column: place.0, row: place.1 + 1, mods: :plain }))
+  _ = @press("")
+}
+
+type Places = List<(u8, u8)> where it.size <= 3
+
+// With no moves it's a click. Only the last one may leave the paper.
+test "on any screen, the mouse joins just the spaces that it was pressed and let go on" (
+  extra: (u8, u8),
+  first: (u8, u8),
+  moves: Places,
+) {
+  (columns, rows) = (10 + Int(extra.0) % 50, 4 + Int(extra.1) % 20)
+  var expected = board_with(99, [], columns: 10), sitting = Sitting(expected)
+  sitting.session.resize((columns + 24, rows + 3))
+  _ = sitting.press("")
+  camera = sitting.editor.camera_for((columns, rows), 0)
+
+  // Places are counted from the far corner, since that's where spaces are cut off.
+  var place = (columns - 1 - Int(first.0) % columns, rows - 1 - Int(first.1) % rows)
+  from = expected.track.cells.find(camera.cell_at(place.0, place.1))
+  sitting.mouse(:press(:left), place)
+  for index, (across, below) in moves {
+    beyond = if index == moves.size - 1 { 2 } else { 0 }
+    (width, height) = (columns + beyond, rows + beyond)
+    place = (width - 1 - Int(across) % width, height - 1 - Int(below) % height)
+    sitting.mouse(:drag(:left), place)
+  }
+
+  sitting.mouse(:release(:left), place)
+  to = expected.track.cells.find(camera.cell_at(place.0, place.1))
+  is_on_paper = place.0 < columns and place.1 < rows
+  if from is some(origin) and origin != 0 and to is some(end) and end != origin and is_on_paper {
+    expected.stamp(origin, :jump(end))
+  }
+
+  expect sitting.editor.app.board.value == expected
+  expect sitting.editor.app.selected == (from else 0)
+}
+
 const loose_keys = [up, down, left, right, "\r", escape, "1", "3", "\x1b[F"]
 
 type Action = command(Command) | key(u8) | mouse(MouseAction, i8, i8) | resize(u8, u8)
