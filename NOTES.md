@@ -30,6 +30,8 @@ Editing
 - Inserting a space moves the later ones along the track, which grows beyond Finish. If Finish is
   boxed in, it grows before Start, and if both are, the insertion is refused.
 - A shortcut to Finish follows Finish as the track is drawn.
+- Dragging over the picture's edge scrolls it. A shortcut or slide that's let go anywhere but on a
+  space that's on the screen is canceled.
 - Any change but a new name makes a ready board a draft again. Undo brings the mark back.
 - Undo reaches back to when the editor was opened.
 

@@ -1,5 +1,5 @@
 // What each key does, and the mouse.
-import extra/tui { Key, MouseAction }
+import extra/tui { Key, MouseEvent }
 import ./app { App, Message }
 import ./board { Board, Refusal }
 import ./camera { Camera }
@@ -180,16 +180,18 @@ fn Editor.begin_stamp(edit self, mode: Mode) {
 }
 
 // A click selects. Dragging from Finish draws, and dragging from another space makes a jump.
-pub fn Editor.use_mouse(edit self, action: MouseAction, cell: Cell) {
+// `size` is the picture's, and the mouse may be outside it.
+pub fn Editor.use_mouse(edit self, mouse: MouseEvent, size: (Size, Size)) {
+  cell = @camera.cell_at(mouse.column, mouse.row)
   number = @app.board.track.cells.find(cell)
-  match action {
+  is_inside = 0 <= mouse.column < size.0 and 0 <= mouse.row < size.1
+  match mouse.act {
     :press(:left) => @grab(number else return)
-    :drag(:left) if @is_mouse_down => if @mode is :drawing {
-      @draw_to(cell)
-    } else if number is some(to) {
-      @app.select(to)
+    :drag(:left) if @is_mouse_down => {
+      if @mode is :drawing { @draw_to(cell) } else if number is some(to) { @app.select(to) }
+      if not is_inside { @camera = @camera.following(@selected_cell(), 0, none, size) }
     }
-    :release(_) if @is_mouse_down => @let_go(number)
+    :release(_) if @is_mouse_down => @let_go(if is_inside { number } else { none })
     :scroll_up if not @is_mouse_down and @mode is :selecting => @app.move(:up)
     :scroll_down if not @is_mouse_down and @mode is :selecting => @app.move(:down)
     else => {}
@@ -234,10 +236,8 @@ fn Editor.draw_to(edit self, goal: Cell) {
 
 // The camera for a picture of this size, which keeps `margin` cells in view around the selection.
 pub fn Editor.camera_for(self, size: (Size, Size), margin: Size) -> Camera {
-  focus = @app.board.track.cells[@app.selected]
-
-  // The paper mustn't slip under the mouse, unless it's dragged over the edge.
-  if @is_mouse_down { return @camera.following(focus, 0, none, size) }
+  // The paper mustn't slip under the mouse. Only dragging over the edge scrolls it.
+  if @is_mouse_down { return @camera }
   var bounds = @app.board.track.bounds()
   if @mode is :drawing {
     bounds = Bounds {
@@ -246,5 +246,7 @@ pub fn Editor.camera_for(self, size: (Size, Size), margin: Size) -> Camera {
     }
   }
 
-  @camera.following(focus, margin, bounds, size)
+  @camera.following(@selected_cell(), margin, bounds, size)
 }
+
+fn Editor.selected_cell(self) -> Cell { @app.board.track.cells[@app.selected] }

@@ -71,7 +71,7 @@ fn handle(edit editor: Editor, event: Event, size: (Size, Size)) -> Bool {
       editor.press(key)
       editor.camera = editor.camera_for(size, 1)
     }
-    :mouse(mouse) => editor.use_mouse(mouse.act, editor.camera.cell_at(mouse.column, mouse.row))
+    :mouse(mouse) => editor.use_mouse(mouse, size)
     else => return false
   }
 

@@ -150,6 +150,13 @@ test "a jump that's dropped on the sidebar is canceled" {
   expect sitting.editor.app.board.value == opened
 }
 
+test "dragging over the edge scrolls the paper, so that a jump can end far away" {
+  var sitting = Sitting(board_with(59, [], columns: 20))
+  expect not sitting.press("").contains("› 10")
+  expect sitting.press("\x1b[<0;9;5M" + "\x1b[<32;58;5M".repeat(3)).contains("› 10")
+  expect sitting.press("\x1b[<32;51;5M\x1b[<0;51;5m").contains("Shortcut to 10")
+}
+
 // `place` is a column and a row, counted from the paper's corner, which is below the title line.
 fn Sitting.mouse(edit self, act: MouseAction, place: (Int, Int)) {
   @session.send_event(:mouse(MouseEvent { act, column: place.0, row: place.1 + 1, mods: :plain }))
