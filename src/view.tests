@@ -199,6 +199,13 @@ test "on any screen, the mouse joins just the spaces that it was pressed and let
   expect sitting.editor.app.selected == (from else 0)
 }
 
+test "a mouse that strays onto the row above doesn't rub out the row that it left" {
+  opened = board_with(15, [(13, :roll_again), (14, :miss_turn)], columns: 6)
+  var sitting = Sitting(opened)
+  expect sitting.drag([(3, 2), (3, 1), (2, 1), (1, 1)]).contains("can't cross itself")
+  expect sitting.editor.app.board.value == opened
+}
+
 const loose_keys = [up, down, left, right, "\r", escape, "1", "3", "\x1b[F"]
 
 type Action = command(Command) | key(u8) | mouse(MouseAction, i8, i8) | resize(u8, u8)
