@@ -206,6 +206,38 @@ test "a mouse that strays onto the row above doesn't rub out the row that it lef
   expect sitting.editor.app.board.value == opened
 }
 
+// Whether a cell is on the straight line from one cell to another, along a row or a column.
+fn is_on_the_way(cell: Cell, from: Cell, to: Cell) -> Bool {
+  (from.column == to.column or from.row == to.row)
+    and min(from.column, to.column) <= cell.column <= max(from.column, to.column)
+    and min(from.row, to.row) <= cell.row <= max(from.row, to.row)
+}
+
+test "drawing with the mouse rubs out just the spaces that it goes straight back over" (
+  finish: u8,
+  moves: Places,
+) {
+  var sitting = Sitting(board_with(2 + Int(finish) % 18, [], columns: 5))
+  _ = sitting.press("")
+  camera = sitting.editor.camera_for((56, 21), 0)
+  sitting.mouse(:press(:left), camera.position(sitting.editor.app.board.track.end()))
+  for (across, below) in moves {
+    place = (Int(across) % 8 * 7, Int(below) % 7 * 3)
+    (before, goal) = (copy sitting.editor.app.board.track, camera.cell_at(place.0, place.1))
+    sitting.mouse(:drag(:left), place)
+
+    // Finish goes back as far as it can, but never onto Start.
+    var kept = copy before.cells
+    while kept.size > 2 and is_on_the_way(kept[kept.size - 2], before.end(), goal) {
+      _ = kept.pop()
+    }
+
+    after = sitting.editor.app.board.track
+    expect after.cells.first_items(kept.size) == kept
+    expect after.cells[kept.size..].all(cell => not before.cells.has(cell))
+  }
+}
+
 const loose_keys = [up, down, left, right, "\r", escape, "1", "3", "\x1b[F"]
 
 type Action = command(Command) | key(u8) | mouse(MouseAction, i8, i8) | resize(u8, u8)
