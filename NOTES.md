@@ -30,6 +30,7 @@ Editing
 - Inserting a space moves the later ones along the track, which grows beyond Finish. If Finish is
   boxed in, it grows before Start, and if both are, the insertion is refused.
 - A shortcut to Finish follows Finish as the track is drawn.
+- The mouse rubs spaces out only when it's straight behind Finish, in the same row or column.
 - Dragging over the picture's edge scrolls it. A shortcut or slide that's let go anywhere but on a
   space that's on the screen is canceled.
 - Any change but a new name makes a ready board a draft again. Undo brings the mark back.

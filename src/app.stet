@@ -118,11 +118,15 @@ pub fn App.redo(edit self) {
   @restore(version)
 }
 
+// Whether this direction leads from Finish back along the track.
+pub fn App.would_rub_out(self, direction: Direction) -> Bool {
+  @board.track.end().toward(direction) == @board.track.cells[@board.game.finish() - 1]
+}
+
 // Moves Finish by one cell. Going back along the track rubs out the space that's there.
 pub fn App.draw(edit self, direction: Direction) {
-  last = @board.game.finish() - 1
-  if @board.track.end().toward(direction) == @board.track.cells[last] {
-    @remove(last)
+  if @would_rub_out(direction) {
+    @remove(@board.game.finish() - 1)
   } else {
     _ = @change((edit changed) => changed.extend(direction))
   }

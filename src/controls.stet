@@ -221,15 +221,17 @@ fn Editor.draw_to(edit self, goal: Cell) {
   while @app.board.track.end() != goal {
     end = @app.board.track.end()
     (columns, rows) = (goal.column - end.column, goal.row - end.row)
-    @app.draw(
-      if columns.abs() >= rows.abs() {
-        if columns > 0 { :right } else { :left }
-      } else if rows > 0 {
-        :down
-      } else {
-        :up
-      }
-    )
+    across: Direction = if columns > 0 { :right } else { :left }
+    upright: Direction = if rows > 0 { :down } else { :up }
+    (longer, shorter) = if columns.abs() >= rows.abs() {
+      (across, upright)
+    } else {
+      (upright, across)
+    }
+
+    // Only a mouse that's straight behind Finish rubs anything out.
+    is_straight = columns == 0 or rows == 0
+    @app.draw(if is_straight or not @app.would_rub_out(longer) { longer } else { shorter })
     if @app.board.track.end() == end { return }
   }
 }
