@@ -232,3 +232,28 @@ test "the page to print stays as it is until p is pressed again" {
     expect read_file("race/print.html") == Printout.of(board_with(2, [])).html
   })
 }
+
+fn rename_folder(from: Path, to: Path) {
+  expect main_host()
+      .edit_disk((edit disk) => with Fs = edit disk { Fs.rename(:path(from), :path(to)) })
+    is :done
+}
+
+test "an editor whose folder is renamed doesn't save over a new board of the old name" {
+  scenarios.run(main, autostart: false, () => {
+    write_file("race/board.json", saved.encode(board_with(9, [])))
+    first = open_editor()
+    press(first, "", "START")
+    rename_folder("race", "old")
+    second = open_editor()
+    press(second, "{right}{right}", "› 2    ›")
+    wait(500ms)
+    press(first, "i", "Inserted")
+    for app in [first, second] {
+      app.type_text("q")
+      expect app.wait_for_exit(1s) == 0
+    }
+
+    expect saved_finish() == 3
+  })
+}
