@@ -23,10 +23,12 @@ Options is cli.Cli { folder as "FOLDER" }
 const time_to_stop = 5s
 const save_delay = 250ms
 
-// Nothing is written unless this editor has locked the folder, and then opened its board.
-claim before load(_) { io.lock returned _ }
-claim before io.save(_, _, _) { load returned _ }
-claim never uses files except [io.make_folders, io.lock, io.read, io.save]
+// Nothing is written unless this editor has locked the folder, and then opened its board. There's
+// only one folder, and it's held open, since its name may come to mean another.
+claim before io.Folder.open_or_create(_) { io.Folder.open_or_create never called }
+claim before load(_) { io.Folder.lock returned _ }
+claim before io.Folder.save(_, _, _, _, _) { load returned _ }
+claim never uses files except [io.Folder.open_or_create, io.Folder.lock, io.Folder.read, io.Folder.save]
 
 type Failure { message: LogLine }
 
