@@ -50,6 +50,8 @@ Files
   output.
 - A damaged board.json is refused and left alone. One that says it's ready, but has a trap, opens as
   a draft.
-- Only one editor can have a folder open.
+- Only one editor can have a folder open. If the folder is renamed or moved on its disk, the editor
+  goes on saving in it, though its messages give the old name.
+- The folder may be reached through a link, but board.json and print.html can't be links.
 - print.html changes only when `p` is pressed. A long note is cut short on its space, and is whole on
   the rule card.

@@ -55,7 +55,8 @@ In the editor:
 - The record that's saved for a board opens as that board, with the same shape and ready mark. Turning
   the record into JSON and back is only tested.
 - No file is written until the folder has been locked, and board.json has either been accepted or found
-  to be missing. That the lock is then kept, and that a damaged file isn't accepted, is only tested.
+  to be missing. Every file is read and written in that same folder, whatever happens to its name.
+  That the lock is then kept, and that a damaged file isn't accepted, is only tested.
 
 The proofs are about calls that return, and suppose that the forecast's does. They don't rule out a
 panic or a hang. That a change is asked for on a space that exists is checked at run time.
@@ -70,6 +71,6 @@ panic or a hang. That a change is asked for on a space that exists is checked at
   and be on each sheet that it crosses.
 - The screen, the mouse, which change each key asks for, and the chain that a refusal lists.
 - Saving and reading, including each way of stopping, a full or failing disk, a power loss, a damaged
-  or unreadable file, and editors that start at the same time.
+  or unreadable file, a renamed folder, and editors that start at the same time.
 
 How a browser splits the printout into pages isn't tested, and nor are the little pictures on stamps.

@@ -22,13 +22,20 @@ Options is cli.Cli { folder as "FOLDER" }
 // How long the program has to finish after a signal such as SIGTERM.
 const time_to_stop = 5s
 const save_delay = 250ms
+const board_file = "board.json"
 
 // Nothing is written unless this editor has locked the folder, and then opened its board. There's
 // only one folder, and it's held open, since its name may come to mean another.
 claim before io.Folder.open_or_create(_) { io.Folder.open_or_create never called }
 claim before load(_) { io.Folder.lock returned _ }
 claim before io.Folder.save(_, _, _, _, _) { load returned _ }
-claim never uses files except [io.Folder.open_or_create, io.Folder.lock, io.Folder.read, io.Folder.save]
+
+claim never uses files except [
+  io.Folder.open_or_create,
+  io.Folder.lock,
+  io.Folder.read,
+  io.Folder.save,
+]
 
 type Failure { message: LogLine }
 
@@ -40,15 +47,13 @@ fn State.is_saved(self) -> Bool {
   @on_disk is some(kept) and kept.value == @editor.app.board.value
 }
 
-fn board_file(folder: Path) -> Path { "{folder}/board.json" }
-
-fn load(folder: Path) -> Board {
+fn load(folder: io.Folder) -> Board {
   // A file that's damaged or can't be read is never taken for a new board.
   claim if succeeds {
-    saved.decode returned _ or io.read failed io.Error { reason: :missing, .. }
+    saved.decode returned _ or io.Folder.read failed io.Error { reason: :missing, .. }
   }
 
-  bytes = io.read(board_file(folder)) catch e {
+  bytes = folder.read(board_file) catch e {
     if e.reason is :missing { return Board.new() }
     fail Failure { message: "can't read the board: {e}" }
   }
@@ -60,38 +65,42 @@ fn load(folder: Path) -> Board {
   }
 }
 
-fn save(folder: Path, edit state: State) {
+fn save(folder: io.Folder, edit state: State) {
   state.on_disk = none
-  io.save(board_file(folder), saved.encode(state.editor.app.board.value))
+  folder.save(board_file, saved.encode(state.editor.app.board.value))
   state.on_disk = state.editor.app.board
 }
 
 // Editing goes on after a failure, and the save is tried again.
-fn autosave(folder: Path, edit state: State) {
+fn autosave(folder: io.Folder, edit state: State) {
   if state.is_saved() or not ui.every("save", save_delay) { return }
   is_retry = state.on_disk is none
   save(folder, edit state) catch e { return state.editor.app.complain("Not saved: {e}") }
   if is_retry { state.editor.app.say("Saved.") }
 }
 
-fn write_printout(folder: Path, edit app: App) {
+fn write_printout(folder: io.Folder, edit app: App) {
   printout = Printout.of(app.board.value)
-  path: Path = "{folder}/print.html"
-  io.save(path, printout.html) catch e { return app.complain("Can't write the page to print: {e}") }
+  folder.save("print.html", printout.html) catch e {
+    return app.complain("Can't write the page to print: {e}")
+  }
+
   sheets = printout.sheet_count.with_noun("sheet", "sheets")
-  app.say("Open {path.display()} in a browser, and print the rule card and {sheets}.")
+  app.say("Open {folder.name_of("print.html")} in a browser, and print the rule card and {sheets}.")
 }
 
-fn edit_board(folder: Path) -> ui.Ending {
-  io.make_folders(folder) catch e { fail Failure { message: "can't make the folder: {e}" } }
+fn edit_board(path: Path) -> ui.Ending {
+  folder = io.Folder.open_or_create(path) catch e {
+    fail Failure { message: "can't open the folder: {e}" }
+  }
 
   // Two editors would save over each other's work.
-  _lock = io.lock("{folder}/", 0s) catch e {
+  _lock = folder.lock(0s) catch e {
     if e.reason is :busy {
       fail Failure { message: "that board is open in another window" }
     }
 
-    fail Failure { message: "can't open the folder: {e}" }
+    fail Failure { message: "can't lock the folder: {e}" }
   }
 
   editor = Editor.new(load(folder))

@@ -24,8 +24,8 @@ fn press(app: HostProcess, keys: Str, expected: Str) {
 
 fn open_editor() -> HostProcess { start_command("race", has_terminal: true) }
 
-fn saved_finish() -> Int? {
-  saved.decode((try read_file("race/board.json")).bytes).game.finish()
+fn saved_finish(folder: Str = "race") -> Int? {
+  saved.decode((try read_file("{folder}/board.json")).bytes).game.finish()
 }
 
 test "the board is saved however the editor is closed, and opens as it was" {
@@ -254,6 +254,6 @@ test "an editor whose folder is renamed doesn't save over a new board of the old
       expect app.wait_for_exit(1s) == 0
     }
 
-    expect saved_finish() == 3
+    expect saved_finish() == 3 and saved_finish("old") == 10
   })
 }
