@@ -5,6 +5,14 @@
   "roll again" spaces that can be left is allowed. One that can't be left is a trap, so the board
   can't be marked ready.
 - **Should a board that isn't ready be printable?** Here it is, with DRAFT on every sheet.
+- **What if something else replaces board.json while the editor is open,** such as a restored backup
+  or a synced copy? Here the editor doesn't notice, and its next save replaces that file. It could
+  stop saving instead, and ask which board to keep.
+- **Should Ctrl-Z undo?** Here it suspends the editor, as in other terminal programs. The folder stays
+  locked, and a change from the last quarter of a second isn't saved until the editor is resumed or
+  its terminal is closed.
+- **Should a track be able to leave Start in any direction?** Here a new board's first step is to the
+  right, and can't be rubbed out.
 
 ## Rules that must always hold
 1. The spaces are numbered in track order, with no gaps, and no two are in the same place.
