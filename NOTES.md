@@ -1,18 +1,12 @@
 # Notes
 
 ## Open questions
-- **Is "roll again" a forced move?** Here it isn't, because the dice decide where it goes. A ring of
-  "roll again" spaces that can be left is allowed. One that can't be left is a trap, so the board
-  can't be marked ready.
-- **Should a board that isn't ready be printable?** Here it is, with DRAFT on every sheet.
 - **What if something else replaces board.json while the editor is open,** such as a restored backup
   or a synced copy? Here the editor doesn't notice, and its next save replaces that file. It could
   stop saving instead, and ask which board to keep.
 - **Should Ctrl-Z undo?** Here it suspends the editor, as in other terminal programs. The folder stays
   locked, and a change from the last quarter of a second isn't saved until the editor is resumed or
   its terminal is closed.
-- **Should a track be able to leave Start in any direction?** Here a new board's first step is to the
-  right, and can't be rubbed out.
 
 ## Rules that must always hold
 1. The spaces are numbered in track order, with no gaps, and no two are in the same place.
@@ -31,9 +25,11 @@ Playing
 - "Go forward" and "go back" count spaces, so an insertion can change where they lead.
 - The dice are one die, two dice, or a die of 3, 4 or 8 sides. A roll that would pass Finish either
   finishes, is wasted, or bounces back. A wasted roll ends the turn, and isn't a landing.
+- "Roll again" isn't a forced move, so a ring of them is allowed. One with no way out is a trap.
 - The words on a space never affect the forecast.
 
 Editing
+- A new board's first step goes to the right, and can't be rubbed out.
 - An endless chain is refused even if no piece could reach it, and whatever change would make it.
 - Inserting a space moves the later ones along the track, which grows beyond Finish. If Finish is
   boxed in, it grows before Start, and if both are, the insertion is refused.
@@ -61,5 +57,6 @@ Files
 - Only one editor can have a folder open. If the folder is renamed or moved on its disk, the editor
   goes on saving in it, though its messages give the old name.
 - The folder may be reached through a link, but board.json and print.html can't be links.
+- A draft can be printed, with DRAFT on every sheet.
 - print.html changes only when `p` is pressed. A long note is cut short on its space, and is whole on
   the rule card.
