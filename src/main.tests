@@ -4,6 +4,7 @@ import server/scenarios {
   HostProcess, becomes_true, main_host, power_loss, read_file, run_command, set_disk_fault,
   start_command, wait, write_file,
 }
+import ./game { Event }
 import ./samples { board_with }
 
 with scenarios
@@ -255,5 +256,47 @@ test "an editor whose folder is renamed doesn't save over a new board of the old
     }
 
     expect saved_finish() == 3 and saved_finish("old") == 10
+  })
+}
+
+// What a board's file holds, with this name and these stamps.
+fn file_named(title: Str, events: [(Int, Event)] = []) -> Text {
+  var named = board_with(9, events)
+  named.title = title
+  saved.encode(named)
+}
+
+// An editor that has opened a board named Old.
+fn open_old() -> HostProcess {
+  write_file("race/board.json", file_named("Old"))
+  app = open_editor()
+  press(app, "", "Old")
+  app
+}
+
+fn quit(app: HostProcess) {
+  app.type_text("q")
+  expect app.wait_for_exit(1s) == 0
+}
+
+// All that's in the folder besides board.json.
+fn extras() -> List<Text> {
+  names = main_host().run_function(() => io.list_names("race") catch e { panic("{e}") })
+  names.filter(name => name != "board.json")
+}
+
+test "a board that something else put in the folder is kept, and opens like any other" {
+  scenarios.run(main, autostart: false, () => {
+    app = open_old()
+    write_file("race/board.json", file_named("Synced"))
+    press(app, ".m", "board.json was changed by something else. That copy is in kept-1.")
+    expect read_file("race/board.json") == file_named("Old", [(1, :miss_turn)])
+    expect read_file("race/kept-1/board.json") == file_named("Synced")
+    app.type_text(".m")
+    wait(500ms)
+    expect not screen(app).contains("kept-")
+    quit(app)
+    expect extras() == ["kept-1"] and screen(app).contains("That copy is in race/kept-1.")
+    press(start_command("race/kept-1", has_terminal: true), "", "Synced")
   })
 }
