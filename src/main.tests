@@ -1,8 +1,8 @@
 // These tests run the real main on a simulated machine, with its own terminal, disk and clock.
 import extra/tui
 import server/scenarios {
-  HostProcess, becomes_true, main_host, power_loss, read_file, run_command, set_disk_fault,
-  start_command, wait, write_file,
+  HostProcess, becomes_true, main_host, power_loss, read_file, remove_file, run_command,
+  set_disk_fault, start_command, wait, write_file,
 }
 import ./game { Event }
 import ./samples { board_with }
@@ -298,5 +298,75 @@ test "a board that something else put in the folder is kept, and opens like any 
     quit(app)
     expect extras() == ["kept-1"] and screen(app).contains("That copy is in race/kept-1.")
     press(start_command("race/kept-1", has_terminal: true), "", "Synced")
+  })
+}
+
+// What the kept folders hold, in order.
+fn kept_files() -> List<Text> {
+  List.filled_by(extras().count(name => name.starts_with("kept-")), at => {
+    read_file("race/kept-{at + 1}/board.json") else panic("kept-{at + 1} has no board")
+  })
+}
+
+test "no fault during a save destroys a board that was put in the folder, or keeps it twice" {
+  scenarios.run(main, autostart: false, () => {
+    app = open_old()
+    write_file("race/board.json", file_named("Synced"))
+    simulate(() => {
+      app.type_text(".m")
+      wait(500ms)
+    })
+
+    // If the editor is still there, it tries again.
+    wait(1m)
+    stamped = file_named("Old", [(1, :miss_turn)])
+    if app.exit_code() is none {
+      expect read_file("race/board.json") == stamped and extras() == ["kept-1"]
+      expect screen(app).contains("That copy is in kept-1.")
+    }
+
+    power_loss()
+    if read_file("race/board.json") == file_named("Synced") {
+      expect kept_files().size <= 1 and kept_files().all(kept => kept == file_named("Synced"))
+    } else {
+      expect read_file("race/board.json") == stamped and kept_files() == [file_named("Synced")]
+    }
+  })
+}
+
+type Mishap = put_board | put_damaged | put_opened | put_same | delete | fill_disk | fail_sync(u8)
+type Mishaps = List<Mishap> where it.size <= 3
+type Rounds = List<Mishaps> where it.size <= 4
+
+// In each round some things go wrong, the board is changed, and then the disk is mended.
+test "a save keeps just what something else has left in board.json, once" (rounds: Rounds) {
+  scenarios.run(main, autostart: false, () => {
+    app = open_old()
+    var title = "Old", expected = List<Text>()
+    for mishaps in rounds {
+      own = file_named(title)
+      for mishap in mishaps {
+        match mishap {
+          :put_board => write_file("race/board.json", file_named("Synced"))
+          :put_damaged => write_file("race/board.json", "")
+          :put_opened => write_file("race/board.json", file_named("Old"))
+          :put_same => write_file("race/board.json", own)
+          :delete => remove_file("race/board.json")
+          :fill_disk => set_disk_fault(:full, optional: true)
+          :fail_sync(after) => set_disk_fault(:error_after(Int(after) % 8), optional: true)
+        }
+      }
+
+      if read_file("race/board.json") is some(found) and found != own { expected.push(found) }
+      app.type_text("n!\r")
+      title.add("!")
+      wait(1s)
+      set_disk_fault(:ok)
+      wait(500ms)
+      expect read_file("race/board.json") == file_named(title) and kept_files() == expected
+    }
+
+    quit(app)
+    expect extras().size == expected.size and screen(app).count("race/kept-") == expected.size
   })
 }
