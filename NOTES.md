@@ -1,9 +1,6 @@
 # Notes
 
 ## Open questions
-- **What if something else replaces board.json while the editor is open,** such as a restored backup
-  or a synced copy? Here the editor doesn't notice, and its next save replaces that file. It could
-  stop saving instead, and ask which board to keep.
 - **Should Ctrl-Z undo?** Here it suspends the editor, as in other terminal programs. The folder stays
   locked, and a change from the last quarter of a second isn't saved until the editor is resumed or
   its terminal is closed.
@@ -16,6 +13,8 @@
 5. The forecast is for the game that the rule card describes.
 6. The printed sheets have every space exactly once, and fit together.
 7. Our board is never lost: not by a refused change, a crash, or a second copy of the program.
+8. Saving never destroys a board that something else put in our folder, even if the save fails or the
+   power goes halfway through. README.md gives the one limit to that.
 
 ## Other rules
 Playing
@@ -52,8 +51,18 @@ Files
 - A change is saved within about a quarter of a second. A failed save is shown and tried again, even if
   the change has been undone since. If it still fails at the end, the board is written to standard
   output.
-- A damaged board.json is refused and left alone. One that says it's ready, but has a trap, opens as
-  a draft.
+- A save keeps whatever board.json holds, even if it's damaged, unless that's the bytes that this editor
+  last opened or wrote there. So a restored backup of its own earlier board is kept too. A missing
+  file is written again, and an editor with nothing to save writes nothing.
+- A file that can't be read or kept is left alone, and the save fails. That includes one that another
+  program is still writing, where the system can tell. Trying again makes no second copy, unless the
+  first has been changed or removed.
+- Anything named kept-1 takes that name, even a file or an empty folder. A copy is made in the hidden
+  folder .keeping, which a crash may leave behind until the next copy.
+- A kept folder is named on the screen once the save has succeeded, and on standard error however the
+  editor ends, short of being killed. That doesn't change the exit code.
+- On opening, a damaged board.json is refused and left alone. One that says it's ready, but has a
+  trap, opens as a draft.
 - Only one editor can have a folder open. If the folder is renamed or moved on its disk, the editor
   goes on saving in it, though its messages give the old name.
 - The folder may be reached through a link, but board.json and print.html can't be links.

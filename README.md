@@ -29,6 +29,12 @@ With a mouse, click to choose a space, drag from Finish to draw, and drag from a
 a shortcut or slide. Spaces are marked `!` if they're traps, `*` if sticky, `?` if rarely visited and
 `x` if never reached. Changes are saved as you go, in the folder's board.json.
 
+If something else replaces board.json while the editor is open, as a restored backup or a synced folder
+may, the next save first keeps that file as kept-1/board.json in the board's folder, or in the first of
+kept-2, kept-3 and so on that's free. The editor says so, and you can open that folder like any other.
+There's one limit: a save takes a last look at board.json and then replaces it at once, and a file that
+arrives in the instant between the two is lost.
+
 ## What's proved
 For every board that the program holds, whether it was drawn or read from a file:
 - Each space is next to the one numbered before it, and no two are in the same place.
@@ -57,6 +63,9 @@ In the editor:
 - No file is written until the folder has been locked, and board.json has either been accepted or found
   to be missing. Every file is read and written in that same folder, whatever happens to its name.
   That the lock is then kept, and that a damaged file isn't accepted, is only tested.
+- board.json is replaced only if, at the last look, it was missing, matched the editor's record of its
+  own file, or had been copied. That the record is right, and that the copy is in the right folder and
+  outlasts a power loss, is only tested.
 
 The proofs are about calls that return, and suppose that the forecast's does. They don't rule out a
 panic or a hang. That a change is asked for on a space that exists is checked at run time.
@@ -72,5 +81,7 @@ panic or a hang. That a change is asked for on a space that exists is checked at
 - The screen, the mouse, which change each key asks for, and the chain that a refusal lists.
 - Saving and reading, including each way of stopping, a full or failing disk, a power loss, a damaged
   or unreadable file, a renamed folder, and editors that start at the same time.
+- Keeping a board that something else put in the folder, with a fault, a signal or another such board
+  at each step of the save.
 
 How a browser splits the printout into pages isn't tested, and nor are the little pictures on stamps.

@@ -12,6 +12,7 @@ import ./board { Board }
 import ./controls { Editor }
 import ./printout { Printout }
 import ./saved
+import ./storage { Ledger, board_file }
 import ./view
 
 // Draws a dice-race board, and keeps it in FOLDER. Press ? in the editor to see its keys.
@@ -22,19 +23,23 @@ Options is cli.Cli { folder as "FOLDER" }
 // How long the program has to finish after a signal such as SIGTERM.
 const time_to_stop = 5s
 const save_delay = 250ms
-const board_file = "board.json"
 
 // Nothing is written unless this editor has locked the folder, and then opened its board. There's
 // only one folder, and it's held open, since its name may come to mean another.
 claim before io.Folder.open_or_create(_) { io.Folder.open_or_create never called }
 claim before load(_) { io.Folder.lock returned _ }
 claim before io.Folder.save(_, _, _, _, _) { load returned _ }
+claim before storage.save(_, _) { load returned _ }
+
+// Only storage.save replaces board.json.
+claim before io.Folder.save(_, name, _, _, _) { name != board_file }
 
 claim never uses files except [
   io.Folder.open_or_create,
   io.Folder.lock,
   io.Folder.read,
   io.Folder.save,
+  storage.save,
 ]
 
 type Failure { message: LogLine }
@@ -58,6 +63,7 @@ fn load(folder: io.Folder) -> Board {
     fail Failure { message: "can't read the board: {e}" }
   }
 
+  Ledger.set_own(bytes)
   saved.decode(bytes) catch damage {
     fail Failure {
       message: "board.json isn't a valid board: {system.unquoted_line(damage.reason)}",
@@ -65,18 +71,26 @@ fn load(folder: io.Folder) -> Board {
   }
 }
 
-fn save(folder: io.Folder, edit state: State) {
+// Returns the folders that files were kept in, as `storage.save` does.
+fn save(folder: io.Folder, edit state: State) -> List<Text> {
   state.on_disk = none
-  folder.save(board_file, saved.encode(state.editor.app.board.value))
+  kept = storage.save(folder, saved.encode(state.editor.app.board.value))
   state.on_disk = state.editor.app.board
+  kept
+}
+
+fn kept_notice(name: Str) -> Text {
+  "board.json was changed by something else. That copy is in {name}."
 }
 
 // Editing goes on after a failure, and the save is tried again.
 fn autosave(folder: io.Folder, edit state: State) {
   if state.is_saved() or not ui.every("save", save_delay) { return }
   is_retry = state.on_disk is none
-  save(folder, edit state) catch e { return state.editor.app.complain("Not saved: {e}") }
-  if is_retry { state.editor.app.say("Saved.") }
+  kept = save(folder, edit state) catch e { return state.editor.app.complain("Not saved: {e}") }
+  var news = kept.map(name => kept_notice(name))
+  if is_retry { news.insert(0, "Saved.") }
+  if not news.is_empty() { state.editor.app.say(news.join(" ")) }
 }
 
 fn write_printout(folder: io.Folder, edit app: App) {
@@ -126,7 +140,7 @@ fn edit_board(path: Path) -> ui.Ending {
   if received is some(signal) { Signals.exit_with_signal(signal) }
 
   if not state.is_saved() {
-    save(folder, edit state) catch e {
+    _ = save(folder, edit state) catch e {
       Console.print(saved.encode(state.editor.app.board.value))
       fail Failure { message: "can't save the board, so it's printed above: {e}" }
     }
@@ -135,14 +149,20 @@ fn edit_board(path: Path) -> ui.Ending {
   ending
 }
 
+table exit_code(ending: ui.Ending) -> u8 {
+  :quit        => 0
+  :interrupted => 130  // as a shell reports Ctrl-C
+}
+
 fn main() -> u8 {
   options = cli.read<Options>("raceboard") catch e { return cli.report(e) }
-  ending = edit_board(options.folder.path()) catch failure {
-    return io.report(1, "raceboard: {failure.message}")
-  }
+  with Ledger = storage.Entries.new() {
+    code = exit_code(edit_board(options.folder.path())) catch failure {
+      io.report(1, "raceboard: {failure.message}")
+    }
 
-  match ending {
-    :quit => 0
-    :interrupted => 130  // as a shell reports Ctrl-C
+    // The next key wipes a message from the screen, so it may have been missed.
+    for name in Ledger.all_kept() { io.print_error("raceboard: {kept_notice(name)}") }
+    code
   }
 }

@@ -1,4 +1,5 @@
 // These tests run the real main on a simulated machine, with its own terminal, disk and clock.
+import sim
 import extra/tui
 import server/scenarios {
   HostProcess, becomes_true, main_host, power_loss, read_file, remove_file, run_command,
@@ -296,8 +297,155 @@ test "a board that something else put in the folder is kept, and opens like any 
     wait(500ms)
     expect not screen(app).contains("kept-")
     quit(app)
-    expect extras() == ["kept-1"] and screen(app).contains("That copy is in race/kept-1.")
+    expect extras() == ["kept-1"] and app.stderr().contains("That copy is in kept-1.")
     press(start_command("race/kept-1", has_terminal: true), "", "Synced")
+  })
+}
+
+test "a damaged file is kept in the first free folder, even by the last save" {
+  scenarios.run(main, autostart: false, () => {
+    write_file("race/kept-1/board.json", "earlier")
+    write_file("race/kept-3", "")
+    app = open_old()
+    write_file("race/board.json", "oops")
+    app.type_text(".m")
+    quit(app)
+    expect read_file("race/kept-2/board.json") == "oops" and app.stderr().contains("kept-2")
+    expect read_file("race/kept-1/board.json") == "earlier" and not app.stderr().contains("kept-1")
+    expect read_file("race/board.json") == file_named("Old", [(1, :miss_turn)])
+  })
+}
+
+test "nothing is kept of a file that's the same, or missing" {
+  scenarios.run(main, autostart: false, () => {
+    app = open_old()
+    write_file("race/board.json", file_named("Old"))
+    app.type_text(".m")
+    wait(500ms)
+    remove_file("race/board.json")
+    app.type_text(".m")
+    quit(app)
+    expect read_file("race/board.json") == file_named("Old", [(1, :miss_turn), (2, :miss_turn)])
+    expect extras().is_empty() and app.stderr().is_empty()
+  })
+}
+
+test "an editor with nothing to save leaves another board where it is" {
+  scenarios.run(main, autostart: false, () => {
+    app = open_old()
+    write_file("race/board.json", file_named("Synced"))
+    wait(1s)
+    quit(app)
+    expect read_file("race/board.json") == file_named("Synced") and extras().is_empty()
+  })
+}
+
+test "a board that can't be read or kept is left alone, until it can be" {
+  scenarios.run(main, autostart: false, () => {
+    app = open_old()
+    write_file("race/board.json", file_named("Synced"))
+    match each("full", "no room for the copy", "unreadable") {
+      "full" => set_disk_fault(:full)
+      "no room for the copy" => main_host()
+        .edit_disk((edit disk) => { disk.free_bytes = file_named("Synced").size * 3 / 2 })
+      else => main_host().edit_disk((edit disk) => disk.denied = ["race/board.json"])
+    }
+
+    press(app, ".m", "Not saved")
+    wait(3s)
+    expect read_file("race/board.json") == file_named("Synced") and extras().is_empty()
+    set_disk_fault(:ok)
+    main_host().edit_disk((edit disk) => (disk.free_bytes, disk.denied) = (1_000_000, []))
+    press(app, "", "Saved. board.json was changed by something else. That copy is in kept-1.")
+    expect extras() == ["kept-1"] and kept_files() == [file_named("Synced")]
+    expect read_file("race/board.json") == file_named("Old", [(1, :miss_turn)])
+  })
+}
+
+test "a board that's still being copied in isn't replaced until it's all there" {
+  scenarios.run(main, autostart: false, () => {
+    app = open_old()
+    main_host().run_function(() => {
+      {
+        file = io.open_to_write("race/board.json")
+        file.resize(0)
+        file.add("first half, ")
+        press(app, ".m", "Not saved")
+        file.add("second half")
+      } catch e {
+        panic("{e}")
+      }
+    })
+
+    press(app, "", "That copy is in kept-1.")
+    expect kept_files() == ["first half, second half"]
+  })
+}
+
+test "a copy that's spoiled while the save is failing is made again" {
+  scenarios.run(main, autostart: false, () => {
+    app = open_old()
+    write_file("race/board.json", file_named("Synced"))
+    set_disk_fault(:error_after(4))
+    press(app, ".m", "Not saved")
+    expect kept_files() == [file_named("Synced")]
+    write_file("race/kept-1/board.json", "edited")
+    set_disk_fault(:ok)
+    quit(app)
+    expect kept_files() == ["edited", file_named("Synced")]
+  })
+}
+
+test "a kept folder is named at the end, even if the last save fails" {
+  scenarios.run(main, autostart: false, () => {
+    app = open_old()
+    write_file("race/board.json", "oops")
+    press(app, ".m", "kept-1")
+    set_disk_fault(:full)
+    app.type_text(".mq")
+    expect app.wait_for_exit(1s) == 1 and app.stderr().contains("That copy is in kept-1.")
+  })
+}
+
+// Has the editor save over a board named Synced, and calls `interrupt` before this file operation.
+// Returns false if the save doesn't have so many.
+fn interrupt_save(app: HostProcess, operation: Int, interrupt: concurrent fn()) -> Bool {
+  write_file("race/board.json", file_named("Synced"))
+  app.type_text("n!\r")
+  (_, interrupted) = sim.pause_at_file_operation(operation, 1s, () => wait(2s), _ => interrupt())
+  interrupted is not none
+}
+
+test "a signal at any point of a save leaves one copy, and it's named" {
+  scenarios.run(main, autostart: false, () => {
+    app = open_old()
+    operation = each(1..=100)
+    if not interrupt_save(app, operation, () => app.signal(:term)) { return }
+    expect operation < 100
+    expect app.wait_for_exit(1s) == 143 and app.stderr().contains("That copy is in kept-1.")
+    expect extras() == ["kept-1"] and kept_files() == [file_named("Synced")]
+    expect read_file("race/board.json") == file_named("Old!")
+  })
+}
+
+test "a board that arrives during a save is lost only between its last look and its rename" {
+  scenarios.run(main, autostart: false, () => {
+    app = open_old()
+    var operation = 1, lost_at = List<Int>()
+    while interrupt_save(app, operation, () => write_file("race/board.json", "late")) {
+      if not kept_files().has("late") and read_file("race/board.json") != "late" {
+        lost_at.push(operation)
+      }
+
+      for name in extras() {
+        main_host().run_function(() => io.remove_tree("race/{name}") catch e { panic("{e}") })
+      }
+
+      operation += 1
+    }
+
+    // That's the three operations that finish the read and make the rename.
+    expect lost_at == [lost_at[0], lost_at[0] + 1, lost_at[0] + 2]
   })
 }
 
@@ -322,7 +470,8 @@ test "no fault during a save destroys a board that was put in the folder, or kee
     stamped = file_named("Old", [(1, :miss_turn)])
     if app.exit_code() is none {
       expect read_file("race/board.json") == stamped and extras() == ["kept-1"]
-      expect screen(app).contains("That copy is in kept-1.")
+      quit(app)
+      expect app.stderr().contains("That copy is in kept-1.")
     }
 
     power_loss()
@@ -367,6 +516,6 @@ test "a save keeps just what something else has left in board.json, once" (round
     }
 
     quit(app)
-    expect extras().size == expected.size and screen(app).count("race/kept-") == expected.size
+    expect extras().size == expected.size and app.stderr().count("kept-") == expected.size
   })
 }
