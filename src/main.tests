@@ -519,3 +519,16 @@ test "a save keeps just what something else has left in board.json, once" (round
     expect extras().size == expected.size and app.stderr().count("kept-") == expected.size
   })
 }
+
+test "Ctrl-Z takes a stamp back, and doesn't suspend the editor" {
+  scenarios.run(main, autostart: false, () => {
+    app = open_old()
+    press(app, ".m", "› miss ›")
+    press(app, "\x1a", "0    ›      ›")
+    press(app, "U", "› miss ›")
+    press(app, "whi\x1a", "What happens on this space?")
+    press(app, "\r", "“hi”")
+    expect screen(app).contains("› miss ›")
+    expect not app.terminal_output().contains("\x1b[?1049l")  // It never left the screen.
+  })
+}
