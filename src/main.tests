@@ -532,3 +532,20 @@ test "Ctrl-Z takes a stamp back, and doesn't suspend the editor" {
     expect not app.terminal_output().contains("\x1b[?1049l")  // It never left the screen.
   })
 }
+
+test "no control key but Ctrl-C takes the editor off the screen, whatever it's doing" {
+  scenarios.run(main, autostart: false, () => {
+    app = open_old()
+    (columns, rows) = each((80, 24), (20, 3), (1, 1))
+    app.resize(columns, rows)
+    setup = each("", "d", "s", "f", "b", "w", "n", "?", "l", "\x1b[<0;10;5M")
+    for byte in 0..32 {
+      if byte == 3 { continue }
+      app.type_text("\x1b\x1b\x1b[H.{setup}")
+      app.type_bytes([u8(byte)])
+      wait(100ms)
+    }
+
+    expect app.exit_code() is none and not app.terminal_output().contains("\x1b[?1049l")
+  })
+}

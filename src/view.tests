@@ -242,22 +242,40 @@ const loose_keys = [up, down, left, right, "\r", escape, "1", "3", "\x1b[F"]
 
 type Action = command(Command) | key(u8) | mouse(MouseAction, i8, i8) | resize(u8, u8)
 
+fn Sitting.act(edit self, action: Action) {
+  match action {
+    :command(command) => @session.send_keys("{command.key}")
+    :key(choice) => @session.send_keys(loose_keys[choice % loose_keys.size])
+    :mouse(act, column, row) =>
+      @session.send_event(:mouse(MouseEvent { act, column, row, mods: :plain }))
+    :resize(columns, rows) => @session.resize((columns, rows / 4))
+  }
+
+  _ = @press("")
+}
+
 test "no keys, clicks or screen sizes break the editor" (actions: List<Action>) {
   var sitting = Sitting(board_with(11, [(2, :jump(9)), (7, :back(3))], columns: 4))
   for action in actions {
-    match action {
-      :command(command) => sitting.session.send_keys("{command.key}")
-      :key(choice) => sitting.session.send_keys(loose_keys[choice % loose_keys.size])
-      :mouse(act, column, row) =>
-        sitting.session.send_event(:mouse(MouseEvent { act, column, row, mods: :plain }))
-      :resize(columns, rows) => sitting.session.resize((columns, rows / 4))
-    }
-
-    _ = sitting.press("")
+    sitting.act(action)
     shown = sitting.editor.app
     expect shown.board.game.has(shown.selected)
     expect shown.forecast.value == Forecast.of(shown.board.game)
   }
+}
+
+test "Ctrl-Z does what u does wherever that undoes, and nothing elsewhere" (actions: List<Action>) {
+  var sitting = Sitting(board_with(11, [], columns: 4))
+  var twin = Sitting(board_with(11, [], columns: 4))
+  _ = sitting.press(".m")
+  _ = twin.press(".m")
+  for action in actions {
+    sitting.act(action)
+    twin.act(action)
+  }
+
+  same = if twin.editor.mode is :selecting | :drawing { "u" } else { "" }
+  expect sitting.press("\x1a") == twin.press(same) and sitting.editor == twin.editor
 }
 
 test "the title line names the dice and the ending that are in use" {
