@@ -1,9 +1,7 @@
 # Notes
 
 ## Open questions
-- **Should Ctrl-Z undo?** Here it suspends the editor, as in other terminal programs. The folder stays
-  locked, and a change from the last quarter of a second isn't saved until the editor is resumed or
-  its terminal is closed.
+None.
 
 ## Rules that must always hold
 1. The spaces are numbered in track order, with no gaps, and no two are in the same place.
@@ -38,6 +36,8 @@ Editing
   space that's on the screen is canceled.
 - Any change but a new name makes a ready board a draft again. Undo brings the mark back.
 - Undo reaches back to when the editor was opened.
+- Ctrl-Z undoes while choosing a space or drawing, as `u` does. Anywhere else it does nothing, and it
+  never suspends the editor.
 
 The forecast
 - A missed turn counts as a turn, and rolling again doesn't.

@@ -23,7 +23,8 @@ A new board opens with the pen down. Draw with the arrows, press Enter, and then
 | `h`, `l` | Show the heat map of landings, or the report on how long it takes |
 | `y` | Mark the board ready |
 | `p` | Write print.html in the folder. Print it from a browser, sideways, on A4 or Letter |
-| `u`, `U`, `?`, `q` | Undo, redo, list the keys, quit |
+| `u` or Ctrl-Z, `U` | Undo, redo |
+| `?`, `q` | List the keys, quit |
 
 With a mouse, click to choose a space, drag from Finish to draw, and drag from another space to make
 a shortcut or slide. Spaces are marked `!` if they're traps, `*` if sticky, `?` if rarely visited and

@@ -57,7 +57,7 @@ pub table Command | key: Char | help: Str {
   report          | 'l'       | "How long will it take?"
   ready           | 'y'       | "Mark the board ready"
   print           | 'p'       | "Make the page to print"
-  undo            | 'u'       | "Undo"
+  undo            | 'u'       | "Undo (or Ctrl-Z)"
   redo            | 'U'       | "Redo"
   show_help       | '?'       | "Show these keys"
   quit            | 'q'       | "Quit"

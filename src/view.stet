@@ -47,6 +47,7 @@ fn title_line(editor: Editor) {
 
 fn paper(edit editor: Editor) {
   ui.with_size((columns, rows) => {
+    ui.intercept_keys(event => take_ctrl_z(edit editor, event, (columns, rows)))
     ui.on_event(event => handle(edit editor, event, (columns, rows)))
     dragged_from: Int? = if editor.mode is :dragging(from) { from } else { none }
     focus = Focus { selected: editor.app.selected, dragged_from, shows_heat: editor.shows_heat }
@@ -61,6 +62,16 @@ fn paper(edit editor: Editor) {
       )
     )
   })
+}
+
+// Ctrl-Z is taken even where it does nothing, as in a dialog, or it would suspend the editor.
+fn take_ctrl_z(edit editor: Editor, event: Event, size: (Size, Size)) -> Bool {
+  if event is not :key(:char('z'), :ctrl) { return false }
+  if editor.mode is :selecting | :drawing {
+    _ = handle(edit editor, :key(:char(Command.undo.key), :plain), size)
+  }
+
+  true
 }
 
 // Returns false if the event isn't for the paper, which has this size.

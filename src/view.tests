@@ -73,6 +73,7 @@ test "the help lists every key" {
   var sitting = Sitting(Board.new())
   screen = sitting.press("?")
   expect Command.all.all(command => screen.contains("{command.key}  {command.help}"))
+  expect screen.contains("Ctrl-Z")
 }
 
 test "the picture scrolls to keep the selection in view" {
