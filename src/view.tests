@@ -158,10 +158,45 @@ test "dragging over the edge scrolls the paper, so that a jump can end far away"
   expect sitting.press("\x1b[<32;51;5M\x1b[<0;51;5m").contains("Shortcut to 10")
 }
 
+// Where the picture shows this text, as a column and a row of the screen.
+fn Sitting.find(edit self, text: Str) -> (Int, Int)? {
+  lines = @press("").lines().map(line => "{line}")
+  sidebar = lines[1].cut_text("How long?").0.char_count()
+  for row, line in lines[..lines.size - 2] {
+    (before, after) = line.cut_text(text)
+    if row > 0 and after is not none and before.char_count() < sidebar {
+      return (before.char_count(), row)
+    }
+  }
+
+  none
+}
+
+// `place` is a column and a row of the screen.
+fn Sitting.point(edit self, act: MouseAction, place: (Int, Int)) {
+  @session.send_event(:mouse(MouseEvent { act, column: place.0, row: place.1, mods: :plain }))
+  _ = @press("")
+}
+
+test "a slide can be dragged far to the left" {
+  var expected = board_with(29, [], columns: 30), sitting = Sitting(expected)
+  _ = sitting.press("\x1b[F")
+  from = sitting.find(" 27 ") else panic("27 isn't shown")
+  sitting.point(:press(:left), from)
+  for move in 0..30 {
+    if sitting.find(" 3 ") is none { sitting.point(:drag(:left), (0, from.1 + move % 2)) }
+  }
+
+  to = sitting.find(" 3 ") else panic("3 isn't shown")
+  sitting.point(:drag(:left), to)
+  sitting.point(:release(:left), to)
+  expected.stamp(27, :jump(3))
+  expect sitting.editor.app.board.value == expected
+}
+
 // `place` is a column and a row, counted from the paper's corner, which is below the title line.
 fn Sitting.mouse(edit self, act: MouseAction, place: (Int, Int)) {
-  @session.send_event(:mouse(MouseEvent { act, column: place.0, row: place.1 + 1, mods: :plain }))
-  _ = @press("")
+  @point(act, (place.0, place.1 + 1))
 }
 
 type Places = List<(u8, u8)> where it.size <= 3
