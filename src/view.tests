@@ -3,7 +3,7 @@ import extra/tui { MouseAction, MouseEvent }
 import ./board { Board }
 import ./forecast { Forecast }
 import ./game { Dice, Ending }
-import ./samples { Stamp, board_with, event_for }
+import ./samples { Stamp, board_with, drawn, event_for }
 import ./track { Cell, Direction }
 
 const up = "\x1b[A"
@@ -192,6 +192,73 @@ test "a slide can be dragged far to the left" {
   sitting.point(:release(:left), to)
   expected.stamp(27, :jump(3))
   expect sitting.editor.app.board.value == expected
+}
+
+// A track that ends with 30 steps in this direction. Space 6 says "from", and space 30 "goal".
+fn long_board(direction: Direction) -> Board {
+  var made = drawn([
+    (if direction is :left { :down } else { direction }, 1),
+    (direction, 15),
+    (direction, 15),
+  ])
+  made.write_note(6, "from")
+  made.write_note(30, "goal")
+  made
+}
+
+// The place on the edge of a screen of this size that's in this direction from `place`.
+fn edge_from(place: (Int, Int), direction: Direction, size: (Int, Int)) -> (Int, Int) {
+  match direction {
+    :right => (size.0 - 1, place.1)
+    :down => (place.0, size.1 - 1)
+    :left => (0, place.1)
+    :up => (place.0, 0)
+  }
+}
+
+test "a jump can be dragged far in any direction, from anywhere along the screen's edge" (
+  extra: (u8, u8),
+  aim: (u8, u8),
+  lets_go_at_edge: Bool,
+) {
+  direction = each(Direction.all)
+  size = (50 + Int(extra.0) % 70, 12 + Int(extra.1) % 30)
+  var expected = long_board(direction), sitting = Sitting(expected)
+  sitting.session.resize(size)
+  _ = sitting.press("......")
+  sitting.point(:press(:left), sitting.find("from") else panic("it isn't shown"))
+  place = (1 + Int(aim.0) % (size.0 - 24), 1 + Int(aim.1) % (size.1 - 3))
+  edge = edge_from(place, direction, size)
+  for _ in 0..30 { sitting.point(:drag(:left), edge) }
+
+  goal = sitting.find("goal") else panic("it didn't scroll that far")
+  if lets_go_at_edge {
+    sitting.point(:release(:left), edge)
+  } else {
+    sitting.point(:drag(:left), goal)
+    sitting.point(:release(:left), goal)
+    expected.stamp(6, :jump(30))
+  }
+
+  expect sitting.editor.app.board.value == expected
+}
+
+test "a track can be drawn far in any direction" (extra: (u8, u8)) {
+  direction = each(Direction.all)
+  size = (50 + Int(extra.0) % 70, 12 + Int(extra.1) % 30)
+  var sitting = Sitting(long_board(direction))
+  sitting.session.resize(size)
+  _ = sitting.press("\x1b[F")
+  finish = sitting.find("FINISH") else panic("it isn't shown")
+  sitting.point(:press(:left), finish)
+  for _ in 0..20 {
+    sitting.point(:drag(:left), edge_from(finish, direction, size))
+  }
+
+  steps = sitting.editor.app.board.track.steps()
+  added = steps[32..]
+  expect added.size >= 20 and added.all(step => step == direction)
+  expect sitting.find("FINISH") is not none
 }
 
 // `place` is a column and a row, counted from the paper's corner, which is below the title line.
