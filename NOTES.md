@@ -13,6 +13,7 @@ None.
 7. Our board is never lost: not by a refused change, a crash, or a second copy of the program.
 8. Saving never destroys a board that something else put in our folder, even if the save fails or the
    power goes halfway through. README.md gives the one limit to that.
+9. The mouse joins only the two spaces that I pressed on and let go on, as they were shown.
 
 ## Other rules
 Playing
@@ -32,8 +33,9 @@ Editing
   boxed in, it grows before Start, and if both are, the insertion is refused.
 - A shortcut to Finish follows Finish as the track is drawn.
 - The mouse rubs spaces out only when it's straight behind Finish, in the same row or column.
-- Dragging over the picture's edge scrolls it. A shortcut or slide that's let go anywhere but on a
-  space that's on the screen is canceled.
+- Dragging over any edge of the picture scrolls it. The screen's first column is a margin for that.
+  A shortcut or slide scrolls it as far as the track goes, and is canceled if it's let go anywhere but
+  on a space that's on the screen.
 - Any change but a new name makes a ready board a draft again. Undo brings the mark back.
 - Undo reaches back to when the editor was opened.
 - Ctrl-Z undoes while choosing a space or drawing, as `u` does. Anywhere else it does nothing, and it

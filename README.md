@@ -27,8 +27,9 @@ A new board opens with the pen down. Draw with the arrows, press Enter, and then
 | `?`, `q` | List the keys, quit |
 
 With a mouse, click to choose a space, drag from Finish to draw, and drag from another space to make
-a shortcut or slide. Spaces are marked `!` if they're traps, `*` if sticky, `?` if rarely visited and
-`x` if never reached. Changes are saved as you go, in the folder's board.json.
+a shortcut or slide. To scroll as you drag, keep the mouse moving just outside the picture, on any side.
+Spaces are marked `!` if they're traps, `*` if sticky, `?` if rarely visited and `x` if never reached.
+Changes are saved as you go, in the folder's board.json.
 
 If something else replaces board.json while the editor is open, as a restored backup or a synced folder
 may, the next save first keeps that file as kept-1/board.json in the board's folder, or in the first of

@@ -189,13 +189,19 @@ pub fn Editor.use_mouse(edit self, mouse: MouseEvent, size: (Size, Size)) {
     :press(:left) => @grab(number else return)
     :drag(:left) if @is_mouse_down => {
       if @mode is :drawing { @draw_to(cell) } else if number is some(to) { @app.select(to) }
-      if not is_inside { @camera = @camera.following(@selected_cell(), 0, none, size) }
+      if not is_inside { @scroll_toward(cell, size) }
     }
     :release(_) if @is_mouse_down => @let_go(if is_inside { number } else { none })
     :scroll_up if not @is_mouse_down and @mode is :selecting => @app.move(:up)
     :scroll_down if not @is_mouse_down and @mode is :selecting => @app.move(:down)
     else => {}
   }
+}
+
+// The paper follows the pen, or else the mouse, as far as the track goes.
+fn Editor.scroll_toward(edit self, cell: Cell, size: (Size, Size)) {
+  goal = if @mode is :drawing { @selected_cell() } else { @app.board.track.bounds().nearest(cell) }
+  @camera = @camera.following(goal, 0, none, size)
 }
 
 fn Editor.grab(edit self, number: Int) {

@@ -36,6 +36,14 @@ pub spec fn is_step(from: Cell, direction: Direction, to: Cell) -> Bool {
 // A rectangle of cells, which includes both of these corners.
 pub data Bounds { top_left: Cell, bottom_right: Cell }
 
+// The cell of this rectangle that's nearest to `cell`.
+pub fn Bounds.nearest(self, cell: Cell) -> Cell {
+  Cell {
+    column: cell.column.clamp(@top_left.column, @bottom_right.column),
+    row: cell.row.clamp(@top_left.row, @bottom_right.row),
+  }
+}
+
 // Space number n is in `cells[n]`, so the numbers follow the track and have no gaps.
 pub type Track { pub readonly cells: List<Cell> } where cells.size >= 2
   // The track has no breaks.

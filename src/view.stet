@@ -11,8 +11,10 @@ const bold = Style { bold: true }
 pub fn show(edit editor: Editor) {
   title_line(editor)
   ui.row(height: :fill, gap: 1, () => {
+    // The gap after this is a margin, so that the mouse can be dragged off the paper's left edge.
+    ui.label("", width: :fixed(0))
     paper(edit editor)
-    ui.column(width: :fixed(23), () => report.sidebar(editor.app))
+    ui.column(width: :fixed(22), () => report.sidebar(editor.app))
   })
 
   status_lines(editor)

@@ -261,9 +261,9 @@ test "a track can be drawn far in any direction" (extra: (u8, u8)) {
   expect sitting.find("FINISH") is not none
 }
 
-// `place` is a column and a row, counted from the paper's corner, which is below the title line.
+// `place` is a column and a row, counted from the paper's corner, inside the margin and the title.
 fn Sitting.mouse(edit self, act: MouseAction, place: (Int, Int)) {
-  @point(act, (place.0, place.1 + 1))
+  @point(act, (place.0 + 1, place.1 + 1))
 }
 
 type Places = List<(u8, u8)> where it.size <= 3
