@@ -160,7 +160,7 @@ test "dragging over the edge scrolls the paper, so that a jump can end far away"
 
 // Where the picture shows this text, as a column and a row of the screen.
 fn Sitting.find(edit self, text: Str) -> (Int, Int)? {
-  lines = @press("").lines().map(line => "{line}")
+  lines = @press("").lines().map(line => "{line} ")  // A line's last spaces are left out.
   sidebar = lines[1].cut_text("How long?").0.char_count()
   for row, line in lines[..lines.size - 2] {
     (before, after) = line.cut_text(text)
@@ -194,16 +194,9 @@ test "a slide can be dragged far to the left" {
   expect sitting.editor.app.board.value == expected
 }
 
-// A track that ends with 30 steps in this direction. Space 6 says "from", and space 30 "goal".
+// A track that ends with 30 steps in this direction.
 fn long_board(direction: Direction) -> Board {
-  var made = drawn([
-    (if direction is :left { :down } else { direction }, 1),
-    (direction, 15),
-    (direction, 15),
-  ])
-  made.write_note(6, "from")
-  made.write_note(30, "goal")
-  made
+  drawn([(if direction is :left { :down } else { direction }, 1), (direction, 15), (direction, 15)])
 }
 
 // The place on the edge of a screen of this size that's in this direction from `place`.
@@ -226,12 +219,12 @@ test "a jump can be dragged far in any direction, from anywhere along the screen
   var expected = long_board(direction), sitting = Sitting(expected)
   sitting.session.resize(size)
   _ = sitting.press("......")
-  sitting.point(:press(:left), sitting.find("from") else panic("it isn't shown"))
+  sitting.point(:press(:left), sitting.find(" 6 ") else panic("it isn't shown"))
   place = (1 + Int(aim.0) % (size.0 - 24), 1 + Int(aim.1) % (size.1 - 3))
   edge = edge_from(place, direction, size)
   for _ in 0..30 { sitting.point(:drag(:left), edge) }
 
-  goal = sitting.find("goal") else panic("it didn't scroll that far")
+  goal = sitting.find(" 30 ") else panic("it didn't scroll that far")
   if lets_go_at_edge {
     sitting.point(:release(:left), edge)
   } else {
