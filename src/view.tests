@@ -143,6 +143,20 @@ test "a click on a space that's cut off by the screen's edge only selects it" {
   expect sitting.editor.app.selected == 13 and sitting.editor.app.board.value == opened
 }
 
+test "a double click on a space that's cut off selects that space" {
+  var sitting = Sitting(board_with(59, [], columns: 20))
+  sitting.session.resize((120, 30))
+  _ = sitting.press("\x1b[<0;94;5M\x1b[<0;94;5m".repeat(2))
+  expect sitting.editor.app.selected == 13
+}
+
+test "a click doesn't finish a drag whose end the terminal never reported" {
+  var sitting = Sitting(board_with(9, []))
+  _ = sitting.press("\x1b[<0;17;5M\x1b[<32;1;5M")
+  _ = sitting.press("\x1b[<0;38;5M\x1b[<0;38;5m")
+  expect sitting.editor.app.board.value == board_with(9, []) and sitting.editor.app.selected == 5
+}
+
 test "a jump that's dropped on the sidebar is canceled" {
   opened = board_with(59, [], columns: 20)
   var sitting = Sitting(opened)
