@@ -374,6 +374,33 @@ test "no keys, clicks or screen sizes break the editor" (actions: List<Action>) 
   }
 }
 
+test "whatever came before, a click only selects, and the paper stays still" (
+  actions: List<Action>,
+  extra: (u8, u8),
+  aim: (u8, u8),
+) {
+  var sitting = Sitting(board_with(159, [], columns: 16))
+  for action in actions.first_items(12) { sitting.act(action) }
+  (columns, rows) = (70 + Int(extra.0) % 20, 4 + Int(extra.1) % 20)
+  sitting.session.resize((columns + 24, rows + 3))
+  _ = sitting.press("")
+
+  // A dialog takes the mouse, and a drag that a key began is meant to be ended by a click.
+  before = copy sitting.editor
+  if before.mode is :writing_note | :naming | :help | :report { return }
+  if before.mode is :dragging(_) and not before.is_mouse_down { return }
+
+  camera = before.camera_for((columns, rows), 0)
+  place = (columns - 1 - Int(aim.0) % columns, rows - 1 - Int(aim.1) % rows)
+  number = before.app.board.track.cells.find(camera.cell_at(place.0, place.1)) else return
+  for act in [MouseAction.press(:left), :drag(:left), :release(:left)] {
+    sitting.mouse(act, place)
+    expect sitting.editor.camera_for((columns, rows), 0) == camera
+    expect sitting.editor.app.board.value == before.app.board.value
+    expect sitting.editor.app.selected == number
+  }
+}
+
 test "Ctrl-Z does what u does wherever that undoes, and nothing elsewhere" (actions: List<Action>) {
   var sitting = Sitting(board_with(11, [], columns: 4))
   var twin = Sitting(board_with(11, [], columns: 4))
