@@ -36,6 +36,8 @@ Editing
 - Dragging over any edge of the picture scrolls it. The screen's first column is a margin for that.
   A shortcut or slide scrolls it as far as the track goes, and is canceled if it's let go anywhere but
   on a space that's on the screen.
+- A click only selects, and leaves the picture where it is, even on a space that's cut off. But a click
+  does end a shortcut or slide that's being dragged with the keys.
 - Any change but a new name makes a ready board a draft again. Undo brings the mark back.
 - Undo reaches back to when the editor was opened.
 - Ctrl-Z undoes while choosing a space or drawing, as `u` does. Anywhere else it does nothing, and it

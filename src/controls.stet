@@ -25,6 +25,7 @@ pub data Editor {
   typed: Text = "",  // the note or the name that's being written
   shows_heat: Bool = false,
   is_mouse_down: Bool = false,
+  size_at_click: (Size, Size)? = none,  // the picture's, if a click made the selection
   wants_to_print: Bool = false,
   wants_to_quit: Bool = false,
 }
@@ -74,6 +75,7 @@ table arrow(key: Key) -> Direction? {
 pub fn Editor.press(edit self, key: Key) {
   @app.message = Message {}
   @is_mouse_down = false
+  @size_at_click = none
   command = if key is :char(char) {
     Command.all.first_where(each => each.key == char)
   } else {
@@ -186,14 +188,22 @@ pub fn Editor.use_mouse(edit self, mouse: MouseEvent, size: (Size, Size)) {
   number = @app.board.track.cells.find(cell)
   is_inside = 0 <= mouse.column < size.0 and 0 <= mouse.row < size.1
   match mouse.act {
-    :press(:left) => @grab(number else return)
+    :press(:left) => {
+      if @is_mouse_down { @let_go(none) }  // The terminal didn't say where the last drag ended.
+      @grab(number else return)
+    }
     :drag(:left) if @is_mouse_down => {
       if @mode is :drawing { @draw_to(cell) } else if number is some(to) { @app.select(to) }
       if not is_inside { @scroll_toward(cell, size) }
     }
-    :release(_) if @is_mouse_down => @let_go(if is_inside { number } else { none })
-    :scroll_up if not @is_mouse_down and @mode is :selecting => @app.move(:up)
-    :scroll_down if not @is_mouse_down and @mode is :selecting => @app.move(:down)
+    :release(_) if @is_mouse_down => {
+      @let_go(if is_inside { number } else { none })
+      if is_inside and number == @app.selected { @size_at_click = size }
+    }
+    :scroll_up | :scroll_down if not @is_mouse_down and @mode is :selecting => {
+      @size_at_click = none
+      @app.move(if mouse.act is :scroll_up { :up } else { :down })
+    }
     else => {}
   }
 }
@@ -208,6 +218,7 @@ fn Editor.grab(edit self, number: Int) {
   @app.message = Message {}
   @app.select(number)
   @is_mouse_down = true
+  @size_at_click = none
   if @mode is :dragging(_) { return }  // The click ends a drag that a key began.
   @mode = if number == @app.board.game.finish() { :drawing } else { :dragging(number) }
 }
@@ -244,8 +255,8 @@ fn Editor.draw_to(edit self, goal: Cell) {
 
 // The camera for a picture of this size, which keeps `margin` cells in view around the selection.
 pub fn Editor.camera_for(self, size: (Size, Size), margin: Size) -> Camera {
-  // The paper mustn't slip under the mouse. Only dragging over the edge scrolls it.
-  if @is_mouse_down { return @camera }
+  // The paper mustn't slip under the mouse, even after a click. Dragging over the edge scrolls it.
+  if @is_mouse_down or @size_at_click == size { return @camera }
   var bounds = @app.board.track.bounds()
   if @mode is :drawing {
     bounds = Bounds {

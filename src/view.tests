@@ -150,6 +150,13 @@ test "a double click on a space that's cut off selects that space" {
   expect sitting.editor.app.selected == 13
 }
 
+test "a key or the wheel brings the selection into view again after a click" {
+  var sitting = Sitting(board_with(59, [], columns: 20))
+  sitting.session.resize((120, 30))
+  _ = sitting.press("\x1b[<0;94;5M\x1b[<0;94;5m")
+  expect sitting.press(each("m", "\x1b[<65;94;5M")).contains("› 13   ›")
+}
+
 test "a click doesn't finish a drag whose end the terminal never reported" {
   var sitting = Sitting(board_with(9, []))
   _ = sitting.press("\x1b[<0;17;5M\x1b[<32;1;5M")
@@ -387,7 +394,10 @@ test "whatever came before, a click only selects, and the paper stays still" (
 
   // A dialog takes the mouse, and a drag that a key began is meant to be ended by a click.
   before = copy sitting.editor
-  if before.mode is :writing_note | :naming | :help | :report { return }
+  if sitting.session.has_quit() or before.mode is :writing_note | :naming | :help | :report {
+    return
+  }
+
   if before.mode is :dragging(_) and not before.is_mouse_down { return }
 
   camera = before.camera_for((columns, rows), 0)
