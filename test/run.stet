@@ -15,8 +15,8 @@ fn wait_for(terminal: net.Conn, edit screen: tui.Pane, text: Str) {
 }
 
 // Opens the folder named race, and types each group of keys, waiting after it for the text beside
-// it.
-fn visit(steps: [(Str, Str)]) {
+// it. After the first group, it puts any `replacement` in board.json.
+fn visit(steps: [(Str, Str)], replacement: Str? = none) {
   program = settings.program("PROGRAM") else panic("PROGRAM isn't set")
   options = exec.Start {
     input: :terminal,
@@ -29,9 +29,10 @@ fn visit(steps: [(Str, Str)]) {
   :started(child) = exec.start("{program} race", options) else panic("it didn't start")
   terminal = Exec.stream(child, :input) else panic("it has no terminal")
   var screen = tui.Pane.new(80, 24, 0)
-  for (keys, expected) in steps {
+  for index, (keys, expected) in steps {
     terminal.add(keys.bytes)
     wait_for(terminal, edit screen, expected)
+    if index == 0 and replacement is some(other) { io.save("race/board.json", other) }
   }
 
   terminal.add("q".bytes)
@@ -66,4 +67,7 @@ fn main() {
   visit([("", "Average"), ("i", "Inserted space 1."), ("y", "READY"), ("p", "the rule card")])
   numbers = io.read_text("race/print.html").count("class='number'")
   if numbers != 2001 { panic("{numbers} spaces were printed") }
+
+  visit([("", "Average"), ("i", "is in kept-1."), ("\x1a", "READY")], replacement: large_board())
+  if io.read_text("race/kept-1/board.json") != large_board() { panic("the board wasn't kept") }
 }
