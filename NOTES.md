@@ -1,7 +1,8 @@
 # Notes
 
 ## Open questions
-None.
+- **Should a restored backup be kept if this editor opened or wrote the same board earlier?** Here it
+  is, once the editor has saved something else since, because rule 8 says that it mustn't be destroyed.
 
 ## Rules that must always hold
 1. The spaces are numbered in track order, with no gaps, and no two are in the same place.
@@ -56,8 +57,8 @@ Files
   the change has been undone since. If it still fails at the end, the board is written to standard
   output.
 - A save keeps whatever board.json holds, even if it's damaged, unless that's the bytes that this editor
-  last opened or wrote there. So a restored backup of its own earlier board is kept too. A missing
-  file is written again, and an editor with nothing to save writes nothing.
+  last opened or wrote there. A missing file is written again, and an editor with nothing to save
+  writes nothing.
 - A file that can't be read or kept is left alone, and the save fails. That includes one that another
   program is still writing, where the system can tell. Trying again makes no second copy, unless the
   first has been changed or removed.
