@@ -1,20 +1,22 @@
 # Notes
 
 ## Open questions
-- **Should a restored backup be kept if this editor opened or wrote the same board earlier?** Here it
-  is, once the editor has saved something else since, because rule 8 says that it mustn't be destroyed.
+- **Should a slanting shortcut or slide keep off the middles of spaces too?** The ticket names those
+  along a row, and one along a column is treated the same. A slanting one still goes straight across.
 
 ## Rules that must always hold
 1. The spaces are numbered in track order, with no gaps, and no two are in the same place.
-2. When I insert or remove a space, my shortcuts and slides still join the same spaces.
-3. A piece is never pushed around forever. A change that would allow that is refused.
-4. A board that's marked ready can be finished from every space that a piece can reach.
+2. When I insert or remove a space, my shortcuts, slides and "go to" cards keep their spaces.
+3. No board has a chain of moves that no run of cards can end. A change that would make one is refused.
+4. On a board that's marked ready, a piece can always still finish, whichever cards it has drawn.
 5. The forecast is for the game that the rule card describes.
 6. The printed sheets have every space exactly once, and fit together.
 7. Our board is never lost: not by a refused change, a crash, or a second copy of the program.
 8. Saving never destroys a board that something else put in our folder, even if the save fails or the
    power goes halfway through. README.md gives the one limit to that.
 9. The mouse joins only the two spaces that I pressed on and let go on, as they were shown.
+10. The printed cards are exactly the deck that the forecast counts, each once, and a "go to" card names
+    its space's printed number.
 
 ## Other rules
 Playing
@@ -25,7 +27,23 @@ Playing
 - The dice are one die, two dice, or a die of 3, 4 or 8 sides. A roll that would pass Finish either
   finishes, is wasted, or bounces back. A wasted roll ends the turn, and isn't a landing.
 - "Roll again" isn't a forced move, so a ring of them is allowed. One with no way out is a trap.
-- The words on a space never affect the forecast.
+- The words on a space or a card never affect the forecast.
+
+Cards
+- A board has one deck of up to 48 cards, which may be alike. A card has up to 120 characters, counted
+  as a person sees them, and any one stamp but "take a card". Longer words are refused, and stay in the
+  dialog to be shortened.
+- A piece that lands on a card space, by a roll, a bounce or being sent, draws at random from the whole
+  deck. If it's sent to a card space, even the same one, that's a landing, and it draws again. Staying
+  put isn't, and a wasted roll draws nothing.
+- With an empty deck, a card space is a plain one, and the board can't be marked ready, even if no piece
+  could reach that space. A deck with no card space does no harm, and is still printed.
+- A ring of moves is allowed if some run of cards lets the piece out. Otherwise the refusal names every
+  space that the piece could be pushed to.
+- A "go to" card follows Finish as the track is drawn. If its space is removed or rubbed out, it keeps its
+  words and loses its effect, and the screen says so until the next key or click.
+- While the deck is shown, the keys that are about the whole board still work. The mouse, `d`, `i`, `t`
+  and `h` do nothing, but a click can pick a card's space.
 
 Editing
 - A new board's first step goes to the right, and can't be rubbed out.
@@ -39,16 +57,18 @@ Editing
   on a space that's on the screen.
 - A click only selects, and leaves the picture where it is, even on a space that's cut off. But a click
   does end a shortcut or slide that's being dragged with the keys.
-- Any change but a new name makes a ready board a draft again. Undo brings the mark back.
+- Any change but a new name makes a ready board a draft again, even one to a card's words. Undo brings
+  the mark back.
 - Undo reaches back to when the editor was opened.
-- Ctrl-Z undoes while choosing a space or drawing, as `u` does. Anywhere else it does nothing, and it
-  never suspends the editor.
+- Ctrl-Z undoes while choosing a space or a card, or drawing, as `u` does. Anywhere else it does nothing,
+  and it never suspends the editor.
 
 The forecast
 - A missed turn counts as a turn, and rolling again doesn't.
 - A space is rare with under 0.05 landings a game, and sticky with 2 or more, but Start and Finish
-  are never either. A trap is a space that a piece can reach and never finish from, and a board with
-  one has no average length.
+  are never either. A trap is a space that a piece can reach and never finish from, or where a card can
+  leave a piece that could then never finish. A board with one has no average length.
+- Start says "Everyone begins here", in place of its landings, if no piece can return there.
 - Playing times are for the median game, at 15 seconds a turn. Chances are worked out for the first
   1,000 turns, and averages for any length.
 
@@ -59,6 +79,8 @@ Files
 - A save keeps whatever board.json holds, even if it's damaged, unless that's the bytes that this editor
   last opened or wrote there. A missing file is written again, and an editor with nothing to save
   writes nothing.
+- So a restored backup is kept even if this editor opened or wrote the same board earlier, once it has
+  saved something else since.
 - A file that can't be read or kept is left alone, and the save fails. That includes one that another
   program is still writing, where the system can tell. Trying again makes no second copy, unless the
   first has been changed or removed.
@@ -66,11 +88,17 @@ Files
   folder .keeping, which a crash may leave behind until the next copy.
 - A kept folder is named on the screen once the save has succeeded, and on standard error however the
   editor ends, short of being killed. That doesn't change the exit code.
-- On opening, a damaged board.json is refused and left alone. One that says it's ready, but has a
-  trap, opens as a draft.
+- On opening, a damaged board.json is refused and left alone. One that says it's ready, but couldn't be
+  marked so, opens as a draft. One from before there were cards opens with an empty deck.
 - Only one editor can have a folder open. If the folder is renamed or moved on its disk, the editor
   goes on saving in it, though its messages give the old name.
 - The folder may be reached through a link, but board.json and print.html can't be links.
-- A draft can be printed, with DRAFT on every sheet.
+
+Printing
+- A draft can be printed, with DRAFT on every sheet and every page of cards.
 - print.html changes only when `p` is pressed. A long note is cut short on its space, and is whole on
   the rule card.
+- Words that are too wide for their space, or too many for their card, are printed smaller.
+- A shortcut or slide along a row or a column runs along the edge of the spaces that it passes.
+- The cards follow the sheets, in order, eight to a page, all one size. The rule card explains them just
+  if there's a card space.
