@@ -125,10 +125,12 @@ pub fn App.would_rub_out(self, direction: Direction) -> Bool {
 
 // Moves Finish by one cell. Going back along the track rubs out the space that's there.
 pub fn App.draw(edit self, direction: Direction) {
-  if @would_rub_out(direction) {
-    @remove(@board.game.finish() - 1)
-  } else {
+  if not @would_rub_out(direction) {
     _ = @change((edit changed) => changed.extend(direction))
+  } else if @board.game.finish() == 1 {
+    @complain("The first step goes {@board.track.steps()[0].name}, and can't be rubbed out.")
+  } else {
+    @remove(@board.game.finish() - 1)
   }
 
   @selected = @board.game.finish()

@@ -18,6 +18,7 @@ test "drawing back along the track rubs it out, as far as Start" {
   editor.draw(:up)
   editor.draw(:left)
   expect editor.board.value == Board.new() and editor.message.is_problem
+  expect editor.message.text == "The first step goes right, and can't be rubbed out."
 }
 
 test "removing a space says which jumps went with it, and can be undone" {
