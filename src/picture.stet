@@ -111,7 +111,9 @@ fn draw_tile(edit frame: Frame, corner: (Int, Int), shown: Tile) {
     frame.put(column, row + line, tui.truncate(text, tile_width), shown.style)
   }
 
-  frame.put(column + tile_width - 1, row, shown.mark, Style { ..shown.style, bold: true })
+  // FINISH fills its top line.
+  mark_row = if shown.top.size < tile_width { row } else { row + 1 }
+  frame.put(column + tile_width - 1, mark_row, shown.mark, Style { ..shown.style, bold: true })
 }
 
 // Joins a tile to the next.

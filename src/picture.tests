@@ -29,3 +29,11 @@ test "a jump that's being dragged is drawn over the tiles that it passes" {
   drawn = lines(board_with(11, [], columns: 4), Focus { selected: 9, dragged_from: 1 })
   expect drawn[2..6].all(line => line.contains("●"))
 }
+
+test "a mark is shown beside Start and Finish, and covers neither" {
+  var shown = board_with(1, [])
+  shown.set_rules(:two_dice, :exact_roll)
+  expect lines(shown, Focus { selected: each(0, 1) })[..2] == ["START!›FINISH", " 0    › 1   x"]
+  expect lines(shown, Focus { selected: 0, shows_heat: true })[..2]
+    == ["START!›FINISH", " 0    › ×0  x"]
+}
