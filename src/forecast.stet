@@ -3,7 +3,7 @@
 // A piece's game is a random walk whose states are the spaces that it lands on.
 import ./game { Game }
 import ./markov { Link, State, Walk }
-import ./routes { finishable, reachable }
+import ./routes { can_return_to_start, finishable, reachable }
 
 // Landings in an average game.
 const rare_landings = 0.05
@@ -34,7 +34,7 @@ pub type Length =
   | trapped      // Some games never end.
   | uncountable  // Every game ends, but the average is too large for a float.
 
-pub data Forecast { length: Length, spaces: List<SpaceForecast> }
+pub data Forecast { length: Length, spaces: List<SpaceForecast>, can_return_to_start: Bool }
 
 pub fn Forecast.of(played: Game) -> Forecast {
   is_reached = reachable(played)
@@ -80,7 +80,7 @@ pub fn Forecast.of(played: Game) -> Forecast {
     }
   })
 
-  Forecast { length, spaces }
+  Forecast { length, spaces, can_return_to_start: can_return_to_start(played, is_reached) }
 }
 
 // Being put on Start isn't a landing. Taking 1 from its visits would leave a rounding error in

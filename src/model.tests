@@ -196,6 +196,7 @@ fn expect_to_agree(played: Game) {
   result = Forecast.of(played)
   expect result.spaces_that_are(:trap) == traps and find_trap(played) == traps.first()
   expect result.spaces_that_are(:unreachable) == numbers.filter(at => not reached.has(at))
+  expect result.can_return_to_start == reached.any(from => outcomes(played, from).has(0))
   expect_landings_to_balance(played, result, traps)
   if not traps.is_empty() {
     expect result.length is :trapped

@@ -50,7 +50,9 @@ fn selected_space(shown: App) {
     ui.text("{warning.title}: {warning.meaning}", style: Style { color: warning.color })
   }
 
-  if space.landings is some(landings) {
+  if number == 0 and not shown.forecast.can_return_to_start {
+    ui.text("Everyone begins here")
+  } else if space.landings is some(landings) {
     ui.text("Landed on {words.amount(landings * 100.0)} times in 100 games")
   }
 

@@ -57,6 +57,16 @@ pub fn find_trap(played: Game) -> Int? {
   none
 }
 
+pub fn can_return_to_start(played: Game, is_reached: [Bool]) -> Bool {
+  require is_reached.size == played.spaces.size
+
+  for from, is_there in is_reached {
+    if is_there and next_spaces(played, from).has(0) { return true }
+  }
+
+  false
+}
+
 // Every space that a piece can land on next.
 fn next_spaces(played: Game, from: Int) -> List<Int> {
   require played.has(from)

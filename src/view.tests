@@ -93,6 +93,17 @@ test "the heat map shows landings in 100 games" {
   expect screen_after(board_with(9, []), "h").contains(" ×0   › ×17  › ×19  › ×23  ›")
 }
 
+test "Start says that everyone begins there, unless a piece can return" {
+  screen = screen_after(board_with(9, []), "")
+  expect screen.contains("Everyone begins here") and not screen.contains("Landed on")
+  expect not screen_after(board_with(9, []), ".").contains("Everyone")
+
+  slide = board_with(9, [(1, :jump(0))])
+  expect screen_after(slide, "").contains("Landed on 20.0 times")
+  expect not screen_after(slide, "").contains("Everyone")
+  expect screen_after(slide, "o").contains("Everyone begins here")  // Two dice can't roll a 1.
+}
+
 test "traps and rare spaces are marked, and listed in the report" {
   var sitting = Sitting(board_with(7, []))
   expect sitting.press("oe").contains("START › 1   x› 2   ?› 3    › 4    › 5    › 6   !›FINISH")
