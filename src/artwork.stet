@@ -5,6 +5,7 @@ import unicode
 import unicode/wrapping
 import ./board { Board }
 import ./game { Event, Game }
+import ./lettering
 import ./sheets { Layout, Point, Sheet, sheet_height, sheet_width }
 import ./track { Direction }
 import ./words
@@ -15,6 +16,7 @@ const border = 6
 // What fits on a space. The rule card has the rest of a long note.
 const line_width = 14
 const max_lines = 5
+const font_size = 3.2
 
 pub fn sheet(shown: Board, layout: Layout, index: Int) -> Html {
   part = layout.sheets[index]
@@ -25,7 +27,7 @@ pub fn sheet(shown: Board, layout: Layout, index: Int) -> Html {
   captions = part.spaces.map(number => caption(shown.game, number, layout.centers[number]))
   draft = if shown.is_ready { "" } else { "DRAFT · " }
   """
-    <svg xmlns="http://www.w3.org/2000/svg" class="sheet" width="{width}mm" height="{height}mm" viewBox="0 0 {width} {height}" font-family="sans-serif" font-size="3.2" text-anchor="middle">
+    <svg xmlns="http://www.w3.org/2000/svg" class="sheet" width="{width}mm" height="{height}mm" viewBox="0 0 {width} {height}" font-family="sans-serif" font-size="{font_size}" text-anchor="middle">
     <text x="{border}" y="4" text-anchor="start" font-weight="bold">{unicode.truncate(shown.title, 45)}</text>
     <text x="{width - border}" y="4" text-anchor="end">{draft}Sheet {index + 1} of {layout.sheets.size}</text>
     {joins(layout, part)}
@@ -122,14 +124,28 @@ fn caption(played: Game, number: Int, center: Point) -> Html {
 
   for (text, weight) in [(heading, "bold"), (played.spaces[number].note, "normal")] {
     if text.is_empty() { continue }
-    for line in wrapped(text, max_lines - lines.size) {
+    rows = wrapped(text, max_lines - lines.size)
+    size = size_to_fit(rows, lines.size).to_fixed(2)
+    for line in rows {
       lines.push(
-        "<text y='{(3.5 * F64(lines.size) - 0.5).to_fixed(1)}' font-weight='{weight}'>{line}</text>"
+        "<text y='{(3.5 * F64(lines.size) - 0.5).to_fixed(1)}' font-size='{size}' font-weight='{weight}'>{line}</text>"
       )
     }
   }
 
   "<g transform='translate({center.x} {center.y})'><text class='number' x='-12' y='-6.5' font-size='6.5' font-weight='bold' text-anchor='start'>{number}</text>{lines}</g>\n"
+}
+
+// The font size that keeps these lines inside a space, below `above` others.
+fn size_to_fit(lines: [Text], above: Size) -> F64 {
+  var size = font_size
+  for index, line in lines {
+    // The last line is between the rounded corners.
+    room = if above + index == max_lines - 1 { 22.5 } else { 28.0 }
+    if size * lettering.width(line) > room { size = room / lettering.width(line) }
+  }
+
+  size
 }
 
 fn wrapped(text: Str, room: Int) -> List<Text> {

@@ -2,7 +2,7 @@
 import ./board { Board }
 import ./game { Event }
 import ./paper { Area, Connector, Kind, Paper, PrintedSpace, Spot, laid_out, spot }
-import ./samples { Stamp, Strokes, board_with, drawn, generated_board }
+import ./samples { Stamp, Strokes, board_with, drawn, generated_board, wide_words }
 import ./track { Direction }
 
 fn expect_to_fit(shown: Board) {
@@ -125,6 +125,24 @@ test "the sheets make the board when it just fits, or just doesn't" {
   var shown = board_with(columns * rows - 1, [(2, :miss_turn)], columns)
   for number in [0, 1, 2, columns * rows - 1] { shown.write_note(number, "Hop {number} times") }
   expect_to_fit(shown)
+}
+
+// `laid_out` checks that each line is inside its space's outline.
+test "wide letters stay inside their space, and none is left out" {
+  var shown = board_with(3, [(2, :roll_again)])
+  note =
+    each("WOW MUMMY WOW MUMMY", "WWWWWWWWWWWWWW ".repeat(4).trim(), "龍龍龍龍龍龍龍 🐉🐉🐉🐉🐉🐉🐉")
+  for number in 0..=3 { shown.write_note(number, note) }
+  expect_to_fit(shown)
+}
+
+test "any words stay inside their space" (choices: List<u8>, stamp: Stamp) {
+  var shown = generated_board([(:right, 3)], [(2, stamp)])
+  for number in 0..=4 {
+    shown.write_note(number, wide_words(choices).repeat(number + 1))
+  }
+
+  expect spaces_on(laid_out(shown)).size == 5
 }
 
 // Many of these pass close to the corner where four sheets meet.

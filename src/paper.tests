@@ -3,6 +3,7 @@
 // Lengths are in millimeters, and positions are on the table.
 import vectors { Vec2 }
 import ./board { Board }
+import ./font { ascent, descent, true_width }
 import ./page { Element, printed }
 
 pub type Spot = Vec2<F64>
@@ -13,6 +14,14 @@ pub fn Area.center(self) -> Spot { @corner + @size.scale(0.5) }
 
 pub fn Area.has(self, spot: Spot) -> Bool {
   0.0 <= spot.x - @corner.x <= @size.x and 0.0 <= spot.y - @corner.y <= @size.y
+}
+
+// Whether all of `inner` is within the line around this area, whose corners are rounded.
+pub fn Area.holds(self, inner: Area, radius: F64) -> Bool {
+  straight = @size.scale(0.5) - spot(radius, radius)
+  offset = inner.center() - @center()
+  reach = spot(offset.x.abs(), offset.y.abs()) + inner.size.scale(0.5) - straight
+  spot(max(reach.x, 0.0), max(reach.y, 0.0)).length() <= radius - 0.25
 }
 
 pub data PrintedSpace { number: Int, outline: Area, words: Text }
@@ -98,6 +107,10 @@ fn cut_out(picture: Element, place: Spot) -> Paper {
       lines.all(line => outline.has(frame.within(caption).place(position_of(line))))
     }) else panic("{caption.text} isn't inside an outline")
 
+    for line in lines[1..] {
+      expect outline.holds(letters_of(line, frame.within(caption), picture), radius: 6.0)
+    }
+
     paper.spaces.push(PrintedSpace {
       number: lines[0].text.to_int() else panic("a space has no number"),
       outline,
@@ -106,6 +119,16 @@ fn cut_out(picture: Element, place: Spot) -> Paper {
   }
 
   paper
+}
+
+// What a centered line of words covers. It has the picture's font size unless it has its own.
+fn letters_of(line: Element, frame: Frame, picture: Element) -> Area {
+  size = length_of(if line.tag.get("font-size") is none { picture } else { line }, "font-size")
+  width = size * true_width(line.text, line.tag.get("font-weight") == "bold")
+  Area {
+    corner: frame.place(position_of(line)) - spot(width / 2.0, size * ascent),
+    size: spot(width, size * (ascent + descent)),
+  }
 }
 
 fn connector(shape: Element, frame: Frame) -> Connector {

@@ -74,3 +74,15 @@ pub fn generated_board(strokes: Strokes, stamps: [(u8, Stamp)]) -> Board {
 
   made
 }
+
+// Words with many of the widest letters in them.
+pub fn wide_words(choices: [u8]) -> Text {
+  others = "WWWWMm@      é龍Щ🐉".char_list()
+  choices
+    .map(choice => if choice % 3 == 0 {
+      "{Char(32 + choice / 3 + choice % 11)}"
+    } else {
+      "{others[choice % others.size]}"
+    })
+    .join("")
+}

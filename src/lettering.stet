@@ -1,0 +1,22 @@
+// How much room printed words need. The browser chooses the font, so this allows for a wide one.
+import unicode
+
+// As a multiple of the font's size.
+pub fn width(text: Str) -> F64 {
+  var total = 0.0
+  for char in unicode.nfd(text).chars {
+    if unicode.char_width(char) > 0 { total += char_width(char) }
+  }
+
+  total
+}
+
+fn char_width(char: Char) -> F64 {
+  match char {
+    'f' | 'i' | 'j' | 'l' | 'r' | 't' | 'I' | ' ' | '!' | ',' | '-' | '.' | '\'' | '’' => 0.42
+    'm' | 'w' | 'M' | 'W' | '%' | '@' | '…' => 1.0
+    'a'..='z' | '0'..='9' => 0.64
+    ' '..='~' => 0.84
+    else => if unicode.is_lower(char) { 1.05 } else { 1.3 }
+  }
+}
