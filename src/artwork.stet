@@ -6,7 +6,7 @@ import unicode/wrapping
 import ./board { Board }
 import ./game { Event, Game }
 import ./lettering
-import ./sheets { Layout, Point, Sheet, sheet_height, sheet_width }
+import ./sheets { Layout, Point, Sheet, cell_size, sheet_height, sheet_width }
 import ./track { Direction }
 import ./words
 
@@ -17,6 +17,11 @@ const border = 6
 const line_width = 14
 const max_lines = 5
 const font_size = 3.2
+
+// A jump that runs along the spaces' edge is this far from their middles, and this much narrower.
+// That keeps it within their cells, and so on the sheets that the layout has put it on.
+const edge_offset = 14
+const edge_breadth = 0.6
 
 pub fn sheet(shown: Board, layout: Layout, index: Int) -> Html {
   part = layout.sheets[index]
@@ -66,9 +71,10 @@ fn roads(layout: Layout, part: Sheet) -> List<Html> {
 }
 
 // Places a drawing so that its x axis runs from one point toward the other.
-fn along(from: Point, to: Point, drawing: Html) -> Html {
+fn along(from: Point, to: Point, drawing: Html, breadth: F64 = 1.0) -> Html {
   degrees = F64(to.y - from.y).atan2(F64(to.x - from.x)).to_degrees()
-  "<g transform='translate({from.x} {from.y}) rotate({degrees.to_fixed(4)})'>{drawing}</g>"
+  scale = if breadth == 1.0 { "" } else { " scale(1 {breadth})" }
+  "<g transform='translate({from.x} {from.y}) rotate({degrees.to_fixed(4)}){scale}'>{drawing}</g>"
 }
 
 fn outline(played: Game, number: Int, center: Point) -> Html {
@@ -92,12 +98,26 @@ fn emblem(event: Event) -> Html {
   }
 }
 
-// A shortcut is a ladder, and a slide is a wavy chute. Each ends in an arrow.
 fn jump(from: Point, to: Point, is_shortcut: Bool) -> Html {
   distance = F64(to.x - from.x).hypot(F64(to.y - from.y)).to_int() else panic("a board is finite")
-  (first, last) = (11, distance - 15)
+  if distance <= cell_size or (from.x != to.x and from.y != to.y) {
+    return along(from, to, arrow(11, distance - 15, is_shortcut))
+  }
+
+  // Going straight along a row or a column would cover the middle of every space between.
+  (across, down) = if from.y == to.y { (0, edge_offset) } else { (edge_offset, 0) }
+  along(
+    Point { x: from.x + across, y: from.y + down },
+    Point { x: to.x + across, y: to.y + down },
+    arrow(3, distance - 9, is_shortcut),
+    edge_breadth,
+  )
+}
+
+// A shortcut is a ladder, and a slide is a wavy chute. Each ends in an arrowhead.
+fn arrow(first: Int, last: Int, is_shortcut: Bool) -> Html {
   body = if is_shortcut { ladder(first, last) } else { chute(first, last) }
-  along(from, to, "{body}<path d='M{last} -5l6 5l-6 5Z'/>\n")
+  "{body}<path d='M{last} -5l6 5l-6 5Z'/>\n"
 }
 
 fn ladder(first: Int, last: Int) -> Html {

@@ -109,8 +109,27 @@ fn expect_connectors(shown: Board, papers: [Paper]) {
 
   expect Set.of(drawings.keys()) == links_of(shown)
   for link, areas in sheets {
+    expect_middles_to_be_clear(spaces, link, drawings[link])
     expect drawings[link].ink.first_where(dot => not areas.any(area => area.has(dot))) is none
   }
+}
+
+// Along a row or a column, nothing comes within 10 mm of the middle of any space but its own two.
+fn expect_middles_to_be_clear(spaces: [PrintedSpace], link: Link, drawing: Connector) {
+  (from, to) = (spaces[link.from].outline.center(), spaces[link.to].outline.center())
+  if link.kind is :road or (from.x != to.x and from.y != to.y) { return }
+  for space in spaces {
+    if space.number == link.from or space.number == link.to { continue }
+    middle = Area { corner: space.outline.center() - spot(10.0, 10.0), size: spot(20.0, 20.0) }
+    expect not drawing.ink.any(dot => middle.has(dot))
+  }
+}
+
+test "a jump along a row or a column keeps off the spaces between, even at a sheet's edge" {
+  (from, to) = each((1, 6), (6, 0), (29, 34), (33, 28), (6, 34), (28, 0), (1, 3))
+  shown = board_with(34, [(from, :jump(to))], columns: 7)
+  expect laid_out(shown).size == 1
+  expect_to_fit(shown)
 }
 
 test "the sheets make the board, whatever its shape and stamps" (

@@ -218,10 +218,10 @@ fn traced(path: Element, spacing: F64) -> List<Spot> {
 }
 
 // Where an element's own coordinates are on the table.
-data Frame { origin: Spot = spot(0.0, 0.0), angle: F64 = 0.0 }
+data Frame { origin: Spot = spot(0.0, 0.0), angle: F64 = 0.0, scale: Spot = spot(1.0, 1.0) }
 
 fn Frame.place(self, point: Spot) -> Spot {
-  @origin + point.rotate(spot(@angle.cos(), @angle.sin()))
+  @origin + point.times(@scale).rotate(spot(@angle.cos(), @angle.sin()))
 }
 
 fn Frame.within(self, element: Element) -> Frame {
@@ -230,7 +230,8 @@ fn Frame.within(self, element: Element) -> Frame {
     (name, some(arguments)) = step.trim().cut('(') else continue
     match (name, numbers_in(arguments)[..]) {
       ("translate", [x, y]) => frame.origin = frame.place(spot(x, y))
-      ("rotate", [degrees]) => frame.angle += degrees.to_radians()
+      ("rotate", [degrees]) if frame.scale.x == frame.scale.y => frame.angle += degrees.to_radians()
+      ("scale", [x, y]) => frame.scale = frame.scale.times(spot(x, y))
       else => panic("what's {step}?")
     }
   }
