@@ -3,7 +3,8 @@ import ./chains {
   drawing_adds_no_chain, find_endless, has_no_endless_chain, notes_add_no_chain, trace_chain,
 }
 import ./game {
-  Dice, Ending, Event, Game, Space, has_inserted, has_removed, has_stamped, has_written,
+  Card, Dice, Ending, Event, Game, fits_on_card, has_inserted, has_removed, has_stamped,
+  has_written, is_playable, max_cards,
 }
 import ./routes { can_finish, can_reach, find_trap, has_no_trap }
 import ./track { Direction, Track, has_extended, has_grown, has_room, would_cross }
@@ -14,6 +15,8 @@ pub type Refusal =
   | start_or_finish
   | crossing
   | boxed_in
+  | deck_full
+  | card_full
 
 pub type Board {
   pub title: Text = "Our Race",
@@ -83,7 +86,7 @@ pub fn Board.extend(edit self, direction: Direction) {
   claim if would_cross(old @track.cells, direction) { fails :crossing } else { succeeds }
   claim if fails { self == old self }
   claim if succeeds {
-    has_inserted(old @game.spaces, @game.spaces, old @game.spaces.size - 1)
+    has_inserted(old @game, @game, old @game.spaces.size - 1)
       and has_extended(old @track.cells, @track.cells, direction)
   }
 
@@ -92,7 +95,7 @@ pub fn Board.extend(edit self, direction: Direction) {
   var track = @track, game = @game
   if not track.extend(direction) { fail Refusal.crossing }
   game.insert(game.finish())
-  proof drawing_adds_no_chain(@game.spaces, game.spaces)
+  proof drawing_adds_no_chain(@game, game)
   @replace(track, game)
 }
 
@@ -102,13 +105,13 @@ pub fn Board.insert(edit self, number: Int) {
   claim if not has_room(old @track.cells) {
     fails :boxed_in
   } else if fails {
-    fails :endless(_) and any after: List<Space> {
-      has_inserted(old @game.spaces, after, number) and not has_no_endless_chain(after)
+    fails :endless(_) and any after: Game {
+      has_inserted(old @game, after, number) and not has_no_endless_chain(after.spaces)
     }
   }
 
   claim if fails { self == old self }
-  claim if succeeds { has_inserted(old @game.spaces, @game.spaces, number) }
+  claim if succeeds { has_inserted(old @game, @game, number) }
   claim if succeeds { has_grown(old @track.cells, @track.cells) }
   claim keeps_name_and_rules(old self, self) and is_draft_if_changed(old self, self)
 
@@ -123,13 +126,13 @@ pub fn Board.remove(edit self, number: Int) {
   claim if not 0 < number < old @game.spaces.size - 1 {
     fails :start_or_finish
   } else if fails {
-    fails :endless(_) and any after: List<Space> {
-      has_removed(old @game.spaces, after, number) and not has_no_endless_chain(after)
+    fails :endless(_) and any after: Game {
+      has_removed(old @game, after, number) and not has_no_endless_chain(after.spaces)
     }
   }
 
   claim if fails { self == old self }
-  claim if succeeds { has_removed(old @game.spaces, @game.spaces, number) }
+  claim if succeeds { has_removed(old @game, @game, number) }
   claim if succeeds {
     @track.cells == (old @track.cells)[..old @track.cells.size - 1]
   }
@@ -148,13 +151,13 @@ pub fn Board.stamp(edit self, number: Int, event: Event) {
   claim if not 0 < number < old @game.spaces.size - 1 {
     fails :start_or_finish
   } else if fails {
-    fails :endless(_) and any after: List<Space> {
-      has_stamped(old @game.spaces, after, number, event) and not has_no_endless_chain(after)
+    fails :endless(_) and any after: Game {
+      has_stamped(old @game, after, number, event) and not has_no_endless_chain(after.spaces)
     }
   }
 
   claim if fails { self == old self }
-  claim if succeeds { has_stamped(old @game.spaces, @game.spaces, number, event) }
+  claim if succeeds { has_stamped(old @game, @game, number, event) }
   claim @track == old @track
   claim keeps_name_and_rules(old self, self) and is_draft_if_changed(old self, self)
 
@@ -166,7 +169,7 @@ pub fn Board.stamp(edit self, number: Int, event: Event) {
 
 pub fn Board.set_rules(edit self, dice: Dice, ending: Ending) {
   claim succeeds and @game.dice == dice and @game.ending == ending
-  claim @track == old @track and @game.spaces == old @game.spaces
+  claim @track == old @track and @game.spaces == old @game.spaces and @game.deck == old @game.deck
   claim @title == old @title and is_draft_if_changed(old self, self)
 
   var game = @game
@@ -177,12 +180,34 @@ pub fn Board.set_rules(edit self, dice: Dice, ending: Ending) {
 
 pub fn Board.write_note(edit self, number: Int, note: Str) {
   require @game.has(number)
-  claim succeeds and has_written(old @game.spaces, @game.spaces, number, note)
+  claim succeeds and has_written(old @game, @game, number, note)
   claim @track == old @track
   claim keeps_name_and_rules(old self, self) and is_draft_if_changed(old self, self)
 
   var game = @game
   game.write_note(number, note)
   proof notes_add_no_chain(@game.spaces, game.spaces)
+  @replace(@track, game)
+}
+
+pub fn Board.set_deck(edit self, take deck: List<Card>) {
+  require every card in deck { is_playable(card, @game.spaces.size) }
+  claim if deck.size > 48 {
+    fails :deck_full
+  } else if any card in deck { not fits_on_card(card.note) } {
+    fails :card_full
+  } else {
+    succeeds
+  }
+
+  claim if fails { self == old self }
+  claim if succeeds { @game.deck == deck }
+  claim @track == old @track and @game.spaces == old @game.spaces
+  claim keeps_name_and_rules(old self, self) and is_draft_if_changed(old self, self)
+
+  if deck.size > max_cards { fail Refusal.deck_full }
+  if not deck.all(card => fits_on_card(card.note)) { fail Refusal.card_full }
+  var game = @game
+  game.set_deck(deck)
   @replace(@track, game)
 }

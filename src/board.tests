@@ -1,4 +1,4 @@
-import ./samples { board_with }
+import ./samples { board_with, cards }
 
 test "drawing keeps a shortcut on Finish" {
   var made = board_with(4, [(1, :jump(4))])
@@ -41,4 +41,25 @@ test "a change makes a ready board a draft, unless it changes nothing" {
   expect made.is_ready
   made.stamp(3, :roll_again)
   expect not made.is_ready and made.title == "Dragon Run"
+}
+
+test "a card keeps its space as the track changes, and its words if that space goes" {
+  var made = board_with(12, [], columns: 20)
+  made.set_deck([Card { event: :jump(9), note: "Ride the whale" }] + cards([:jump(12), :jump(0)]))
+  made.insert(3)
+  expect made.game.deck.map(card => card.event) == [:jump(10), :jump(13), :jump(0)]
+  for _ in 0..2 { made.extend(:right) }
+  expect made.game.deck.map(card => card.event) == [:jump(10), :jump(15), :jump(0)]
+  made.remove(10)
+  expect made.game.deck == [Card { note: "Ride the whale" }] + cards([:jump(14), :jump(0)])
+}
+
+test "a deck has up to 48 cards, each with up to 120 characters" {
+  var made = board_with(4, [])
+  letter = each("W", "e\u{301}", "👩‍🚀")
+  full = List.filled(48, Card { note: letter.repeat(120) })
+  made.set_deck(full)
+  expect made.set_deck(full + [Card {}]) fails :deck_full
+  expect made.set_deck([Card { note: letter.repeat(121) }]) fails :card_full
+  expect made.game.deck == full
 }

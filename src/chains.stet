@@ -111,24 +111,26 @@ pub proof fn notes_add_no_chain(before: [Space], after: [Space]) {
 }
 
 // Nor can moving Finish on, since a move that it changes ends on Finish or on the new, blank space.
-pub proof fn drawing_adds_no_chain(before: [Space], after: [Space]) {
-  require has_inserted(before, after, before.size - 1), before[before.size - 1].event is :nothing
-  claim if has_no_endless_chain(before) { has_no_endless_chain(after) }
+pub proof fn drawing_adds_no_chain(before: Game, after: Game) {
+  require has_inserted(before, after, before.spaces.size - 1)
+  claim if has_no_endless_chain(before.spaces) { has_no_endless_chain(after.spaces) }
 
-  prove every from in 0..before.size {
+  prove every from in 0..before.spaces.size {
     every moves: Moves {
-      if rests_within(before, from, moves.count) { rests_within(after, from, moves.count) }
+      if rests_within(before.spaces, from, moves.count) {
+        rests_within(after.spaces, from, moves.count)
+      }
     }
   } by {
     rests_despite_drawing(before, after, from, moves.count)
   }
 }
 
-proof fn rests_despite_drawing(before: [Space], after: [Space], from: Int, moves: Int) {
-  require has_inserted(before, after, before.size - 1), before[before.size - 1].event is :nothing
-  claim if rests_within(before, from, moves) { rests_within(after, from, moves) }
+proof fn rests_despite_drawing(before: Game, after: Game, from: Int, moves: Int) {
+  require has_inserted(before, after, before.spaces.size - 1)
+  claim if rests_within(before.spaces, from, moves) { rests_within(after.spaces, from, moves) }
 
-  if moves > 0 and sent_to(before, from) is some(to) {
+  if moves > 0 and sent_to(before.spaces, from) is some(to) {
     rests_despite_drawing(before, after, to, moves - 1)
   }
 }

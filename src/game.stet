@@ -1,4 +1,5 @@
 // The rules of play: what's on each space, and where a roll or an event takes a piece.
+import unicode
 import ./rules { can_roll, counted_ahead, sent_to }
 
 // One digit, since it's chosen with one key.
@@ -9,6 +10,14 @@ pub type Event = nothing | jump(Int) | forward(Steps) | back(Steps) | miss_turn 
 
 // `note` is the family's own words, such as "Roar like a dragon". It doesn't move a piece.
 pub data Space { event: Event = :nothing, note: Text = "" }
+
+// A card has an event and words, just as a space has. Its jump is "go to".
+pub type Card = Space
+
+pub const max_cards = 48
+pub const max_card_characters = 120
+
+pub fn fits_on_card(note: Str) -> Bool { unicode.grapheme_count(note) <= max_card_characters }
 
 pub table Dice | lowest: Int | highest: Int | title: Str {
   six_sided    | 1           | 6            | "one die"
@@ -41,6 +50,7 @@ pub table Ending | title: Str {
 // A space's number is its position in `spaces`. Start is 0, and Finish is the last.
 pub type Game {
   pub readonly spaces: List<Space> = [Space {}, Space {}],
+  pub readonly deck: List<Card> = [],
   pub dice: Dice = :six_sided,
   pub ending: Ending = :any_roll,
 } where spaces.size >= 2
@@ -50,20 +60,37 @@ pub type Game {
   claim every space in @spaces {
     if space.event is :jump(to) { 0 <= to < @spaces.size }
   }
+  claim @deck.size <= max_cards
+  claim every card in @deck { is_playable(card, @spaces.size) and fits_on_card(card.note) }
+
+// Whether a card makes sense on a track with this many spaces.
+pub fn is_playable(card: Card, space_count: Int) -> Bool {
+  if card.event is :jump(to) { 0 <= to < space_count } else { true }
+}
 
 pub fn Game.new() -> Game { Game {} }
 
-// Returns none if these spaces break one of the rules above.
-pub fn Game.of(take spaces: List<Space>, dice: Dice, ending: Ending) -> Game? {
+// Returns none if these spaces or cards break one of the rules above.
+pub fn Game.of(
+  take spaces: List<Space>,
+  take deck: List<Card>,
+  dice: Dice,
+  ending: Ending,
+) -> Game? {
   require spaces.size >= 2
-  claim if result is some(made) { made.spaces == spaces }
+  claim if result is some(made) { made.spaces == spaces and made.deck == deck }
 
   if spaces[0].event is not :nothing or spaces[spaces.size - 1].event is not :nothing {
     return none
   }
 
   if spaces.any(space => space.event is :jump(to) and not 0 <= to < spaces.size) { return none }
-  Game { spaces, dice, ending }
+  if deck.size > max_cards { return none }
+  if not deck.all(card => is_playable(card, spaces.size) and fits_on_card(card.note)) {
+    return none
+  }
+
+  Game { spaces, deck, dice, ending }
 }
 
 pub fn Game.finish(self) -> Size { @spaces.size - 1 }
@@ -102,32 +129,45 @@ pub fn Game.rolled_move(self, from: Int, roll: Int) -> Int? {
   }
 }
 
-// Whether `after` is `before` with this event on one space, and nothing else changed.
-pub spec fn has_stamped(before: [Space], after: [Space], number: Int, event: Event) -> Bool {
-  0 < number < before.size - 1
-    and after == before.with_item_at(number, Space { ..before[number], event })
+// Whether `after` is `before` with this event on one space, and the other spaces and the deck as
+// they were.
+pub spec fn has_stamped(before: Game, after: Game, number: Int, event: Event) -> Bool {
+  0 < number < before.spaces.size - 1
+    and after.spaces == before.spaces.with_item_at(number, Space { ..before.spaces[number], event })
+    and after.deck == before.deck
 }
 
 pub fn Game.stamp(edit self, number: Int, event: Event) {
   require @is_inner(number), if event is :jump(to) { @has(to) }
-  claim has_stamped(old @spaces, @spaces, number, event)
+  claim has_stamped(old self, self, number, event)
 
   @spaces[number].event = event
 }
 
-// Whether `after` is `before` with these words on one space, and nothing else changed.
-pub spec fn has_written(before: [Space], after: [Space], number: Int, note: Str) -> Bool {
-  after.size == before.size and every at, space in after {
-    space.event == before[at].event
-      and space.note == if at == number { note } else { before[at].note }
-  }
+// Whether `after` is `before` with these words on one space, and the other spaces and the deck as
+// they were.
+pub spec fn has_written(before: Game, after: Game, number: Int, note: Str) -> Bool {
+  after.deck == before.deck
+    and after.spaces.size == before.spaces.size
+    and every at, space in after.spaces {
+      space.event == before.spaces[at].event
+        and space.note == if at == number { note } else { before.spaces[at].note }
+    }
 }
 
 pub fn Game.write_note(edit self, number: Int, note: Str) {
   require @has(number)
-  claim has_written(old @spaces, @spaces, number, note)
+  claim has_written(old self, self, number, note)
 
   @spaces[number].note = note
+}
+
+pub fn Game.set_deck(edit self, take deck: List<Card>) {
+  require deck.size <= max_cards,
+    every card in deck { is_playable(card, @spaces.size) and fits_on_card(card.note) }
+  claim @deck == deck and @spaces == old @spaces
+
+  @deck = deck
 }
 
 // The number of a space once another has been inserted at `inserted`.
@@ -135,58 +175,80 @@ pub spec fn after_insert(number: Int, inserted: Int) -> Int {
   if number < inserted { number } else { number + 1 }
 }
 
-// Whether `after` is `before` with a blank space at `inserted`, and every other space as it was,
-// in the same order, with its shortcut or slide leading to the same space as before.
-pub spec fn has_inserted(before: [Space], after: [Space], inserted: Int) -> Bool {
-  0 < inserted < before.size
-    and after.size == before.size + 1
-    and after[inserted] == Space {}
-    and every number, space in before {
-      moved = after[after_insert(number, inserted)]
-      moved.note == space.note and match space.event {
-        :jump(to) => moved.event is :jump(now) and now == after_insert(to, inserted)
-        else => moved.event == space.event
-      }
-    }
+// Whether a space or a card is as it was, with its jump leading to the same space as before.
+pub spec fn survives_insert(before: Space, after: Space, inserted: Int) -> Bool {
+  after.note == before.note and match before.event {
+    :jump(to) => after.event is :jump(now) and now == after_insert(to, inserted)
+    else => after.event == before.event
+  }
+}
+
+// Whether `after` is `before` with a blank space at `inserted`, and every other space and every
+// card as it was, in the same order.
+pub spec fn has_inserted(before: Game, after: Game, inserted: Int) -> Bool {
+  0 < inserted < before.spaces.size
+    and after.spaces.size == before.spaces.size + 1
+    and after.deck.size == before.deck.size
+    and after.spaces[inserted] == Space {}
+    and (every number, space in before.spaces {
+      survives_insert(space, after.spaces[after_insert(number, inserted)], inserted)
+    })
+    and every index, card in before.deck { survives_insert(card, after.deck[index], inserted) }
+}
+
+fn Space.with_inserted(self, number: Int) -> Space {
+  match @event {
+    :jump(to) if to >= number => Space { ..self, event: :jump(to + 1) }
+    else => self
+  }
 }
 
 // Inserts a blank space, which takes this number.
 pub fn Game.insert(edit self, number: Int) {
   require 0 < number <= @finish()
-  claim has_inserted(old @spaces, @spaces, number)
+  claim has_inserted(old self, self, number)
 
-  var spaces = @spaces.map(space => match space.event {
-    :jump(to) if to >= number => Space { ..space, event: :jump(to + 1) }
-    else => space
-  })
-
+  var spaces = @spaces.map(space => space.with_inserted(number))
   spaces.insert(number, Space {})
   @spaces = spaces
+  @deck = @deck.map(card => card.with_inserted(number))
+}
+
+// Whether a space or a card is as it was, with its jump leading to the same space as before. If
+// that was the one removed, it has just its words.
+pub spec fn survives_removal(before: Space, after: Space, removed: Int) -> Bool {
+  after.note == before.note and match before.event {
+    :jump(to) if to == removed => after.event is :nothing
+    :jump(to) => after.event is :jump(now) and after_insert(now, removed) == to
+    else => after.event == before.event
+  }
 }
 
 // Whether `after` is `before` without the space at `removed` and the jumps that led to it, and with
-// every other space as it was, with its shortcut or slide leading to the same space as before.
-pub spec fn has_removed(before: [Space], after: [Space], removed: Int) -> Bool {
-  after.size == before.size - 1 and every number, space in after {
-    original = before[after_insert(number, removed)]
-    space.note == original.note and match original.event {
-      :jump(to) if to == removed => space.event is :nothing
-      :jump(to) => space.event is :jump(now) and after_insert(now, removed) == to
-      else => space.event == original.event
-    }
+// every other space and every card as it was, in the same order.
+pub spec fn has_removed(before: Game, after: Game, removed: Int) -> Bool {
+  after.spaces.size == before.spaces.size - 1
+    and after.deck.size == before.deck.size
+    and (every number, space in after.spaces {
+      survives_removal(before.spaces[after_insert(number, removed)], space, removed)
+    })
+    and every index, card in after.deck { survives_removal(before.deck[index], card, removed) }
+}
+
+fn Space.with_removed(self, number: Int) -> Space {
+  match @event {
+    :jump(to) if to == number => Space { ..self, event: :nothing }
+    :jump(to) if to > number => Space { ..self, event: :jump(to - 1) }
+    else => self
   }
 }
 
 pub fn Game.remove(edit self, number: Int) {
   require @is_inner(number)
-  claim has_removed(old @spaces, @spaces, number)
+  claim has_removed(old self, self, number)
 
-  var spaces = @spaces.map(space => match space.event {
-    :jump(to) if to == number => Space { ..space, event: :nothing }
-    :jump(to) if to > number => Space { ..space, event: :jump(to - 1) }
-    else => space
-  })
-
+  var spaces = @spaces.map(space => space.with_removed(number))
   _ = spaces.remove(number)
   @spaces = spaces
+  @deck = @deck.map(card => card.with_removed(number))
 }

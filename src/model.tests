@@ -155,7 +155,7 @@ test "the checks and the forecast agree with the model" (
   dice: Dice,
   ending: Ending,
 ) {
-  expect_to_agree(generated_game(stamps, dice, ending))
+  expect_to_agree(generated_game(stamps, [], dice, ending))
 }
 
 // Some of these have a trap that only some pieces fall into.

@@ -104,7 +104,7 @@ test "the card describes the board's game, whatever its stamps" (
   ending: Ending,
   noted: u8,
 ) {
-  played = generated_game(stamps, dice, ending)
+  played = generated_game(stamps, [], dice, ending)
   if find_endless(played) is not none { return }  // A board never holds such a game.
   var shown = Board.of(board_with(played.finish(), []).track, played)
   shown.write_note(Int(noted) % played.spaces.size, "Roar & <hop>")

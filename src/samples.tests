@@ -1,6 +1,6 @@
 // Games and boards for the other tests.
 import ./board { Board }
-import ./game { Dice, Ending, Event, Game, Steps }
+import ./game { Card, Dice, Ending, Event, Game, Steps }
 import ./track { Direction, Track }
 
 pub fn game_with(
@@ -30,13 +30,18 @@ pub fn board_with(finish: Int, events: [(Int, Event)], columns: Int = 8) -> Boar
   Board.of(path, game_with(finish, events))
 }
 
+// Cards with these events, and no words.
+pub fn cards(events: [Event]) -> List<Card> { events.map(event => Card { event }) }
+
 // What a generated game has between Start and Finish.
 pub type Stamp = blank | jump(u8) | forward(Steps) | back(Steps) | miss_turn | roll_again
 pub type Stamps = List<Stamp> where it.size <= 24
+pub type Deck = List<Stamp> where it.size <= 10
 
-pub fn generated_game(stamps: Stamps, dice: Dice, ending: Ending) -> Game {
+pub fn generated_game(stamps: Stamps, deck: Deck, dice: Dice, ending: Ending) -> Game {
   var made = game_with(stamps.size + 1, [], dice, ending)
   for index, stamp in stamps { made.stamp(index + 1, event_for(stamp, made)) }
+  made.set_deck(cards(deck.map(stamp => event_for(stamp, made))))
   made
 }
 

@@ -1,7 +1,7 @@
 // The JSON file that a board is kept in. It's checked as it's read, since anyone can edit it.
 import json { Json }
 import ./board { Board }
-import ./game { Dice, Ending, Game, Space }
+import ./game { Card, Dice, Ending, Game, Space }
 import ./track { Direction, Track, has_steps, is_same_shape }
 import ./words
 
@@ -13,6 +13,7 @@ data SavedBoard {
   is_ready: Bool,
   steps: List<Direction>,
   spaces: List<Space>,
+  deck: List<Card> = [],
 }
 
 SavedBoard is Json { is_saved = true }
@@ -34,6 +35,7 @@ spec fn holds(file: SavedBoard, kept: Board) -> Bool {
     and file.is_ready == kept.is_ready
     and has_steps(kept.track.cells, file.steps)
     and file.spaces == kept.game.spaces
+    and file.deck == kept.game.deck
 }
 
 fn SavedBoard.of(kept: Board) -> SavedBoard {
@@ -46,6 +48,7 @@ fn SavedBoard.of(kept: Board) -> SavedBoard {
     is_ready: kept.is_ready,
     steps: kept.track.steps(),
     spaces: kept.game.spaces,
+    deck: kept.game.deck,
   }
 }
 
@@ -66,8 +69,10 @@ fn SavedBoard.open(self) -> Board {
   }
 
   path = Track.of(@steps) else fail Damaged { reason: words.explain(:crossing) }
-  played = Game.of(@spaces, @dice, @ending)
-    else fail Damaged { reason: "Start or Finish has an event, or a jump leads off the track." }
+  played = Game.of(@spaces, @deck, @dice, @ending) else fail Damaged {
+    reason: "Start or Finish has an event, a jump leads off the track, or the deck breaks its limits.",
+  }
+
   var opened = Board.of(path, played) catch refusal {
     fail Damaged { reason: words.explain(refusal) }
   }

@@ -1,18 +1,20 @@
 import ./chains { find_endless }
-import ./samples { Stamps, board_with, drawn, generated_game }
+import ./samples { Deck, Stamps, board_with, drawn, generated_game }
 
 test "a board reads back as it was saved" (
   stamps: Stamps,
+  deck: Deck,
   dice: Dice,
   ending: Ending,
   title: Text,
   note: Text,
 ) {
-  played = generated_game(stamps, dice, ending)
+  played = generated_game(stamps, deck, dice, ending)
   if find_endless(played) is not none { return }
   var kept = Board.of(board_with(played.finish(), [], columns: 3).track, played)
   kept.title = title
   kept.write_note(1, note)
+  kept.set_deck(played.deck.map(card => Card { ..card, note })) catch :card_full {}
   kept.mark_ready() catch :trap(_) {}
   expect decode(encode(kept).bytes) == kept
 }
@@ -44,6 +46,26 @@ test "a file that breaks a rule is refused" {
   }
 
   panic("it was accepted")
+}
+
+fn file_with_deck(deck: Str) -> Text {
+  file_with(`"up","up"`, `{},{},{}`).trim_suffix("}") + `,"deck":[` + deck + "]}"
+}
+
+test "a file whose deck breaks a rule is refused" {
+  deck = each(
+    `{"event":{"jump":3}}`,
+    `{"event":{"jump":-1}}`,
+    `{"note":"` + "W".repeat(121) + `"}`,
+    `{},`.repeat(48) + `{}`,
+  )
+  expect decode(file_with_deck(deck).bytes) fails Damaged { .. }
+  expect decode(file_with_deck(`{},`.repeat(47) + `{"event":{"jump":2}}`).bytes).game.deck.size
+    == 48
+}
+
+test "a file from before there were cards has an empty deck" {
+  expect decode(file_with(`"up"`, `{},{}`).bytes).game.deck.is_empty()
 }
 
 test "a file can't make a board with a trap ready" {

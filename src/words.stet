@@ -1,7 +1,7 @@
 // The wording that the screen and the printout share.
 import ./board { Refusal }
 import ./forecast { Forecast, Turns, max_turns }
-import ./game { Game }
+import ./game { Game, max_card_characters, max_cards }
 
 // "Start", "Finish" or the number.
 pub fn space_name(played: Game, number: Int) -> Text {
@@ -31,6 +31,8 @@ pub fn explain(refusal: Refusal) -> Text {
     :start_or_finish => "Start and Finish can't be stamped or removed."
     :crossing => "The track can't cross itself."
     :boxed_in => "Start and Finish are both boxed in, so the track has no room to grow."
+    :deck_full => "The deck is full: it can't have more than {max_cards} cards."
+    :card_full => "That's too long: a card has room for {max_card_characters} characters."
   }
 }
 
