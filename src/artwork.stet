@@ -95,6 +95,7 @@ fn emblem(event: Event) -> Html {
     :back(_) => `<path d="M4.3 -9.3H12.3V-6.7H4.3Z"/>`
     :miss_turn => `<path d="M9 -12.5A4.3 4.3 0 1 0 12.5 -6.5A3.6 3.6 0 0 1 9 -12.5Z"/>`
     :roll_again => `<rect x="4" y="-12" width="8" height="8" rx="1.5"/><path d="M6 -10h0M8 -8h0M10 -6h0" stroke-width="1.4" stroke-linecap="round"/>`
+    :take_card => `<path d="M4 -11.3L9.4 -12.7L11.4 -5.3L6 -3.9Z"/><path d="M6.6 -12.6H12.4V-4.4H6.6Z"/><path d="M9.5 -10.8L11.2 -8.5L9.5 -6.2L7.8 -8.5Z"/>`
   }
 }
 

@@ -45,6 +45,7 @@ fn words_for(shown: Board, number: Int) -> Text {
     :back(steps) => "Go back {steps}"
     :miss_turn => "Miss a turn"
     :roll_again => "Roll again"
+    :take_card => "Take a card"
   }
 
   "{stamp} {shown.game.spaces[number].note}".trim()

@@ -1,17 +1,18 @@
 // A whole board, and the only ways to change one. A change that's refused leaves it as it was.
 import ./chains {
-  drawing_adds_no_chain, find_endless, has_no_endless_chain, notes_add_no_chain, trace_chain,
+  drawing_adds_no_chain, find_endless, has_no_endless_chain, same_events_add_no_chain, trace_chains,
 }
 import ./game {
   Card, Dice, Ending, Event, Game, fits_on_card, has_inserted, has_removed, has_stamped,
   has_written, is_playable, max_cards,
 }
-import ./routes { can_finish, can_reach, find_trap, has_no_trap }
+import ./routes { find_trap, has_no_trap, is_trap }
 import ./track { Direction, Track, has_extended, has_grown, has_room, would_cross }
 
 pub type Refusal =
-  | endless(chain: List<Int>)
+  | endless(chains: List<List<Int>>)
   | trap(number: Int)
+  | empty_deck
   | start_or_finish
   | crossing
   | boxed_in
@@ -27,9 +28,13 @@ pub type Board {
   // Every space has its own place on the track.
   claim @track.cells.size == @game.spaces.size
   // A piece is never pushed around forever.
-  claim has_no_endless_chain(@game.spaces)
-  // A ready board can be finished from wherever a piece can get to.
-  claim if @is_ready { has_no_trap(@game) }
+  claim has_no_endless_chain(@game)
+  // A ready board can be finished from wherever a piece can get to, whatever it has drawn.
+  claim if @is_ready { has_no_trap(@game) and not lacks_cards(@game) }
+
+spec fn lacks_cards(game: Game) -> Bool {
+  game.deck.size == 0 and any space in game.spaces { space.event is :take_card }
+}
 
 pub fn Board.new() -> Board {
   Board.of(Track.new(:right), Game.new()) catch _ { panic("an empty board has no forced moves") }
@@ -38,23 +43,28 @@ pub fn Board.new() -> Board {
 // A draft with this track and game.
 pub fn Board.of(take track: Track, take game: Game) -> Board {
   require track.cells.size == game.spaces.size
-  claim if has_no_endless_chain(game.spaces) { succeeds } else { fails :endless(_) }
+  claim if has_no_endless_chain(game) { succeeds } else { fails :endless(_) }
   claim if succeeds {
     result.track == track and result.game == game and not result.is_ready
   }
 
-  if find_endless(game) is some(from) { fail Refusal.endless(trace_chain(game, from)) }
+  if find_endless(game) is some(from) { fail Refusal.endless(trace_chains(game, from)) }
   Board { track, game }
 }
 
 pub fn Board.mark_ready(edit self) {
-  claim succeeds == has_no_trap(@game)
+  claim succeeds == (has_no_trap(@game) and not lacks_cards(@game))
   claim if fails refusal {
-    refusal is :trap(number) and can_reach(@game, number) and not can_finish(@game, number)
+    if lacks_cards(@game) {
+      refusal is :empty_deck
+    } else {
+      refusal is :trap(number) and is_trap(@game, number)
+    }
   }
 
   claim if succeeds { self == Board { ..old self, is_ready: true } } else { self == old self }
 
+  if @game.has_card_space() and @game.deck.is_empty() { fail Refusal.empty_deck }
   if find_trap(@game) is some(number) { fail Refusal.trap(number) }
   @is_ready = true
 }
@@ -73,7 +83,7 @@ spec fn is_draft_if_changed(before: Board, after: Board) -> Bool {
 // Every change to the track or the game comes through here, and makes it a draft again.
 fn Board.replace(edit self, take track: Track, take game: Game) {
   require track.cells.size == game.spaces.size
-  claim if has_no_endless_chain(game.spaces) { succeeds } else { fails :endless(_) }
+  claim if has_no_endless_chain(game) { succeeds } else { fails :endless(_) }
   claim if succeeds { @track == track and @game == game } else { self == old self }
   claim @title == old @title and is_draft_if_changed(old self, self)
 
@@ -106,7 +116,7 @@ pub fn Board.insert(edit self, number: Int) {
     fails :boxed_in
   } else if fails {
     fails :endless(_) and any after: Game {
-      has_inserted(old @game, after, number) and not has_no_endless_chain(after.spaces)
+      has_inserted(old @game, after, number) and not has_no_endless_chain(after)
     }
   }
 
@@ -127,7 +137,7 @@ pub fn Board.remove(edit self, number: Int) {
     fails :start_or_finish
   } else if fails {
     fails :endless(_) and any after: Game {
-      has_removed(old @game, after, number) and not has_no_endless_chain(after.spaces)
+      has_removed(old @game, after, number) and not has_no_endless_chain(after)
     }
   }
 
@@ -152,7 +162,7 @@ pub fn Board.stamp(edit self, number: Int, event: Event) {
     fails :start_or_finish
   } else if fails {
     fails :endless(_) and any after: Game {
-      has_stamped(old @game, after, number, event) and not has_no_endless_chain(after.spaces)
+      has_stamped(old @game, after, number, event) and not has_no_endless_chain(after)
     }
   }
 
@@ -175,6 +185,7 @@ pub fn Board.set_rules(edit self, dice: Dice, ending: Ending) {
   var game = @game
   game.dice = dice
   game.ending = ending
+  proof same_events_add_no_chain(@game, game)
   @replace(@track, game)
 }
 
@@ -186,7 +197,7 @@ pub fn Board.write_note(edit self, number: Int, note: Str) {
 
   var game = @game
   game.write_note(number, note)
-  proof notes_add_no_chain(@game.spaces, game.spaces)
+  proof same_events_add_no_chain(@game, game)
   @replace(@track, game)
 }
 
@@ -196,8 +207,10 @@ pub fn Board.set_deck(edit self, take deck: List<Card>) {
     fails :deck_full
   } else if any card in deck { not fits_on_card(card.note) } {
     fails :card_full
-  } else {
-    succeeds
+  } else if fails {
+    fails :endless(_) and any after: Game {
+      after.spaces == old @game.spaces and after.deck == deck and not has_no_endless_chain(after)
+    }
   }
 
   claim if fails { self == old self }

@@ -1,4 +1,4 @@
-import ./samples { board_with, cards }
+import ./samples { board_with, card_board, cards }
 
 test "drawing keeps a shortcut on Finish" {
   var made = board_with(4, [(1, :jump(4))])
@@ -9,15 +9,15 @@ test "drawing keeps a shortcut on Finish" {
 
 test "a stamp that would close a ring of forced moves is refused" {
   var made = board_with(9, [(2, :jump(7))])
-  expect made.stamp(7, :back(5)) fails Refusal.endless([2, 7, 2])
+  expect made.stamp(7, :back(5)) fails Refusal.endless([[2, 7, 2]])
   expect made == board_with(9, [(2, :jump(7))])
 }
 
 test "so is an insertion or a removal that would close one" {
   var made = board_with(9, [(2, :jump(5)), (5, :back(4))])
-  expect made.insert(3) fails Refusal.endless([2, 6, 2])
+  expect made.insert(3) fails Refusal.endless([[2, 6, 2]])
   made = board_with(9, [(2, :jump(5)), (5, :back(2))])
-  expect made.remove(3) fails Refusal.endless([2, 4, 2])
+  expect made.remove(3) fails Refusal.endless([[2, 4, 2]])
 }
 
 test "Start and Finish can't be stamped or removed" {
@@ -62,4 +62,23 @@ test "a deck has up to 48 cards, each with up to 120 characters" {
   expect made.set_deck(full + [Card {}]) fails :deck_full
   expect made.set_deck([Card { note: letter.repeat(121) }]) fails :card_full
   expect made.game.deck == full
+}
+
+test "a ring of cards is refused only if no card leads out, and all its spaces are named" {
+  var made = card_board([4], [:forward(2), :forward(3), :nothing], [(6, :jump(4)), (7, :jump(4))])
+  expect made.set_deck(cards([:forward(2), :forward(3)])) fails Refusal.endless([
+    [4, 6, 4],
+    [4, 7, 4],
+  ])
+  made.set_deck(cards([:forward(2), :forward(4)]))
+  expect made.stamp(8, :back(4)) fails :endless(_)
+  made.set_deck([])
+}
+
+test "a card space needs a card before the board can be ready, even if it's out of reach" {
+  var made = card_board([1], [])
+  made.set_rules(each(Dice.six_sided, :two_dice), :any_roll)
+  expect made.mark_ready() fails :empty_deck
+  made.set_deck([Card {}])
+  made.mark_ready()
 }

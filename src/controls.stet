@@ -47,6 +47,7 @@ pub table Command | key: Char | help: Str {
   back            | 'b'       | "Stamp: go back"
   miss_turn       | 'm'       | "Stamp: miss a turn"
   roll_again      | 'r'       | "Stamp: roll again"
+  take_card       | 't'       | "Stamp: take a card"
   clear           | 'c'       | "Clear this space's stamp"
   note            | 'w'       | "Write on this space"
   previous        | ','       | "Go to the previous space"
@@ -149,6 +150,7 @@ fn Editor.run(edit self, command: Command) {
     :back => @begin_stamp(:choosing_back)
     :miss_turn => @app.stamp(selected, :miss_turn)
     :roll_again => @app.stamp(selected, :roll_again)
+    :take_card => @app.stamp(selected, :take_card)
     :clear => @app.stamp(selected, :nothing)
     :note => (@mode, @typed) = (:writing_note, @app.board.game.spaces[selected].note)
     :previous => @app.step(-1)

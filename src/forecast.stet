@@ -3,7 +3,7 @@
 // A piece's game is a random walk whose states are the spaces that it lands on.
 import ./game { Game }
 import ./markov { Link, State, Walk }
-import ./routes { can_return_to_start, finishable, reachable }
+import ./routes { can_return_to_start, finishable, is_dead_end, reachable }
 
 // Landings in an average game.
 const rare_landings = 0.05
@@ -40,9 +40,9 @@ pub fn Forecast.of(played: Game) -> Forecast {
   is_reached = reachable(played)
   finishes = finishable(played)
   size = played.spaces.size
-  is_trap = List.filled_by(size, at => is_reached[at] and not finishes[at])
+  is_trap = List.filled_by(size, at => is_reached[at] and is_dead_end(played, finishes, at))
 
-  // The walk ends at Finish or in a trap.
+  // The walk ends at Finish, or once the piece can't finish.
   goes_on = List.filled_by(size, at => is_reached[at] and finishes[at] and at != played.finish())
   states = List.filled_by(size, at => if goes_on[at] { next_landing(played, at) } else { State {} })
   walk = Walk.new(states)
@@ -61,7 +61,7 @@ pub fn Forecast.of(played: Game) -> Forecast {
   }
 
   spaces = List.filled_by(size, at => {
-    landings: F64? = if is_trap[at] or not is_countable {
+    landings: F64? = if (is_reached[at] and not finishes[at]) or not is_countable {
       none
     } else if at == 0 {
       returns_to_start(states, visits)
@@ -144,39 +144,65 @@ fn one_roll(played: Game, from: Int) -> State {
   state
 }
 
-fn forced(to: Int) -> State { State { links: [Link { to, weight: 1.0 }], ends: 0.0 } }
+// The chances of what a piece has to do when it lands on a space, which add up to 1.
+data Landing { moves: List<Link> = [], waits: F64 = 0.0, misses: F64 = 0.0, rolls_again: F64 = 0.0 }
 
-// Where a piece lands next, however many rolls it wastes first.
+fn Landing.on(played: Game, at: Int) -> Landing {
+  orders = played.orders(at)
+  weight = 1.0 / F64(orders.size)
+  var landing = Landing { moves: played.forced_moves(at).map(to => Link { to, weight }) }
+  for order in orders {
+    match order.event {
+      :jump(_) | :forward(_) | :back(_) => {}
+      :nothing | :take_card => landing.waits += weight  // There's no card to take.
+      :miss_turn => landing.misses += weight
+      :roll_again => landing.rolls_again += weight
+    }
+  }
+
+  landing
+}
+
+fn Landing.stays(self) -> F64 { @waits + @misses + @rolls_again }
+
+// The forced moves, and the moves of a roll that's made with this chance.
+fn Landing.moves_with(self, roll: State, chance: F64) -> List<Link> {
+  if chance == 0.0 { return @moves }
+  @moves + roll.links.map(link => Link { ..link, weight: link.weight * chance })
+}
+
+// Where a piece lands next, however many rolls it wastes first. It "ends" if it's left where every
+// roll is wasted.
 fn next_landing(played: Game, from: Int) -> State {
-  if played.forced_move(from) is some(to) { return forced(to) }
-  roll = one_roll(played, from)
-  links = roll.links.map(link => Link { ..link, weight: link.weight / (1.0 - roll.ends) })
-  State { links, ends: 0.0 }
+  (landing, roll) = (Landing.on(played, from), one_roll(played, from))
+  if roll.links.is_empty() { return State { links: landing.moves, ends: landing.stays() } }
+  State { links: landing.moves_with(roll, landing.stays() / (1.0 - roll.ends)), ends: 0.0 }
 }
 
 // The average number of turns that begin between a landing on this space and the next landing.
 fn turns_spent(played: Game, from: Int) -> F64 {
-  first_roll = match played.spaces[from].event {
-    :jump(_) | :forward(_) | :back(_) => return 0.0
-    :roll_again => 0.0
-    :nothing => 1.0
-    :miss_turn => 2.0
-  }
-
-  wasted = one_roll(played, from).ends
-  first_roll + wasted / (1.0 - wasted)
+  (landing, roll) = (Landing.on(played, from), one_roll(played, from))
+  if roll.links.is_empty() { return 0.0 }  // The piece is sent on at once, or never lands again.
+  landing.waits + 2.0 * landing.misses + landing.stays() * roll.ends / (1.0 - roll.ends)
 }
 
 // Plays all possible games together, a turn at a time, until nearly all have finished.
 fn finished_by(played: Game, goes_on: [Bool]) -> List<F64> {
   size = played.spaces.size
   rolls = List.filled_by(size, at => one_roll(played, at))
+  landings = List.filled_by(size, at => Landing.on(played, at))
 
-  // The rest of a turn is a walk too, since "roll again" spaces can lead back to each other.
+  // The chance that a landing leaves the piece there, to roll on its next turn.
+  waits = List.filled_by(size, at => landings[at].waits + landings[at].rolls_again * rolls[at].ends)
+
+  // The rest of a turn is a walk too, since cards and "roll again" can lead back to a space.
   rest_of_turn = List.filled_by(size, at => {
     if not goes_on[at] { return State {} }
-    if played.forced_move(at) is some(to) { return forced(to) }
-    if played.spaces[at].event is :roll_again { rolls[at] } else { State {} }
+    landing = landings[at]
+    State {
+      links: landing.moves_with(rolls[at], landing.rolls_again),
+      ends: waits[at] + landing.misses,
+    }
   })
 
   walk = Walk.new(rest_of_turn)
@@ -191,14 +217,12 @@ fn finished_by(played: Game, goes_on: [Bool]) -> List<F64> {
       rolling[at] = rolling[at] * roll.ends + replace(edit resting[at], 0.0)
     }
 
-    for at, landings in walk.visits(arrivals) {
-      stays = landings * rest_of_turn[at].ends
+    for at, count in walk.visits(arrivals) {
       if at == played.finish() {
-        finished += stays
-      } else if played.spaces[at].event is :miss_turn {
-        resting[at] = stays
+        finished += count
       } else {
-        rolling[at] += stays
+        resting[at] = count * landings[at].misses
+        rolling[at] += count * waits[at]
       }
     }
 

@@ -1,5 +1,5 @@
 import ./game { Dice, Event }
-import ./samples { game_with }
+import ./samples { cards, game_with }
 
 fn turns_of(played: Game) -> Turns {
   :turns(turns) = Forecast.of(played).length else panic("it has no average")
@@ -104,4 +104,19 @@ test standing {
 
 test "chances are worked out for the first 1,000 turns" {
   expect turns_of(gauntlet(60)).finished_by.size == 1001
+}
+
+test "a piece that's sent to its own card space lands and draws again, but one that stays doesn't" {
+  var played = game_with(2, [(1, :take_card)], ending: :exact_roll)
+  played.set_deck(cards([:jump(1), :nothing]))
+  forecast = Forecast.of(played)
+  expect is_near(forecast.spaces[1].landings, 1.0) and is_near(forecast.spaces[0].turns_left, 6.0)
+}
+
+test "a card that strands a piece makes a trap, and the pieces that it sends on still finish" {
+  var played = game_with(3, [(2, :take_card)], :two_dice, :exact_roll)
+  played.set_deck(cards([:forward(1), each(Event.nothing, :miss_turn, :roll_again)]))
+  forecast = Forecast.of(played)
+  expect forecast.length is :trapped and forecast.spaces_that_are(:trap) == [2]
+  expect is_near(forecast.spaces[3].landings, 5.0 / 6.0)
 }

@@ -1,12 +1,19 @@
 // The rules of play: what's on each space, and where a roll or an event takes a piece.
 import unicode
-import ./rules { can_roll, counted_ahead, sent_to }
+import ./rules { can_roll, can_send, can_stay, counted_ahead, sent_to }
 
 // One digit, since it's chosen with one key.
 pub type Steps = Int where 1 <= it <= 9
 
 // A jump is a shortcut if it leads ahead, and otherwise a slide.
-pub type Event = nothing | jump(Int) | forward(Steps) | back(Steps) | miss_turn | roll_again
+pub type Event =
+  | nothing
+  | jump(Int)
+  | forward(Steps)
+  | back(Steps)
+  | miss_turn
+  | roll_again
+  | take_card
 
 // `note` is the family's own words, such as "Roar like a dragon". It doesn't move a piece.
 pub data Space { event: Event = :nothing, note: Text = "" }
@@ -63,9 +70,9 @@ pub type Game {
   claim @deck.size <= max_cards
   claim every card in @deck { is_playable(card, @spaces.size) and fits_on_card(card.note) }
 
-// Whether a card makes sense on a track with this many spaces.
+// Whether a card makes sense on a track with this many spaces. None says to take another.
 pub fn is_playable(card: Card, space_count: Int) -> Bool {
-  if card.event is :jump(to) { 0 <= to < space_count } else { true }
+  if card.event is :jump(to) { 0 <= to < space_count } else { card.event is not :take_card }
 }
 
 pub fn Game.new() -> Game { Game {} }
@@ -100,18 +107,46 @@ pub fn Game.has(self, number: Int) -> Bool { 0 <= number < @spaces.size }
 // Whether this space is neither Start nor Finish, so that it can be stamped or removed.
 pub fn Game.is_inner(self, number: Int) -> Bool { 0 < number < @finish() }
 
-// Where a piece that lands on `from` has to go at once, or none if it stays there.
-pub fn Game.forced_move(self, from: Int) -> Int? {
-  require @has(from)
-  claim if result is some(to) { @has(to) }
-  claim result == sent_to(@spaces, from)
+pub fn Game.has_card_space(self) -> Bool { @spaces.any(space => space.event is :take_card) }
 
-  match @spaces[from].event {
+// A piece that lands on this space obeys one of these, each as likely as the others. They're the
+// cards if it draws one, and otherwise just the space itself.
+pub fn Game.orders(self, at: Int) -> [Card] {
+  require @has(at)
+
+  if @spaces[at].event is :take_card and not @deck.is_empty() { @deck } else { @spaces[at..at + 1] }
+}
+
+// Where this event sends a piece that's on `from`, or none if it stays there.
+pub fn Game.forced_move(self, from: Int, event: Event) -> Int? {
+  require @has(from)
+  claim result == sent_to(event, from, @spaces.size - 1)
+
+  match event {
     :jump(to) => to
     :forward(steps) => min(from + steps, @finish())
     :back(steps) => max(from - steps, 0)
-    :nothing | :miss_turn | :roll_again => none
+    :nothing | :miss_turn | :roll_again | :take_card => none
   }
+}
+
+// Everywhere that a piece that lands on `from` may have to go at once.
+pub fn Game.forced_moves(self, from: Int) -> List<Int> {
+  require @has(from)
+  claim every to in result { @has(to) and can_send(self, from, to) }
+  claim every to in 0..@spaces.size {
+    if can_send(self, from, to) { result.has(to) }
+  }
+
+  @orders(from).filter_map(order => @forced_move(from, order.event))
+}
+
+// Whether a piece that lands on this space may be left there, to roll from it.
+pub fn Game.may_stay(self, at: Int) -> Bool {
+  require @has(at)
+  claim result == can_stay(self, at)
+
+  @orders(at).any(order => @forced_move(at, order.event) is none)
 }
 
 // Where a roll takes a piece from `from`, or none if the roll is too high to use.

@@ -19,7 +19,7 @@ test "the ending decides what a roll that's too high does" {
 
 test "a forced move stops at either end of the track" {
   played = game_with(6, [(1, :back(3)), (2, :forward(9)), (3, :forward(2)), (4, :miss_turn)])
-  expect [1, 2, 3, 4].map(from => played.forced_move(from)) == [0, 6, 5, none]
+  expect [1, 2, 3, 4].map(from => played.forced_moves(from)) == [[0], [6], [5], []]
 }
 
 test "jumps stay attached when a space is inserted" {

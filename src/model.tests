@@ -1,10 +1,10 @@
 // Compares the forecast with a plain model that moves a piece a space at a time, as a player would.
-// The model reads a game's spaces and settings, and calls none of its functions.
-import ./chains { find_endless }
+// The model reads a game's spaces, cards and settings, and calls none of its functions.
+import ./chains { find_endless, trace_chains }
 import ./forecast { Forecast }
 import ./game { Dice, Ending, Event, Game }
 import ./routes { find_trap }
-import ./samples { Stamps, game_with, generated_game }
+import ./samples { Deck, Stamp, Stamps, cards, game_with, generated_game }
 
 // Every way that the dice can fall.
 fn throws(dice: Dice) -> List<Int> {
@@ -35,9 +35,15 @@ fn count_out(played: Game, from: Int, throw: Int) -> Int? {
   at
 }
 
-fn sent_to(played: Game, from: Int) -> Int? {
+// What a piece that lands here may have to do, each as likely as the others.
+fn events_on(played: Game, at: Int) -> List<Event> {
+  if played.spaces[at].event is not :take_card { return [played.spaces[at].event] }
+  if played.deck.is_empty() { [:nothing] } else { played.deck.map(card => card.event) }
+}
+
+fn sent_to(played: Game, from: Int, event: Event) -> Int? {
   var at = from
-  match played.spaces[from].event {
+  match event {
     :jump(to) => at = to
     :forward(steps) => for _ in 0..steps {
       if at + 1 < played.spaces.size { at += 1 }
@@ -51,64 +57,116 @@ fn sent_to(played: Game, from: Int) -> Int? {
   at
 }
 
-// Where the piece can land next, each as likely as the others. None is a throw that's wasted.
-fn outcomes(played: Game, from: Int) -> List<Int?> {
-  if from == played.spaces.size - 1 { return [] }
-  if sent_to(played, from) is some(to) { return [to] }
-  throws(played.dice).map(throw => count_out(played, from, throw))
+fn pushes(played: Game, from: Int) -> List<Int> {
+  events_on(played, from).filter_map(event => sent_to(played, from, event))
 }
 
-fn spaces_after(played: Game, from: Int) -> List<Int> {
-  var seen: List<Int> = [from], done = 0
+// Whether a piece that lands here can be left here.
+fn can_stop(played: Game, at: Int) -> Bool { pushes(played, at).size < events_on(played, at).size }
+
+// Where the throws that aren't wasted take a piece, each as likely as the others.
+fn usable_throws(played: Game, from: Int) -> List<Int> {
+  throws(played.dice).filter_map(throw => count_out(played, from, throw))
+}
+
+// Everywhere that the piece can land next.
+fn outcomes(played: Game, from: Int) -> List<Int> {
+  if from == played.spaces.size - 1 { return [] }
+  pushes(played, from) + if can_stop(played, from) { usable_throws(played, from) } else { [] }
+}
+
+// These spaces, and all that they lead to in any number of steps.
+fn spread(first: [Int], next: fn(Int) -> List<Int>) -> List<Int> {
+  var seen = Set.of(first).keys(), done = 0
   while done < seen.size {
-    for to in outcomes(played, seen[done]) { _ = seen.push_unique(to else continue) }
+    for to in next(seen[done]) { _ = seen.push_unique(to) }
     done += 1
   }
 
-  seen
+  seen.sorted()
 }
 
+fn spaces_after(played: Game, from: Int) -> List<Int> { spread([from], at => outcomes(played, at)) }
+
+fn pushed_through(played: Game, from: Int) -> List<Int> { spread([from], at => pushes(played, at)) }
+
 fn is_endless(played: Game, from: Int) -> Bool {
-  var at = from
-  for _ in 0..played.spaces.size { at = sent_to(played, at) else return false }
-  true
+  not pushed_through(played, from).any(at => can_stop(played, at))
+}
+
+fn has_way_to_finish(played: Game, from: [Int]) -> Bool {
+  spread(from, at => outcomes(played, at)).has(played.spaces.size - 1)
+}
+
+// Whether a piece that's been left here, and so has to roll, can never finish.
+fn is_stuck(played: Game, at: Int) -> Bool {
+  at != played.spaces.size - 1 and not has_way_to_finish(played, usable_throws(played, at))
+}
+
+// For a landing on each space, the chances of how the turn ends. In a row, `size + at` is for
+// waiting on `at` until the next turn, and `2 * size + at` for missing that turn too.
+fn turn_endings(played: Game) -> List<List<F64>> {
+  size = played.spaces.size
+  var rows = List.filled(size, List.filled(3 * size, 0.0))
+  for at in 0..size {
+    events = events_on(played, at)
+    for event in events {
+      ends = if sent_to(played, at, event) is some(to) {
+        [to]
+      } else if event is :roll_again {
+        throws(played.dice).map(throw => count_out(played, at, throw) else (size + at))
+      } else {
+        [if event is :miss_turn { 2 * size + at } else { size + at }]
+      }
+
+      for end in ends { rows[at][end] += 1.0 / F64(events.size * ends.size) }
+    }
+  }
+
+  // The first `size` are for landing again in the same turn. Playing those out could take millions
+  // of cards, so each is replaced by its own row in turn.
+  for at in 0..size {
+    rows[at][at] = 0.0
+    total = rows[at].sum()
+    own = rows[at].map(chance => if total == 0.0 { 0.0 } else { chance / total })
+    rows[at] = own
+    for edit row in rows {
+      share = replace(edit row[at], 0.0)
+      for end, chance in own { row[end] += share * chance }
+    }
+  }
+
+  rows
 }
 
 // The chance of finishing on each of the first turns.
 pub fn finishes_on(played: Game, turns: Int) -> List<F64> {
   size = played.spaces.size
-  var due = List.filled(turns + 3, List.filled(size, 0.0)), finishes = List.filled(turns + 1, 0.0)
+  (all, endings) = (throws(played.dice), turn_endings(played))
+  var due = List.filled(turns + 3, List.filled(size, 0.0))
   due[1][0] = 1.0
   for turn in 1..=turns {
-    // The spaces take turns, since going back to the first each time is far too slow on a board
-    // whose "roll again" spaces lead to each other.
-    var from = -1
-    while due[turn].any(chance => chance > 1e-15) {
-      from = (from + 1) % size
-      if due[turn][from] == 0.0 { continue }
-      all = outcomes(played, from)
-      share = replace(edit due[turn][from], 0.0) / F64(all.size)
-      for outcome in all {
-        if outcome == size - 1 {
-          finishes[turn] += share
-        } else if outcome is some(to) {
-          due[turn + turns_until_next_move(played, to)][to] += share
+    var landings = List.filled(size, 0.0)
+    for from in 0..size - 1 {
+      share = due[turn][from] / F64(all.size)
+      for throw in all {
+        if count_out(played, from, throw) is some(to) {
+          landings[to] += share
         } else {
           due[turn + 1][from] += share
         }
       }
     }
+
+    for to, share in landings {
+      for at in 0..size {
+        due[turn + 1][at] += share * endings[to][size + at]
+        due[turn + 2][at] += share * endings[to][2 * size + at]
+      }
+    }
   }
 
-  finishes
-}
-
-fn turns_until_next_move(played: Game, at: Int) -> Int {
-  match played.spaces[at].event {
-    :nothing => 1
-    :miss_turn => 2
-    else => 0
-  }
+  List.filled_by(turns + 1, turn => due[turn + 1][size - 1])
 }
 
 fn is_near(actual: F64, expected: F64) -> Bool {
@@ -119,43 +177,107 @@ fn is_near(actual: F64, expected: F64) -> Bool {
 fn expect_averages_to_balance(played: Game, result: Forecast) {
   left = result.spaces.map(space => space.turns_left else 0.0)
   for from in spaces_after(played, 0) {
-    all = outcomes(played, from)
-    if all.is_empty() { continue }
-    wait = F64(turns_until_next_move(played, from))
-    after = all.sum(outcome => if outcome is some(to) { left[to] } else { left[from] - wait + 1.0 })
-    expect is_near(left[from], wait + after / F64(all.size))
+    if from == played.spaces.size - 1 { continue }
+    (events, usable) = (events_on(played, from), usable_throws(played, from))
+    total = events.sum(event => {
+      if sent_to(played, from, event) is some(to) { return left[to] }
+      wait = if event is :roll_again { 0.0 } else if event is :miss_turn { 2.0 } else { 1.0 }
+
+      // Each wasted throw costs a turn, and draws nothing.
+      wasted = F64(throws(played.dice).size - usable.size)
+      wait + (wasted + usable.sum(to => left[to])) / F64(usable.size)
+    })
+
+    expect is_near(left[from], total / F64(events.size))
   }
+}
+
+// Where the pieces go that leave `from`, if there are this many. None is for those that never do.
+fn departures(played: Game, from: Int, count: F64) -> List<(Int?, F64)> {
+  (events, usable) = (events_on(played, from), usable_throws(played, from))
+  var all = List<(Int?, F64)>()
+  for event in events {
+    share = count / F64(events.size)
+    if sent_to(played, from, event) is some(to) {
+      all.push((to, share))
+    } else if usable.is_empty() {
+      all.push((none, share))
+    } else {
+      for to in usable { all.push((to, share / F64(usable.size))) }
+    }
+  }
+
+  all
 }
 
 // As many pieces leave each space as land on it, and each one ends on Finish or in a trap.
 fn expect_landings_to_balance(played: Game, result: Forecast, traps: [Int]) {
-  var arrivals = List.filled(played.spaces.size, 0.0)
-  for from in spaces_after(played, 0) {
-    if traps.has(from) { continue }
-    departures = (result.spaces[from].landings else panic("uncounted"))
+  size = played.spaces.size
+  ways_on = spaces_after(played, 0).filter(at => at != size - 1 and has_way_to_finish(played, [at]))
+  var arrivals = List.filled(size, 0.0), stranded = 0.0
+  for from in ways_on {
+    count = (result.spaces[from].landings else panic("uncounted"))
       + if from == 0 { 1.0 } else { 0.0 }
-    usable = outcomes(played, from).filter_map(outcome => outcome)
-    for to in usable { arrivals[to] += departures / F64(usable.size) }
+    for (to, share) in departures(played, from, count) {
+      if to is some(at) { arrivals[at] += share } else { stranded += share }
+    }
   }
 
+  hopeless = traps.filter(at => not ways_on.has(at))
   for at, space in result.spaces {
-    if traps.has(at) {
+    if hopeless.has(at) {
       expect space.landings is none
     } else {
       expect is_near(space.landings else panic("uncounted"), arrivals[at])
     }
   }
 
-  trapped = if traps.has(0) { 1.0 } else { traps.sum(at => arrivals[at]) }
-  expect is_near(arrivals[arrivals.size - 1] + trapped, 1.0)
+  trapped = if traps.has(0) { 1.0 } else { stranded + hopeless.sum(at => arrivals[at]) }
+  expect is_near(arrivals[size - 1] + trapped, 1.0)
 }
 
 test "the checks and the forecast agree with the model" (
   stamps: Stamps,
+  deck: Deck,
   dice: Dice,
   ending: Ending,
 ) {
-  expect_to_agree(generated_game(stamps, [], dice, ending))
+  expect_to_agree(generated_game(stamps, deck, dice, ending))
+}
+
+test "they agree on games that have many card spaces" (
+  stamps: Stamps,
+  deck: Deck,
+  dice: Dice,
+  ending: Ending,
+) {
+  changed =
+    stamps.map(stamp => if stamp is :forward(_) | :back(_) { Stamp.take_card } else { stamp })
+  expect_to_agree(generated_game(changed, deck, dice, ending))
+}
+
+// Many of these have a ring of cards, or a card that strands a piece.
+test "they agree on every short game with two card spaces and two cards" {
+  (dice, ending) = (each(Dice.three_sided, :two_dice), each(Ending.all))
+  events: List<Event> = [
+    :nothing,
+    :miss_turn,
+    :roll_again,
+    :forward(1),
+    :back(2),
+    :jump(0),
+    :jump(3),
+    :jump(4),
+  ]
+  for first in 1..4 {
+    for index, one in events {
+      for other in events[index..] {
+        var played = game_with(5, [(first, :take_card), (4, :take_card)], dice, ending)
+        played.set_deck(cards([one, other]))
+        expect_to_agree(played)
+      }
+    }
+  }
 }
 
 // Some of these have a trap that only some pieces fall into.
@@ -189,10 +311,21 @@ test "they agree on a game where one turn can go round many loops" {
 fn expect_to_agree(played: Game) {
   numbers = List.filled_by(played.spaces.size, at => at)
   expect find_endless(played) == numbers.find_where(from => is_endless(played, from))
-  if find_endless(played) is not none { return }  // A board never holds such a game.
+  if find_endless(played) is some(from) {
+    // A board never holds such a game. Its refusal has just these spaces, and only true moves.
+    chains = trace_chains(played, from)
+    expect Set.of(chains.flat_map(chain => chain)) == Set.of(pushed_through(played, from))
+    for chain in chains {
+      for at in 1..chain.size { expect pushes(played, chain[at - 1]).has(chain[at]) }
+    }
 
-  reached = spaces_after(played, 0).sorted()
-  traps = reached.filter(from => not spaces_after(played, from).has(numbers.size - 1))
+    return
+  }
+
+  reached = spaces_after(played, 0)
+  traps = reached.filter(
+    at => not has_way_to_finish(played, [at]) or (can_stop(played, at) and is_stuck(played, at))
+  )
   result = Forecast.of(played)
   expect result.spaces_that_are(:trap) == traps and find_trap(played) == traps.first()
   expect result.spaces_that_are(:unreachable) == numbers.filter(at => not reached.has(at))

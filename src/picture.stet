@@ -67,6 +67,7 @@ fn tile(played: Game, number: Int) -> Tile {
     :back(steps) => (" -{steps}", :numbered(223))
     :miss_turn => (" miss", :numbered(183))
     :roll_again => (" again", :numbered(117))
+    :take_card => (" card", :numbered(218))
   }
 
   Tile { top: " {number}", bottom, style: Style { color: ink, background } }

@@ -86,6 +86,7 @@ fn event_in(instruction: Str, from: Int, finish: Int) -> Event {
     ["Go", "back", count] if count.to_int() is some(steps) => :back(steps)
     ["Miss", "a", "turn"] => :miss_turn
     ["Roll", "again"] => :roll_again
+    ["Take", "a", "card"] => :take_card
     else => panic("what happens on {from}? {instruction}")
   }
 }

@@ -1,17 +1,22 @@
 // Works out where a piece can get to, and from where it can still finish.
 import ./chains { Moves }
 import ./game { Game }
-import ./rules { can_roll, counted_ahead, sent_to }
+import ./rules { can_roll, can_send, can_stay, counted_ahead }
+
+// Whether some roll takes a piece from `from` to `to`.
+pub spec fn is_roll(played: Game, from: Int, to: Int) -> Bool {
+  any roll: Int {
+    can_roll(played.dice, roll)
+      and counted_ahead(from, roll, played.spaces.size - 1, played.ending) == to
+  }
+}
 
 // Whether the next space that a piece lands on after `from` can be `to`.
 pub spec fn is_move(played: Game, from: Int, to: Int) -> Bool {
   finish = played.spaces.size - 1
-  0 <= from < finish and 0 <= to <= finish and match sent_to(played.spaces, from) {
-    some(forced) => to == forced
-    none => any roll: Int {
-      can_roll(played.dice, roll) and counted_ahead(from, roll, finish, played.ending) == to
-    }
-  }
+  0 <= from < finish
+    and 0 <= to <= finish
+    and (can_send(played, from, to) or (can_stay(played, from) and is_roll(played, from, to)))
 }
 
 pub spec fn is_reached_within(played: Game, to: Int, moves: Int) -> Bool {
@@ -36,25 +41,49 @@ pub spec fn can_finish(played: Game, from: Int) -> Bool {
   any moves: Moves { finishes_within(played, from, moves.count) }
 }
 
-// A trap is a space that a piece can reach, and from which finishing is impossible.
+// Whether a piece can be left on this space with no roll from which it could finish. It doesn't
+// draw again there, so it's no help that another card would have sent it on.
+pub spec fn can_be_stranded(played: Game, at: Int) -> Bool {
+  at != played.spaces.size - 1
+    and can_stay(played, at)
+    and not any to in 0..played.spaces.size { is_roll(played, at, to) and can_finish(played, to) }
+}
+
+// A trap is a space that a piece can reach, and from which finishing is impossible, either at all
+// or after some card.
+pub spec fn is_trap(played: Game, at: Int) -> Bool {
+  can_reach(played, at) and (not can_finish(played, at) or can_be_stranded(played, at))
+}
+
 pub spec fn has_no_trap(played: Game) -> Bool {
-  every at in 0..played.spaces.size {
-    if can_reach(played, at) { can_finish(played, at) }
-  }
+  every at in 0..played.spaces.size { not is_trap(played, at) }
 }
 
 // Returns the first trap.
 pub fn find_trap(played: Game) -> Int? {
   claim (result is none) == has_no_trap(played)
-  claim if result is some(trap) { can_reach(played, trap) and not can_finish(played, trap) }
+  claim if result is some(trap) { is_trap(played, trap) }
 
   is_reached = reachable(played)
   finishes = finishable(played)
   for at in 0..played.spaces.size {
-    if is_reached[at] and not finishes[at] { return at }
+    if is_reached[at] and is_dead_end(played, finishes, at) { return at }
   }
 
   none
+}
+
+// Whether this space is a trap if a piece can reach it. `finishes` is from `finishable`.
+pub fn is_dead_end(played: Game, finishes: [Bool], at: Int) -> Bool {
+  require played.has(at), finishes.size == played.spaces.size
+  claim if every to in 0..finishes.size { finishes[to] == can_finish(played, to) } {
+    result == (not can_finish(played, at) or can_be_stranded(played, at))
+  }
+
+  if not finishes[at] { return true }
+  at != played.finish()
+    and played.may_stay(at)
+    and not rolled_spaces(played, at).any(to => finishes[to])
 }
 
 pub fn can_return_to_start(played: Game, is_reached: [Bool]) -> Bool {
@@ -76,7 +105,18 @@ fn next_spaces(played: Game, from: Int) -> List<Int> {
   }
 
   if from == played.finish() { return [] }
-  if played.forced_move(from) is some(to) { return [to] }
+  sent = played.forced_moves(from)
+  if played.may_stay(from) { sent + rolled_spaces(played, from) } else { sent }
+}
+
+// Every space that a roll can take a piece to.
+fn rolled_spaces(played: Game, from: Int) -> List<Int> {
+  require played.has(from)
+  claim every to in result { played.has(to) and is_roll(played, from, to) }
+  claim every to in 0..played.spaces.size {
+    if is_roll(played, from, to) { result.has(to) }
+  }
+
   var next = List<Int>()
   for roll in played.dice.lowest..played.dice.highest + 1 {
     if played.rolled_move(from, roll) is some(to) { next.push(to) }

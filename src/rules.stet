@@ -1,6 +1,6 @@
 // The rules of play as a player would follow them, a space at a time. Only proofs use this file.
 // It calls nothing of the program's, so that a slip there can't change what the claims mean.
-import ./game { Dice, Ending, Space }
+import ./game { Dice, Ending, Event, Game }
 
 pub spec fn can_roll(dice: Dice, roll: Int) -> Bool {
   match dice {
@@ -28,16 +28,42 @@ pub spec fn counted_ahead(at: Int, count: Int, finish: Int, ending: Ending) -> I
   }
 }
 
-// Where the stamp on `from` sends a piece, or none if the piece stays there. Whatever the ending,
-// "go forward" stops on Finish.
-pub spec fn sent_to(spaces: [Space], from: Int) -> Int? {
-  if not 0 <= from < spaces.size { return none }
-  match spaces[from].event {
+// Where a stamp or a card sends a piece that's on `from`, or none if the piece stays there.
+// Whatever the ending, "go forward" stops on Finish.
+pub spec fn sent_to(event: Event, from: Int, finish: Int) -> Int? {
+  match event {
     :jump(to) => to
-    :forward(steps) => counted_ahead(from, steps, spaces.size - 1, :any_roll)
+    :forward(steps) => counted_ahead(from, steps, finish, :any_roll)
     :back(steps) => counted_back(from, steps)
-    :nothing | :miss_turn | :roll_again => none
+    :nothing | :miss_turn | :roll_again | :take_card => none
   }
+}
+
+// With an empty deck, a card space is a plain one.
+pub spec fn draws_card(played: Game, at: Int) -> Bool {
+  0 <= at < played.spaces.size and played.spaces[at].event is :take_card and played.deck.size > 0
+}
+
+// Whether a piece that lands on `from` can be sent straight to `to`, by its stamp or by some card.
+pub spec fn can_send(played: Game, from: Int, to: Int) -> Bool {
+  finish = played.spaces.size - 1
+  0 <= from <= finish
+    and if draws_card(played, from) {
+      any card in played.deck { sent_to(card.event, from, finish) == to }
+    } else {
+      sent_to(played.spaces[from].event, from, finish) == to
+    }
+}
+
+// Whether a piece that lands on `at` can be left there, by its stamp or by some card.
+pub spec fn can_stay(played: Game, at: Int) -> Bool {
+  finish = played.spaces.size - 1
+  0 <= at <= finish
+    and if draws_card(played, at) {
+      any card in played.deck { sent_to(card.event, at, finish) is none }
+    } else {
+      sent_to(played.spaces[at].event, at, finish) is none
+    }
 }
 
 pub proof fn counting_back_subtracts(at: Int, count: Int) {

@@ -33,15 +33,36 @@ pub fn board_with(finish: Int, events: [(Int, Event)], columns: Int = 8) -> Boar
 // Cards with these events, and no words.
 pub fn cards(events: [Event]) -> List<Card> { events.map(event => Card { event }) }
 
+// A straight track whose Finish is 12, as in the cases that came with the cards.
+pub fn card_board(card_spaces: [Int], deck: [Event], others: [(Int, Event)] = []) -> Board {
+  var made = board_with(12, others, columns: 13)
+  made.set_deck(cards(deck))
+  for number in card_spaces { made.stamp(number, :take_card) }
+  made
+}
+
 // What a generated game has between Start and Finish.
-pub type Stamp = blank | jump(u8) | forward(Steps) | back(Steps) | miss_turn | roll_again
+pub type Stamp =
+  | blank
+  | jump(u8)
+  | forward(Steps)
+  | back(Steps)
+  | miss_turn
+  | roll_again
+  | take_card
+
 pub type Stamps = List<Stamp> where it.size <= 24
 pub type Deck = List<Stamp> where it.size <= 10
 
 pub fn generated_game(stamps: Stamps, deck: Deck, dice: Dice, ending: Ending) -> Game {
   var made = game_with(stamps.size + 1, [], dice, ending)
   for index, stamp in stamps { made.stamp(index + 1, event_for(stamp, made)) }
-  made.set_deck(cards(deck.map(stamp => event_for(stamp, made))))
+  made.set_deck(cards(deck.map(stamp => if stamp is :take_card {
+    :nothing
+  } else {
+    event_for(stamp, made)
+  })))
+
   made
 }
 
@@ -53,6 +74,7 @@ pub fn event_for(stamp: Stamp, played: Game) -> Event {
     :back(steps) => :back(steps)
     :miss_turn => :miss_turn
     :roll_again => :roll_again
+    :take_card => :take_card
   }
 }
 

@@ -70,7 +70,7 @@ fn SavedBoard.open(self) -> Board {
 
   path = Track.of(@steps) else fail Damaged { reason: words.explain(:crossing) }
   played = Game.of(@spaces, @deck, @dice, @ending) else fail Damaged {
-    reason: "Start or Finish has an event, a jump leads off the track, or the deck breaks its limits.",
+    reason: "Start or Finish has an event, a jump leads off the track, or the deck breaks a rule.",
   }
 
   var opened = Board.of(path, played) catch refusal {
@@ -79,7 +79,7 @@ fn SavedBoard.open(self) -> Board {
 
   opened.title = @title
 
-  // A file that claims to be ready despite a trap opens as a draft, so that it can be mended.
+  // A file that claims to be ready, and isn't, opens as a draft, so that it can be mended.
   if @is_ready {
     opened.mark_ready() catch _ {}
   }

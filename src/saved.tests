@@ -15,7 +15,7 @@ test "a board reads back as it was saved" (
   kept.title = title
   kept.write_note(1, note)
   kept.set_deck(played.deck.map(card => Card { ..card, note })) catch :card_full {}
-  kept.mark_ready() catch :trap(_) {}
+  kept.mark_ready() catch :trap(_) | :empty_deck {}
   expect decode(encode(kept).bytes) == kept
 }
 
@@ -56,6 +56,7 @@ test "a file whose deck breaks a rule is refused" {
   deck = each(
     `{"event":{"jump":3}}`,
     `{"event":{"jump":-1}}`,
+    `{"event":"take_card"}`,
     `{"note":"` + "W".repeat(121) + `"}`,
     `{},`.repeat(48) + `{}`,
   )
@@ -71,6 +72,10 @@ test "a file from before there were cards has an empty deck" {
 test "a file can't make a board with a trap ready" {
   expect not decode(file_with(`"up"`, `{},{}`).bytes).is_ready
   expect decode(file_with(`"up","up"`, `{},{},{}`).bytes).is_ready
+}
+
+test "nor one with a card space and no cards" {
+  expect not decode(file_with(`"up","up"`, `{},{"event":"take_card"},{}`).bytes).is_ready
 }
 
 test "a track that grew before Start reads back in the same shape" {

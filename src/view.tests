@@ -39,7 +39,7 @@ test "a new board opens with the pen down" {
 
 test "each stamp has a key" {
   var sitting = Sitting(board_with(9, []))
-  expect sitting.press(".m.r.f3.b1.mc").contains("› miss › again› +3   › -1   ›      ›")
+  expect sitting.press(".m.r.f3.b1.mc.t").contains("› miss › again› +3   › -1   ›      › card ›")
 }
 
 test "a shortcut is dragged with the keys, and stays attached" {
@@ -493,6 +493,7 @@ fn keys_for(step: Edit, shown: Board) -> Text {
       :back(steps) => "b{steps}"
       :miss_turn => "m"
       :roll_again => "r"
+      :take_card => "t"
     }
     :draw(direction) => "d{arrow_key(direction)}\r"
     :note => "wla\r"

@@ -18,16 +18,20 @@ pub fn instruction(played: Game, number: Int) -> Text? {
     :back(steps) => "Go back {steps}"
     :miss_turn => "Miss a turn"
     :roll_again => "Roll again"
+    :take_card => "Take a card"
   }
 }
 
 pub fn explain(refusal: Refusal) -> Text {
   match refusal {
-    :endless(chain) =>
-      "A piece would be pushed around forever: {chain.map(at => "{at}").join(" → ")}."
+    :endless(chains) => {
+      ways = chains.map(chain => chain.map(at => "{at}").join(" → "))
+      "A piece would be pushed around forever: {ways.join(", or ")}."
+    }
     :trap(0) => "Not ready: there's no way to get from Start to Finish."
     :trap(number) =>
       "Not ready: a piece can reach space {number}, and could never finish from there."
+    :empty_deck => "Not ready: there's a card space, but the deck is empty. Press k to add cards."
     :start_or_finish => "Start and Finish can't be stamped or removed."
     :crossing => "The track can't cross itself."
     :boxed_in => "Start and Finish are both boxed in, so the track has no room to grow."
