@@ -5,7 +5,17 @@ import ./game { Dice, Ending, Event }
 import ./track { Direction }
 import ./words
 
-pub data Message { text: Text = "", is_problem: Bool = false }
+// `lost_cards` counts the cards whose spaces have gone. It outlasts the text, since one drag of the
+// mouse can rub out many spaces, and each replaces that.
+pub data Message { text: Text = "", is_problem: Bool = false, lost_cards: Int = 0 }
+
+pub fn Message.in_full(self) -> Text {
+  match @lost_cards {
+    0 => @text
+    1 => "{@text} A card lost its space, and now does nothing."
+    else => "{@text} {@lost_cards} cards lost their spaces, and now do nothing."
+  }
+}
 
 // The state is copied for each key, so the boards in it are shared.
 type Version { board: Frozen<Board>, selected: Int }
@@ -27,9 +37,11 @@ pub fn App.new(take opened: Board) -> App {
   App { forecast: Frozen.of(Forecast.of(opened.game)), board: Frozen.of(opened) }
 }
 
-pub fn App.say(edit self, text: Str) { @message = Message { text } }
+pub fn App.say(edit self, text: Str) { @message = Message { ..@message, text, is_problem: false } }
 
-pub fn App.complain(edit self, text: Str) { @message = Message { text, is_problem: true } }
+pub fn App.complain(edit self, text: Str) {
+  @message = Message { ..@message, text, is_problem: true }
+}
 
 pub fn App.select(edit self, number: Int) {
   require @board.game.has(number)
@@ -147,7 +159,9 @@ pub fn App.insert(edit self) {
 
 pub fn App.remove(edit self, number: Int) {
   jumps = @board.game.spaces.count(space => space.event == :jump(number))
+  cards = @board.game.deck.count(card => card.event == :jump(number))
   if @change((edit changed) => changed.remove(number)) {
+    @message.lost_cards += cards
     others = if jumps == 0 {
       ""
     } else {

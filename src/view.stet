@@ -111,7 +111,7 @@ fn status_lines(editor: Editor) {
 
   message = editor.app.message
   if not message.text.is_empty() {
-    ui.text(message.text, style: Style {
+    ui.text(message.in_full(), style: Style {
       color: if message.is_problem { :red } else { :green },
       bold: true,
     })

@@ -3,7 +3,7 @@ import extra/tui { MouseAction, MouseEvent }
 import ./board { Board }
 import ./forecast { Forecast }
 import ./game { Dice, Ending }
-import ./samples { Stamp, board_with, drawn, event_for }
+import ./samples { Stamp, board_with, card_board, drawn, event_for }
 import ./track { Cell, Direction }
 
 const up = "\x1b[A"
@@ -332,6 +332,21 @@ test "a mouse that strays onto the row above doesn't rub out the row that it lef
   var sitting = Sitting(opened)
   expect sitting.drag([(3, 2), (3, 1), (2, 1), (1, 1)]).contains("can't cross itself")
   expect sitting.editor.app.board.value == opened
+}
+
+test "the screen says that a card lost its space, until the next key" {
+  var sitting = Sitting(card_board([4], [:jump(11), :jump(12)]))
+  expect sitting.press(each("\x1b[F,x", "d{left}"))
+    .contains("Removed space 11. A card lost its space")
+  expect not sitting.press("u").contains("lost")
+  expect not sitting.press("\r\x1b[H.x").contains("lost")
+}
+
+test "it still says so after the mouse has rubbed out more spaces" {
+  var sitting = Sitting(card_board([4], [:jump(11), :jump(10), :jump(12)]))
+  _ = sitting.press("\x1b[F")
+  expect sitting.drag([(12, 0), (11, 0), (8, 0)])
+    .contains("Removed space 8. 2 cards lost their spaces")
 }
 
 // Whether a cell is on the straight line from one cell to another, along a row or a column.
