@@ -1,7 +1,7 @@
 // The editor's state, and what the user can do to it. It knows nothing about keys or the screen.
 import ./board { Board, Refusal }
 import ./forecast { Forecast }
-import ./game { Dice, Ending, Event }
+import ./game { Card, Dice, Ending, Event }
 import ./track { Direction }
 import ./words
 
@@ -18,13 +18,17 @@ pub fn Message.in_full(self) -> Text {
 }
 
 // The state is copied for each key, so the boards in it are shared.
-type Version { board: Frozen<Board>, selected: Int }
+type Version { board: Frozen<Board>, selected: Int, card: Int }
   claim 0 <= @selected < @board.game.spaces.size
+  claim 0 <= @card <= last_card(@board.value)
+
+fn last_card(shown: Board) -> Int { max(shown.game.deck.size - 1, 0) }
 
 pub type App {
   pub readonly board: Frozen<Board>,
   pub readonly forecast: Frozen<Forecast>,
   pub readonly selected: Int = 0,
+  pub readonly card: Int = 0,  // the one that's chosen, unless the deck is empty
   pub message: Message = Message {},
   past: List<Version> = [],
   future: List<Version> = [],
@@ -32,6 +36,7 @@ pub type App {
   // The forecast on the screen is never out of date.
   claim identical(@forecast.value, Forecast.of(@board.game))
   claim 0 <= @selected < @board.game.spaces.size
+  claim 0 <= @card <= last_card(@board.value)
 
 pub fn App.new(take opened: Board) -> App {
   App { forecast: Frozen.of(Forecast.of(opened.game)), board: Frozen.of(opened) }
@@ -84,22 +89,27 @@ fn App.change(edit self, apply: fn(edit Board) fails Refusal) -> Bool {
   if changed != @board.value {
     @past.push(@version())
     @future.clear()
-    @restore(Version { selected: min(@selected, changed.game.finish()), board: Frozen.of(changed) })
+    @restore(Version {
+      selected: min(@selected, changed.game.finish()),
+      card: min(@card, last_card(changed)),
+      board: Frozen.of(changed),
+    })
   }
 
   true
 }
 
 fn App.version(self) -> Version {
-  claim result.board == @board and result.selected == @selected
+  claim result.board == @board and result.selected == @selected and result.card == @card
 
-  Version { board: @board, selected: @selected }
+  Version { board: @board, selected: @selected, card: @card }
 }
 
 fn App.restore(edit self, version: Version) {
   @board = version.board
   @forecast = Frozen.of(Forecast.of(@board.game))
   @selected = version.selected
+  @card = version.card
 }
 
 pub fn App.undo(edit self) {
@@ -179,6 +189,37 @@ pub fn App.stamp(edit self, number: Int, event: Event) {
 pub fn App.write_note(edit self, note: Str) {
   number = @selected
   _ = @change((edit changed) => changed.write_note(number, note.trim()))
+}
+
+// Chooses the card this far along the deck, or else the first or the last.
+pub fn App.step_card(edit self, distance: Int) {
+  @card = (@card + distance).clamp(0, last_card(@board.value))
+}
+
+fn App.change_deck(edit self, apply: fn(edit List<Card>)) -> Bool {
+  var deck = @board.game.deck
+  apply(edit deck)
+  @change((edit changed) => changed.set_deck(deck))
+}
+
+pub fn App.add_card(edit self) {
+  if @change_deck((edit deck) => deck.push(Card {})) { @card = last_card(@board.value) }
+}
+
+pub fn App.remove_card(edit self) {
+  index = @card
+  if @change_deck((edit deck) => { _ = deck.remove(index) }) { @say("Removed card {index + 1}.") }
+}
+
+pub fn App.stamp_card(edit self, event: Event) {
+  index = @card
+  _ = @change_deck((edit deck) => deck[index].event = event)
+}
+
+// Returns false if the words are refused.
+pub fn App.write_card(edit self, note: Str) -> Bool {
+  index = @card
+  @change_deck((edit deck) => deck[index].note = note.trim())
 }
 
 pub fn App.rename(edit self, title: Str) {

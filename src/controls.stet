@@ -3,7 +3,7 @@ import extra/tui { Key, MouseEvent }
 import ./app { App, Message }
 import ./board { Board, Refusal }
 import ./camera { Camera }
-import ./game { Steps }
+import ./game { Event, Steps, max_cards }
 import ./track { Bounds, Cell, Direction }
 import ./words
 
@@ -24,6 +24,7 @@ pub data Editor {
   camera: Camera = Camera {},
   typed: Text = "",  // the note or the name that's being written
   shows_heat: Bool = false,
+  is_in_deck: Bool = false,  // whether the keys are about cards, in place of spaces
   is_mouse_down: Bool = false,
   size_at_click: (Size, Size)? = none,  // the picture's, if a click made the selection
   wants_to_print: Bool = false,
@@ -50,6 +51,8 @@ pub table Command | key: Char | help: Str {
   take_card       | 't'       | "Stamp: take a card"
   clear           | 'c'       | "Clear this space's stamp"
   note            | 'w'       | "Write on this space"
+  deck            | 'k'       | "Show the deck of cards"
+  add_card        | 'a'       | "Add a card to the deck"
   previous        | ','       | "Go to the previous space"
   next            | '.'       | "Go to the next space"
   rename          | 'n'       | "Name the board"
@@ -87,6 +90,7 @@ pub fn Editor.press(edit self, key: Key) {
     :drawing => @press_while_drawing(key, command)
     :dragging(from) => @press_while_dragging(from, key, command)
     :choosing_forward | :choosing_back => @choose_steps(key)
+    :selecting if @is_in_deck => @press_in_deck(key, command)
     :selecting => if command is some(chosen) { @run(chosen) } else { @move(key) }
     :writing_note | :naming | :help | :report => {}  // Their dialogs take the keys.
   }
@@ -96,6 +100,46 @@ fn Editor.move(edit self, key: Key) {
   if arrow(key) is some(direction) { @app.move(direction) }
   if key is :home { @app.select(0) }
   if key is :end { @app.select(@app.board.game.finish()) }
+}
+
+fn Editor.press_in_deck(edit self, key: Key, command: Command?) {
+  match key {
+    :up | :left => @app.step_card(-1)
+    :down | :right => @app.step_card(1)
+    :home => @app.step_card(-max_cards)
+    :end => @app.step_card(max_cards)
+    :escape => @is_in_deck = false
+    else => @run_in_deck(command else return)
+  }
+}
+
+fn Editor.run_in_deck(edit self, command: Command) {
+  match command {
+    :remove | :jump | :forward | :back | :miss_turn | :roll_again | :clear | :note
+      if @app.board.game.deck.is_empty() => @app.complain(words.no_cards)
+    :add_card => @app.add_card()
+    :remove => @app.remove_card()
+    :forward => @mode = :choosing_forward
+    :back => @mode = :choosing_back
+    :note => (@mode, @typed) = (:writing_note, @app.board.game.deck[@app.card].note)
+    :previous => @app.step_card(-1)
+    :next => @app.step_card(1)
+    :draw | :insert | :jump | :take_card | :heat => {}
+    :miss_turn | :roll_again | :clear | :deck | :rename | :dice | :ending | :report | :ready
+      | :print | :undo | :redo | :show_help | :quit => @run(command)
+  }
+}
+
+// Stamps the chosen card or space.
+fn Editor.stamp(edit self, event: Event) {
+  if @is_in_deck { @app.stamp_card(event) } else { @app.stamp(@app.selected, event) }
+}
+
+// Puts what was typed on the chosen card or space. If it's too long, it stays to be shortened.
+pub fn Editor.write(edit self) {
+  if not @is_in_deck { return @app.write_note(@typed) }
+  @app.message = Message {}
+  if not @app.write_card(@typed) { @mode = :writing_note }
 }
 
 fn Editor.press_while_drawing(edit self, key: Key, command: Command?) {
@@ -132,7 +176,7 @@ fn Editor.choose_steps(edit self, key: Key) {
   is_forward = @mode is :choosing_forward
   @mode = :selecting
   if key is :char(char) and char.to_digit(10) is some(digit) and Steps.of(digit) is some(steps) {
-    @app.stamp(@app.selected, if is_forward { :forward(steps) } else { :back(steps) })
+    @stamp(if is_forward { :forward(steps) } else { :back(steps) })
   }
 }
 
@@ -148,11 +192,13 @@ fn Editor.run(edit self, command: Command) {
     :jump => @begin_stamp(:dragging(selected))
     :forward => @begin_stamp(:choosing_forward)
     :back => @begin_stamp(:choosing_back)
-    :miss_turn => @app.stamp(selected, :miss_turn)
-    :roll_again => @app.stamp(selected, :roll_again)
-    :take_card => @app.stamp(selected, :take_card)
-    :clear => @app.stamp(selected, :nothing)
+    :miss_turn => @stamp(:miss_turn)
+    :roll_again => @stamp(:roll_again)
+    :take_card => @stamp(:take_card)
+    :clear => @stamp(:nothing)
     :note => (@mode, @typed) = (:writing_note, @app.board.game.spaces[selected].note)
+    :deck => @is_in_deck = not @is_in_deck
+    :add_card => @app.complain("Press k to see the deck, and then a to add a card.")
     :previous => @app.step(-1)
     :next => @app.step(1)
     :rename => (@mode, @typed) = (:naming, @app.board.title)
@@ -186,6 +232,7 @@ fn Editor.begin_stamp(edit self, mode: Mode) {
 // A click selects. Dragging from Finish draws, and dragging from another space makes a jump.
 // `size` is the picture's, and the mouse may be outside it.
 pub fn Editor.use_mouse(edit self, mouse: MouseEvent, size: (Size, Size)) {
+  if @is_in_deck { return }
   cell = @camera.cell_at(mouse.column, mouse.row)
   number = @app.board.track.cells.find(cell)
   is_inside = 0 <= mouse.column < size.0 and 0 <= mouse.row < size.1

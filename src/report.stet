@@ -2,6 +2,7 @@
 import extra/term_ui as ui
 import extra/tui { Color, Style }
 import ./app { App }
+import ./deck_view
 import ./forecast { Forecast, Standing, Turns, max_turns, seconds_per_turn }
 import ./words
 
@@ -19,7 +20,7 @@ pub fn warning_for(standing: Standing) -> Warning? {
   Warning.all.first_where(warning => warning.standing == standing)
 }
 
-pub fn sidebar(shown: App) {
+pub fn sidebar(shown: App, shows_deck: Bool) {
   ui.label("How long?", style: heading)
   if shown.forecast.length is :turns(turns) {
     ui.text("Average: {words.amount(turns.average)} turns")
@@ -36,7 +37,10 @@ pub fn sidebar(shown: App) {
   }
 
   ui.label("")
+  if shows_deck { return deck_view.chosen_card(shown) }
   selected_space(shown)
+  ui.spacer()
+  ui.label("t card space  k deck", style: Style { color: :cyan })
 }
 
 fn selected_space(shown: App) {

@@ -1,7 +1,10 @@
 // What the screen shows.
+import unicode
 import extra/term_ui as ui
 import extra/tui { Event, Style }
 import ./controls { Command, Editor, Mode }
+import ./deck_view
+import ./game { max_card_characters }
 import ./picture { Focus }
 import ./report
 
@@ -14,13 +17,14 @@ pub fn show(edit editor: Editor) {
     // The gap after this is a margin, so that the mouse can be dragged off the paper's left edge.
     ui.label("", width: :fixed(0))
     paper(edit editor)
-    ui.column(width: :fixed(22), () => report.sidebar(editor.app))
+    ui.column(width: :fixed(22), () => report.sidebar(editor.app, editor.is_in_deck))
   })
 
   status_lines(editor)
   match editor.mode {
-    :writing_note => if ask(edit editor, "What happens on this space?") {
-      editor.app.write_note(editor.typed)
+    :writing_note => {
+      question = note_question(editor)
+      if ask(edit editor, question) { editor.write() }
     }
     :naming => if ask(edit editor, "What's the board called?") { editor.app.rename(editor.typed) }
     :help => page(edit editor.mode, "Keys", () => keys())
@@ -51,6 +55,10 @@ fn paper(edit editor: Editor) {
   ui.with_size((columns, rows) => {
     ui.intercept_keys(event => take_ctrl_z(edit editor, event, (columns, rows)))
     ui.on_event(event => handle(edit editor, event, (columns, rows)))
+    if editor.is_in_deck {
+      return ui.canvas((edit frame) => deck_view.draw(edit frame, editor.app))
+    }
+
     dragged_from: Int? = if editor.mode is :dragging(from) { from } else { none }
     focus = Focus { selected: editor.app.selected, dragged_from, shows_heat: editor.shows_heat }
     camera = editor.camera_for((columns, rows), 0)
@@ -92,20 +100,25 @@ fn handle(edit editor: Editor, event: Event, size: (Size, Size)) -> Bool {
   true
 }
 
-table hint(mode: Mode) -> Str {
-  :selecting               => "s shortcut or slide  m miss  r roll again  f forward  b back  w write  c clear"
-  :drawing                 => "Draw with the arrows. Go back to rub out. Press Enter when the track is done."
-  :dragging(_)             => "Move to where it should end, and press Enter. Esc cancels."
-  :choosing_forward        => "Go forward how many spaces? Press 1 to 9. Esc cancels."
-  :choosing_back           => "Go back how many spaces? Press 1 to 9. Esc cancels."
-  :writing_note or :naming => "Enter keeps it. Esc cancels."
-  :help or :report         => "The arrows scroll. Esc goes back."
+table hint(mode: Mode, is_in_deck: Bool) -> Str {
+  :selecting               | true  => "a add  x remove  s go to  m miss  r again  f forward  b back  w write  c clear"
+  :selecting               | false => "s shortcut or slide  m miss  r roll again  f forward  b back  w write  c clear"
+  :drawing                 | _     => "Draw with the arrows. Go back to rub out. Press Enter when the track is done."
+  :dragging(_)             | _     => "Move to where it should end, and press Enter. Esc cancels."
+  :choosing_forward        | _     => "Go forward how many spaces? Press 1 to 9. Esc cancels."
+  :choosing_back           | _     => "Go back how many spaces? Press 1 to 9. Esc cancels."
+  :writing_note or :naming | _     => "Enter keeps it. Esc cancels."
+  :help or :report         | _     => "The arrows scroll. Esc goes back."
 }
 
 fn status_lines(editor: Editor) {
   is_selecting = editor.mode is :selecting
   ui.label(
-    if editor.is_mouse_down { "Drag, and let go where it should end." } else { hint(editor.mode) },
+    if editor.is_mouse_down {
+      "Drag, and let go where it should end."
+    } else {
+      hint(editor.mode, editor.is_in_deck)
+    },
     style: Style { color: :cyan, bold: not is_selecting },
   )
 
@@ -115,6 +128,11 @@ fn status_lines(editor: Editor) {
       color: if message.is_problem { :red } else { :green },
       bold: true,
     })
+  } else if is_selecting and editor.is_in_deck {
+    ui.label(
+      "Arrows choose  Esc goes back  u undo  l how long  y ready  p print  ? keys",
+      style: Style { color: :cyan },
+    )
   } else if is_selecting {
     ui.label(
       "d draw  i insert  u undo  h heat  l how long  y ready  p print  ? keys  q quit",
@@ -123,6 +141,11 @@ fn status_lines(editor: Editor) {
   } else {
     ui.label("")
   }
+}
+
+fn note_question(editor: Editor) -> Text {
+  if not editor.is_in_deck { return "What happens on this space?" }
+  "What does this card say? ({unicode.grapheme_count(editor.typed.trim())} of {max_card_characters})"
 }
 
 // Edits `editor.typed`, and returns true when it's accepted.
@@ -149,6 +172,7 @@ fn page(edit mode: Mode, title: Str, content: fn()) {
 fn keys() {
   ui.text("The arrows, Home and End choose a space, and so does a click.")
   ui.text("Drag from Finish to draw, or from a space to make a shortcut or slide.")
+  ui.text("In the deck, x, s, f, b, m, r, c and w change the chosen card.")
   ui.label("")
   ui.row(
     () => for half in Command.all.chunks(Command.all.size.ceil_div(2)) {

@@ -5,6 +5,7 @@ import ./forecast { Forecast }
 import ./game { Dice, Ending }
 import ./samples { Stamp, board_with, card_board, drawn, event_for }
 import ./track { Cell, Direction }
+import ./words
 
 const up = "\x1b[A"
 const down = "\x1b[B"
@@ -418,13 +419,14 @@ test "whatever came before, a click only selects, and the paper stays still" (
   sitting.session.resize((columns + 24, rows + 3))
   _ = sitting.press("")
 
-  // A dialog takes the mouse, and a drag that a key began is meant to be ended by a click.
+  // A dialog or the deck hides the paper, and a drag that a key began is meant to be ended by a
+  // click.
   before = copy sitting.editor
   if sitting.session.has_quit() or before.mode is :writing_note | :naming | :help | :report {
     return
   }
 
-  if before.mode is :dragging(_) and not before.is_mouse_down { return }
+  if before.is_in_deck or (before.mode is :dragging(_) and not before.is_mouse_down) { return }
 
   camera = before.camera_for((columns, rows), 0)
   place = (columns - 1 - Int(aim.0) % columns, rows - 1 - Int(aim.1) % rows)
@@ -576,4 +578,61 @@ test "each key makes its own change, and undo walks along a plain list of boards
     expect sitting.editor.app.board.value == earlier
     _ = sitting.press("u")
   }
+}
+
+test "each key changes the chosen card, and leaves the spaces alone" {
+  var sitting = Sitting(card_board([], []))
+  screen = sitting.press(".kaf3ab2amarawSing!\rmca{up}{up}{up}x{down}dith")
+  expect sitting.editor.app.board.game.spaces == card_board([], []).game.spaces
+  for line in [
+    "The deck: 5 of 48 cards",
+    "  1  Go forward 3",
+    "  2  Go back 2",
+    "  3  Roll again",
+    "› 4  Nothing happens    Sing!",
+    "  5  Nothing happens",
+    "“Sing!”",
+  ] {
+    expect screen.contains(line)
+  }
+
+  expect sitting.press("u").contains("› 3  Miss a turn")
+  expect sitting.press("l{escape}").contains("The deck: 6 of 48")
+  expect sitting.press(each(escape, "k")).contains("START")
+}
+
+test "an empty deck says how to add a card, and has none to change" {
+  var sitting = Sitting(card_board([4], []))
+  expect sitting.press("k" + each("x", "s", "f", "b", "m", "r", "c", "w")).count(words.no_cards)
+    == 2
+  expect sitting.editor.mode is :selecting and sitting.editor.app.board.value == card_board([4], [])
+}
+
+test "a full deck refuses another card, and scrolls with the average in view" {
+  var sitting = Sitting(card_board([4], []))
+  expect sitting.press("k" + "a".repeat(49)).contains("can't have more than 48 cards")
+  expect sitting.editor.app.board.game.deck.size == 48
+  for number in reverse 1..=48 {
+    screen = sitting.press("")
+    expect screen.contains("›{"{number}".pad_start(2)}  Nothing")
+      and screen.contains("Average: 3.9 turns")
+    _ = sitting.press(up)
+  }
+}
+
+test "words that are too long for a card are refused, and stay to be shortened" {
+  var sitting = Sitting(card_board([4], [:nothing]))
+  screen = sitting.press("kw{"W".repeat(121)}\r")
+  expect screen.contains("a card has room for 120 characters") and screen.contains("(121 of 120)")
+  expect sitting.editor.app.board.game.deck[0].note == ""
+  after = sitting.press("\x7f\r")
+  expect sitting.editor.app.board.game.deck[0].note == "W".repeat(120)
+  expect not after.contains("too long") and after.count("W") >= 120
+}
+
+test "the mouse can't change the board while the deck hides it" {
+  var sitting = Sitting(card_board([4], [:nothing]))
+  _ = sitting.press("k")
+  expect sitting.drag([(1, 0), (3, 0)]).contains("The deck")
+  expect sitting.editor.app.board.value == card_board([4], [:nothing])
 }

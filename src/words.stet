@@ -1,7 +1,7 @@
 // The wording that the screen and the printout share.
 import ./board { Refusal }
 import ./forecast { Forecast, Turns, max_turns }
-import ./game { Game, max_card_characters, max_cards }
+import ./game { Card, Event, Game, max_card_characters, max_cards }
 
 // "Start", "Finish" or the number.
 pub fn space_name(played: Game, number: Int) -> Text {
@@ -11,16 +11,32 @@ pub fn space_name(played: Game, number: Int) -> Text {
 // What a player has to do on this space, or none if it has no event.
 pub fn instruction(played: Game, number: Int) -> Text? {
   match played.spaces[number].event {
-    :nothing => none
     :jump(to) if to > number => "Shortcut to {space_name(played, to)}"
     :jump(to) => "Slide to {space_name(played, to)}"
-    :forward(steps) => "Go forward {steps}"
-    :back(steps) => "Go back {steps}"
-    :miss_turn => "Miss a turn"
-    :roll_again => "Roll again"
-    :take_card => "Take a card"
+    else => plain_instruction(played.spaces[number].event)
   }
 }
+
+// What a player has to do with this card. Start and Finish have printed numbers too.
+pub fn effect(played: Game, card: Card) -> Text {
+  match card.event {
+    :jump(to) if played.is_inner(to) => "Go to {to}"
+    :jump(to) => "Go to {space_name(played, to)} ({to})"
+    else => plain_instruction(card.event) else "Nothing happens"
+  }
+}
+
+// The events that are worded alike on a space and on a card.
+table plain_instruction(event: Event) -> Text? {
+  :nothing or :jump(_) => none
+  :forward(steps)      => "Go forward {steps}"
+  :back(steps)         => "Go back {steps}"
+  :miss_turn           => "Miss a turn"
+  :roll_again          => "Roll again"
+  :take_card           => "Take a card"
+}
+
+pub const no_cards = "The deck is empty. Press a to add a card."
 
 pub fn explain(refusal: Refusal) -> Text {
   match refusal {
