@@ -10,6 +10,7 @@ import ./words
 pub type Mode =
   | selecting
   | drawing
+  // In the deck it's a card's jump, and `from` is only where the selection was.
   | dragging(from: Int)
   | choosing_forward
   | choosing_back
@@ -38,6 +39,9 @@ pub fn Editor.new(take opened: Board) -> Editor {
   if is_empty { editor.run(:draw) }
   editor
 }
+
+// The board is shown again while a card's space is picked.
+pub fn Editor.shows_deck(self) -> Bool { @is_in_deck and @mode is not :dragging(_) }
 
 pub table Command | key: Char | help: Str {
   draw            | 'd'       | "Draw more track"
@@ -119,12 +123,16 @@ fn Editor.run_in_deck(edit self, command: Command) {
       if @app.board.game.deck.is_empty() => @app.complain(words.no_cards)
     :add_card => @app.add_card()
     :remove => @app.remove_card()
+    :jump => {
+      @mode = :dragging(@app.selected)
+      if @app.board.game.deck[@app.card].event is :jump(to) { @app.select(to) }
+    }
     :forward => @mode = :choosing_forward
     :back => @mode = :choosing_back
     :note => (@mode, @typed) = (:writing_note, @app.board.game.deck[@app.card].note)
     :previous => @app.step_card(-1)
     :next => @app.step_card(1)
-    :draw | :insert | :jump | :take_card | :heat => {}
+    :draw | :insert | :take_card | :heat => {}
     :miss_turn | :roll_again | :clear | :deck | :rename | :dice | :ending | :report | :ready
       | :print | :undo | :redo | :show_help | :quit => @run(command)
   }
@@ -164,12 +172,12 @@ fn Editor.press_while_dragging(edit self, from: Int, key: Key, command: Command?
   }
 }
 
-// Ends a drag on the selected space. Dropping it where it began changes nothing.
+// Ends a drag on the selected space. Dropping a space's jump where it began changes nothing.
 fn Editor.drop(edit self, from: Int) {
   to = @app.selected
   @mode = :selecting
   @app.select(from)
-  if to != from { @app.stamp(from, :jump(to)) }
+  if @is_in_deck or to != from { @stamp(:jump(to)) }
 }
 
 fn Editor.choose_steps(edit self, key: Key) {
@@ -232,14 +240,14 @@ fn Editor.begin_stamp(edit self, mode: Mode) {
 // A click selects. Dragging from Finish draws, and dragging from another space makes a jump.
 // `size` is the picture's, and the mouse may be outside it.
 pub fn Editor.use_mouse(edit self, mouse: MouseEvent, size: (Size, Size)) {
-  if @is_in_deck { return }
+  if @shows_deck() { return }
   cell = @camera.cell_at(mouse.column, mouse.row)
   number = @app.board.track.cells.find(cell)
   is_inside = 0 <= mouse.column < size.0 and 0 <= mouse.row < size.1
   match mouse.act {
     :press(:left) => {
       if @is_mouse_down { @let_go(none) }  // The terminal didn't say where the last drag ended.
-      @grab(number else return)
+      if not @shows_deck() { @grab(number else return) }
     }
     :drag(:left) if @is_mouse_down => {
       if @mode is :drawing { @draw_to(cell) } else if number is some(to) { @app.select(to) }
@@ -276,7 +284,7 @@ fn Editor.let_go(edit self, number: Int?) {
   @is_mouse_down = false
   if @mode is :dragging(from) {
     @app.select(number else from)
-    @drop(from)
+    if number is not none { @drop(from) }
   }
 
   @mode = :selecting

@@ -17,7 +17,7 @@ pub fn show(edit editor: Editor) {
     // The gap after this is a margin, so that the mouse can be dragged off the paper's left edge.
     ui.label("", width: :fixed(0))
     paper(edit editor)
-    ui.column(width: :fixed(22), () => report.sidebar(editor.app, editor.is_in_deck))
+    ui.column(width: :fixed(22), () => report.sidebar(editor.app, editor.shows_deck()))
   })
 
   status_lines(editor)
@@ -55,11 +55,16 @@ fn paper(edit editor: Editor) {
   ui.with_size((columns, rows) => {
     ui.intercept_keys(event => take_ctrl_z(edit editor, event, (columns, rows)))
     ui.on_event(event => handle(edit editor, event, (columns, rows)))
-    if editor.is_in_deck {
+    if editor.shows_deck() {
       return ui.canvas((edit frame) => deck_view.draw(edit frame, editor.app))
     }
 
-    dragged_from: Int? = if editor.mode is :dragging(from) { from } else { none }
+    dragged_from: Int? = if editor.mode is :dragging(from) and not editor.is_in_deck {
+      from
+    } else {
+      none
+    }
+
     focus = Focus { selected: editor.app.selected, dragged_from, shows_heat: editor.shows_heat }
     camera = editor.camera_for((columns, rows), 0)
     ui.canvas(
@@ -104,7 +109,8 @@ table hint(mode: Mode, is_in_deck: Bool) -> Str {
   :selecting               | true  => "a add  x remove  s go to  m miss  r again  f forward  b back  w write  c clear"
   :selecting               | false => "s shortcut or slide  m miss  r roll again  f forward  b back  w write  c clear"
   :drawing                 | _     => "Draw with the arrows. Go back to rub out. Press Enter when the track is done."
-  :dragging(_)             | _     => "Move to where it should end, and press Enter. Esc cancels."
+  :dragging(_)             | true  => "Move to the space that the card goes to, and press Enter. Esc cancels."
+  :dragging(_)             | false => "Move to where it should end, and press Enter. Esc cancels."
   :choosing_forward        | _     => "Go forward how many spaces? Press 1 to 9. Esc cancels."
   :choosing_back           | _     => "Go back how many spaces? Press 1 to 9. Esc cancels."
   :writing_note or :naming | _     => "Enter keeps it. Esc cancels."

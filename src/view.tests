@@ -2,8 +2,8 @@
 import extra/tui { MouseAction, MouseEvent }
 import ./board { Board }
 import ./forecast { Forecast }
-import ./game { Dice, Ending }
-import ./samples { Stamp, board_with, card_board, drawn, event_for }
+import ./game { Card, Dice, Ending }
+import ./samples { Stamp, board_with, card_board, cards, drawn, event_for }
 import ./track { Cell, Direction }
 import ./words
 
@@ -488,6 +488,10 @@ type Edit =
   | ready
   | undo
   | redo
+  | add_card
+  | remove_card(u8)
+  | stamp_card(u8, Stamp)
+  | write_card(u8)
 
 table arrow_key(direction: Direction) -> Str {
   :right => right
@@ -520,12 +524,23 @@ fn keys_for(step: Edit, shown: Board) -> Text {
     :ready => "y"
     :undo => "u"
     :redo => "U"
+    :add_card => "ka{escape}"
+    :remove_card(choice) => keys_on_card(choice, :remove, shown)
+    :stamp_card(choice, stamp) => keys_on_card(choice, :stamp(stamp), shown)
+    :write_card(choice) => keys_on_card(choice, :note, shown)
   }
+}
+
+// They're the same as on a space.
+fn keys_on_card(choice: u8, step: Edit, shown: Board) -> Text {
+  if shown.game.deck.is_empty() { return "" }
+  "k\x1b[H{down.repeat(Int(choice) % shown.game.deck.size)}{keys_for(step, shown)}{escape}"
 }
 
 // The change that those keys should ask for. What each change does is proved in board.stet.
 fn apply(edit shown: Board, step: Edit, selected: Int) {
   (finish, dice, ending) = (shown.game.finish(), shown.game.dice, shown.game.ending)
+  var deck = shown.game.deck
   match step {
     :insert => shown.insert(if selected == finish { finish } else { selected + 1 })
     :remove => shown.remove(selected)
@@ -547,6 +562,16 @@ fn apply(edit shown: Board, step: Edit, selected: Int) {
     :ending => shown.set_rules(dice, Ending.all[(Int(ending) + 1) % 3])
     :ready => shown.mark_ready()
     :undo | :redo => {}
+    :add_card => deck.push(Card {})
+    :remove_card(_) | :stamp_card(_, _) | :write_card(_) if deck.is_empty() => {}
+    :remove_card(choice) => _ = deck.remove(Int(choice) % deck.size)
+    :stamp_card(_, :take_card) => {}
+    :stamp_card(choice, stamp) => deck[Int(choice) % deck.size].event = event_for(stamp, shown.game)
+    :write_card(choice) => deck[Int(choice) % deck.size].note.add("la")
+  }
+
+  if step is :add_card | :remove_card(_) | :stamp_card(_, _) | :write_card(_) {
+    shown.set_deck(deck)
   }
 }
 
@@ -555,6 +580,7 @@ type Edits = List<(u8, Edit)> where it.size <= 24
 
 test "each key makes its own change, and undo walks along a plain list of boards" (edits: Edits) {
   var boards: List<Board> = [board_with(7, [(2, :jump(5)), (4, :back(1))], columns: 3)], at = 0
+  boards[0].set_deck(cards([:jump(6), :back(2)]))
   var sitting = Sitting(boards[0])
   for (choice, step) in edits {
     selected = Int(choice) % boards[at].game.spaces.size
@@ -635,4 +661,40 @@ test "the mouse can't change the board while the deck hides it" {
   _ = sitting.press("k")
   expect sitting.drag([(1, 0), (3, 0)]).contains("The deck")
   expect sitting.editor.app.board.value == card_board([4], [:nothing])
+}
+
+test "s shows the board to pick a card's space, which may be the selected one" {
+  var sitting = Sitting(card_board([4], [:nothing]))
+  expect sitting.press("ks").contains("START")
+  expect sitting.press("\r").contains("› 1  Go to Start (0)")
+  expect sitting.press("s\x1b[F\r").contains("› 1  Go to Finish (12)")
+  expect sitting.press("s{left}{left}{left}\r").contains("› 1  Go to 9")
+  expect sitting.press("s{left}{escape}").contains("› 1  Go to 9")
+  expect sitting.editor.app.selected == 0
+  expect sitting.editor.app.board.value == card_board([4], [:jump(9)])
+}
+
+test "a click picks a card's space, unless it's let go on empty paper or not at all" {
+  var sitting = Sitting(card_board([4], [:nothing]))
+  _ = sitting.press("ks")
+  expect sitting.drag([(5, 0)]).contains("› 1  Go to 5")
+  _ = sitting.press("s")
+  expect sitting.drag([(3, 0), (3, 2)]).contains("› 1  Go to 5")
+  _ = sitting.press("s")
+  _ = sitting.press("\x1b[<0;{sitting.pointer(2, 0)}M")
+  expect sitting.drag([(3, 0), (6, 0)]).contains("› 1  Go to 5")
+  expect sitting.editor.app.board.value == card_board([4], [:jump(5)])
+}
+
+test "no keys, clicks or screen sizes break the deck, or change the spaces from it" (
+  actions: List<Action>,
+) {
+  opened = card_board([4], [:jump(9), :back(2)])
+  var sitting = Sitting(opened)
+  _ = sitting.press("k")
+  for action in actions {
+    sitting.act(action)
+    expect sitting.editor.app.board.game.spaces == opened.game.spaces
+    if not sitting.editor.is_in_deck { _ = sitting.press("k") }
+  }
 }
