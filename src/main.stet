@@ -100,7 +100,13 @@ fn write_printout(folder: io.Folder, edit app: App) {
   }
 
   sheets = printout.sheet_count.with_noun("sheet", "sheets")
-  app.say("Open {folder.name_of("print.html")} in a browser, and print the rule card and {sheets}.")
+  rest = if printout.card_page_count == 0 {
+    " and {sheets}"
+  } else {
+    ", {sheets} and {printout.card_page_count.with_noun("page", "pages")} of cards"
+  }
+
+  app.say("Open {folder.name_of("print.html")} in a browser, and print the rule card{rest}.")
 }
 
 fn edit_board(path: Path) -> ui.Ending {

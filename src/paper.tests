@@ -16,6 +16,11 @@ pub fn Area.has(self, spot: Spot) -> Bool {
   0.0 <= spot.x - @corner.x <= @size.x and 0.0 <= spot.y - @corner.y <= @size.y
 }
 
+fn Area.overlaps(self, other: Area) -> Bool {
+  (offset, reach) = (other.center() - @center(), (@size + other.size).scale(0.5))
+  offset.x.abs() < reach.x and offset.y.abs() < reach.y
+}
+
 // Whether all of `inner` is within the line around this area, whose corners are rounded.
 pub fn Area.holds(self, inner: Area, radius: F64) -> Bool {
   straight = @size.scale(0.5) - spot(radius, radius)
@@ -65,11 +70,59 @@ fn places_on_card(card: Element) -> List<Spot> {
   })
 }
 
-fn cut_out(picture: Element, place: Spot) -> Paper {
-  // A unit is a millimeter, and the sheet fits both A4 and Letter within its margins.
+// A unit is a millimeter, and the picture fits both A4 and Letter within its margins.
+fn page_of(picture: Element) -> Area {
   page = view_of(picture)
   expect picture.tag.get("width") == "{page.size.x}mm" and page.size.x <= 279.4 - 16.0
   expect picture.tag.get("height") == "{page.size.y}mm" and page.size.y <= 210.0 - 16.0
+  page
+}
+
+pub data PrintedCard { page: Int, outline: Area, effect: Text, lines: List<Text> }
+
+// The cards in reading order, each cut along its dashed line. They have to be one size, and apart.
+pub fn cut_cards(shown: Board) -> List<PrintedCard> {
+  pictures = printed(shown).only("body").children.filter(child => child.tag.get("class") == "cards")
+  var cards = List<PrintedCard>()
+  for page, picture in pictures {
+    for face in picture.all("g") { cards.push(cut_card(picture, page, face)) }
+  }
+
+  for card in cards {
+    expect card.outline.size == cards[0].outline.size
+    expect cards.count(other => other.page == card.page and other.outline.overlaps(card.outline))
+      == 1
+  }
+
+  cards.sorted_by(card => (card.page, card.outline.corner.y, card.outline.corner.x))
+}
+
+// Its words are inside it, and clear of each other and of a frame that's large enough to draw in.
+fn cut_card(picture: Element, page: Int, face: Element) -> PrintedCard {
+  frame = Frame {}.within(face)
+  [outline, drawing] = face.all("rect")
+      .map(rectangle => Area {
+        ..area_of(rectangle),
+        corner: frame.place(position_of(rectangle)),
+      })[..] else {
+    panic("a card has other shapes")
+  }
+
+  expect face.all("rect")[0].tag.get("stroke-dasharray") is not none
+  expect page_of(picture).holds(outline, radius: 1.0)
+    and min(drawing.size.x, drawing.size.y) >= 30.0
+  lines = face.all("text")
+  parts = [drawing] + lines.map(line => letters_of(line, frame, picture))
+  for part in parts {
+    expect outline.holds(part, radius: 1.0) and parts.count(other => other.overlaps(part)) <= 1
+  }
+
+  expect lines.all(line => length_of(line, "font-size") >= 2.0)  // It's large enough to read.
+  PrintedCard { page, outline, effect: lines[0].text, lines: lines[1..].map(line => line.text) }
+}
+
+fn cut_out(picture: Element, place: Spot) -> Paper {
+  page = page_of(picture)
 
   // The drawing fills the dashed line exactly, at its true size.
   [dashed] = picture.children.filter(child => child.tag.name == "rect")[..] else {

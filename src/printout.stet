@@ -1,7 +1,8 @@
-// The page to print: the rule card, and then the board's sheets.
+// The page to print: the rule card, the board's sheets, and then the deck.
 import markup
 import ./artwork
 import ./board { Board }
+import ./card_pages
 import ./forecast { Forecast, seconds_per_turn }
 import ./game { Dice, Ending, Game }
 import ./sheets { Layout }
@@ -9,20 +10,21 @@ import ./words
 
 const style: Html = embed "style.html"
 
-pub data Printout { html: Text, sheet_count: Size }
+pub data Printout { html: Text, sheet_count: Size, card_page_count: Size }
 
 pub fn Printout.of(shown: Board) -> Printout {
   layout = Layout.of(shown)
   pictures = List.filled_by(layout.sheets.size, index => artwork.sheet(shown, layout, index))
+  cards = card_pages.pages(shown)
   page: Html = """
     <!doctype html>
     <html lang="en"><head><meta charset="utf-8"><title>{shown.title}</title>
     {style}</head><body>
     {rule_card(shown, layout)}
-    {pictures}</body></html>
+    {pictures}{cards}</body></html>
 
     """
-  Printout { html: page.into_text(), sheet_count: pictures.size }
+  Printout { html: page.into_text(), sheet_count: pictures.size, card_page_count: cards.size }
 }
 
 table how_to_roll(dice: Dice) -> Str {
@@ -56,12 +58,28 @@ fn rule_card(shown: Board, layout: Layout) -> Html {
     <li>Do what the space that you land on says. If it sends you to another, do what that one says too. No move goes beyond Start or Finish.</li>
     <li>The first to land on Finish wins. {how_to_finish(played.ending)}</li>
     </ol>
-    <h2>How long it takes</h2>
+    {how_to_draw(played)}<h2>How long it takes</h2>
     {how_long(Forecast.of(played))}
     {special_spaces(played)}
     <h2>Putting the board together</h2>
     {assembly(layout)}
     </div></section>
+    """
+}
+
+fn how_to_draw(played: Game) -> Html {
+  if not played.has_card_space() { return "" }
+  deck: Text = if played.deck.is_empty() {
+    "There are no cards yet, so for now nothing happens on those spaces."
+  } else {
+    "The deck has {played.deck.size.with_noun("card", "cards")}, to cut out along the dashed lines."
+  }
+
+  """
+    <h2>Taking a card</h2>
+    <p>When you land on a “Take a card” space, draw a card at random, do what it says, and shuffle it back into the deck at once. If you're sent to a card space, even the same one, draw again. Don't draw for staying where you are.</p>
+    <p>{deck}</p>
+
     """
 }
 

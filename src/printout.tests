@@ -1,8 +1,9 @@
 import ./chains { find_endless }
-import ./game { Event, Space, Steps }
+import ./game { Card, Event, Space, Steps }
 import ./model { finishes_on }
 import ./page { Element, printed }
-import ./samples { Stamps, board_with, game_with, generated_game }
+import ./paper { PrintedCard, cut_cards }
+import ./samples { Deck, Stamps, board_with, card_board, cards, game_with, generated_game }
 
 test "the rule card has the board's own rules, and every special space" {
   var shown = board_with(47, [(3, :jump(47)), (9, :miss_turn), (20, :jump(0))])
@@ -33,8 +34,9 @@ test "a draft with a trap says so on its card" {
   expect html.contains("been marked ready") and html.contains("may never end")
 }
 
-// The game that a family would play if all they had was this card and a track of this length.
-fn game_on_card(card: Element, finish: Int) -> Game {
+// The game that a family would play if all they had was this rule card, this deck and a track of
+// this length.
+fn game_on_card(card: Element, deck: [PrintedCard], finish: Int) -> Game {
   [begin, roll, obey, win] = card.only("ol").all("li").map(rule => rule.text)[..] else {
     panic("the card has other rules")
   }
@@ -54,7 +56,26 @@ fn game_on_card(card: Element, finish: Int) -> Game {
     played.stamp(number, event_in(instruction.trim_suffix(". "), number, finish))
   }
 
+  played.set_deck(deck.map(face => Card {
+    event: effect_in(face.effect, finish),
+    note: face.lines.join(" "),
+  }))
+
+  expect card.all("p").any(rule => rule.text == how_cards_work)
+    == played.spaces.any(space => space.event is :take_card)
   played
+}
+
+const how_cards_work = "When you land on a “Take a card” space, draw a card at random, do what it says, and shuffle it back into the deck at once. If you're sent to a card space, even the same one, draw again. Don't draw for staying where you are."
+
+fn effect_in(effect: Str, finish: Int) -> Event {
+  match effect.words().list()[..] {
+    ["Nothing", "happens"] => :nothing
+    ["Go", "to", number] if number.to_int() is some(to) => :jump(to)
+    ["Go", "to", name, number] if number == "({number_of(name, finish)})" =>
+      :jump(number_of(name, finish))
+    else => event_in(effect, 0, finish)
+  }
 }
 
 fn dice_in(rule: Str) -> Dice {
@@ -99,17 +120,20 @@ fn number_of(name: Str, finish: Int) -> Int {
   }
 }
 
-test "the card describes the board's game, whatever its stamps" (
+test "the card describes the board's game, whatever its stamps and cards" (
   stamps: Stamps,
+  deck: Deck,
   dice: Dice,
   ending: Ending,
   noted: u8,
 ) {
-  played = generated_game(stamps, [], dice, ending)
+  played = generated_game(stamps, deck, dice, ending)
   if find_endless(played) is not none { return }  // A board never holds such a game.
   var shown = Board.of(board_with(played.finish(), []).track, played)
   shown.write_note(Int(noted) % played.spaces.size, "Roar & <hop>")
-  expect game_on_card(printed(shown).only("section"), played.finish()) == shown.game
+  shown.set_deck(played.deck.map(card => Card { ..card, note: "Go to 1 & <hop>" }))
+  expect game_on_card(printed(shown).only("section"), cut_cards(shown), played.finish())
+    == shown.game
 }
 
 // The fewest turns in which one of the players has this chance to finish.
@@ -129,9 +153,23 @@ test "the card's forecast is the model's, for the game that's read from the card
     (15, :jump(3)),
     (18, :back(2)),
   ])
+  if each(false, true) {
+    shown.set_deck(cards([
+      :back(2),
+      :back(2),
+      :nothing,
+      :miss_turn,
+      :roll_again,
+      :jump(0),
+      :jump(13),
+      :forward(9),
+    ]))
+    for number in [6, 8, 13] { shown.stamp(number, :take_card) }
+  }
+
   shown.set_rules(each(Dice.all), each(Ending.all))
   card = printed(shown).only("section")
-  played = game_on_card(card, 19)
+  played = game_on_card(card, cut_cards(shown), 19)
   expect played == shown.game
 
   finishes = finishes_on(played, 1000)
@@ -158,4 +196,9 @@ test "the card doesn't make up a length for a game that's too long to work out" 
   expect card.contains("needs over a million turns on average")
   expect card.contains("over only after more than 1,000 turns")
     and card.contains("2 players: many hours")
+}
+
+test "the rule card says how many cards there are, or that there are none" {
+  expect Printout.of(card_board([4], [:nothing, :nothing])).html.contains("The deck has 2 cards")
+  expect Printout.of(card_board([4], [])).html.contains("no cards yet, so for now nothing happens")
 }
