@@ -63,7 +63,7 @@ fn face(played: Game, card: Card) -> Html {
 
 // A font size at which all of these words fit above the frame, and their lines at that size.
 fn fitted(note: Str) -> (F64, List<Text>) {
-  var size = 5.0
+  var size = 4.0
   loop {
     room = F64(inner_width) / size
     rows =

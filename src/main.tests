@@ -6,6 +6,7 @@ import server/scenarios {
   set_disk_fault, start_command, wait, write_file,
 }
 import ./game { Event }
+import ./paper { cut_cards }
 import ./samples { board_with }
 
 with scenarios
@@ -547,5 +548,159 @@ test "no control key but Ctrl-C takes the editor off the screen, whatever it's d
     }
 
     expect app.exit_code() is none and not app.terminal_output().contains("\x1b[?1049l")
+  })
+}
+
+// The cases that came with the cards. Each begins with a straight track whose Finish is 12.
+
+const escape = "\x1b"
+
+fn go_to(number: Int) -> Text { "\x1b[H{".".repeat(number)}" }
+
+// Draws that track, and stamps "take a card" on these spaces.
+fn open_track(card_spaces: [Int]) -> HostProcess {
+  app = open_editor()
+  press(app, "{right.repeat(11)}\r", "Finish")
+  for number in card_spaces { press(app, "{go_to(number)}t", "Take a card") }
+  app
+}
+
+// Like `press`, but it can't be satisfied by the screen from before the keys. The texts may be
+// wrapped.
+fn see(app: HostProcess, keys: Str, expected: [Str]) {
+  app.type_text(keys)
+  wait(500ms)
+  shown = screen(app).replace("│", " ").words().list().join(" ")
+  for text in expected { expect shown.contains(text) }
+}
+
+fn saved_board() -> Board {
+  saved.decode((read_file("race/board.json") else panic("it isn't saved")).bytes)
+}
+
+test "the forecast counts six cards, and they're saved and undone like anything else" {
+  scenarios.run(main, autostart: false, () => {
+    var app = open_track([4, 8])
+    see(app, "y", ["Average: 3.9 turns", "DRAFT", "the deck is empty"])
+    see(app, "kaf3ab2amaras{go_to(0)}\ra", ["Average: 4.1 turns", "6 of 48"])
+    see(app, "{escape}y", ["READY"])
+    for _ in 0..2 {
+      see(app, "l", ["Half of its games are over within 4 turns, and 9 in 10 within 6 turns"])
+      see(app, "\r{go_to(0)}", ["READY", "Average: 4.1 turns", "Landed on 9.9 times"])
+      see(app, go_to(4), ["Landed on 30.0 times"])
+      see(app, go_to(6), ["Landed on 42.8 times"])
+      quit(app)
+      app = open_editor()
+    }
+
+    see(app, "kwHop\r", ["DRAFT", "Hop", "Average: 4.1 turns"])
+    see(app, each("u", "\x1a"), ["READY"])
+  })
+}
+
+test "cards that are alike each count" {
+  scenarios.run(main, autostart: false, () => {
+    app = open_track([4, 8])
+    see(app, "kas{go_to(0)}\ras{go_to(12)}\r", ["Average: 3.7 turns"])
+    see(app, "as{go_to(0)}\r", ["Average: 4.1 turns"])
+    see(app, "as{go_to(0)}\r", ["Average: 4.4 turns"])
+  })
+}
+
+test "a card follows its space, and one undo brings both back" {
+  scenarios.run(main, autostart: false, () => {
+    app = open_track([4])
+    see(app, "kas{go_to(9)}\rwRide the whale\ras{go_to(12)}\r", ["Go to 9 Ride the whale"])
+    see(app, "{escape}{go_to(2)}ik", ["Go to 10 Ride the whale"])
+    see(app, "{escape}d{right}{right}\rk", ["Go to Finish (15)"])
+    see(app, "{escape}{go_to(10)}x", ["A card lost its space"])
+    see(app, "k", ["Nothing happens Ride the whale", "Go to Finish (14)"])
+    see(app, "u", ["Go to 10 Ride the whale", "Go to Finish (15)"])
+  })
+}
+
+test "whatever would leave no card to end a ring is refused" {
+  scenarios.run(main, autostart: false, () => {
+    app = open_track([4])
+    see(app, "{go_to(7)}s{go_to(4)}\rkaf2{escape}", ["▼4"])
+    before = saved_board()
+    see(app, "{go_to(5)}x", ["forever: 4 → 6 → 4."])
+    expect saved_board() == before
+    see(app, "ka{escape}x", ["Removed space 5."])
+    see(app, "kx", ["forever: 4 → 6 → 4.", "2 of 48"])
+    see(app, "s{go_to(4)}\r", ["forever: 4 → 6 → 4.", "2 Nothing happens"])
+    see(app, "m", ["2 Miss a turn"])
+  })
+}
+
+test "a card space is a trap if a card can strand a piece there" {
+  scenarios.run(main, autostart: false, () => {
+    app = open_track([11])
+    for keys in ["oekaf1a", "kr"] {
+      see(app, "{keys}{escape}y", ["DRAFT", "Trap: 1", "can reach space 11"])
+      expect saved_board().game.deck.size == 2 and screen(app).contains("11  !")
+    }
+
+    see(app, "kb3{escape}y", ["READY", "Average: 16.7 turns"])
+    expect not screen(app).contains("Trap")
+  })
+}
+
+test "a card can be the only way to Finish" {
+  scenarios.run(main, autostart: false, () => {
+    app = open_track([2])
+    slides = [3, 4, 5].map(from => "{go_to(from)}s{go_to(0)}\r").join("")
+    see(app, "oo{slides}ka{escape}y", ["DRAFT", "no way to get from Start to Finish"])
+    see(app, "kas{go_to(9)}\r{escape}y", ["READY", "Average: 8.8 turns"])
+    see(app, "l", ["(no piece can land here): 6, 7, 8"])
+  })
+}
+
+test "p prints the cards, and counts their pages" {
+  scenarios.run(main, autostart: false, () => {
+    app = open_track([4])
+    see(
+      app,
+      "k{"awOops\rb1".repeat(2)}aw<b>Tom & Jo</b>\rs{go_to(9)}\raw{"W".repeat(120)}\raaaaa",
+      ["9 of 48"],
+    )
+    see(app, "{escape}p", ["print the rule card, 2 sheets and 2 pages of cards."])
+    page = read_file("race/print.html") else panic("it wasn't written")
+    expect page == Printout.of(saved_board()).html
+    expect page.count("DRAFT · Cards") == 2 and page.contains("shuffle it back")
+    faces = cut_cards(saved_board())
+    expect faces.map(face => face.page) == [0, 0, 0, 0, 0, 0, 0, 0, 1]
+    expect faces.map(face => "{face.effect}: {face.lines.join("")}")
+      == [
+        "Go back 1: Oops",
+        "Go back 1: Oops",
+        "Go to 9: <b>Tom & Jo</b>",
+        "Nothing happens: {"W".repeat(120)}",
+      ] + List<Text>.filled(5, "Nothing happens: ")
+
+    see(app, "k{"a".repeat(40)}", ["48 of 48", "can't have more than 48 cards"])
+    see(app, "p", ["2 sheets and 6 pages of cards."])
+    expect read_file("race/print.html") is some(all) and all.count(`class="cards"`) == 6
+  })
+}
+
+test "a board from before there were cards opens and prints as it did, and is left untouched" {
+  scenarios.run(main, autostart: false, () => {
+    plain = `{"event":"nothing","note":""}`
+    file = `{"title":"Old","dice":"six_sided","ending":"any_roll","is_ready":true,"steps":[`
+      + List.filled(12, `"right"`).join(",")
+      + `],"spaces":[`
+      + List.filled(13, plain).join(",")
+      + "]}"
+    write_file("race/board.json", file)
+    app = open_editor()
+    see(app, "k", ["READY", "Average: 3.9 turns", "0 of 48"])
+    see(app, "{escape}p", ["print the rule card and 2 sheets."])
+    page = read_file("race/print.html") else panic("it wasn't written")
+    expect not page.contains(`class="cards"`)
+      and not page.contains("a card")
+      and not page.contains("deck")
+    quit(app)
+    expect read_file("race/board.json") == file
   })
 }
