@@ -199,6 +199,8 @@ pub fn App.step_card(edit self, distance: Int) {
 fn App.change_deck(edit self, apply: fn(edit List<Card>)) -> Bool {
   var deck = @board.game.deck
   apply(edit deck)
+
+  // allow(slow-guard): a deck is short
   @change((edit changed) => changed.set_deck(deck))
 }
 

@@ -221,6 +221,8 @@ pub fn Board.set_deck(edit self, take deck: List<Card>) {
   if deck.size > max_cards { fail Refusal.deck_full }
   if not deck.all(card => fits_on_card(card.note)) { fail Refusal.card_full }
   var game = @game
+
+  // allow(slow-guard): a deck is short
   game.set_deck(deck)
   @replace(@track, game)
 }

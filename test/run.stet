@@ -59,6 +59,16 @@ fn large_board() -> Text {
     + "]}"
 }
 
+// The same board, with a full deck of full cards, and a card space at the end of each jump.
+fn large_board_with_cards() -> Text {
+  cards: List<Text> = List.filled_by(
+    48,
+    at => `{"note":"` + "Q".repeat(120) + `","event":{"jump":` + "{at * 42 + 2}}}",
+  )
+  spaces = large_board().replace(`}},{},{}`, `}},{},{"event":"take_card"}`)
+  spaces.trim_suffix("}") + `,"deck":[` + cards.join(",") + "]}"
+}
+
 fn main() {
   visit([("", "START ›FINISH"), ("\x1b[C", "START › 1    ›FINISH"), ("y", "READY")])
   visit([("", "READY")])
@@ -70,4 +80,15 @@ fn main() {
 
   visit([("", "Average"), ("i", "is in kept-1."), ("\x1a", "READY")], replacement: large_board())
   if io.read_text("race/kept-1/board.json") != large_board() { panic("the board wasn't kept") }
+
+  io.save("race/board.json", large_board_with_cards())
+  visit([
+    ("", "Average"),
+    ("k\x1b[Fxa", "48  Nothing"),
+    ("a", "is full"),
+    ("y", "READY"),
+    ("p", "64 sheets and 6\npages of cards."),
+  ])
+  letters = io.read_text("race/print.html").count("Q")
+  if letters != 47 * 120 { panic("{letters} letters were printed on the cards") }
 }
