@@ -1,8 +1,9 @@
 # Family Race Board Maker
 
 Draw a winding dice-race board in the terminal, drag shortcuts and slides between its spaces, and
-stamp events on them. As you work, it calculates how many turns a lone piece needs, where it lands,
-and which spaces are traps or rarely visited. Then print the board, to color in, with its rule card.
+stamp events on them. Write a deck of surprise cards, too. As you work, it calculates how many turns
+a lone piece needs, where it lands, and which spaces are traps or rarely visited. Then print the board,
+to color in, with its rule card and its cards.
 
     stet build
     tmp/main our-race                    # a new board, kept in the folder our-race
@@ -18,6 +19,7 @@ A new board opens with the pen down. Draw with the arrows, press Enter, and then
 | `s` | Drag a shortcut or slide from here: move to its other end, and press Enter |
 | `m`, `r` | Stamp "miss a turn" or "roll again" |
 | `f`, `b`, then 1 to 9 | Stamp "go forward" or "go back" |
+| `t`, `k` | Stamp "take a card", or show the deck |
 | `c`, `w` | Clear the stamp, or write your own words on the space |
 | `n`, `o`, `e` | Name the board, change the dice, or change how to finish |
 | `h`, `l` | Show the heat map of landings, or the report on how long it takes |
@@ -25,6 +27,11 @@ A new board opens with the pen down. Draw with the arrows, press Enter, and then
 | `p` | Write print.html in the folder. Print it from a browser, sideways, on A4 or Letter |
 | `u` or Ctrl-Z, `U` | Undo, redo |
 | `?`, `q` | List the keys, quit |
+
+In the deck, the arrows choose a card, `a` adds a blank one and `x` removes one. `f`, `b`, `m`, `r`, `c`
+and `w` work as on a space, and `s` shows the board, to pick a space for the card to go to. Esc goes back.
+There's room for 48 cards, with 120 characters on each. A piece that lands on a card space draws one at
+random, obeys it, and shuffles it back.
 
 With a mouse, click to choose a space, drag from Finish to draw, and drag from another space to make
 a shortcut or slide. To scroll as you drag, keep the mouse moving just outside the picture, on any side.
@@ -40,20 +47,28 @@ arrives in the instant between the two is lost.
 ## What's proved
 For every board that the program holds, whether it was drawn or read from a file:
 - Each space is next to the one numbered before it, and no two are in the same place.
-- A roll or a stamp sends a piece where a player would end up by counting it out, for every die and
-  every way to finish. src/rules.stet has that counting, and the next two proofs rest on it.
-- No chain of forced moves is endless. The check for them finds one only if there is one.
-- A ready board can be finished from every space that a piece can reach, and any board for which
-  that's so can be marked ready. The space that a refusal names really is a trap.
+- The deck has at most 48 cards, and each "go to" card leads to a space on the track.
+- A roll, a stamp or a card sends a piece where a player would end up by counting it out, for every die
+  and every way to finish. src/rules.stet has that counting, and the next two proofs rest on it.
+- Every chain of forced moves can be ended by some run of cards. The check finds an endless one only if
+  there is one.
+- A ready board can be finished from every space that a piece can reach, whichever cards it has drawn,
+  even one that leaves it on its card space. It has a card if it has a card space. Any board for which
+  both are so can be marked ready, and a space that a refusal names really is a trap.
 
-For drawing, inserting, removing, stamping, writing on a space, and changing the dice or the ending:
-- The change does what was asked, and leaves the name, the rules and the other spaces as they were.
-  The track only gains or loses a cell at one end. A board stays ready just if nothing changed.
+For drawing, inserting, removing, stamping, writing on a space, and changing the deck, the dice or the
+ending:
+- The change does what was asked, and leaves the rest of the name, the rules, the spaces and the deck as
+  it was. The track only gains or loses a cell at one end. A board stays ready just if nothing changed.
 - Inserting or removing a space keeps the others in order, with their stamps and words. Shortcuts and
   slides still join the same spaces, except that those to a removed space go with it.
+- The cards keep their order and their words then too. A "go to" card keeps its space, and follows Finish
+  as the track is drawn. If its space is removed, it does nothing.
 - Drawing is refused only if the track would cross itself. Inserting is refused only if both ends are
   boxed in, removing or stamping only on Start or Finish, and any of those three if it would make an
-  endless chain. Words and rules are never refused.
+  endless chain. Rules, and words on a space, are never refused.
+- A new deck is refused only if it has over 48 cards, has words that are too long, or would make an
+  endless chain. Counting the characters, and which deck each key asks for, is only tested.
 - A change that's refused leaves the board as it was.
 
 In the editor:
@@ -70,17 +85,19 @@ In the editor:
   outlasts a power loss, is only tested.
 
 The proofs are about calls that return, and suppose that the forecast's does. They don't rule out a
-panic or a hang. That a change is asked for on a space that exists is checked at run time.
+panic or a hang. That a change is asked for on a space or a card that exists is checked at run time.
 
 ## What's only tested
 - The forecast, and the chance of each roll: against a separate model that counts out each move, on
   generated boards, and against the published length of Chutes and Ladders.
-- The rule card. A test reads the game back from its words, for every die and ending, and compares the
-  card's turns and minutes with the model's for that game.
+- The rule card and the printed cards. A test reads the game and its deck back from their words, for every
+  die and ending, and compares the rule card's turns and minutes with the model's for that game.
 - The sheets. A test lays them out as the card shows. Every space has to be there once, in the shape
   that was drawn, and every road, ladder and slide has to join the right spaces, point the right way,
-  and be on each sheet that it crosses.
-- The screen, the mouse, which change each key asks for, and the chain that a refusal lists.
+  and be on each sheet that it crosses. One along a row or a column has to keep off the spaces' middles.
+- That printed words stay inside their space or card, by the widths of one wide font, DejaVu Sans. A rare
+  symbol that's much wider than an emoji could still stick out.
+- The screen, the mouse, which change each key asks for, and the chains that a refusal lists.
 - Saving and reading, including each way of stopping, a full or failing disk, a power loss, a damaged
   or unreadable file, a renamed folder, and editors that start at the same time.
 - Keeping a board that something else put in the folder, with a fault, a signal or another such board
