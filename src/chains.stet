@@ -96,7 +96,6 @@ proof fn rests_by_way_out(played: Game, rests: [Bool], from: Int) {
     every at in 0..rests.size { not rests[at] or comes_to_rest(played, at) }
   claim comes_to_rest(played, from)
 
-  rests_in_time(played, from, Moves { count: 0 })
   prove every to in 0..rests.size {
     if rests[to] and can_send(played, from, to) { comes_to_rest(played, from) }
   } by {
@@ -131,21 +130,6 @@ pub proof fn same_events_add_no_chain(before: Game, after: Game) {
   prove every from in 0..before.spaces.size {
     every moves: Moves {
       if rests_within(before, from, moves.count) { rests_within(after, from, moves.count) }
-    }
-  } by {
-    rests_with_same_events(before, after, from, moves.count)
-  }
-}
-
-proof fn rests_with_same_events(before: Game, after: Game, from: Int, moves: Int) {
-  require has_same_events(before, after)
-  claim if rests_within(before, from, moves) { rests_within(after, from, moves) }
-
-  if moves > 0 {
-    prove every to in 0..before.spaces.size {
-      if rests_within(before, to, moves - 1) { rests_within(after, to, moves - 1) }
-    } by {
-      rests_with_same_events(before, after, to, moves - 1)
     }
   }
 }
