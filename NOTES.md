@@ -1,14 +1,15 @@
 # Notes
 
 ## Open questions
-- **Should a slanting shortcut or slide keep off the middles of spaces too?** The ticket names those
-  along a row, and one along a column is treated the same. A slanting one still goes straight across.
+- **How should a space be marked if only the youngest can land on it?** "Never reached" would be untrue,
+  and the landings are for pieces that begin on Start, so it has 0 of them, and is marked as rare.
 
 ## Rules that must always hold
 1. The spaces are numbered in track order, with no gaps, and no two are in the same place.
-2. When I insert or remove a space, my shortcuts, slides and "go to" cards keep their spaces.
+2. When I insert or remove a space, my shortcuts, slides, "go to" cards and head start keep their spaces.
 3. No board has a chain of moves that no run of cards can end. A change that would make one is refused.
-4. On a board that's marked ready, a piece can always still finish, whichever cards it has drawn.
+4. On a board that's marked ready, a piece can always still finish, whichever cards it has drawn, and
+   whether it began on Start or on the head start.
 5. The forecast is for the game that the rule card describes.
 6. The printed sheets have every space exactly once, and fit together.
 7. Our board is never lost: not by a refused change, a crash, or a second copy of the program.
@@ -17,6 +18,8 @@
 9. The mouse joins only the two spaces that I pressed on and let go on, as they were shown.
 10. The printed cards are exactly the deck that the forecast counts, each once, and a "go to" card names
     its space's printed number.
+11. The screen, the sheet and the rule card all give the head start to the space that I chose.
+12. A board without a head start has the same forecast as before there were any.
 
 ## Other rules
 Playing
@@ -42,8 +45,21 @@ Cards
   space that the piece could be pushed to.
 - A "go to" card follows Finish as the track is drawn. If its space is removed or rubbed out, it keeps its
   words and loses its effect, and the screen says so until the next key or click.
-- While the deck is shown, the keys that are about the whole board still work. The mouse, `d`, `i`, `t`
-  and `h` do nothing, but a click can pick a card's space.
+- A card with no effect is headed "Stay where you are".
+- While the deck is shown, the keys that are about the whole board still work. The mouse, `d`, `i`, `t`,
+  `g` and `h` do nothing, but a click can pick a card's space.
+
+The head start
+- A board has one at most, on any space but Start and Finish. That space keeps its stamp and words.
+- Beginning there isn't a landing, and nor is staying there after a wasted roll. The youngest obeys that
+  space only if she lands on it later, and "go to Start" means Start for her too.
+- If its space is removed or rubbed out, it goes too, and the screen says so until the next key or click.
+- The usual average, the playing times and the landings are for pieces that begin on Start, as the rule
+  card and the report say. So a head start changes none of them, even if she can be trapped.
+- A trap that only she can reach is still a trap, and so is her own space if she could never finish from
+  there. Such a head start is allowed, but the board can't be marked ready.
+- She has an average if she can't be trapped, even if the others can.
+- A space is "never reached" if neither she nor the others can land on it, even if she begins there.
 
 Editing
 - A new board's first step goes to the right, and can't be rubbed out.
@@ -67,8 +83,9 @@ The forecast
 - A missed turn counts as a turn, and rolling again doesn't.
 - A space is rare with under 0.05 landings a game, and sticky with 2 or more, but Start and Finish
   are never either. A trap is a space that a piece can reach and never finish from, or where a card can
-  leave a piece that could then never finish. A board with one has no average length.
-- Start says "Everyone begins here", in place of its landings, if no piece can return there.
+  leave a piece that could then never finish. A piece that can reach one has no average length.
+- Start says "Everyone begins here", in place of its landings, if no piece that begins there can return.
+  With a head start, it says "The others begin here".
 - Playing times are for the median game, at 15 seconds a turn. Chances are worked out for the first
   1,000 turns, and averages for any length.
 
@@ -89,7 +106,8 @@ Files
 - A kept folder is named on the screen once the save has succeeded, and on standard error however the
   editor ends, short of being killed. That doesn't change the exit code.
 - On opening, a damaged board.json is refused and left alone. One that says it's ready, but couldn't be
-  marked so, opens as a draft. One from before there were cards opens with an empty deck.
+  marked so, opens as a draft. One from before there were cards opens with an empty deck, and one from
+  before there were head starts has none.
 - Only one editor can have a folder open. If the folder is renamed or moved on its disk, the editor
   goes on saving in it, though its messages give the old name.
 - The folder may be reached through a link, but board.json and print.html can't be links.
@@ -99,6 +117,9 @@ Printing
 - print.html changes only when `p` is pressed. A long note is cut short on its space, and is whole on
   the rule card.
 - Words that are too wide for their space, or too many for their card, are printed smaller.
-- A shortcut or slide along a row or a column runs along the edge of the spaces that it passes.
+- The head start's space has a double outline, and says HEAD START. That takes no room from its words,
+  which are printed smaller if they need to be.
+- A shortcut or slide along a row or a column runs along the edge of the spaces that it passes. A
+  slanting one goes straight across.
 - The cards follow the sheets, in order, eight to a page, all one size. The rule card explains them just
   if there's a card space.
