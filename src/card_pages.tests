@@ -27,7 +27,7 @@ test "a card says what it does, and gives a space's printed number" {
     :jump(12),
   ]
   expect cut_cards(card_board([4], deck)).map(card => card.effect) == [
-    "Nothing happens",
+    "Stay where you are",
     "Go forward 3",
     "Go back 2",
     "Miss a turn",

@@ -18,7 +18,7 @@ pub fn draw(edit frame: Frame, shown: App) {
   for index in first..min(first + rows, deck.size) {
     is_chosen = index == shown.card
     number = "{index + 1}".pad_start(2)
-    effect = words.effect(shown.board.game, deck[index]).pad_end(18)
+    effect = words.effect(shown.board.game, deck[index]).pad_end(19)
     line = "{if is_chosen { "›" } else { " " }}{number}  {effect} {deck[index].note}"
     frame.put(0, 1 + index - first, tui.truncate(line, frame.columns), Style { reverse: is_chosen })
   }

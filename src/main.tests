@@ -614,7 +614,7 @@ test "a card follows its space, and one undo brings both back" {
     see(app, "{escape}{go_to(2)}ik", ["Go to 10 Ride the whale"])
     see(app, "{escape}d{right}{right}\rk", ["Go to Finish (15)"])
     see(app, "{escape}{go_to(10)}x", ["A card lost its space"])
-    see(app, "k", ["Nothing happens Ride the whale", "Go to Finish (14)"])
+    see(app, "k", ["Stay where you are Ride the whale", "Go to Finish (14)"])
     see(app, "u", ["Go to 10 Ride the whale", "Go to Finish (15)"])
   })
 }
@@ -628,7 +628,7 @@ test "whatever would leave no card to end a ring is refused" {
     expect saved_board() == before
     see(app, "ka{escape}x", ["Removed space 5."])
     see(app, "kx", ["forever: 4 → 6 → 4.", "2 of 48"])
-    see(app, "s{go_to(4)}\r", ["forever: 4 → 6 → 4.", "2 Nothing happens"])
+    see(app, "s{go_to(4)}\r", ["forever: 4 → 6 → 4.", "2 Stay where you are"])
     see(app, "m", ["2 Miss a turn"])
   })
 }
@@ -675,8 +675,8 @@ test "p prints the cards, and counts their pages" {
         "Go back 1: Oops",
         "Go back 1: Oops",
         "Go to 9: <b>Tom & Jo</b>",
-        "Nothing happens: {"W".repeat(120)}",
-      ] + List<Text>.filled(5, "Nothing happens: ")
+        "Stay where you are: {"W".repeat(120)}",
+      ] + List<Text>.filled(5, "Stay where you are: ")
 
     see(app, "k{"a".repeat(40)}", ["48 of 48", "can't have more than 48 cards"])
     see(app, "p", ["2 sheets and 6 pages of cards."])

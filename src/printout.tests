@@ -70,7 +70,7 @@ const how_cards_work = "When you land on a “Take a card” space, draw a card 
 
 fn effect_in(effect: Str, finish: Int) -> Event {
   match effect.words().list()[..] {
-    ["Nothing", "happens"] => :nothing
+    ["Stay", "where", "you", "are"] => :nothing
     ["Go", "to", number] if number.to_int() is some(to) => :jump(to)
     ["Go", "to", name, number] if number == "({number_of(name, finish)})" =>
       :jump(number_of(name, finish))

@@ -615,8 +615,8 @@ test "each key changes the chosen card, and leaves the spaces alone" {
     "  1  Go forward 3",
     "  2  Go back 2",
     "  3  Roll again",
-    "› 4  Nothing happens    Sing!",
-    "  5  Nothing happens",
+    "› 4  Stay where you are  Sing!",
+    "  5  Stay where you are",
     "“Sing!”",
   ] {
     expect screen.contains(line)
@@ -640,7 +640,7 @@ test "a full deck refuses another card, and scrolls with the average in view" {
   expect sitting.editor.app.board.game.deck.size == 48
   for number in reverse 1..=48 {
     screen = sitting.press("")
-    expect screen.contains("›{"{number}".pad_start(2)}  Nothing")
+    expect screen.contains("›{"{number}".pad_start(2)}  Stay where you are")
       and screen.contains("Average: 3.9 turns")
     _ = sitting.press(up)
   }

@@ -22,7 +22,7 @@ pub fn effect(played: Game, card: Card) -> Text {
   match card.event {
     :jump(to) if played.is_inner(to) => "Go to {to}"
     :jump(to) => "Go to {space_name(played, to)} ({to})"
-    else => plain_instruction(card.event) else "Nothing happens"
+    else => plain_instruction(card.event) else "Stay where you are"
   }
 }
 

@@ -84,7 +84,7 @@ fn main() {
   io.save("race/board.json", large_board_with_cards())
   visit([
     ("", "Average"),
-    ("k\x1b[Fxa", "48  Nothing"),
+    ("k\x1b[Fxa", "48  Stay where you are"),
     ("a", "is full"),
     ("y", "READY"),
     ("p", "64 sheets and 6\npages of cards."),
