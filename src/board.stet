@@ -14,6 +14,7 @@ pub type Refusal =
   | trap(number: Int)
   | empty_deck
   | start_or_finish
+  | head_start_at_end
   | crossing
   | boxed_in
   | deck_full
@@ -180,6 +181,7 @@ pub fn Board.stamp(edit self, number: Int, event: Event) {
 pub fn Board.set_rules(edit self, dice: Dice, ending: Ending) {
   claim succeeds and @game.dice == dice and @game.ending == ending
   claim @track == old @track and @game.spaces == old @game.spaces and @game.deck == old @game.deck
+  claim @game.head_start == old @game.head_start
   claim @title == old @title and is_draft_if_changed(old self, self)
 
   var game = @game
@@ -216,6 +218,7 @@ pub fn Board.set_deck(edit self, take deck: List<Card>) {
   claim if fails { self == old self }
   claim if succeeds { @game.deck == deck }
   claim @track == old @track and @game.spaces == old @game.spaces
+  claim @game.head_start == old @game.head_start
   claim keeps_name_and_rules(old self, self) and is_draft_if_changed(old self, self)
 
   if deck.size > max_cards { fail Refusal.deck_full }
@@ -224,5 +227,26 @@ pub fn Board.set_deck(edit self, take deck: List<Card>) {
 
   // allow(slow-guard): a deck is short
   game.set_deck(deck)
+  @replace(@track, game)
+}
+
+// Gives this space the head start, or takes it off if it's there already.
+pub fn Board.toggle_head_start(edit self, number: Int) {
+  claim if 0 < number < old @game.spaces.size - 1 { succeeds } else { fails :head_start_at_end }
+  claim if fails {
+    self == old self
+  } else if old @game.head_start == number {
+    @game.head_start is none
+  } else {
+    @game.head_start == number
+  }
+
+  claim @track == old @track and @game.spaces == old @game.spaces and @game.deck == old @game.deck
+  claim keeps_name_and_rules(old self, self) and is_draft_if_changed(old self, self)
+
+  if not @game.is_inner(number) { fail Refusal.head_start_at_end }
+  var game = @game
+  game.set_head_start(if @game.head_start == number { none } else { number })
+  proof same_events_add_no_chain(@game, game)
   @replace(@track, game)
 }

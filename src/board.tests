@@ -82,3 +82,29 @@ test "a card space needs a card before the board can be ready, even if it's out 
   made.set_deck([Card {}])
   made.mark_ready()
 }
+
+test "a board has one head start at most, and never on Start or Finish" {
+  var made = board_with(12, [(4, :miss_turn)])
+  made.mark_ready()
+  made.toggle_head_start(4)
+  expect made.game.head_start == 4 and not made.is_ready
+  made.toggle_head_start(8)
+  expect made.toggle_head_start(each(0, 12)) fails :head_start_at_end
+  expect made.game.head_start == 8
+  made.toggle_head_start(8)
+  expect made == board_with(12, [(4, :miss_turn)])
+}
+
+test "the head start stays with its space's words as the track changes, or goes with them" {
+  var made = board_with(6, [], columns: 20)
+  chosen = each(1..6)
+  made.write_note(chosen, "Mud")
+  made.toggle_head_start(chosen)
+  match each("insert", "remove", "draw") {
+    "insert" => made.insert(each(1..=6))
+    "remove" => made.remove(each(1..6))
+    else => made.extend(:right)
+  }
+
+  expect made.game.head_start == made.game.spaces.find_where(space => space.note == "Mud")
+}

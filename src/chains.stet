@@ -122,7 +122,8 @@ spec fn has_same_events(before: Game, after: Game) -> Bool {
     and every at, space in after.spaces { space.event == before.spaces[at].event }
 }
 
-// Writing on the spaces can't make an endless chain, and nor can other dice or another ending.
+// Writing on the spaces can't make an endless chain, and nor can other dice, another ending or a
+// head start.
 pub proof fn same_events_add_no_chain(before: Game, after: Game) {
   require has_same_events(before, after)
   claim if has_no_endless_chain(before) { has_no_endless_chain(after) }

@@ -54,10 +54,12 @@ pub table Ending | title: Str {
   bounce_back    | "bounce off Finish"
 }
 
-// A space's number is its position in `spaces`. Start is 0, and Finish is the last.
+// A space's number is its position in `spaces`. Start is 0, and Finish is the last. The youngest
+// begins on `head_start`, if there is one.
 pub type Game {
   pub readonly spaces: List<Space> = [Space {}, Space {}],
   pub readonly deck: List<Card> = [],
+  pub readonly head_start: Int? = none,
   pub dice: Dice = :six_sided,
   pub ending: Ending = :any_roll,
 } where spaces.size >= 2
@@ -67,6 +69,7 @@ pub type Game {
   claim every space in @spaces {
     if space.event is :jump(to) { 0 <= to < @spaces.size }
   }
+  claim if @head_start is some(number) { 0 < number < @spaces.size - 1 }
   claim @deck.size <= max_cards
   claim every card in @deck { is_playable(card, @spaces.size) and fits_on_card(card.note) }
 
@@ -77,27 +80,31 @@ pub fn is_playable(card: Card, space_count: Int) -> Bool {
 
 pub fn Game.new() -> Game { Game {} }
 
-// Returns none if these spaces or cards break one of the rules above.
+// Returns none if these would break one of the rules above.
 pub fn Game.of(
   take spaces: List<Space>,
   take deck: List<Card>,
+  head_start: Int?,
   dice: Dice,
   ending: Ending,
 ) -> Game? {
   require spaces.size >= 2
-  claim if result is some(made) { made.spaces == spaces and made.deck == deck }
+  claim if result is some(made) {
+    made.spaces == spaces and made.deck == deck and made.head_start == head_start
+  }
 
   if spaces[0].event is not :nothing or spaces[spaces.size - 1].event is not :nothing {
     return none
   }
 
   if spaces.any(space => space.event is :jump(to) and not 0 <= to < spaces.size) { return none }
+  if head_start is some(number) and not 0 < number < spaces.size - 1 { return none }
   if deck.size > max_cards { return none }
   if not deck.all(card => is_playable(card, spaces.size) and fits_on_card(card.note)) {
     return none
   }
 
-  Game { spaces, deck, dice, ending }
+  Game { spaces, deck, head_start, dice, ending }
 }
 
 pub fn Game.finish(self) -> Size { @spaces.size - 1 }
@@ -164,12 +171,13 @@ pub fn Game.rolled_move(self, from: Int, roll: Int) -> Int? {
   }
 }
 
-// Whether `after` is `before` with this event on one space, and the other spaces and the deck as
-// they were.
+// Whether `after` is `before` with this event on one space, and the other spaces, the deck and the
+// head start as they were.
 pub spec fn has_stamped(before: Game, after: Game, number: Int, event: Event) -> Bool {
   0 < number < before.spaces.size - 1
     and after.spaces == before.spaces.with_item_at(number, Space { ..before.spaces[number], event })
     and after.deck == before.deck
+    and after.head_start == before.head_start
 }
 
 pub fn Game.stamp(edit self, number: Int, event: Event) {
@@ -179,10 +187,11 @@ pub fn Game.stamp(edit self, number: Int, event: Event) {
   @spaces[number].event = event
 }
 
-// Whether `after` is `before` with these words on one space, and the other spaces and the deck as
-// they were.
+// Whether `after` is `before` with these words on one space, and the other spaces, the deck and the
+// head start as they were.
 pub spec fn has_written(before: Game, after: Game, number: Int, note: Str) -> Bool {
   after.deck == before.deck
+    and after.head_start == before.head_start
     and after.spaces.size == before.spaces.size
     and every at, space in after.spaces {
       space.event == before.spaces[at].event
@@ -200,9 +209,16 @@ pub fn Game.write_note(edit self, number: Int, note: Str) {
 pub fn Game.set_deck(edit self, take deck: List<Card>) {
   require deck.size <= max_cards,
     every card in deck { is_playable(card, @spaces.size) and fits_on_card(card.note) }
-  claim @deck == deck and @spaces == old @spaces
+  claim @deck == deck and @spaces == old @spaces and @head_start == old @head_start
 
   @deck = deck
+}
+
+pub fn Game.set_head_start(edit self, number: Int?) {
+  require if number is some(chosen) { @is_inner(chosen) }
+  claim @head_start == number and @spaces == old @spaces and @deck == old @deck
+
+  @head_start = number
 }
 
 // The number of a space once another has been inserted at `inserted`.
@@ -219,12 +235,16 @@ pub spec fn survives_insert(before: Space, after: Space, inserted: Int) -> Bool 
 }
 
 // Whether `after` is `before` with a blank space at `inserted`, and every other space and every
-// card as it was, in the same order.
+// card as it was, in the same order. The head start is on the same space as before.
 pub spec fn has_inserted(before: Game, after: Game, inserted: Int) -> Bool {
   0 < inserted < before.spaces.size
     and after.spaces.size == before.spaces.size + 1
     and after.deck.size == before.deck.size
     and after.spaces[inserted] == Space {}
+    and match before.head_start {
+      some(number) => after.head_start is some(now) and now == after_insert(number, inserted)
+      none => after.head_start is none
+    }
     and (every number, space in before.spaces {
       survives_insert(space, after.spaces[after_insert(number, inserted)], inserted)
     })
@@ -247,6 +267,7 @@ pub fn Game.insert(edit self, number: Int) {
   spaces.insert(number, Space {})
   @spaces = spaces
   @deck = @deck.map(card => card.with_inserted(number))
+  if @head_start is some(at) and at >= number { @head_start = at + 1 }
 }
 
 // Whether a space or a card is as it was, with its jump leading to the same space as before. If
@@ -260,10 +281,16 @@ pub spec fn survives_removal(before: Space, after: Space, removed: Int) -> Bool 
 }
 
 // Whether `after` is `before` without the space at `removed` and the jumps that led to it, and with
-// every other space and every card as it was, in the same order.
+// every other space and every card as it was, in the same order. The head start is on the same
+// space as before, or has gone with it.
 pub spec fn has_removed(before: Game, after: Game, removed: Int) -> Bool {
   after.spaces.size == before.spaces.size - 1
     and after.deck.size == before.deck.size
+    and match before.head_start {
+      some(number) if number != removed =>
+        after.head_start is some(now) and after_insert(now, removed) == number
+      else => after.head_start is none
+    }
     and (every number, space in after.spaces {
       survives_removal(before.spaces[after_insert(number, removed)], space, removed)
     })
@@ -286,4 +313,7 @@ pub fn Game.remove(edit self, number: Int) {
   _ = spaces.remove(number)
   @spaces = spaces
   @deck = @deck.map(card => card.with_removed(number))
+  if @head_start is some(at) and at >= number {
+    @head_start = if at == number { none } else { at - 1 }
+  }
 }

@@ -14,6 +14,7 @@ data SavedBoard {
   steps: List<Direction>,
   spaces: List<Space>,
   deck: List<Card> = [],
+  head_start: Int? = none,
 }
 
 SavedBoard is Json { is_saved = true }
@@ -36,6 +37,7 @@ spec fn holds(file: SavedBoard, kept: Board) -> Bool {
     and has_steps(kept.track.cells, file.steps)
     and file.spaces == kept.game.spaces
     and file.deck == kept.game.deck
+    and file.head_start == kept.game.head_start
 }
 
 fn SavedBoard.of(kept: Board) -> SavedBoard {
@@ -49,6 +51,7 @@ fn SavedBoard.of(kept: Board) -> SavedBoard {
     steps: kept.track.steps(),
     spaces: kept.game.spaces,
     deck: kept.game.deck,
+    head_start: kept.game.head_start,
   }
 }
 
@@ -69,8 +72,8 @@ fn SavedBoard.open(self) -> Board {
   }
 
   path = Track.of(@steps) else fail Damaged { reason: words.explain(:crossing) }
-  played = Game.of(@spaces, @deck, @dice, @ending) else fail Damaged {
-    reason: "Start or Finish has an event, a jump leads off the track, or the deck breaks a rule.",
+  played = Game.of(@spaces, @deck, @head_start, @dice, @ending) else fail Damaged {
+    reason: "Start or Finish has an event, a jump leads off the track, the deck breaks a rule, or the head start isn't between Start and Finish.",
   }
 
   var opened = Board.of(path, played) catch refusal {

@@ -8,6 +8,7 @@ test "a board reads back as it was saved" (
   ending: Ending,
   title: Text,
   note: Text,
+  head_start: u8,
 ) {
   played = generated_game(stamps, deck, dice, ending)
   if find_endless(played) is not none { return }
@@ -15,6 +16,7 @@ test "a board reads back as it was saved" (
   kept.title = title
   kept.write_note(1, note)
   kept.set_deck(played.deck.map(card => Card { ..card, note })) catch :card_full {}
+  kept.toggle_head_start(Int(head_start) % played.spaces.size) catch :head_start_at_end {}
   kept.mark_ready() catch :trap(_) | :empty_deck {}
   expect decode(encode(kept).bytes) == kept
 }
@@ -67,6 +69,20 @@ test "a file whose deck breaks a rule is refused" {
 
 test "a file from before there were cards has an empty deck" {
   expect decode(file_with(`"up"`, `{},{}`).bytes).game.deck.is_empty()
+}
+
+fn file_with_head_start(number: Int) -> Text {
+  file_with(`"up","up"`, `{},{},{}`).trim_suffix("}") + `,"head_start":` + "{number}}"
+}
+
+test "a file whose head start isn't between Start and Finish is refused" {
+  expect decode(file_with_head_start(each(-1, 0, 2, 3)).bytes) fails Damaged { .. }
+  expect decode(file_with_head_start(1).bytes).game.head_start == 1
+}
+
+test "a board without a head start has the same file as before there were any" {
+  opened = decode(file_with(`"up"`, `{},{}`).bytes)
+  expect opened.game.head_start is none and not encode(opened).contains("head_start")
 }
 
 test "a file can't make a board with a trap ready" {

@@ -49,6 +49,7 @@ pub fn explain(refusal: Refusal) -> Text {
       "Not ready: a piece can reach space {number}, and could never finish from there."
     :empty_deck => "Not ready: there's a card space, but the deck is empty. Press k to add cards."
     :start_or_finish => "Start and Finish can't be stamped or removed."
+    :head_start_at_end => "Start and Finish can't have the head start. Choose a space between them."
     :crossing => "The track can't cross itself."
     :boxed_in => "Start and Finish are both boxed in, so the track has no room to grow."
     :deck_full => "The deck is full: it can't have more than {max_cards} cards."
