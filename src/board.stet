@@ -30,7 +30,8 @@ pub type Board {
   claim @track.cells.size == @game.spaces.size
   // A piece is never pushed around forever.
   claim has_no_endless_chain(@game)
-  // A ready board can be finished from wherever a piece can get to, whatever it has drawn.
+  // A ready board can be finished from wherever a piece can get to, whatever it has drawn, and
+  // wherever it began.
   claim if @is_ready { has_no_trap(@game) and not lacks_cards(@game) }
 
 spec fn lacks_cards(game: Game) -> Bool {

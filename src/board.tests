@@ -108,3 +108,14 @@ test "the head start stays with its space's words as the track changes, or goes 
 
   expect made.game.head_start == made.game.spaces.find_where(space => space.note == "Mud")
 }
+
+test "a board can't be marked ready if the youngest could be trapped" {
+  var made = board_with(12, [(11, :back(2))])
+  made.set_rules(:two_dice, :exact_roll)
+  made.mark_ready()
+  made.toggle_head_start(11)
+  expect not made.is_ready
+  expect made.mark_ready() fails Refusal.trap(11)
+  made.toggle_head_start(10)
+  made.mark_ready()
+}

@@ -3,7 +3,7 @@
 // A piece's game is a random walk whose states are the spaces that it lands on.
 import ./game { Game }
 import ./markov { Link, State, Walk }
-import ./routes { can_return_to_start, finishable, is_dead_end, reachable }
+import ./routes { can_return_to_start, finishable, reachable, traps }
 
 // Landings in an average game.
 const rare_landings = 0.05
@@ -37,10 +37,10 @@ pub type Length =
 pub data Forecast { length: Length, spaces: List<SpaceForecast>, can_return_to_start: Bool }
 
 pub fn Forecast.of(played: Game) -> Forecast {
-  is_reached = reachable(played)
+  is_reached = reachable(played, :usual)
   finishes = finishable(played)
   size = played.spaces.size
-  is_trap = List.filled_by(size, at => is_reached[at] and is_dead_end(played, finishes, at))
+  is_trap = List.filled_by(size, at => traps(played, :usual, is_reached[at], finishes, at))
 
   // The walk ends at Finish, or once the piece can't finish.
   goes_on = List.filled_by(size, at => is_reached[at] and finishes[at] and at != played.finish())

@@ -3,6 +3,9 @@ import ./chains { Moves }
 import ./game { Game }
 import ./rules { can_roll, can_send, can_stay, counted_ahead }
 
+// The youngest's piece begins on the head start. Without one, there are only usual pieces.
+pub type Piece = usual | youngest
+
 // Whether some roll takes a piece from `from` to `to`.
 pub spec fn is_roll(played: Game, from: Int, to: Int) -> Bool {
   any roll: Int {
@@ -19,10 +22,19 @@ pub spec fn is_move(played: Game, from: Int, to: Int) -> Bool {
     and (can_send(played, from, to) or (can_stay(played, from) and is_roll(played, from, to)))
 }
 
-pub spec fn is_reached_within(played: Game, to: Int, moves: Int) -> Bool {
-  to == 0
+// Whether this piece's moves can begin at `to`. Start has no event, so beginning there is like
+// landing there. The youngest doesn't obey her space, so hers begin where her first roll ends.
+pub spec fn is_first(played: Game, piece: Piece, to: Int) -> Bool {
+  match piece {
+    :usual => to == 0
+    :youngest => played.head_start is some(from) and is_roll(played, from, to)
+  }
+}
+
+pub spec fn is_reached_within(played: Game, piece: Piece, to: Int, moves: Int) -> Bool {
+  is_first(played, piece, to)
     or (moves > 0 and any from in 0..played.spaces.size {
-      is_move(played, from, to) and is_reached_within(played, from, moves - 1)
+      is_move(played, from, to) and is_reached_within(played, piece, from, moves - 1)
     })
 }
 
@@ -33,26 +45,34 @@ pub spec fn finishes_within(played: Game, from: Int, moves: Int) -> Bool {
     })
 }
 
-pub spec fn can_reach(played: Game, to: Int) -> Bool {
-  any moves: Moves { is_reached_within(played, to, moves.count) }
+pub spec fn can_reach(played: Game, piece: Piece, to: Int) -> Bool {
+  any moves: Moves { is_reached_within(played, piece, to, moves.count) }
 }
 
 pub spec fn can_finish(played: Game, from: Int) -> Bool {
   any moves: Moves { finishes_within(played, from, moves.count) }
 }
 
+pub spec fn can_finish_by_rolling(played: Game, from: Int) -> Bool {
+  any to in 0..played.spaces.size { is_roll(played, from, to) and can_finish(played, to) }
+}
+
 // Whether a piece can be left on this space with no roll from which it could finish. It doesn't
 // draw again there, so it's no help that another card would have sent it on.
 pub spec fn can_be_stranded(played: Game, at: Int) -> Bool {
-  at != played.spaces.size - 1
-    and can_stay(played, at)
-    and not any to in 0..played.spaces.size { is_roll(played, at, to) and can_finish(played, to) }
+  at != played.spaces.size - 1 and can_stay(played, at) and not can_finish_by_rolling(played, at)
 }
 
 // A trap is a space that a piece can reach, and from which finishing is impossible, either at all
-// or after some card.
+// or after some card. The youngest has to roll from her space, so it's no help that its stamp would
+// have sent her on.
+pub spec fn is_trap_for(played: Game, piece: Piece, at: Int) -> Bool {
+  (can_reach(played, piece, at) and (not can_finish(played, at) or can_be_stranded(played, at)))
+    or (piece is :youngest and played.head_start == at and not can_finish_by_rolling(played, at))
+}
+
 pub spec fn is_trap(played: Game, at: Int) -> Bool {
-  can_reach(played, at) and (not can_finish(played, at) or can_be_stranded(played, at))
+  is_trap_for(played, :usual, at) or is_trap_for(played, :youngest, at)
 }
 
 pub spec fn has_no_trap(played: Game) -> Bool {
@@ -64,26 +84,28 @@ pub fn find_trap(played: Game) -> Int? {
   claim (result is none) == has_no_trap(played)
   claim if result is some(trap) { is_trap(played, trap) }
 
-  is_reached = reachable(played)
+  (usual, youngest) = (reachable(played, :usual), reachable(played, :youngest))
   finishes = finishable(played)
   for at in 0..played.spaces.size {
-    if is_reached[at] and is_dead_end(played, finishes, at) { return at }
+    if traps(played, :usual, usual[at], finishes, at) { return at }
+    if traps(played, :youngest, youngest[at], finishes, at) { return at }
   }
 
   none
 }
 
-// Whether this space is a trap if a piece can reach it. `finishes` is from `finishable`.
-pub fn is_dead_end(played: Game, finishes: [Bool], at: Int) -> Bool {
+// Whether this space is a trap for this piece. `finishes` is from `finishable`.
+pub fn traps(played: Game, piece: Piece, is_reached: Bool, finishes: [Bool], at: Int) -> Bool {
   require played.has(at), finishes.size == played.spaces.size
-  claim if every to in 0..finishes.size { finishes[to] == can_finish(played, to) } {
-    result == (not can_finish(played, at) or can_be_stranded(played, at))
+  claim if is_reached == can_reach(played, piece, at)
+      and every to in 0..finishes.size { finishes[to] == can_finish(played, to) } {
+    result == is_trap_for(played, piece, at)
   }
 
-  if not finishes[at] { return true }
-  at != played.finish()
-    and played.may_stay(at)
-    and not rolled_spaces(played, at).any(to => finishes[to])
+  if is_reached and not finishes[at] { return true }
+  may_roll = (is_reached and at != played.finish() and played.may_stay(at))
+    or (piece is :youngest and played.head_start == at)
+  may_roll and not rolled_spaces(played, at).any(to => finishes[to])
 }
 
 pub fn can_return_to_start(played: Game, is_reached: [Bool]) -> Bool {
@@ -134,16 +156,30 @@ spec fn is_closed_ahead(played: Game, marked: [Bool], end: Int) -> Bool {
   }
 }
 
-// For each space, whether a piece can ever be there. Most moves lead ahead, so a sweep from Start
-// to Finish marks nearly all of them.
-pub fn reachable(played: Game) -> List<Bool> {
-  claim result.size == played.spaces.size
-  claim every at in 0..result.size { result[at] == can_reach(played, at) }
+fn first_spaces(played: Game, piece: Piece) -> List<Int> {
+  claim every to in 0..played.spaces.size { result.has(to) == is_first(played, piece, to) }
 
-  var marked = List.filled(played.spaces.size, false), has_grown = true
-  marked[0] = true
+  match piece {
+    :usual => [0]
+    :youngest => if played.head_start is some(from) { rolled_spaces(played, from) } else { [] }
+  }
+}
+
+// For each space, whether this piece can ever land there, or begins there if it's Start. Most moves
+// lead ahead, so a sweep from Start to Finish marks nearly all of them.
+pub fn reachable(played: Game, piece: Piece) -> List<Bool> {
+  claim result.size == played.spaces.size
+  claim every at in 0..result.size { result[at] == can_reach(played, piece, at) }
+
+  first = first_spaces(played, piece)
+  var marked = List.filled_by(played.spaces.size, at => first.has(at)), has_grown = true
+  prove every at in 0..marked.size { not marked[at] or can_reach(played, piece, at) } by {
+    reached_in_time(played, piece, at, Moves { count: 0 })
+  }
+
   while has_grown {
-    invariant marked[0] and every at in 0..marked.size { not marked[at] or can_reach(played, at) }
+    invariant every at in 0..marked.size { marked[at] or not is_first(played, piece, at) }
+    invariant every at in 0..marked.size { not marked[at] or can_reach(played, piece, at) }
 
     // A sweep that adds no mark shows that none is missing.
     invariant has_grown or is_closed_ahead(played, marked, marked.size)
@@ -154,9 +190,9 @@ pub fn reachable(played: Game) -> List<Bool> {
 
       if not marked[from] { continue }
       prove every to in 0..marked.size {
-        if is_move(played, from, to) { can_reach(played, to) }
+        if is_move(played, from, to) { can_reach(played, piece, to) }
       } by {
-        reached_after_move(played, from, to)
+        reached_after_move(played, piece, from, to)
       }
 
       if mark_next(played, edit marked, from) { has_grown = true }
@@ -164,9 +200,11 @@ pub fn reachable(played: Game) -> List<Bool> {
   }
 
   prove every at in 0..marked.size {
-    every moves: Moves { marked[at] or not is_reached_within(played, at, moves.count) }
+    every moves: Moves {
+      marked[at] or not is_reached_within(played, piece, at, moves.count)
+    }
   } by {
-    no_reached_space_is_missed(played, marked, at, moves.count)
+    no_reached_space_is_missed(played, piece, marked, at, moves.count)
   }
 
   marked
@@ -236,31 +274,41 @@ pub fn finishable(played: Game) -> List<Bool> {
   marked
 }
 
-proof fn reached_in_time(played: Game, to: Int, moves: Moves) {
-  claim if is_reached_within(played, to, moves.count) { can_reach(played, to) }
+proof fn reached_in_time(played: Game, piece: Piece, to: Int, moves: Moves) {
+  claim if is_reached_within(played, piece, to, moves.count) { can_reach(played, piece, to) }
 }
 
-proof fn reached_after_move(played: Game, from: Int, to: Int) {
-  claim if can_reach(played, from) and is_move(played, from, to) { can_reach(played, to) }
+proof fn reached_after_move(played: Game, piece: Piece, from: Int, to: Int) {
+  claim if can_reach(played, piece, from) and is_move(played, from, to) {
+    can_reach(played, piece, to)
+  }
 
   prove every moves: Moves {
-    if is_reached_within(played, from, moves.count) and is_move(played, from, to) {
-      can_reach(played, to)
+    if is_reached_within(played, piece, from, moves.count) and is_move(played, from, to) {
+      can_reach(played, piece, to)
     }
   } by {
-    reached_in_time(played, to, Moves { count: max(moves.count, 0) + 1 })
+    reached_in_time(played, piece, to, Moves { count: max(moves.count, 0) + 1 })
   }
 }
 
-proof fn no_reached_space_is_missed(played: Game, marked: [Bool], to: Int, moves: Int) {
-  require played.has(to), is_closed_ahead(played, marked, played.spaces.size), marked[0]
-  claim if is_reached_within(played, to, moves) { marked[to] }
+proof fn no_reached_space_is_missed(
+  played: Game,
+  piece: Piece,
+  marked: [Bool],
+  to: Int,
+  moves: Int,
+) {
+  require played.has(to),
+    is_closed_ahead(played, marked, played.spaces.size),
+    every at in 0..marked.size { marked[at] or not is_first(played, piece, at) }
+  claim if is_reached_within(played, piece, to, moves) { marked[to] }
 
   if moves > 0 {
     prove every from in 0..marked.size {
-      if is_reached_within(played, from, moves - 1) { marked[from] }
+      if is_reached_within(played, piece, from, moves - 1) { marked[from] }
     } by {
-      no_reached_space_is_missed(played, marked, from, moves - 1)
+      no_reached_space_is_missed(played, piece, marked, from, moves - 1)
     }
   }
 }

@@ -23,7 +23,7 @@ test "a dead end that no piece can reach isn't a trap" {
     [(1, :jump(8)), (2, :jump(8)), (3, :jump(8)), (5, :jump(4)), (6, :jump(4)), (7, :jump(4))],
     :three_sided,
   )
-  expect not finishable(played)[4] and not reachable(played)[4]
+  expect not finishable(played)[4] and not reachable(played, :usual)[4]
   expect find_trap(played) is none
 }
 
@@ -41,4 +41,23 @@ test "rolling again forever is a trap" {
     (5, :back(3)),
   ]
   expect find_trap(game_with(9, events, :three_sided)) == 2
+}
+
+test "a dead end that only the youngest can reach is a trap" {
+  shortcuts = [1, 2, 3].map(from => (from, Event.jump(10)))
+  slides = [6, 7, 8].map(from => (from, Event.jump(5)))
+  var played = game_with(11, shortcuts + slides, :three_sided)
+  expect find_trap(played) is none
+  played.set_head_start(3)  // She doesn't take its shortcut.
+  expect find_trap(played) == 3 and not reachable(played, :youngest)[3]
+  played.set_head_start(7)
+  expect find_trap(played) == 5
+  played.set_head_start(8)  // Nor its slide.
+  expect find_trap(played) is none
+}
+
+test "the head start is a trap if no roll can be used there, whatever its stamp" {
+  var played = game_with(20, [(19, each(Event.back(2), :forward(1)))], :two_dice, :exact_roll)
+  played.set_head_start(19)
+  expect find_trap(played) == 19
 }

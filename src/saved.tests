@@ -94,6 +94,12 @@ test "nor one with a card space and no cards" {
   expect not decode(file_with(`"up","up"`, `{},{"event":"take_card"},{}`).bytes).is_ready
 }
 
+test "nor one that would trap the youngest" {
+  file = file_with(`"up","up","up"`, `{},{},{"event":{"forward":1}},{}`)
+  expect decode(file.bytes).is_ready
+  expect not decode((file.trim_suffix("}") + `,"head_start":2}`).bytes).is_ready
+}
+
 test "a track that grew before Start reads back in the same shape" {
   var kept = drawn([(:right, 1), (:down, 2), (:left, 2), (:up, 1), (:right, 1)])
   kept.insert(3)
