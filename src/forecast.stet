@@ -34,7 +34,17 @@ pub type Length =
   | trapped      // Some games never end.
   | uncountable  // Every game ends, but the average is too large for a float.
 
-pub data Forecast { length: Length, spaces: List<SpaceForecast>, can_return_to_start: Bool }
+// The turns that the youngest needs on average, or why there's no such number.
+pub type HeadStart = average(F64) | trapped | uncountable
+
+// It's for a piece that begins on Start, except that `head_start` is the youngest's, and a space's
+// standing also says if it can trap her, or if she alone can reach it.
+pub data Forecast {
+  length: Length,
+  spaces: List<SpaceForecast>,
+  can_return_to_start: Bool,
+  head_start: HeadStart? = none,
+}
 
 pub fn Forecast.of(played: Game) -> Forecast {
   is_reached = reachable(played, :usual)
@@ -44,11 +54,10 @@ pub fn Forecast.of(played: Game) -> Forecast {
 
   // The walk ends at Finish, or once the piece can't finish.
   goes_on = List.filled_by(size, at => is_reached[at] and finishes[at] and at != played.finish())
-  states = List.filled_by(size, at => if goes_on[at] { next_landing(played, at) } else { State {} })
+  states = landing_states(played, goes_on)
   walk = Walk.new(states)
   visits = walk.visits(on_start(played))
-  turns_left =
-    walk.totals(List.filled_by(size, at => if goes_on[at] { turns_spent(played, at) } else { 0.0 }))
+  turns_left = walk.totals(turn_costs(played, goes_on))
 
   is_countable =
     visits.all(count => count.is_finite()) and turns_left.all(count => count.is_finite())
@@ -80,7 +89,48 @@ pub fn Forecast.of(played: Game) -> Forecast {
     }
   })
 
-  Forecast { length, spaces, can_return_to_start: can_return_to_start(played, is_reached) }
+  var made = Forecast {
+    length,
+    spaces,
+    can_return_to_start: can_return_to_start(played, is_reached),
+  }
+
+  if played.head_start is some(from) { made.add_head_start(played, from, finishes) }
+  made
+}
+
+// The youngest has a walk of her own, since she may reach spaces that the others can't, and avoid
+// some that they can.
+fn Forecast.add_head_start(edit self, played: Game, from: Int, finishes: [Bool]) {
+  is_reached = reachable(played, :youngest)
+  var is_trapped = false
+  for at, edit space in @spaces {
+    if traps(played, :youngest, is_reached[at], finishes, at) {
+      (space.standing, is_trapped) = (:trap, true)
+    } else if is_reached[at] and space.standing is :unreachable {
+      space.standing =
+        standing(true, false, if played.is_inner(at) { space.landings } else { none })
+    }
+  }
+
+  @head_start = if is_trapped { :trapped } else { turns_from(played, from, is_reached) }
+}
+
+// For a piece that begins on `from`, just rolls, and can't be trapped.
+fn turns_from(played: Game, from: Int, is_reached: [Bool]) -> HeadStart {
+  goes_on = List.filled_by(is_reached.size, at => is_reached[at] and at != played.finish())
+  turns_left = Walk.new(landing_states(played, goes_on)).totals(turn_costs(played, goes_on))
+  roll = one_roll(played, from)
+  average = (1.0 + roll.links.sum(link => link.weight * turns_left[link.to])) / (1.0 - roll.ends)
+  if average.is_finite() { :average(average) } else { :uncountable }
+}
+
+fn landing_states(played: Game, goes_on: [Bool]) -> List<State> {
+  List.filled_by(goes_on.size, at => if goes_on[at] { next_landing(played, at) } else { State {} })
+}
+
+fn turn_costs(played: Game, goes_on: [Bool]) -> List<F64> {
+  List.filled_by(goes_on.size, at => if goes_on[at] { turns_spent(played, at) } else { 0.0 })
 }
 
 // Being put on Start isn't a landing. Taking 1 from its visits would leave a rounding error in

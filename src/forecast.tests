@@ -120,3 +120,30 @@ test "a card that strands a piece makes a trap, and the pieces that it sends on 
   expect forecast.length is :trapped and forecast.spaces_that_are(:trap) == [2]
   expect is_near(forecast.spaces[3].landings, 5.0 / 6.0)
 }
+
+fn with_head_start(take played: Game, number: Int) -> Forecast {
+  played.set_head_start(number)
+  Forecast.of(played)
+}
+
+test "the youngest doesn't obey her space at first, even after a wasted roll" {
+  event = each(Event.miss_turn, :roll_again, :jump(0), :forward(1))
+  forecast = with_head_start(game_with(2, [(1, event)], ending: :exact_roll), 1)
+  expect forecast.head_start is some(:average(turns)) and is_near(turns, 6.0)
+}
+
+test "a space that only the youngest can land on has no landings, but isn't never reached" {
+  forecast =
+    with_head_start(game_with(9, [1, 2, 3].map(at => (at, Event.jump(9))), :three_sided), 6)
+  expect forecast.spaces_that_are(:unreachable) == [4, 5, 6]
+  expect forecast.spaces_that_are(:rare) == [7, 8] and forecast.spaces[7].landings == 0.0
+}
+
+test "the youngest's game may be too long for a float, or short while the others' is too long" {
+  var played = gauntlet(2100)
+  expect with_head_start(played, 3).head_start is some(:uncountable)
+  played.stamp(2099, :nothing)
+  forecast = with_head_start(played, 2099)
+  expect forecast.length is :uncountable
+  expect forecast.head_start is some(:average(turns)) and is_near(turns, 1.0)
+}

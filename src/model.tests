@@ -139,6 +139,41 @@ fn turn_endings(played: Game) -> List<List<F64>> {
   rows
 }
 
+// The average number of turns for a piece that's put on `begin`, and just rolls. It can't be
+// trapped.
+pub fn average_from(played: Game, begin: Int) -> F64 {
+  size = played.spaces.size
+  (all, endings) = (throws(played.dice), turn_endings(played))
+
+  // For a roll from each space, the turns that it takes, and the chances of where the next is from.
+  var turns = List.filled(size, 1.0), rows = List.filled(size, List.filled(size, 0.0))
+  for from in 0..size - 1 {
+    for throw in all {
+      to = count_out(played, from, throw) else continue  // Coming back is what's left of a row.
+      for at in 0..size {
+        (waits, misses) = (endings[to][size + at], endings[to][2 * size + at])
+        rows[from][at] += (waits + misses) / F64(all.size)
+        turns[from] += misses / F64(all.size)
+      }
+    }
+  }
+
+  // Each other space is replaced by its own row in turn, which leaves only Finish and `begin`.
+  for at in 0..size - 1 {
+    rows[at][at] = 0.0
+    total = rows[at].sum()
+    if at == begin or total == 0.0 { continue }
+    own = copy rows[at]
+    for from in 0..size {
+      share = replace(edit rows[from][at], 0.0) / total
+      turns[from] += share * turns[at]
+      for to, chance in own { rows[from][to] += share * chance }
+    }
+  }
+
+  turns[begin] / rows[begin][size - 1]
+}
+
 // The chance of finishing on each of the first turns.
 pub fn finishes_on(played: Game, turns: Int) -> List<F64> {
   size = played.spaces.size
@@ -308,6 +343,12 @@ test "they agree on a game where one turn can go round many loops" {
   expect_to_agree(game_with(21, rerolls + jumps + others, ending: :bounce_back))
 }
 
+fn traps_among(played: Game, reached: [Int]) -> List<Int> {
+  reached.filter(
+    at => not has_way_to_finish(played, [at]) or (can_stop(played, at) and is_stuck(played, at))
+  )
+}
+
 fn expect_to_agree(played: Game) {
   numbers = List.filled_by(played.spaces.size, at => at)
   expect find_endless(played) == numbers.find_where(from => is_endless(played, from))
@@ -323,13 +364,12 @@ fn expect_to_agree(played: Game) {
   }
 
   reached = spaces_after(played, 0)
-  traps = reached.filter(
-    at => not has_way_to_finish(played, [at]) or (can_stop(played, at) and is_stuck(played, at))
-  )
+  traps = traps_among(played, reached)
   result = Forecast.of(played)
   expect result.spaces_that_are(:trap) == traps and find_trap(played) == traps.first()
   expect result.spaces_that_are(:unreachable) == numbers.filter(at => not reached.has(at))
   expect result.can_return_to_start == reached.any(from => outcomes(played, from).has(0))
+  expect result.head_start is none
   expect_landings_to_balance(played, result, traps)
   if not traps.is_empty() {
     expect result.length is :trapped
@@ -342,5 +382,59 @@ fn expect_to_agree(played: Game) {
   expected = finishes_on(played, min(turns.finished_by.size - 1, 12))
   for turn in 0..expected.size {
     expect is_near(turns.finished_by[turn], expected[..turn + 1].sum())
+  }
+}
+
+// Gives each space of a game the head start in turn.
+fn expect_head_starts_to_agree(plain: Game) {
+  if find_endless(plain) is not none { return }
+  (before, usual) = (Forecast.of(plain), spaces_after(plain, 0))
+  usual_traps = traps_among(plain, usual)
+  numbers = List.filled_by(plain.spaces.size, at => at)
+  for begin in 1..plain.spaces.size - 1 {
+    var played = plain
+    played.set_head_start(begin)
+    hers = spread(usable_throws(played, begin), at => outcomes(played, at))
+    her_traps = traps_among(played, hers) + if is_stuck(played, begin) { [begin] } else { [] }
+    traps = numbers.filter(at => usual_traps.has(at) or her_traps.has(at))
+    result = Forecast.of(played)
+    expect result.spaces_that_are(:trap) == traps and find_trap(played) == traps.first()
+    expect result.spaces_that_are(:unreachable)
+      == numbers.filter(at => not (usual.has(at) or hers.has(at) or traps.has(at)))
+    if her_traps.is_empty() {
+      expect result.head_start is some(:average(turns))
+        and is_near(turns, average_from(played, begin))
+    } else {
+      expect result.head_start is some(:trapped)
+    }
+
+    // Nothing changes for a piece that begins on Start.
+    expect result.length == before.length
+      and result.can_return_to_start == before.can_return_to_start
+    for at, space in result.spaces {
+      was = before.spaces[at]
+      expect space.landings == was.landings and space.turns_left == was.turns_left
+      if usual.has(at) and not traps.has(at) { expect space.standing == was.standing }
+    }
+  }
+}
+
+test "they agree about the head start, wherever it is" (
+  stamps: Stamps,
+  deck: Deck,
+  dice: Dice,
+  ending: Ending,
+) {
+  expect_head_starts_to_agree(generated_game(stamps, deck, dice, ending))
+}
+
+// Some of these trap only the youngest, and some only the others.
+test "they agree about it on every short game with two walls of jumps" {
+  (dice, ending) = (each(Dice.three_sided, :two_dice), each(Ending.all))
+  for near in [0, 4, 9, 10, 11] {
+    for far in [0, 4, 5, 10] {
+      walls = [1, 2, 3, 6, 7, 8].map(from => (from, Event.jump(if from < 4 { near } else { far })))
+      expect_head_starts_to_agree(game_with(11, walls, dice, ending))
+    }
   }
 }
