@@ -5,15 +5,21 @@ import ./game { Card, Dice, Ending, Event }
 import ./track { Direction }
 import ./words
 
-// `lost_cards` counts the cards whose spaces have gone. It outlasts the text, since one drag of the
-// mouse can rub out many spaces, and each replaces that.
-pub data Message { text: Text = "", is_problem: Bool = false, lost_cards: Int = 0 }
+// `lost_cards` counts the cards whose spaces have gone. It and `lost_head_start` outlast the text,
+// since one drag of the mouse can rub out many spaces, and each replaces that.
+pub data Message {
+  text: Text = "",
+  is_problem: Bool = false,
+  lost_cards: Int = 0,
+  lost_head_start: Bool = false,
+}
 
 pub fn Message.in_full(self) -> Text {
+  text: Text = if @lost_head_start { "{@text} The head start went with its space." } else { @text }
   match @lost_cards {
-    0 => @text
-    1 => "{@text} A card lost its space, and now does nothing."
-    else => "{@text} {@lost_cards} cards lost their spaces, and now do nothing."
+    0 => text
+    1 => "{text} A card lost its space, and now does nothing."
+    else => "{text} {@lost_cards} cards lost their spaces, and now do nothing."
   }
 }
 
@@ -170,8 +176,10 @@ pub fn App.insert(edit self) {
 pub fn App.remove(edit self, number: Int) {
   jumps = @board.game.spaces.count(space => space.event == :jump(number))
   cards = @board.game.deck.count(card => card.event == :jump(number))
+  has_head_start = @board.game.head_start == number
   if @change((edit changed) => changed.remove(number)) {
     @message.lost_cards += cards
+    if has_head_start { @message.lost_head_start = true }
     others = if jumps == 0 {
       ""
     } else {
@@ -189,6 +197,16 @@ pub fn App.stamp(edit self, number: Int, event: Event) {
 pub fn App.write_note(edit self, note: Str) {
   number = @selected
   _ = @change((edit changed) => changed.write_note(number, note.trim()))
+}
+
+pub fn App.toggle_head_start(edit self) {
+  number = @selected
+  if not @change((edit changed) => changed.toggle_head_start(number)) { return }
+  if @board.game.head_start is none {
+    @say("Took the head start off space {number}.")
+  } else {
+    @say("The youngest begins on space {number}.")
+  }
 }
 
 // Chooses the card this far along the deck, or else the first or the last.

@@ -55,6 +55,7 @@ pub table Command | key: Char | help: Str {
   take_card       | 't'       | "Stamp: take a card"
   clear           | 'c'       | "Clear this space's stamp"
   note            | 'w'       | "Write on this space"
+  head_start      | 'g'       | "Head start here, or not"
   deck            | 'k'       | "Show the deck of cards"
   add_card        | 'a'       | "Add a card to the deck"
   previous        | ','       | "Go to the previous space"
@@ -132,7 +133,7 @@ fn Editor.run_in_deck(edit self, command: Command) {
     :note => (@mode, @typed) = (:writing_note, @app.board.game.deck[@app.card].note)
     :previous => @app.step_card(-1)
     :next => @app.step_card(1)
-    :draw | :insert | :take_card | :heat => {}
+    :draw | :insert | :take_card | :head_start | :heat => {}
     :miss_turn | :roll_again | :clear | :deck | :rename | :dice | :ending | :report | :ready
       | :print | :undo | :redo | :show_help | :quit => @run(command)
   }
@@ -205,6 +206,7 @@ fn Editor.run(edit self, command: Command) {
     :take_card => @stamp(:take_card)
     :clear => @stamp(:nothing)
     :note => (@mode, @typed) = (:writing_note, @app.board.game.spaces[selected].note)
+    :head_start => @app.toggle_head_start()
     :deck => @is_in_deck = not @is_in_deck
     :add_card => @app.complain("Press k to see the deck, and then a to add a card.")
     :previous => @app.step(-1)

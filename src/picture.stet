@@ -70,7 +70,8 @@ fn tile(played: Game, number: Int) -> Tile {
     :take_card => (" card", :numbered(218))
   }
 
-  Tile { top: " {number}", bottom, style: Style { color: ink, background } }
+  lead = if played.head_start == number { report.head_start_mark } else { " " }
+  Tile { top: "{lead}{number}", bottom, style: Style { color: ink, background } }
 }
 
 // From cold to hot, by landings in 100 games. A plain track with one die has 29 everywhere.
@@ -113,7 +114,7 @@ fn draw_tile(edit frame: Frame, corner: (Int, Int), shown: Tile) {
   }
 
   // FINISH fills its top line.
-  mark_row = if shown.top.size < tile_width { row } else { row + 1 }
+  mark_row = if shown.top.char_count() < tile_width { row } else { row + 1 }
   frame.put(column + tile_width - 1, mark_row, shown.mark, Style { ..shown.style, bold: true })
 }
 

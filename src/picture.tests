@@ -1,4 +1,4 @@
-import ./samples { board_with }
+import ./samples { board_with, game_with }
 import ./track { Cell }
 
 fn lines(shown: Board, focus: Focus) -> List<Text> {
@@ -36,4 +36,20 @@ test "a mark is shown beside Start and Finish, and covers neither" {
   expect lines(shown, Focus { selected: each(0, 1) })[..2] == ["START!›FINISH", " 0    › 1   x"]
   expect lines(shown, Focus { selected: 0, shows_heat: true })[..2]
     == ["START!›FINISH", " 0    › ×0  x"]
+}
+
+test "the head start is marked beside its number, and covers no stamp, count or other mark" {
+  var shown = board_with(3, [(1, :roll_again)])
+  shown.set_rules(:two_dice, :any_roll)
+  shown.toggle_head_start(1)
+  expect lines(shown, Focus { selected: each(0, 1) })[..2]
+    == ["START ›★1   x› 2   ?›FINISH", " 0    › again›      › 3"]
+  expect lines(shown, Focus { selected: 0, shows_heat: true })[0].contains("›★1   x›")
+}
+
+test "a long number leaves room for both marks" {
+  var frame = Frame.new((6, 2)), played = game_with(1001, [(1000, :roll_again)])
+  played.set_head_start(1000)
+  draw_tile(edit frame, (0, 0), Tile { ..tile(played, 1000), mark: "!" })
+  expect frame.text().lines()[..2] == ["★1000!", " again"]
 }

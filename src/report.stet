@@ -3,10 +3,12 @@ import extra/term_ui as ui
 import extra/tui { Color, Style }
 import ./app { App }
 import ./deck_view
-import ./forecast { Forecast, Standing, Turns, max_turns, seconds_per_turn }
+import ./forecast { Forecast, HeadStart, Standing, Turns, max_turns, seconds_per_turn }
 import ./words
 
 const heading = Style { bold: true, underline: true }
+
+pub const head_start_mark = "★"
 
 // The kinds of space that are pointed out. Each has a mark, since a terminal may have no colors.
 pub table Warning | standing: Standing | mark: Str | color: Color | title: Str      | meaning: Str {
@@ -24,9 +26,11 @@ pub fn sidebar(shown: App, shows_deck: Bool) {
   ui.label("How long?", style: heading)
   if shown.forecast.length is :turns(turns) {
     ui.text("Average: {words.amount(turns.average)} turns")
+    head_start_line(shown.forecast.head_start)
     for players in [2, 4] { ui.text(words.playing_time(turns, players)) }
   } else {
     ui.text(words.length(shown.forecast.value), style: Style { color: :red })
+    head_start_line(shown.forecast.head_start)
   }
 
   for warning in Warning.all {
@@ -43,11 +47,22 @@ pub fn sidebar(shown: App, shows_deck: Bool) {
   ui.label("t card space  k deck", style: Style { color: :cyan })
 }
 
+fn head_start_line(outlook: HeadStart?) {
+  hers = outlook else return
+  match hers {
+    :average(turns) => ui.text("Head start: {words.amount(turns)} turns")
+    :trapped => ui.text("Head start: she may never finish", style: Style { color: :red })
+    :uncountable => ui.text("Head start: too many turns to count", style: Style { color: :red })
+  }
+}
+
 fn selected_space(shown: App) {
   number = shown.selected
   name = words.space_name(shown.board.game, number)
   ui.label(if shown.board.game.is_inner(number) { "Space {name}" } else { name }, style: heading)
   if words.instruction(shown.board.game, number) is some(instruction) { ui.text(instruction) }
+  head_start = shown.board.game.head_start
+  if head_start == number { ui.text("{head_start_mark} Youngest begins here") }
 
   space = shown.forecast.spaces[number]
   if warning_for(space.standing) is some(warning) {
@@ -55,7 +70,7 @@ fn selected_space(shown: App) {
   }
 
   if number == 0 and not shown.forecast.can_return_to_start {
-    ui.text("Everyone begins here")
+    ui.text(if head_start is none { "Everyone begins here" } else { "The others begin here" })
   } else if space.landings is some(landings) {
     ui.text("Landed on {words.amount(landings * 100.0)} times in 100 games")
   }
@@ -67,12 +82,15 @@ fn selected_space(shown: App) {
 }
 
 pub fn in_full(outlook: Forecast) {
+  if outlook.head_start is not none { ui.text(words.usual_figures) }
   ui.text(words.length(outlook))
   if outlook.length is :turns(turns) {
     chart(turns)
     ui.text([2, 3, 4].map(players => words.playing_time(turns, players)).join("   "))
     ui.text("Half of all games are over by then, if a turn takes {seconds_per_turn} seconds.")
   }
+
+  if outlook.head_start is some(hers) { ui.text(words.youngest_length(hers)) }
 
   for warning in Warning.all {
     numbers = outlook.spaces_that_are(warning.standing)

@@ -482,6 +482,7 @@ type Edit =
   | stamp(Stamp)
   | draw(Direction)
   | note
+  | head_start
   | rename
   | dice
   | ending
@@ -518,6 +519,7 @@ fn keys_for(step: Edit, shown: Board) -> Text {
     }
     :draw(direction) => "d{arrow_key(direction)}\r"
     :note => "wla\r"
+    :head_start => "g"
     :rename => "n!\r"
     :dice => "o"
     :ending => "e"
@@ -557,6 +559,7 @@ fn apply(edit shown: Board, step: Edit, selected: Int) {
       note = shown.game.spaces[selected].note + "la"
       shown.write_note(selected, note)
     }
+    :head_start => shown.toggle_head_start(selected)
     :rename => shown.title.add("!")
     :dice => shown.set_rules(Dice.all[(Int(dice) + 1) % 5], ending)
     :ending => shown.set_rules(dice, Ending.all[(Int(ending) + 1) % 3])
@@ -597,6 +600,7 @@ test "each key makes its own change, and undo walks along a plain list of boards
     if step is :undo { at = max(at - 1, 0) }
     if step is :redo { at = min(at + 1, boards.size - 1) }
     expect sitting.editor.app.board.value == boards[at]
+    expect sitting.press("").contains("Head start:") == (boards[at].game.head_start is not none)
   }
 
   _ = sitting.press("U".repeat(boards.size))
@@ -608,8 +612,9 @@ test "each key makes its own change, and undo walks along a plain list of boards
 
 test "each key changes the chosen card, and leaves the spaces alone" {
   var sitting = Sitting(card_board([], []))
-  screen = sitting.press(".kaf3ab2amarawSing!\rmca{up}{up}{up}x{down}dith")
+  screen = sitting.press(".kaf3ab2amarawSing!\rmca{up}{up}{up}x{down}dithg")
   expect sitting.editor.app.board.game.spaces == card_board([], []).game.spaces
+  expect sitting.editor.app.board.game.head_start is none
   for line in [
     "The deck: 5 of 48 cards",
     "  1  Go forward 3",
@@ -697,4 +702,62 @@ test "no keys, clicks or screen sizes break the deck, or change the spaces from 
     expect sitting.editor.app.board.game.spaces == opened.game.spaces
     if not sitting.editor.is_in_deck { _ = sitting.press("k") }
   }
+}
+
+test "the screen gives the head start to the chosen space, and to no other" {
+  var sitting = Sitting(board_with(15, [(3, :jump(11)), (9, :miss_turn)]))
+  (earlier, chosen) = (each(1, 9), each(2, 3, 8, 14))
+  screen = sitting.press("{keys_to_select(earlier)}g{keys_to_select(chosen)}g")
+  expect screen.contains("The youngest begins on space {chosen}.")
+  for number in 0..=15 {
+    shown = sitting.press(keys_to_select(number))
+    expect shown.contains("★ Youngest begins here") == (number == chosen)
+    expect shown.count("★") == shown.count("★ Youngest") + 1
+      and sitting.find("★{chosen} ") is not none
+    expect not shown.contains("Everyone")
+  }
+}
+
+test "with a head start, Start says that the others begin there, and the report whose turns are whose" {
+  var sitting = Sitting(card_board([], []))
+  expect sitting.press("....g\x1b[H").contains("The others begin here")
+  screen = sitting.press("l")
+  expect screen.contains("landings are for pieces that begin")
+  expect screen.contains("piece needs 3.9 turns") and screen.contains("youngest needs 2.8 turns")
+  expect not sitting.press("\rul").contains("begin on")
+}
+
+test "the screen says if the youngest can be trapped, and still gives the others' average" {
+  var sitting = Sitting(card_board([], [], [(11, :back(2))]))
+  expect sitting.press("oey").contains("READY")
+  :turns(turns) = Forecast.of(sitting.editor.app.board.game).length else panic("it has no average")
+  screen = sitting.press("{keys_to_select(11)}gy")
+  for text in [
+    "DRAFT",
+    "Average: {words.amount(turns.average)} turns",
+    "Head start: she may",
+    "★11  !",
+    "space 11, and could never finish",
+  ] {
+    expect screen.contains(text)
+  }
+
+  expect sitting.press("l").contains("the youngest can get trapped")
+}
+
+test "the youngest has an average even if the others can be trapped" {
+  slides = [1, 2, 3].map(_ => ".s{keys_to_select(0)}\r").join("")
+  screen = screen_after(card_board([], []), "oo{slides}{keys_to_select(11)}g")
+  expect screen.contains("trapped, so a game may") and screen.contains("Head start: 1.0 turns")
+}
+
+test "the screen says that the head start went, even after the mouse has rubbed out more spaces" {
+  var sitting = Sitting(card_board([4], [:jump(10)]))
+  expect sitting.press("{keys_to_select(11)}gd{left}")
+    .contains("Removed space 11. The head start went with its space.")
+  expect not sitting.press("u\r").contains("went")
+  screen = sitting.drag([(12, 0), (11, 0), (8, 0)])
+  expect screen.contains("Removed space 8. The head start went with its space. A card lost")
+  expect not screen.contains("★") and not screen.contains("Head start:")
+  expect not sitting.press(",g,x").contains("went")
 }

@@ -1,6 +1,6 @@
 // The wording that the screen and the printout share.
 import ./board { Refusal }
-import ./forecast { Forecast, Turns, max_turns }
+import ./forecast { Forecast, HeadStart, Turns, max_turns }
 import ./game { Card, Event, Game, max_card_characters, max_cards }
 
 // "Start", "Finish" or the number.
@@ -76,6 +76,16 @@ pub fn length(outlook: Forecast) -> Text {
     :uncountable => "A game would take more turns than can be counted."
     :turns(turns) => "A lone piece needs {amount(turns.average)} turns on average. Half of its games are over {within(turns.needed(0.5))}, and 9 in 10 {within(turns.needed(0.9))}."
   }
+}
+
+// It goes before the usual figures, on a board that has a head start.
+pub const usual_figures =
+  "The usual average, playing times and landings are for pieces that begin on Start."
+
+pub table youngest_length(outlook: HeadStart) -> Text {
+  :average(turns) => "With her head start, the youngest needs {amount(turns)} turns on average."
+  :trapped        => "With her head start, the youngest can get trapped, and may never finish."
+  :uncountable    => "With her head start, the youngest would need more turns than can be counted."
 }
 
 fn within(turns: Int?) -> Text {
