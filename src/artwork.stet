@@ -84,7 +84,13 @@ fn outline(played: Game, number: Int, center: Point) -> Html {
     `<rect x="-15" y="-15" width="30" height="30" rx="2" stroke-width="1.2"/><path d="M8.5 -13L9.8 -9.8L13.2 -9.6L10.6 -7.4L11.4 -4L8.5 -5.8L5.6 -4L6.4 -7.4L3.8 -9.6L7.2 -9.8Z"/>`
   }
 
-  "<g transform='translate({center.x} {center.y})'>{shape}</g>\n"
+  ring: Html = if played.head_start == number {
+    `<rect x="-16.1" y="-16.1" width="32.2" height="32.2" rx="7.1" fill="none"/>`
+  } else {
+    ""
+  }
+
+  "<g transform='translate({center.x} {center.y})'>{shape}{ring}</g>\n"
 }
 
 // A picture in the space's corner, for children who can't read yet.
@@ -136,20 +142,25 @@ fn chute(first: Int, last: Int) -> Html {
 }
 
 fn caption(played: Game, number: Int, center: Point) -> Html {
-  var lines = List<Html>()
   heading = if played.is_inner(number) {
     words.instruction(played, number) else ""
   } else {
     words.space_name(played, number).upper_ascii()
   }
 
-  for (text, weight) in [(heading, "bold"), (played.spaces[number].note, "normal")] {
-    if text.is_empty() { continue }
-    rows = wrapped(text, max_lines - lines.size)
-    size = size_to_fit(rows, lines.size).to_fixed(2)
+  mark: List<Text> = if played.head_start == number { ["HEAD START"] } else { [] }
+  headings = wrapped(heading, max_lines)
+  notes = wrapped(played.spaces[number].note, max_lines - headings.size)
+
+  // The mark cuts no words short. If there's no line for it, all of them are closer and smaller.
+  count = max(mark.size + headings.size + notes.size, max_lines)
+  scale = F64(max_lines - 1) / F64(count - 1)
+  var lines = List<Html>()
+  for (rows, weight) in [(mark, "bold"), (headings, "bold"), (notes, "normal")] {
+    size = min(size_to_fit(rows, count - lines.size), font_size * scale).to_fixed(2)
     for line in rows {
       lines.push(
-        "<text y='{(3.5 * F64(lines.size) - 0.5).to_fixed(1)}' font-size='{size}' font-weight='{weight}'>{line}</text>"
+        "<text y='{(3.5 * scale * F64(lines.size) - 0.5).to_fixed(1)}' font-size='{size}' font-weight='{weight}'>{line}</text>"
       )
     }
   }
@@ -157,12 +168,12 @@ fn caption(played: Game, number: Int, center: Point) -> Html {
   "<g transform='translate({center.x} {center.y})'><text class='number' x='-12' y='-6.5' font-size='6.5' font-weight='bold' text-anchor='start'>{number}</text>{lines}</g>\n"
 }
 
-// The font size that keeps these lines inside a space, below `above` others.
-fn size_to_fit(lines: [Text], above: Size) -> F64 {
+// The font size that keeps these lines inside a space, which has `lines_left` for them.
+fn size_to_fit(lines: [Text], lines_left: Int) -> F64 {
   var size = font_size
   for index, line in lines {
     // The last line is between the rounded corners.
-    room = if above + index == max_lines - 1 { 22.5 } else { 28.0 }
+    room = if index == lines_left - 1 { 22.5 } else { 28.0 }
     if size * lettering.width(line) > room { size = room / lettering.width(line) }
   }
 
@@ -170,6 +181,7 @@ fn size_to_fit(lines: [Text], above: Size) -> F64 {
 }
 
 fn wrapped(text: Str, room: Int) -> List<Text> {
+  if text.is_empty() { return [] }
   var lines = wrapping.at_spaces(text, F64(line_width), word => F64(unicode.display_width(word)))
   if lines.size > room {
     lines.truncate(room)

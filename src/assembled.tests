@@ -25,6 +25,7 @@ fn expect_spaces(shown: Board, papers: [Paper]) {
     expect spaces[number].outline.center() - spaces[0].outline.center()
       == spot(F64(cell.column - start.column), F64(cell.row - start.row)).scale(35.0)
     expect spaces[number].words == words_for(shown, number)
+    expect spaces[number].has_ring == (shown.game.head_start == number)
   }
 
   for paper in papers {
@@ -48,7 +49,8 @@ fn words_for(shown: Board, number: Int) -> Text {
     :take_card => "Take a card"
   }
 
-  "{stamp} {shown.game.spaces[number].note}".trim()
+  usual = "{stamp} {shown.game.spaces[number].note}".trim()
+  if shown.game.head_start == number { "HEAD START {usual}".trim() } else { usual }
 }
 
 // Each sheet has its own number and place, and each edge names just the sheet that's beyond it.
@@ -136,8 +138,11 @@ test "a jump along a row or a column keeps off the spaces between, even at a she
 test "the sheets make the board, whatever its shape and stamps" (
   strokes: Strokes,
   stamps: List<(u8, Stamp)>,
+  head_start: u8,
 ) {
-  expect_to_fit(generated_board(strokes, stamps))
+  var shown = generated_board(strokes, stamps)
+  shown.toggle_head_start(Int(head_start) % shown.game.spaces.size) catch :head_start_at_end {}
+  expect_to_fit(shown)
 }
 
 test "the sheets make the board when it just fits, or just doesn't" {
@@ -162,7 +167,20 @@ test "any words stay inside their space" (choices: List<u8>, stamp: Stamp) {
     shown.write_note(number, wide_words(choices).repeat(number + 1))
   }
 
-  expect spaces_on(laid_out(shown)).size == 5
+  spaces = spaces_on(laid_out(shown))
+  expect spaces.size == 5
+
+  // The head start cuts none of them short.
+  shown.toggle_head_start(2)
+  expect spaces_on(laid_out(shown))[2].words.trim() == "HEAD START {spaces[2].words}".trim()
+}
+
+test "a space that's full of words keeps them all with the head start, even in a sheet's corner" {
+  number = each(6, 28)
+  var shown = board_with(34, [(number, :miss_turn)], columns: 7)
+  shown.write_note(number, each("WWWWWWWWWWWWWW ", "jumpy piggy ").repeat(4).trim())
+  shown.toggle_head_start(number)
+  expect_to_fit(shown)
 }
 
 // Many of these pass close to the corner where four sheets meet.

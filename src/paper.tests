@@ -29,7 +29,7 @@ pub fn Area.holds(self, inner: Area, radius: F64) -> Bool {
   spot(max(reach.x, 0.0), max(reach.y, 0.0)).length() <= radius - 0.25
 }
 
-pub data PrintedSpace { number: Int, outline: Area, words: Text }
+pub data PrintedSpace { number: Int, outline: Area, has_ring: Bool, words: Text }
 
 pub type Kind = road | ladder | slide
 
@@ -142,17 +142,22 @@ fn cut_out(picture: Element, place: Spot) -> Paper {
 
   frame = Frame { origin: paper.area.corner - view_of(drawing).corner }
   [shapes, captions] = drawing.children[..] else panic("the drawing has other layers")
-  var outlines = List<Area>()
+  var outlines = List<Area>(), rings = List<Area>()
   for shape in shapes.children {
     if shape.all("rect").first() is some(rectangle) {
       box = area_of(rectangle)
       outlines.push(Area { ..box, corner: frame.within(shape).place(box.corner) })
+      for ring in shape.all("rect").filter(other => other.tag.get("fill") == "none") {
+        rings.push(Area { ..area_of(ring), corner: frame.within(shape).place(position_of(ring)) })
+      }
+
       expect paper.connectors.all(under => under.kind is :road)  // Its white would hide a jump.
     } else {
       paper.connectors.push(connector(shape, frame.within(shape)))
     }
   }
 
+  expect rings.all(ring => paper.area.holds(ring, radius: 1.0))
   expect outlines.size == captions.children.size
   for caption in captions.children {
     lines = caption.all("text")
@@ -160,13 +165,15 @@ fn cut_out(picture: Element, place: Spot) -> Paper {
       lines.all(line => outline.has(frame.within(caption).place(position_of(line))))
     }) else panic("{caption.text} isn't inside an outline")
 
-    for line in lines[1..] {
-      expect outline.holds(letters_of(line, frame.within(caption), picture), radius: 6.0)
+    letters = lines[1..].map(line => letters_of(line, frame.within(caption), picture))
+    for line in letters {
+      expect outline.holds(line, radius: 6.0) and letters.count(other => other.overlaps(line)) <= 1
     }
 
     paper.spaces.push(PrintedSpace {
       number: lines[0].text.to_int() else panic("a space has no number"),
       outline,
+      has_ring: rings.any(ring => ring.holds(outline, radius: 1.0)),
       words: lines[1..].map(line => line.text).join(" "),
     })
   }

@@ -53,7 +53,7 @@ fn rule_card(shown: Board, layout: Layout) -> Html {
     <section class="card"><h1>{shown.title}</h1>{draft}<div class="columns">
     <h2>How to play</h2>
     <ol>
-    <li>Everyone begins on Start. Pieces may share a space.</li>
+    <li>{how_to_begin(played)} Pieces may share a space.</li>
     <li>On your turn, {how_to_roll(played.dice)} and move that many spaces.</li>
     <li>Do what the space that you land on says. If it sends you to another, do what that one says too. No move goes beyond Start or Finish.</li>
     <li>The first to land on Finish wins. {how_to_finish(played.ending)}</li>
@@ -65,6 +65,11 @@ fn rule_card(shown: Board, layout: Layout) -> Html {
     {assembly(layout)}
     </div></section>
     """
+}
+
+fn how_to_begin(played: Game) -> Text {
+  number = played.head_start else return "Everyone begins on Start."
+  "The youngest begins on space {number}, marked HEAD START. She doesn't obey that space then, and just rolls on her first turn. After that she plays like the others, who begin on Start."
 }
 
 fn how_to_draw(played: Game) -> Html {
@@ -84,6 +89,11 @@ fn how_to_draw(played: Game) -> Html {
 }
 
 fn how_long(outlook: Forecast) -> Html {
+  hers = outlook.head_start else return usual_length(outlook)
+  "<p>{words.usual_figures}</p>{usual_length(outlook)}<p>{words.youngest_length(hers)}</p>"
+}
+
+fn usual_length(outlook: Forecast) -> Html {
   :turns(turns) = outlook.length else return "<p>{words.length(outlook)}</p>"
   times = [2, 3, 4].map(players => words.playing_time(turns, players)).join(", ")
   "<p>{words.length(outlook)}</p><p>A typical game, at {seconds_per_turn} seconds a turn, for {times}.</p>"

@@ -1,6 +1,6 @@
 import ./chains { find_endless }
 import ./game { Card, Event, Space, Steps }
-import ./model { finishes_on }
+import ./model { average_from, finishes_on }
 import ./page { Element, printed }
 import ./paper { PrintedCard, cut_cards }
 import ./samples { Deck, Stamps, board_with, card_board, cards, game_with, generated_game }
@@ -41,11 +41,12 @@ fn game_on_card(card: Element, deck: [PrintedCard], finish: Int) -> Game {
     panic("the card has other rules")
   }
 
-  expect begin == "Everyone begins on Start. Pieces may share a space."
   expect obey
     == "Do what the space that you land on says. If it sends you to another, do what that one says too. No move goes beyond Start or Finish."
 
   var played = game_with(finish, [], dice_in(roll), ending_in(win))
+  played.set_head_start(head_start_in(begin))
+  expect card.all("p").any(rule => rule.text == whose_figures) == (played.head_start is not none)
   for item in card.all("ul").flat_map(list => list.all("li")) {
     (name, note) = (item.only("b").text, item.only("i").text)
     number = number_of(name.trim_suffix(":"), finish)
@@ -67,6 +68,17 @@ fn game_on_card(card: Element, deck: [PrintedCard], finish: Int) -> Game {
 }
 
 const how_cards_work = "When you land on a “Take a card” space, draw a card at random, do what it says, and shuffle it back into the deck at once. If you're sent to a card space, even the same one, draw again. Don't draw for staying where you are."
+
+const whose_figures =
+  "The usual average, playing times and landings are for pieces that begin on Start."
+
+fn head_start_in(rule: Str) -> Int? {
+  if rule == "Everyone begins on Start. Pieces may share a space." { return none }
+  (number, rest) = rule.trim_prefix("The youngest begins on space ").cut(',')
+  expect rest
+    == " marked HEAD START. She doesn't obey that space then, and just rolls on her first turn. After that she plays like the others, who begin on Start. Pieces may share a space."
+  number.to_int() else panic("where does she begin? {rule}")
+}
 
 fn effect_in(effect: Str, finish: Int) -> Event {
   match effect.words().list()[..] {
@@ -126,12 +138,17 @@ test "the card describes the board's game, whatever its stamps and cards" (
   dice: Dice,
   ending: Ending,
   noted: u8,
+  head_start: u8?,
 ) {
   played = generated_game(stamps, deck, dice, ending)
   if find_endless(played) is not none { return }  // A board never holds such a game.
   var shown = Board.of(board_with(played.finish(), []).track, played)
   shown.write_note(Int(noted) % played.spaces.size, "Roar & <hop>")
   shown.set_deck(played.deck.map(card => Card { ..card, note: "Go to 1 & <hop>" }))
+  if head_start is some(choice) {
+    shown.toggle_head_start(Int(choice) % played.spaces.size) catch :head_start_at_end {}
+  }
+
   expect game_on_card(printed(shown).only("section"), cut_cards(shown), played.finish())
     == shown.game
 }
@@ -168,6 +185,7 @@ test "the card's forecast is the model's, for the game that's read from the card
   }
 
   shown.set_rules(each(Dice.all), each(Ending.all))
+  if each(false, true) { shown.toggle_head_start(15) }
   card = printed(shown).only("section")
   played = game_on_card(card, cut_cards(shown), 19)
   expect played == shown.game
@@ -186,6 +204,14 @@ test "the card's forecast is the model's, for the game that's read from the card
     "A lone piece needs {average.to_fixed(1)} turns on average. Half of its games are over within {half} turns, and 9 in 10 within {most} turns."
   )
   expect paragraphs.has("A typical game, at 15 seconds a turn, for {times.join(", ")}.")
+  expect paragraphs.filter(paragraph => paragraph.contains("youngest"))
+    == if played.head_start is some(begin) {
+      [
+        "With her head start, the youngest needs {average_from(played, begin).to_fixed(1)} turns on average.",
+      ]
+    } else {
+      List<Text>()
+    }
 }
 
 test "the card doesn't make up a length for a game that's too long to work out" {
@@ -201,4 +227,13 @@ test "the card doesn't make up a length for a game that's too long to work out" 
 test "the rule card says how many cards there are, or that there are none" {
   expect Printout.of(card_board([4], [:nothing, :nothing])).html.contains("The deck has 2 cards")
   expect Printout.of(card_board([4], [])).html.contains("no cards yet, so for now nothing happens")
+}
+
+test "the rule card gives no average for a youngest who can be trapped" {
+  var shown = card_board([], [], [(11, :back(2))])
+  shown.set_rules(:two_dice, :exact_roll)
+  shown.toggle_head_start(11)
+  card = printed(shown).only("section").text
+  expect card.contains("the youngest can get trapped") and card.contains("A lone piece needs")
+  expect not card.contains("youngest needs") and not card.contains("veryone")
 }
