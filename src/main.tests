@@ -6,7 +6,7 @@ import server/scenarios {
   set_disk_fault, start_command, wait, write_file,
 }
 import ./game { Event }
-import ./paper { cut_cards }
+import ./paper { cut_cards, laid_out }
 import ./samples { board_with }
 
 with scenarios
@@ -700,6 +700,129 @@ test "a board from before there were cards opens and prints as it did, and is le
     expect not page.contains(`class="cards"`)
       and not page.contains("a card")
       and not page.contains("deck")
+    quit(app)
+    expect read_file("race/board.json") == file
+  })
+}
+
+// The cases that came with the head start. They begin with the same track.
+
+// Presses p, and returns the page. The other tests' readers can be given the saved board in its
+// place.
+fn print_page(app: HostProcess) -> Text {
+  see(app, "p", ["print the rule card"])
+  page = read_file("race/print.html") else panic("it wasn't written")
+  expect page == Printout.of(saved_board()).html
+  page
+}
+
+// The number and the words of each printed space that has the head start's mark.
+fn marked_on_sheets() -> List<(Int, Text)> {
+  laid_out(saved_board())
+    .flat_map(sheet => sheet.spaces)
+    .filter(space => space.has_ring or space.words.contains("HEAD START"))
+    .map(space => (space.number, space.words))
+}
+
+test "the head start has its own average, and is printed and saved" {
+  scenarios.run(main, autostart: false, () => {
+    app = open_track([])
+    see(app, "{go_to(4)}g", ["★4", "Average: 3.9 turns", "Head start: 2.8 turns"])
+    see(app, go_to(6), ["Landed on 36.0 times"])
+    see(app, go_to(0), ["The others begin here"])
+    expect not screen(app).contains("Everyone")
+    page = print_page(app)
+    expect marked_on_sheets() == [(4, "HEAD START")] and not page.contains("Everyone")
+    expect page.contains("youngest begins on space 4,")
+      and page.contains("youngest needs 2.8 turns")
+    quit(app)
+    see(open_editor(), "", ["★4", "Head start: 2.8 turns"])
+  })
+}
+
+test "g moves the head start or takes it off, but not to Start or Finish" {
+  scenarios.run(main, autostart: false, () => {
+    app = open_track([])
+    see(app, "{go_to(4)}g{go_to(8)}g", ["★8", "Head start: 1.6 turns"])
+    expect not screen(app).contains("★4") and saved_board().game.head_start == 8
+    see(app, "g", ["Took the head start off space 8."])
+    expect not screen(app).contains("★") and not screen(app).contains("Head start:")
+    expect saved_board().game.head_start is none
+    see(app, "u", ["★8", "Head start: 1.6 turns"])
+    for number in [0, 12] {
+      see(app, "{go_to(number)}g", [
+        "Start and Finish can't have the head start",
+        "Head start: 1.6",
+      ])
+      expect saved_board().game.head_start == 8
+    }
+  })
+}
+
+test "the head start's space keeps its stamp and its words" {
+  scenarios.run(main, autostart: false, () => {
+    app = open_track([])
+    see(app, "{go_to(4)}mwMud\rg", [
+      "★4",
+      "› miss ›",
+      "Average: 4.2 turns",
+      "Head start: 2.8 turns",
+    ])
+    _ = print_page(app)
+    expect marked_on_sheets() == [(4, "HEAD START Miss a turn Mud")]
+    see(app, "c", ["★4", "Average: 3.9 turns", "Head start: 2.8 turns"])
+  })
+}
+
+test "a slide to Start takes the youngest to Start" {
+  scenarios.run(main, autostart: false, () => {
+    app = open_track([])
+    see(app, "{go_to(9)}s{go_to(0)}\r{go_to(6)}g", ["Average: 4.9 turns", "Head start: 3.0 turns"])
+    see(app, "e", ["Average: 9.1 turns", "Head start: 6.8 turns"])
+  })
+}
+
+test "the head start follows its space, and one undo brings both back" {
+  scenarios.run(main, autostart: false, () => {
+    app = open_track([])
+    see(app, "{go_to(4)}g{go_to(2)}i", ["★5", "Average: 4.2 turns", "Head start: 2.8 turns"])
+    before = saved_board()
+    see(app, "{go_to(5)}x", ["Removed space 5. The head start went with its space."])
+    expect not screen(app).contains("★") and not screen(app).contains("Head start:")
+    see(app, "u", ["★5", "Head start: 2.8 turns"])
+    expect saved_board() == before
+  })
+}
+
+test "a board from before there were head starts has none, and is left untouched" {
+  scenarios.run(main, autostart: false, () => {
+    is_ready = each(false, true)
+    spaces = List.filled_by(13, at => if at == 4 {
+      `{"event":"take_card","note":""}`
+    } else {
+      `{"event":"nothing","note":""}`
+    })
+
+    file = `{"title":"Old","dice":"six_sided","ending":"any_roll","is_ready":`
+      + "{is_ready}"
+      + `,"steps":[`
+      + List.filled(12, `"right"`).join(",")
+      + `],"spaces":[`
+      + spaces.join(",")
+      + `],"deck":[{"event":"nothing","note":"Sing a song"}]}`
+    write_file("race/board.json", file)
+    app = open_editor()
+    see(app, "", [
+      if is_ready { "READY" } else { "DRAFT" },
+      "Average: 3.9 turns",
+      "Everyone begins here",
+    ])
+    expect not screen(app).contains("★") and not screen(app).contains("Head start")
+    see(app, "....kg", ["Stay where you are Sing a song"])
+    page = print_page(app)
+    expect page.contains("Everyone begins on Start.") and not page.contains("youngest")
+    expect cut_cards(saved_board()).map(face => face.effect) == ["Stay where you are"]
+    expect marked_on_sheets().is_empty()
     quit(app)
     expect read_file("race/board.json") == file
   })

@@ -86,9 +86,13 @@ fn main() {
     ("", "Average"),
     ("k\x1b[Fxa", "48  Stay where you are"),
     ("a", "is full"),
+    ("k..g", "Head start: "),
     ("y", "READY"),
     ("p", "64 sheets and 6\npages of cards."),
   ])
   letters = io.read_text("race/print.html").count("Q")
   if letters != 47 * 120 { panic("{letters} letters were printed on the cards") }
+  if not io.read_text("race/print.html").contains("The youngest begins on space 2,") {
+    panic("the head start wasn't printed")
+  }
 }
