@@ -54,8 +54,8 @@ The head start
 - Beginning there isn't a landing, and nor is staying there after a wasted roll. The youngest obeys that
   space only if she lands on it later, and "go to Start" means Start for her too.
 - If its space is removed or rubbed out, it goes too, and the screen says so until the next key or click.
-- The usual average, the playing times and the landings are for pieces that begin on Start, as the rule
-  card and the report say. So a head start changes none of them, even if she can be trapped.
+- The usual average, the playing times, the landings and a space's turns to go are for pieces that begin
+  on Start. So a head start changes none of them, even if she can be trapped.
 - A trap that only she can reach is still a trap, and so is her own space if she could never finish from
   there. Such a head start is allowed, but the board can't be marked ready.
 - She has an average if she can't be trapped, even if the others can.

@@ -21,6 +21,7 @@ A new board opens with the pen down. Draw with the arrows, press Enter, and then
 | `f`, `b`, then 1 to 9 | Stamp "go forward" or "go back" |
 | `t`, `k` | Stamp "take a card", or show the deck |
 | `c`, `w` | Clear the stamp, or write your own words on the space |
+| `g` | Give this space the head start, or take it off |
 | `n`, `o`, `e` | Name the board, change the dice, or change how to finish |
 | `h`, `l` | Show the heat map of landings, or the report on how long it takes |
 | `y` | Mark the board ready |
@@ -32,6 +33,10 @@ In the deck, the arrows choose a card, `a` adds a blank one and `x` removes one.
 and `w` work as on a space, and `s` shows the board, to pick a space for the card to go to. Esc goes back.
 There's room for 48 cards, with 120 characters on each. A piece that lands on a card space draws one at
 random, obeys it, and shuffles it back.
+
+The youngest begins on the head start, which is marked `★`, and just rolls on her first turn, whatever
+that space says. Her average is shown under the usual one. That, the playing times and the landings are
+for pieces that begin on Start.
 
 With a mouse, click to choose a space, drag from Finish to draw, and drag from another space to make
 a shortcut or slide. To scroll as you drag, keep the mouse moving just outside the picture, on any side.
@@ -48,22 +53,26 @@ arrives in the instant between the two is lost.
 For every board that the program holds, whether it was drawn or read from a file:
 - Each space is next to the one numbered before it, and no two are in the same place.
 - The deck has at most 48 cards, and each "go to" card leads to a space on the track.
+- There's one head start at most, and it's between Start and Finish.
 - A roll, a stamp or a card sends a piece where a player would end up by counting it out, for every die
   and every way to finish. src/rules.stet has that counting, and the next two proofs rest on it.
 - Every chain of forced moves can be ended by some run of cards. The check finds an endless one only if
   there is one.
 - A ready board can be finished from every space that a piece can reach, whichever cards it has drawn,
-  even one that leaves it on its card space. It has a card if it has a card space. Any board for which
-  both are so can be marked ready, and a space that a refusal names really is a trap.
+  even one that leaves it on its card space. That includes the youngest's piece, which rolls from the
+  head start without obeying it. It has a card if it has a card space. Any board for which both are so
+  can be marked ready, and a space that a refusal names really is a trap.
 
-For drawing, inserting, removing, stamping, writing on a space, and changing the deck, the dice or the
-ending:
-- The change does what was asked, and leaves the rest of the name, the rules, the spaces and the deck as
-  it was. The track only gains or loses a cell at one end. A board stays ready just if nothing changed.
+For drawing, inserting, removing, stamping, writing on a space, and changing the deck, the head start, the
+dice or the ending:
+- The change does what was asked, and leaves the rest of the name, the rules, the spaces, the deck and
+  the head start as it was. The track only gains or loses a cell at one end. A board stays ready just if
+  nothing changed.
 - Inserting or removing a space keeps the others in order, with their stamps and words. Shortcuts and
   slides still join the same spaces, except that those to a removed space go with it.
 - The cards keep their order and their words then too. A "go to" card keeps its space, and follows Finish
   as the track is drawn. If its space is removed, it does nothing.
+- The head start keeps its space then too, or goes with it. It's refused only on Start or Finish.
 - Drawing is refused only if the track would cross itself. Inserting is refused only if both ends are
   boxed in, removing or stamping only on Start or Finish, and any of those three if it would make an
   endless chain. Rules, and words on a space, are never refused.
@@ -89,9 +98,12 @@ panic or a hang. That a change is asked for on a space or a card that exists is 
 
 ## What's only tested
 - The forecast, and the chance of each roll: against a separate model that counts out each move, on
-  generated boards, and against the published length of Chutes and Ladders.
-- The rule card and the printed cards. A test reads the game and its deck back from their words, for every
-  die and ending, and compares the rule card's turns and minutes with the model's for that game.
+  generated boards, and against the published length of Chutes and Ladders. So is the youngest's average,
+  with the head start on each space in turn, and that it changes none of the usual figures.
+- That the screen, the sheet and the rule card give the head start to the space that was chosen.
+- The rule card and the printed cards. A test reads the game, its head start and its deck back from their
+  words, for every die and ending, and compares the rule card's turns and minutes with the model's for
+  that game.
 - The sheets. A test lays them out as the card shows. Every space has to be there once, in the shape
   that was drawn, and every road, ladder and slide has to join the right spaces, point the right way,
   and be on each sheet that it crosses. One along a row or a column has to keep off the spaces' middles.
