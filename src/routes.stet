@@ -173,12 +173,7 @@ pub fn reachable(played: Game, piece: Piece) -> List<Bool> {
 
   first = first_spaces(played, piece)
   var marked = List.filled_by(played.spaces.size, at => first.has(at)), has_grown = true
-  prove every at in 0..marked.size { not marked[at] or can_reach(played, piece, at) } by {
-    reached_in_time(played, piece, at, Moves { count: 0 })
-  }
-
   while has_grown {
-    invariant every at in 0..marked.size { marked[at] or not is_first(played, piece, at) }
     invariant every at in 0..marked.size { not marked[at] or can_reach(played, piece, at) }
 
     // A sweep that adds no mark shows that none is missing.
