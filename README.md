@@ -55,46 +55,51 @@ For every board that the program holds, whether it was drawn or read from a file
 - The deck has at most 48 cards, and each "go to" card leads to a space on the track.
 - There's one head start at most, and it's between Start and Finish.
 - A roll, a stamp or a card sends a piece where a player would end up by counting it out, for every die
-  and every way to finish. src/rules.stet has that counting, and the next two proofs rest on it.
-- Every chain of forced moves can be ended by some run of cards. The check finds an endless one only if
-  there is one.
-- A ready board can be finished from every space that a piece can reach, whichever cards it has drawn,
-  even one that leaves it on its card space. That includes the youngest's piece, which rolls from the
-  head start without obeying it. It has a card if it has a card space. Any board for which both are so
-  can be marked ready, and a space that a refusal names really is a trap.
+  and every way to finish. src/rules.stet has that counting, and the proofs about chains and traps use it.
+- No chain of forced moves is endless: the piece comes to rest, or some run of cards would let it. A board
+  is refused for an endless chain only if it has one.
+- On a ready board, a piece can always still finish, wherever it has got to and whichever cards it has
+  drawn. So can the youngest's, which rolls from the head start without obeying it. That says nothing of
+  how long it takes: a ready board may need a million turns.
+- A board can't be marked ready if it has a trap, or if it has a card space and no cards. Any other board
+  can. A trap that this check finds really is one.
 
 For drawing, inserting, removing, stamping, writing on a space, and changing the deck, the head start, the
 dice or the ending:
-- The change does what was asked, and leaves the rest of the name, the rules, the spaces, the deck and
-  the head start as it was. The track only gains or loses a cell at one end. A board stays ready just if
-  nothing changed.
+- The change does what was asked, and leaves the name and the rest of the game as they were. The track
+  only gains or loses a cell at one end. A ready board becomes a draft, unless nothing changed.
 - Inserting or removing a space keeps the others in order, with their stamps and words. Shortcuts and
   slides still join the same spaces, except that those to a removed space go with it.
-- The cards keep their order and their words then too. A "go to" card keeps its space, and follows Finish
-  as the track is drawn. If its space is removed, it does nothing.
-- The head start keeps its space then too, or goes with it. It's refused only on Start or Finish.
-- Drawing is refused only if the track would cross itself. Inserting is refused only if both ends are
-  boxed in, removing or stamping only on Start or Finish, and any of those three if it would make an
-  endless chain. Rules, and words on a space, are never refused.
-- A new deck is refused only if it has over 48 cards, has words that are too long, or would make an
-  endless chain. Counting the characters, and which deck each key asks for, is only tested.
-- A change that's refused leaves the board as it was.
+- When the track changes, the cards keep their order and their words. A "go to" card keeps its space, and
+  follows Finish as the track is drawn. If its space is removed, the card loses its effect.
+- The head start stays on its space when the track changes, and goes if that space is removed.
+- A change that's refused leaves the board as it was, and these are the only reasons:
+  - Drawing on: the track would cross itself. Rubbing out counts as removing.
+  - Inserting: both ends are boxed in, or it would make an endless chain.
+  - Removing or stamping: the space is Start or Finish, or it would make an endless chain.
+  - The head start: the space is Start or Finish.
+  - The deck: it would have over 48 cards, or words that are too long, or would make an endless chain.
+    Counting the characters is only tested.
+  - The dice, the ending and the words on a space are never refused.
 
 In the editor:
-- The forecast that it holds is always the one that's calculated for its current board. Whether that
-  calculation is right is only tested.
+- The forecast is never out of date. That its figures are right is only tested.
 - Undo goes back one board and redo goes forward one, and neither drops any.
-- The record that's saved for a board opens as that board, with the same shape and ready mark. Turning
-  the record into JSON and back is only tested.
+- The record that's made for saving has the whole board, and opens as that board, with the same shape and
+  ready mark. Turning the record into JSON and back is only tested.
 - No file is written until the folder has been locked, and board.json has either been accepted or found
-  to be missing. Every file is read and written in that same folder, whatever happens to its name.
-  That the lock is then kept, and that a damaged file isn't accepted, is only tested.
-- board.json is replaced only if, at the last look, it was missing, matched the editor's record of its
-  own file, or had been copied. That the record is right, and that the copy is in the right folder and
-  outlasts a power loss, is only tested.
+  to be missing. Every file is read and written inside that folder, even if it's renamed. That the lock is
+  then kept, and that a damaged file isn't accepted, is only tested.
+- A save replaces board.json only if, when it last looked, the file was missing, was one that the editor
+  remembers as its own, or had been copied. That it remembers rightly, and that the copy is in the right
+  folder and outlasts a power loss, is only tested.
 
-The proofs are about calls that return, and suppose that the forecast's does. They don't rule out a
-panic or a hang. That a change is asked for on a space or a card that exists is checked at run time.
+Where all of these proofs stop:
+- They don't cover the keys, the mouse, the screen or the printout. It's only tested that the editor makes
+  the change that you meant, on the space or card that you chose, and then keeps, shows, saves and prints
+  that board. That goes for the `!` marks on traps, too. REVIEWS.md lists the bugs that were found.
+- They don't rule out a panic or a hang, in the forecast or anywhere else. That a change names a space or
+  a card that exists is checked on every call.
 
 ## What's only tested
 - The forecast, and the chance of each roll: against a separate model that counts out each move, on
