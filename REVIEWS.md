@@ -53,3 +53,46 @@ These may be deliberate, but could hurt.
 
 I couldn't try the gaps that README.md names for a file that arrives in the instant of a save, for very wide
 symbols, or for a browser's page breaks. A print preview is still worth a look.
+
+## 2027-01-08, at 734069d
+A second look, where the first review didn't go. One small bug, with the mouse, and none in saving. The code
+hasn't changed, so the two bugs above are still open. Everything here was seen in the built program.
+
+### What I tried
+- About 100 faults or kills, injected into the system calls of opening, and of a save that has to keep
+  another board: a full disk, a failing disk, and a slow one. The other board always survived, board.json was
+  always whole, and the change was saved or printed unless the editor was killed. After a limit on file
+  size was lifted, the save went through. Saving keeps board.json's permissions.
+- Sheets and cards drawn as pictures, by librsvg: a crowded sheet, joins, the head start, the stamps'
+  pictures, the widest words, Russian and Hebrew. No words stuck out. A ladder can hide a stamp's picture.
+- Keys while a mouse button is down, the mouse over a dialog, undo inside a dialog, typing ahead into `p`
+  and `q`, other terminals' key codes, scrolling the report and the help, pipes, and bad arguments.
+- 80 sessions of 1,000 random keys, drags and resizes. None panicked, and each printed every space once.
+- Boards of 1,000 to 3,000 spaces, full of slides, "go forward" or "roll again". Each opened and printed in
+  under a second.
+- Not tried: a real power loss, or a browser, so the rule card's layout and the page breaks are still unseen.
+
+### Bug
+**1. After a key is pressed with the mouse button down, the next click makes a shortcut.**
+- Input: on a straight track whose Finish is 12, stamp "roll again" on 2. Click on 2 to choose it, and press
+  `m` just before the button comes up. Then click on 6.
+- Right answer: 6 is chosen, and there's no shortcut. Rule 9 in NOTES.md says that the mouse joins only the
+  two spaces that I pressed on and let go on, and each click here began and ended on one space. A click may
+  end a drag that was begun with the keys, but `s` was never pressed.
+- What it did: ignored `m`, and saved a shortcut from 2 to 6 in place of the stamp, with no message. The only
+  signs between the clicks are in the two lines of hints. Undo takes it back. A key in a real drag does the
+  same: drag from 2, press `h` on the way, and let go on 6. That makes nothing, and a click on 7 then joins
+  2 to 7.
+
+### For the owner to decide
+1. **Should rolling again count toward the playing time?** Take a 1-2-3 die and Finish at 30. Put "roll again"
+   on 1, 2 and every multiple of 3, and a slide to 1 on the rest. The board can be marked ready, and the screen
+   and the rule card say 1 minute, but that one turn takes about 88,600 rolls. NOTES.md counts only turns.
+   The only warning is "Sticky: 27" on the screen.
+2. **Should rubbing out with the mouse say that a shortcut went?** With Finish at 7 and a shortcut from 2 to 6,
+   drag Finish back two spaces. The shortcut is gone, and the screen says only "Removed space 5." Rubbing out
+   6 alone does mention it, and a lost card or head start is mentioned however far the drag goes.
+3. **Should a card space say that it only may be a trap?** Take two dice, an exact roll and Finish at 12. Put
+   "take a card" on 11, with one blank card and one "go forward 1". It's rightly a trap, but the screen says
+   "a piece here can never finish", though half of those that land there finish at once. Neither that nor
+   the refusal of `y` points to the card that's to blame.
