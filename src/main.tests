@@ -2,12 +2,12 @@
 import sim
 import extra/tui
 import server/scenarios {
-  HostProcess, becomes_true, main_host, power_loss, read_file, remove_file, run_command,
-  set_disk_fault, start_command, wait, write_file,
+  HostProcess, becomes_true, count_writes_containing, main_host, power_loss, read_file, remove_file,
+  run_command, set_disk_fault, start_command, wait, write_file,
 }
 import ./game { Event }
 import ./paper { cut_cards, laid_out }
-import ./samples { board_with }
+import ./samples { board_with, card_board }
 
 with scenarios
 
@@ -825,5 +825,79 @@ test "a board from before there were head starts has none, and is left untouched
     expect marked_on_sheets().is_empty()
     quit(app)
     expect read_file("race/board.json") == file
+  })
+}
+
+// The cases that came with the last look at board.json. They open the same track from a file.
+
+fn open_saved_track() -> HostProcess {
+  write_file("race/board.json", saved.encode(card_board([], [])))
+  app = open_editor()
+  press(app, "", "START")
+  app
+}
+
+fn stamped_track() -> Text { saved.encode(card_board([], [], [(1, :miss_turn)])) }
+
+// An editor that has stamped space 1, and saved that.
+fn open_and_stamp() -> HostProcess {
+  app = open_saved_track()
+  see(app, ".m", ["› miss ›"])
+  expect read_file("race/board.json") == stamped_track()
+  app
+}
+
+test "a board whose file was deleted is saved again as the editor ends" {
+  scenarios.run(main, autostart: false, () => {
+    app = open_and_stamp()
+    remove_file("race/board.json")
+    if each(true, false) {
+      quit(app)
+    } else {
+      app.signal(:hup)
+      expect app.wait_for_exit(1s) == 129
+    }
+
+    expect read_file("race/board.json") == stamped_track() and extras().is_empty()
+  })
+}
+
+test "quitting doesn't write a file that was left alone" {
+  scenarios.run(main, autostart: false, () => {
+    app = open_and_stamp()
+    quit(app)
+    expect count_writes_containing("miss_turn") == 1
+  })
+}
+
+test "a board whose file was replaced is saved again as the editor ends, and the other is kept" {
+  scenarios.run(main, autostart: false, () => {
+    app = open_and_stamp()
+    write_file("race/board.json", file_named("Synced"))
+    quit(app)
+    expect read_file("race/board.json") == stamped_track()
+      and kept_files() == [file_named("Synced")]
+    expect app.stderr().contains("That copy is in kept-1.")
+  })
+}
+
+test "a board whose file was replaced is printed at the end, if the disk is full" {
+  scenarios.run(main, autostart: false, () => {
+    app = open_and_stamp()
+    write_file("race/board.json", file_named("Synced"))
+    set_disk_fault(:full)
+    app.type_text("q")
+    expect app.wait_for_exit(1s) == 1 and app.stdout().contains(stamped_track())
+    expect read_file("race/board.json") == file_named("Synced") and extras().is_empty()
+  })
+}
+
+test "choosing a space, the heat map and printing aren't changes to save" {
+  scenarios.run(main, autostart: false, () => {
+    app = open_saved_track()
+    see(app, ".hp", ["print the rule card"])
+    write_file("race/board.json", file_named("Synced"))
+    quit(app)
+    expect read_file("race/board.json") == file_named("Synced") and extras() == ["print.html"]
   })
 }
