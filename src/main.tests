@@ -1,5 +1,6 @@
 // These tests run the real main on a simulated machine, with its own terminal, disk and clock.
 import sim
+import unix { SignalKind }
 import extra/tui
 import server/scenarios {
   HostProcess, becomes_true, count_writes_containing, main_host, power_loss, read_file, remove_file,
@@ -899,5 +900,98 @@ test "choosing a space, the heat map and printing aren't changes to save" {
     write_file("race/board.json", file_named("Synced"))
     quit(app)
     expect read_file("race/board.json") == file_named("Synced") and extras() == ["print.html"]
+  })
+}
+
+type Happening = change | undo | redo | look | pause | put_board | put_damaged | delete
+type Happenings = List<Happening> where it.size <= 8
+type Exit = q | ctrl_c | term | hup | no_input
+type LastDisk = working | full | unreadable
+
+fn end_by(app: HostProcess, exit: Exit) {
+  match exit {
+    :q => app.type_text("q")
+    :ctrl_c => app.type_text("\x03")
+    :term => app.signal(:term)
+    :hup => app.signal(:hup)
+    :no_input => app.close_input()
+  }
+}
+
+test "however the editor ends, a changed board is in its folder or printed, and no other is lost" (
+  happenings: Happenings,
+  exit: Exit,
+  last_disk: LastDisk,
+) {
+  scenarios.run(main, autostart: false, () => {
+    app = open_old()
+    var marks = 0, most_marks = 0  // Each change adds a mark to the name.
+    var other: Text? = none        // what was last put in board.json, unless it was then deleted
+    for index, happening in happenings {
+      match happening {
+        :change => {
+          app.type_text("n!\r")
+          (marks, most_marks) = (marks + 1, marks + 1)
+        }
+        :undo => {
+          app.type_text("u")
+          marks = max(marks - 1, 0)
+        }
+        :redo => {
+          app.type_text("U")
+          marks = min(marks + 1, most_marks)
+        }
+        :look => app.type_text(".hl\r")
+        :pause => wait(500ms)
+        :put_board => other = file_named("Synced {index}")
+        :put_damaged => other = "oops {index}"
+        :delete => {
+          other = none
+          remove_file("race/board.json")
+        }
+      }
+
+      if happening is :put_board | :put_damaged and other is some(file) {
+        write_file("race/board.json", file)
+      }
+
+      wait(10ms)
+    }
+
+    before = read_file("race/board.json")
+    match last_disk {
+      :working => {}
+      :full => set_disk_fault(:full, optional: true)
+      :unreadable => main_host().edit_disk((edit disk) => disk.denied = ["race/board.json"])
+    }
+
+    end_by(app, exit)
+    expect app.wait_for_exit(1s) is not none
+    ours = file_named("Old{"!".repeat(marks)}")
+    (found, is_printed) = (read_file("race/board.json"), app.stdout().contains(ours))
+    if most_marks == 0 {
+      expect found == before and extras().is_empty() and not is_printed
+    } else {
+      expect found == ours or is_printed
+      if last_disk is :working { expect not is_printed }
+    }
+
+    if other is some(file) { expect found == file or kept_files().has(file) }
+    expect app.stderr().count("kept-") == kept_files().size
+  })
+}
+
+test "a signal at any point after q doesn't stop the last save" {
+  scenarios.run(main, autostart: false, () => {
+    app = open_old()
+    write_file("race/board.json", file_named("Synced"))
+    (signal, code) = each((SignalKind.hup, 129), (:int, 130), (:term, 143))
+    operation = each(1..=100)
+    app.type_text("n!\rq")
+    (_, sent) = sim.pause_at_file_operation(operation, 1s, () => wait(2s), _ => app.signal(signal))
+    if sent is none { return }
+    expect operation < 100 and app.wait_for_exit(1s) == code
+    expect read_file("race/board.json") == file_named("Old!")
+    expect kept_files() == [file_named("Synced")] and app.stderr().contains("is in kept-1.")
   })
 }
