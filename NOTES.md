@@ -12,7 +12,8 @@
    whether it began on Start or on the head start.
 5. The forecast is for the game that the rule card describes.
 6. The printed sheets have every space exactly once, and fit together.
-7. Our board is never lost: not by a refused change, a crash, or a second copy of the program.
+7. Our board is never lost: not by a refused change, a crash, or a second copy of the program. Once the
+   editor has ended, short of being killed, the board that I changed is in its folder or on standard output.
 8. Saving never destroys a board that something else put in our folder, even if the save fails or the
    power goes halfway through. README.md gives the one limit to that.
 9. The mouse joins only the two spaces that I pressed on and let go on, as they were shown.
@@ -94,8 +95,12 @@ Files
   the change has been undone since. If it still fails at the end, the board is written to standard
   output.
 - A save keeps whatever board.json holds, even if it's damaged, unless that's the bytes that this editor
-  last opened or wrote there. A missing file is written again, and an editor with nothing to save
-  writes nothing.
+  last opened or wrote there. A missing file is written again.
+- If the board was changed, even if that was undone, the editor looks at board.json once more as it
+  ends. It saves again if the file is missing, can't be read, or isn't those bytes. An editor in which
+  nothing was changed writes nothing.
+- A signal, even one that comes after `q`, leaves 5 seconds for that. Running out of them counts as being
+  killed, and so does a second SIGINT.
 - So a restored backup is kept even if this editor opened or wrote the same board earlier, once it has
   saved something else since.
 - A file that can't be read or kept is left alone, and the save fails. That includes one that another

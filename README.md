@@ -46,6 +46,8 @@ Changes are saved as you go, in the folder's board.json.
 If something else replaces board.json while the editor is open, as a restored backup or a synced folder
 may, the next save first keeps that file as kept-1/board.json in the board's folder, or in the first of
 kept-2, kept-3 and so on that's free. The editor says so, and you can open that folder like any other.
+If you've changed the board, the editor also looks as it ends, and saves again if the file has been
+replaced or deleted. If it can't, it writes the board to standard output.
 There's one limit: a save takes a last look at board.json and then replaces it at once, and a file that
 arrives in the instant between the two is lost.
 
@@ -119,5 +121,6 @@ Where all of these proofs stop:
   or unreadable file, a renamed folder, and editors that start at the same time.
 - Keeping a board that something else put in the folder, with a fault, a signal or another such board
   at each step of the save.
+- That a changed board is in its folder or on standard output, however the editor ends.
 
 How a browser splits the printout into pages isn't tested, and nor are the little pictures on stamps.

@@ -4,6 +4,7 @@
 import cli
 import io
 import screen_io { ScreenIo }
+import sockets
 import system
 import terminal
 import extra/term_ui as ui
@@ -93,6 +94,16 @@ fn autosave(folder: io.Folder, edit state: State) {
   if not news.is_empty() { state.editor.app.say(news.join(" ")) }
 }
 
+// Something else may have removed or replaced board.json since the board was saved.
+fn save_at_end(folder: io.Folder, edit state: State) {
+  if not state.editor.app.was_changed() { return }
+  if state.is_saved() and storage.is_intact(folder) { return }
+  _ = save(folder, edit state) catch e {
+    Console.print(saved.encode(state.editor.app.board.value))
+    fail Failure { message: "can't save the board, so it's printed above: {e}" }
+  }
+}
+
 fn write_printout(folder: io.Folder, edit app: App) {
   printout = Printout.of(app.board.value)
   folder.save("print.html", printout.html) catch e {
@@ -125,7 +136,7 @@ fn edit_board(path: Path) -> ui.Ending {
 
   editor = Editor.new(load(folder))
   var state = State { on_disk: editor.app.board, editor }
-  (ending, received) = terminal.full_screen(time_to_stop, screen => with ScreenIo = screen.io() {
+  (ending, _) = terminal.full_screen(time_to_stop, screen => with ScreenIo = screen.io() {
     ui.run(
       edit state,
       ui.Options { uses_alt: false },
@@ -139,19 +150,12 @@ fn edit_board(path: Path) -> ui.Ending {
       },
     )
   }) catch e {
+    // The terminal may have failed after the board was changed.
+    as_cleanup(() => save_at_end(folder, edit state))
     fail Failure { message: "can't use the terminal: {e}" }
   }
 
-  // If a signal stopped the program, it exits by that signal once main has returned.
-  if received is some(signal) { Signals.exit_with_signal(signal) }
-
-  if not state.is_saved() {
-    _ = save(folder, edit state) catch e {
-      Console.print(saved.encode(state.editor.app.board.value))
-      fail Failure { message: "can't save the board, so it's printed above: {e}" }
-    }
-  }
-
+  as_cleanup(() => save_at_end(folder, edit state))
   ending
 }
 
@@ -160,10 +164,9 @@ table exit_code(ending: ui.Ending) -> u8 {
   :interrupted => 130  // as a shell reports Ctrl-C
 }
 
-fn main() -> u8 {
-  options = cli.read<Options>("raceboard") catch e { return cli.report(e) }
+fn run(path: Path) -> u8 {
   with Ledger = storage.Entries.new() {
-    code = exit_code(edit_board(options.folder.path())) catch failure {
+    code = exit_code(edit_board(path)) catch failure {
       io.report(1, "raceboard: {failure.message}")
     }
 
@@ -171,4 +174,16 @@ fn main() -> u8 {
     for name in Ledger.all_kept() { io.print_error("raceboard: {kept_notice(name)}") }
     code
   }
+}
+
+fn main() -> u8 {
+  options = cli.read<Options>("raceboard") catch e { return cli.report(e) }
+
+  // Signals are caught after the screen has closed too, so that they can't stop the last save.
+  (code, received) =
+    sockets.until_signal([:term, :int, :hup, :quit], time_to_stop, () => run(options.folder.path()))
+
+  // If a signal stopped the program, it exits by that signal once main has returned.
+  if received is some(signal) { Signals.exit_with_signal(signal) }
+  code
 }

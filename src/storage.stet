@@ -88,6 +88,12 @@ pub fn save(folder: io.Folder, bytes: [u8]) -> List<Text> {
   Ledger.take_newly_kept()
 }
 
+// Whether board.json is there, can be read, and is what this editor last opened or wrote.
+pub fn is_intact(folder: io.Folder) -> Bool {
+  found = folder.read(board_file) catch _ { return false }
+  Ledger.is_own(found)
+}
+
 fn fill(draft: PendingFile, bytes: [u8]) {
   draft.file.write_at(0, bytes)
   draft.file.sync()
