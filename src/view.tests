@@ -761,3 +761,62 @@ test "the screen says that the head start went, even after the mouse has rubbed 
   expect not screen.contains("★") and not screen.contains("Head start:")
   expect not sitting.press(",g,x").contains("went")
 }
+
+// The cases that came with keys and other buttons during a drag. Each begins with a straight track,
+// on a screen that shows all of it.
+
+fn wide_sitting(take opened: Board) -> Sitting {
+  var sitting = Sitting(opened)
+  sitting.session.resize((130, 24))
+  _ = sitting.press("")
+  sitting
+}
+
+// Does each of these things with the mouse, over the cell that's this far to the right of Start.
+fn Sitting.along(edit self, acts: [(MouseAction, Int)]) {
+  start = @find("START") else panic("it isn't shown")
+  for (act, number) in acts { @point(act, (start.0 + 7 * number, start.1)) }
+}
+
+fn Sitting.click(edit self, number: Int) {
+  @along([(:press(:left), number), (:release(:left), number)])
+}
+
+test "a key that's pressed during a click does its usual job, and the next click only selects" {
+  var sitting = wide_sitting(card_board([], [], [(2, :roll_again)]))
+  sitting.along([(:press(:left), 2)])
+  _ = sitting.press("m")
+  sitting.along([(:release(:left), 2)])
+  sitting.click(6)
+  expect sitting.editor.app.board.value == card_board([], [], [(2, :miss_turn)])
+  expect sitting.editor.app.selected == 6
+}
+
+test "a key that's pressed during a drag cancels it" {
+  opened = card_board([], [], [(2, :miss_turn)])
+  var sitting = wide_sitting(opened)
+  key = each("h", "\r")
+  sitting.along([(:press(:left), 2), (:drag(:left), 4)])
+  _ = sitting.press(key)
+  sitting.along([(:drag(:left), 6), (:release(:left), 6)])
+  expect sitting.editor.app.selected == 2
+  sitting.click(10)
+  expect sitting.editor.app.board.value == opened and sitting.editor.app.selected == 10
+  expect sitting.press("").contains("×17") == (key == "h")
+}
+
+test "a click ends a shortcut that s began" {
+  var sitting = wide_sitting(card_board([], []))
+  sitting.click(2)
+  _ = sitting.press("s")
+  sitting.click(6)
+  expect sitting.editor.app.board.value == card_board([], [], [(2, :jump(6))])
+}
+
+test "a key ends drawing with the mouse, and keeps what's drawn" {
+  var sitting = wide_sitting(board_with(5, []))
+  sitting.along([(:press(:left), 5), (:drag(:left), 7)])
+  _ = sitting.press("h")
+  sitting.along([(:drag(:left), 9), (:release(:left), 9)])
+  expect sitting.editor.app.board.value == board_with(7, []) and sitting.editor.shows_heat
+}
