@@ -1,6 +1,7 @@
 // A Session runs the view with no terminal.
 import extra/tui { MouseAction, MouseEvent }
 import ./board { Board }
+import ./camera { Camera }
 import ./forecast { Forecast }
 import ./game { Card, Dice, Ending }
 import ./samples { Stamp, board_with, card_board, cards, drawn, event_for }
@@ -768,14 +769,15 @@ test "the screen says that the head start went, even after the mouse has rubbed 
 fn wide_sitting(take opened: Board) -> Sitting {
   var sitting = Sitting(opened)
   sitting.session.resize((130, 24))
-  _ = sitting.press("")
+  expect sitting.find("START") == (over(0).0 + 1, over(0).1 + 1)
   sitting
 }
 
-// Does each of these things with the mouse, over the cell that's this far to the right of Start.
+// The place on the paper of the cell that's this far to the right of Start.
+fn over(number: Int) -> (Int, Int) { Camera {}.position(Cell { column: number, row: 0 }) }
+
 fn Sitting.along(edit self, acts: [(MouseAction, Int)]) {
-  start = @find("START") else panic("it isn't shown")
-  for (act, number) in acts { @point(act, (start.0 + 7 * number, start.1)) }
+  for (act, number) in acts { @mouse(act, over(number)) }
 }
 
 fn Sitting.click(edit self, number: Int) {
@@ -819,4 +821,37 @@ test "a key ends drawing with the mouse, and keeps what's drawn" {
   _ = sitting.press("h")
   sitting.along([(:drag(:left), 9), (:release(:left), 9)])
   expect sitting.editor.app.board.value == board_with(7, []) and sitting.editor.shows_heat
+}
+
+// Every command, and some keys that aren't, with Ctrl-Z, Ctrl-X, Ctrl-L, Tab and Shift-Right.
+fn every_key() -> List<Text> {
+  var pressed: List<Text> = Command.all.map(command => "{command.key}")
+  for key in loose_keys { pressed.push(key) }
+  pressed + [" ", "z", "\x1a", "\x18", "\x0c", "\t", "\x1b[1;2C"]
+}
+
+// The twin never holds the button down. Cell 13 is blank paper, and 16 is in the sidebar.
+test "any key during a drag does just what it would with the pressed space chosen" {
+  var sitting = wide_sitting(card_board([], [:nothing]))
+  var twin = wide_sitting(card_board([], [:nothing]))
+  (from, to) = each((2, 2), (2, 6), (1, 12), (0, 4), (9, 13), (11, 16))
+  _ = sitting.press(".m")
+  _ = twin.press(".m{keys_to_select(from)}")
+
+  // The button may go down to end a shortcut, or to pick a card's space, that `s` began.
+  before = each("", "s", "ks")
+  _ = sitting.press(before)
+  _ = twin.press(before.trim_suffix("s"))
+
+  sitting.along([(:press(:left), from), (:drag(:left), to)])
+  key = each(every_key())
+  expect sitting.press(key) == twin.press(key)
+
+  sitting.along([(:drag(:left), 7), (:release(:left), 7)])
+  expect sitting.press("") == twin.press("")
+
+  sitting.click(10)
+  twin.click(10)
+  expect sitting.press("") == twin.press("")
+  expect sitting.editor.app.board.value == twin.editor.app.board.value
 }
