@@ -74,6 +74,9 @@ Editing
   on a space that's on the screen.
 - A click only selects, and leaves the picture where it is, even on a space that's cut off. But a click
   does end a shortcut or slide that's being dragged with the keys.
+- Any key that's pressed with the button down cancels the shortcut, the slide or the picking of a card's
+  space, even if `s` began it. The key then does its usual job, with the space that was pressed on chosen,
+  and moving on and letting go do nothing. In drawing, a key ends the drag and keeps what's drawn.
 - Any change but a new name makes a ready board a draft again, even one to a card's words. Undo brings
   the mark back.
 - Undo reaches back to when the editor was opened.

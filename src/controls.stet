@@ -26,7 +26,7 @@ pub data Editor {
   typed: Text = "",  // the note or the name that's being written
   shows_heat: Bool = false,
   is_in_deck: Bool = false,  // whether the keys are about cards, in place of spaces
-  is_mouse_down: Bool = false,
+  grabbed: Int? = none,  // the space that the left button went down on, until the drag ends
   size_at_click: (Size, Size)? = none,  // the picture's, if a click made the selection
   wants_to_print: Bool = false,
   wants_to_quit: Bool = false,
@@ -42,6 +42,8 @@ pub fn Editor.new(take opened: Board) -> Editor {
 
 // The board is shown again while a card's space is picked.
 pub fn Editor.shows_deck(self) -> Bool { @is_in_deck and @mode is not :dragging(_) }
+
+pub fn Editor.is_mouse_down(self) -> Bool { @grabbed is not none }
 
 pub table Command | key: Char | help: Str {
   draw            | 'd'       | "Draw more track"
@@ -83,7 +85,6 @@ table arrow(key: Key) -> Direction? {
 
 pub fn Editor.press(edit self, key: Key) {
   @app.message = Message {}
-  @is_mouse_down = false
   @size_at_click = none
   command = if key is :char(char) {
     Command.all.first_where(each => each.key == char)
@@ -248,18 +249,18 @@ pub fn Editor.use_mouse(edit self, mouse: MouseEvent, size: (Size, Size)) {
   is_inside = 0 <= mouse.column < size.0 and 0 <= mouse.row < size.1
   match mouse.act {
     :press(:left) => {
-      if @is_mouse_down { @let_go(none) }  // The terminal didn't say where the last drag ended.
+      if @is_mouse_down() { @let_go(none) }  // The terminal didn't say where the last drag ended.
       if not @shows_deck() { @grab(number else return) }
     }
-    :drag(:left) if @is_mouse_down => {
+    :drag(:left) if @is_mouse_down() => {
       if @mode is :drawing { @draw_to(cell) } else if number is some(to) { @app.select(to) }
       if not is_inside { @scroll_toward(cell, size) }
     }
-    :release(_) if @is_mouse_down => {
+    :release(_) if @is_mouse_down() => {
       @let_go(if is_inside { number } else { none })
       if is_inside and number == @app.selected { @size_at_click = size }
     }
-    :scroll_up | :scroll_down if not @is_mouse_down and @mode is :selecting => {
+    :scroll_up | :scroll_down if not @is_mouse_down() and @mode is :selecting => {
       @size_at_click = none
       @app.move(if mouse.act is :scroll_up { :up } else { :down })
     }
@@ -276,14 +277,23 @@ fn Editor.scroll_toward(edit self, cell: Cell, size: (Size, Size)) {
 fn Editor.grab(edit self, number: Int) {
   @app.message = Message {}
   @app.select(number)
-  @is_mouse_down = true
+  @grabbed = number
   @size_at_click = none
   if @mode is :dragging(_) { return }  // The click ends a drag that a key began.
   @mode = if number == @app.board.game.finish() { :drawing } else { :dragging(number) }
 }
 
+// Ends any drag of the mouse, as every key does. What it has drawn stays, but it makes no jump.
+pub fn Editor.interrupt_drag(edit self) {
+  number = @grabbed.take() else return
+  if @mode is :dragging(_) {
+    @mode = :selecting
+    @app.select(number)
+  }
+}
+
 fn Editor.let_go(edit self, number: Int?) {
-  @is_mouse_down = false
+  @grabbed = none
   if @mode is :dragging(from) {
     @app.select(number else from)
     if number is not none { @drop(from) }
@@ -315,7 +325,7 @@ fn Editor.draw_to(edit self, goal: Cell) {
 // The camera for a picture of this size, which keeps `margin` cells in view around the selection.
 pub fn Editor.camera_for(self, size: (Size, Size), margin: Size) -> Camera {
   // The paper mustn't slip under the mouse, even after a click. Dragging over the edge scrolls it.
-  if @is_mouse_down or @size_at_click == size { return @camera }
+  if @is_mouse_down() or @size_at_click == size { return @camera }
   var bounds = @app.board.track.bounds()
   if @mode is :drawing {
     bounds = Bounds {

@@ -53,7 +53,11 @@ fn title_line(editor: Editor) {
 
 fn paper(edit editor: Editor) {
   ui.with_size((columns, rows) => {
-    ui.intercept_keys(event => take_ctrl_z(edit editor, event, (columns, rows)))
+    ui.intercept_keys(event => {
+      if event is :key(_, _) { editor.interrupt_drag() }
+      take_ctrl_z(edit editor, event, (columns, rows))
+    })
+
     ui.on_event(event => handle(edit editor, event, (columns, rows)))
     if editor.shows_deck() {
       return ui.canvas((edit frame) => deck_view.draw(edit frame, editor.app))
@@ -120,7 +124,7 @@ table hint(mode: Mode, is_in_deck: Bool) -> Str {
 fn status_lines(editor: Editor) {
   is_selecting = editor.mode is :selecting
   ui.label(
-    if editor.is_mouse_down {
+    if editor.is_mouse_down() {
       "Drag, and let go where it should end."
     } else {
       hint(editor.mode, editor.is_in_deck)

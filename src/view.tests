@@ -427,7 +427,7 @@ test "whatever came before, a click only selects, and the paper stays still" (
     return
   }
 
-  if before.is_in_deck or (before.mode is :dragging(_) and not before.is_mouse_down) { return }
+  if before.is_in_deck or (before.mode is :dragging(_) and not before.is_mouse_down()) { return }
 
   camera = before.camera_for((columns, rows), 0)
   place = (columns - 1 - Int(aim.0) % columns, rows - 1 - Int(aim.1) % rows)
