@@ -1,5 +1,5 @@
 // A Session runs the view with no terminal.
-import extra/tui { MouseAction, MouseEvent }
+import extra/tui { Button, MouseAction, MouseEvent }
 import ./board { Board }
 import ./camera { Camera }
 import ./forecast { Forecast }
@@ -854,4 +854,30 @@ test "any key during a drag does just what it would with the pressed space chose
   twin.click(10)
   expect sitting.press("") == twin.press("")
   expect sitting.editor.app.board.value == twin.editor.app.board.value
+}
+
+fn click_with(button: Button, number: Int) -> List<(MouseAction, Int)> {
+  [(:press(button), number), (:release(button), number)]
+}
+
+test "a click of another button doesn't end a shortcut" {
+  var sitting = wide_sitting(card_board([], []))
+  sitting.along([(:press(:left), 2), (:drag(:left), 4)])
+  sitting.along(click_with(each(Button.right, :middle), 4))
+  sitting.along([(:drag(:left), 6)])
+  if each(true, false) {
+    sitting.along([(:release(:left), 6)])
+    expect sitting.editor.app.board.value == card_board([], [], [(2, :jump(6))])
+  } else {
+    sitting.along([(:drag(:left), 13), (:release(:left), 13)])
+    expect sitting.editor.app.board.value == card_board([], [])
+  }
+}
+
+test "a click of another button doesn't end drawing" {
+  var sitting = wide_sitting(board_with(5, []))
+  sitting.along([(:press(:left), 5), (:drag(:left), 7)])
+  sitting.along(click_with(:right, 7))
+  sitting.along([(:drag(:left), 9), (:release(:left), 9)])
+  expect sitting.editor.app.board.value == board_with(9, [], columns: 10)
 }
