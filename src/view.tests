@@ -881,3 +881,53 @@ test "a click of another button doesn't end drawing" {
   sitting.along([(:drag(:left), 9), (:release(:left), 9)])
   expect sitting.editor.app.board.value == board_with(9, [], columns: 10)
 }
+
+// The left button is down throughout. Each step moves the mouse, or else presses or lets go of
+// another button.
+type DragStep = move(u8, u8) | right | middle
+type DragSteps = List<DragStep> where it.size <= 12
+
+// The mouse goes all over the screen, so it scrolls the picture too. The oldest terminals don't say
+// which button was let go.
+test "other buttons have no effect on a drag, wherever they're pressed and let go" (
+  steps: DragSteps,
+  is_drawing: Bool,
+  is_held_first: Bool,
+  names_buttons: Bool,
+) {
+  opened = board_with(99, [], columns: 10)
+  var sitting = Sitting(opened), twin = Sitting(opened)
+  expect sitting.press("\x1b[F") == twin.press("\x1b[F")
+  var place = twin.find(if is_drawing { "FINISH" } else { " 76 " }) else panic("it isn't shown")
+  var held: List<Button> = if is_held_first { [:right] } else { [] }
+  for button in held { sitting.point(:press(button), place) }
+  sitting.point(:press(:left), place)
+  twin.point(:press(:left), place)
+  for step in steps {
+    if step is :move(column, row) {
+      place = (79 - Int(column) % 80, 23 - Int(row) % 24)
+      sitting.point(:drag(:left), place)
+      twin.point(:drag(:left), place)
+    } else {
+      button: Button = if step is :right { :right } else { :middle }
+      if held.find(button) is some(at) {
+        _ = held.remove(at)
+        sitting.point(:release(if names_buttons { button } else { none }), place)
+      } else {
+        held.push(button)
+        sitting.point(:press(button), place)
+      }
+    }
+
+    expect sitting.press("") == twin.press("")
+  }
+
+  held.insert(0, :left)
+  for button in held {
+    sitting.point(:release(if names_buttons { button } else { none }), place)
+  }
+
+  twin.point(:release(:left), place)
+  expect sitting.press("") == twin.press("")
+  expect sitting.editor.app.board.value == twin.editor.app.board.value
+}
