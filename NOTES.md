@@ -16,7 +16,8 @@
    editor has ended, short of being killed, the board that I changed is in its folder or on standard output.
 8. Saving never destroys a board that something else put in our folder, even if the save fails or the
    power goes halfway through. README.md gives the one limit to that.
-9. The mouse joins only the two spaces that I pressed on and let go on, as they were shown.
+9. The mouse joins only the two spaces that I pressed the left button on and let it go on, as they were
+   shown, whatever I press in between.
 10. The printed cards are exactly the deck that the forecast counts, each once, and a "go to" card names
     its space's printed number.
 11. The screen, the sheet and the rule card all give the head start to the space that I chose.
@@ -77,6 +78,8 @@ Editing
 - Any key that's pressed with the button down cancels the shortcut, the slide or the picking of a card's
   space, even if `s` began it. The key then does its usual job, with the space that was pressed on chosen,
   and moving on and letting go do nothing. In drawing, a key ends the drag and keeps what's drawn.
+- The other buttons have no effect on a drag, in drawing too. If a terminal doesn't say which button was
+  let go, it's taken for the left only when no other is down.
 - Any change but a new name makes a ready board a draft again, even one to a card's words. Undo brings
   the mark back.
 - Undo reaches back to when the editor was opened.

@@ -1,5 +1,5 @@
 // What each key does, and the mouse.
-import extra/tui { Key, MouseEvent }
+import extra/tui { Key, MouseAction, MouseEvent }
 import ./app { App, Message }
 import ./board { Board, Refusal }
 import ./camera { Camera }
@@ -27,6 +27,7 @@ pub data Editor {
   shows_heat: Bool = false,
   is_in_deck: Bool = false,  // whether the keys are about cards, in place of spaces
   grabbed: Int? = none,  // the space that the left button went down on, until the drag ends
+  other_buttons: Int = 0,  // how many are down, besides the left
   size_at_click: (Size, Size)? = none,  // the picture's, if a click made the selection
   wants_to_print: Bool = false,
   wants_to_quit: Bool = false,
@@ -243,14 +244,14 @@ fn Editor.begin_stamp(edit self, mode: Mode) {
 // A click selects. Dragging from Finish draws, and dragging from another space makes a jump.
 // `size` is the picture's, and the mouse may be outside it.
 pub fn Editor.use_mouse(edit self, mouse: MouseEvent, size: (Size, Size)) {
-  if @shows_deck() { return }
+  if @take_other_button(mouse.act) or @shows_deck() { return }
   cell = @camera.cell_at(mouse.column, mouse.row)
   number = @app.board.track.cells.find(cell)
   is_inside = 0 <= mouse.column < size.0 and 0 <= mouse.row < size.1
   match mouse.act {
     :press(:left) => {
       if @is_mouse_down() { @let_go(none) }  // The terminal didn't say where the last drag ended.
-      if not @shows_deck() { @grab(number else return) }
+      if is_inside and not @shows_deck() { @grab(number else return) }
     }
     :drag(:left) if @is_mouse_down() => {
       if @mode is :drawing { @draw_to(cell) } else if number is some(to) { @app.select(to) }
@@ -260,12 +261,27 @@ pub fn Editor.use_mouse(edit self, mouse: MouseEvent, size: (Size, Size)) {
       @let_go(if is_inside { number } else { none })
       if is_inside and number == @app.selected { @size_at_click = size }
     }
-    :scroll_up | :scroll_down if not @is_mouse_down() and @mode is :selecting => {
+    :scroll_up | :scroll_down if is_inside and not @is_mouse_down() and @mode is :selecting => {
       @size_at_click = none
       @app.move(if mouse.act is :scroll_up { :up } else { :down })
     }
     else => {}
   }
+}
+
+// Returns true if this is about any button but the left. The oldest terminals don't say which was
+// let go, so it's taken for the left only if no other is down.
+fn Editor.take_other_button(edit self, act: MouseAction) -> Bool {
+  match act {
+    :press(:left) | :drag(:left) | :release(some(:left)) => return false
+    :release(none) if @other_buttons == 0 => return false
+    :press(_) => @other_buttons += 1
+    :drag(_) => @other_buttons = max(@other_buttons, 1)     // It may be the left that was let go.
+    :release(_) => @other_buttons = max(@other_buttons - 1, 0)  // A dialog may have had the press.
+    else => return false
+  }
+
+  true
 }
 
 // The paper follows the pen, or else the mouse, as far as the track goes.

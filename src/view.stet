@@ -1,7 +1,7 @@
 // What the screen shows.
 import unicode
 import extra/term_ui as ui
-import extra/tui { Event, Style }
+import extra/tui { Event, MouseEvent, Style }
 import ./controls { Command, Editor, Mode }
 import ./deck_view
 import ./game { max_card_characters }
@@ -10,15 +10,28 @@ import ./report
 
 const bold = Style { bold: true }
 
+// The paper begins beside the margin, and under the title.
+const paper_left = 1
+const paper_top = 1
+
 // This runs again after every key, so the state changes only inside a handler.
 pub fn show(edit editor: Editor) {
+  var paper_size: (Size, Size) = (0, 0)
   title_line(editor)
   ui.row(height: :fill, gap: 1, () => {
     // The gap after this is a margin, so that the mouse can be dragged off the paper's left edge.
     ui.label("", width: :fixed(0))
-    paper(edit editor)
+    ui.with_size((columns, rows) => {
+      paper_size = (columns, rows)
+      paper(edit editor, paper_size)
+    })
+
     ui.column(width: :fixed(22), () => report.sidebar(editor.app, editor.shows_deck()))
   })
+
+  // This listens to the whole screen. A handler on the paper would follow a drag beyond its edge
+  // only until any button was let go.
+  ui.on_event(event => handle(edit editor, event, paper_size))
 
   status_lines(editor)
   match editor.mode {
@@ -51,36 +64,33 @@ fn title_line(editor: Editor) {
   })
 }
 
-fn paper(edit editor: Editor) {
-  ui.with_size((columns, rows) => {
-    ui.intercept_keys(event => {
-      if event is :key(_, _) { editor.interrupt_drag() }
-      take_ctrl_z(edit editor, event, (columns, rows))
-    })
-
-    ui.on_event(event => handle(edit editor, event, (columns, rows)))
-    if editor.shows_deck() {
-      return ui.canvas((edit frame) => deck_view.draw(edit frame, editor.app))
-    }
-
-    dragged_from: Int? = if editor.mode is :dragging(from) and not editor.is_in_deck {
-      from
-    } else {
-      none
-    }
-
-    focus = Focus { selected: editor.app.selected, dragged_from, shows_heat: editor.shows_heat }
-    camera = editor.camera_for((columns, rows), 0)
-    ui.canvas(
-      (edit frame) => picture.draw(
-        edit frame,
-        editor.app.board.value,
-        editor.app.forecast.value,
-        camera,
-        focus,
-      )
-    )
+fn paper(edit editor: Editor, size: (Size, Size)) {
+  ui.intercept_keys(event => {
+    if event is :key(_, _) { editor.interrupt_drag() }
+    take_ctrl_z(edit editor, event, size)
   })
+
+  if editor.shows_deck() {
+    return ui.canvas((edit frame) => deck_view.draw(edit frame, editor.app))
+  }
+
+  dragged_from: Int? = if editor.mode is :dragging(from) and not editor.is_in_deck {
+    from
+  } else {
+    none
+  }
+
+  focus = Focus { selected: editor.app.selected, dragged_from, shows_heat: editor.shows_heat }
+  camera = editor.camera_for(size, 0)
+  ui.canvas(
+    (edit frame) => picture.draw(
+      edit frame,
+      editor.app.board.value,
+      editor.app.forecast.value,
+      camera,
+      focus,
+    )
+  )
 }
 
 // Ctrl-Z is taken even where it does nothing, as in a dialog, or it would suspend the editor.
@@ -101,7 +111,10 @@ fn handle(edit editor: Editor, event: Event, size: (Size, Size)) -> Bool {
       editor.press(key)
       editor.camera = editor.camera_for(size, 1)
     }
-    :mouse(mouse) => editor.use_mouse(mouse, size)
+    :mouse(mouse) => editor.use_mouse(
+      MouseEvent { ..mouse, column: mouse.column - paper_left, row: mouse.row - paper_top },
+      size,
+    )
     else => return false
   }
 

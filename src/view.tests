@@ -931,3 +931,31 @@ test "other buttons have no effect on a drag, wherever they're pressed and let g
   expect sitting.press("") == twin.press("")
   expect sitting.editor.app.board.value == twin.editor.app.board.value
 }
+
+test "a terminal that doesn't name buttons makes no jump if the left is let go before another" {
+  var sitting = wide_sitting(card_board([], []))
+  sitting.along([(:press(:left), 2), (:drag(:left), 4), (:press(:right), 4), (:release(none), 4)])
+  sitting.along([(:drag(:right), 6), (:release(none), 6)])
+  sitting.click(8)
+  expect sitting.editor.app.board.value == card_board([], []) and sitting.editor.app.selected == 8
+}
+
+test "the button and the wheel do nothing beside the paper, though a space is hidden there" {
+  var sitting = Sitting(board_with(59, [], columns: 20))
+  before = sitting.press("")
+  sitting.point(each(MouseAction.press(:left), :scroll_down), (60, 4))
+  expect sitting.press("") == before
+}
+
+test "a terminal that doesn't name buttons keeps the drag, whichever order the others come up in" {
+  var sitting = wide_sitting(card_board([], []))
+  sitting.along([(:press(:left), 2), (:drag(:left), 4), (:press(:right), 4), (:press(:middle), 4)])
+  sitting.along([
+    (:release(none), 4),
+    (:press(:right), 4),
+    (:release(none), 4),
+    (:release(none), 4),
+  ])
+  sitting.along([(:drag(:left), 6), (:release(none), 6)])
+  expect sitting.editor.app.board.value == card_board([], [], [(2, :jump(6))])
+}
