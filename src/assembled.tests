@@ -24,7 +24,7 @@ fn expect_spaces(shown: Board, papers: [Paper]) {
   for number, cell in shown.track.cells {
     expect spaces[number].outline.center() - spaces[0].outline.center()
       == spot(F64(cell.column - start.column), F64(cell.row - start.row)).scale(35.0)
-    expect spaces[number].words == words_for(shown, number)
+    expect spaces[number].words() == words_for(shown, number)
     expect spaces[number].has_ring == (shown.game.head_start == number)
   }
 
@@ -172,7 +172,7 @@ test "any words stay inside their space" (choices: List<u8>, stamp: Stamp) {
 
   // The head start cuts none of them short.
   shown.toggle_head_start(2)
-  expect spaces_on(laid_out(shown))[2].words.trim() == "HEAD START {spaces[2].words}".trim()
+  expect spaces_on(laid_out(shown))[2].words().trim() == "HEAD START {spaces[2].words()}".trim()
 }
 
 test "a space that's full of words keeps them all with the head start, even in a sheet's corner" {

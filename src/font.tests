@@ -26,7 +26,7 @@ pub const descent = 0.24
 pub fn true_width(text: Str, is_bold: Bool) -> F64 {
   thousandths = text.char_list().sum(char => match char {
     ' '..='~' => if is_bold { bold[Int(char) - 32] } else { regular[Int(char) - 32] }
-    '…' | '龍' => 1000
+    '…' | '龍' | 'ぁ'..='ヺ' => 1000
     'é' => 616
     'Щ' => 1094
     '🐉' => 1250  // in a font of emoji

@@ -721,8 +721,8 @@ fn print_page(app: HostProcess) -> Text {
 fn marked_on_sheets() -> List<(Int, Text)> {
   laid_out(saved_board())
     .flat_map(sheet => sheet.spaces)
-    .filter(space => space.has_ring or space.words.contains("HEAD START"))
-    .map(space => (space.number, space.words))
+    .filter(space => space.has_ring or space.words().contains("HEAD START"))
+    .map(space => (space.number, space.words()))
 }
 
 test "the head start has its own average, and is printed and saved" {
@@ -993,5 +993,26 @@ test "a signal at any point after q doesn't stop the last save" {
     expect operation < 100 and app.wait_for_exit(1s) == code
     expect read_file("race/board.json") == file_named("Old!")
     expect kept_files() == [file_named("Synced")] and app.stderr().contains("is in kept-1.")
+  })
+}
+
+// `laid_out` checks that each line is inside its space's outline.
+test "a short note is whole on its sheet, and a long one on the rule card" {
+  scenarios.run(main, autostart: false, () => {
+    app = open_saved_track()
+    (long_word, unspaced) = ("Supercalifragilisticexpialidocious", "カエルのようにジャンプしてね")
+    sentence = "Hop like a frog, and then sit down. ".repeat(5)[..160]
+    see(app, "{go_to(12)}wCongratulations!\r{go_to(3)}mgwCock-a-doodle-doo!\r", [])
+    see(app, ".w{long_word}\r.w{unspaced}\r.w{sentence}\r", [])
+    expect print_page(app).contains("<i>{sentence}</i>")
+    lines = laid_out(saved_board())
+      .flat_map(sheet => sheet.spaces)
+      .sorted_by(space => space.number)
+      .map(space => space.lines.map(line => line.text))
+    expect lines[12] == ["FINISH", "Congratulations!"]
+    expect lines[3] == ["HEAD START", "Miss a turn", "Cock-a-doodle-doo!"]
+    expect lines[4].size > 1 and lines[4].join("") == long_word
+    expect lines[5].size > 1 and lines[5].join("") == unspaced
+    expect lines[6].size == 5 and lines[6][4].ends_with("…")
   })
 }

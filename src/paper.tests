@@ -29,7 +29,11 @@ pub fn Area.holds(self, inner: Area, radius: F64) -> Bool {
   spot(max(reach.x, 0.0), max(reach.y, 0.0)).length() <= radius - 0.25
 }
 
-pub data PrintedSpace { number: Int, outline: Area, has_ring: Bool, words: Text }
+pub data PrintedLine { text: Text, font_size: F64 }
+
+pub data PrintedSpace { number: Int, outline: Area, has_ring: Bool, lines: List<PrintedLine> }
+
+pub fn PrintedSpace.words(self) -> Text { @lines.map(line => line.text).join(" ") }
 
 pub type Kind = road | ladder | slide
 
@@ -174,7 +178,7 @@ fn cut_out(picture: Element, place: Spot) -> Paper {
       number: lines[0].text.to_int() else panic("a space has no number"),
       outline,
       has_ring: rings.any(ring => ring.holds(outline, radius: 1.0)),
-      words: lines[1..].map(line => line.text).join(" "),
+      lines: lines[1..].map(line => PrintedLine { text: line.text, font_size: length_of(line, "font-size") }),
     })
   }
 
