@@ -1,6 +1,7 @@
 // Checks a printout, once it's been cut out and laid on the table, against its board.
 import ./board { Board }
 import ./game { Event }
+import ./lettering
 import ./paper { Area, Connector, Kind, Paper, PrintedSpace, Spot, laid_out, spot }
 import ./samples { Stamp, Strokes, board_with, drawn, generated_board, wide_words }
 import ./track { Direction }
@@ -173,6 +174,39 @@ test "any words stay inside their space" (choices: List<u8>, stamp: Stamp) {
   // The head start cuts none of them short.
   shown.toggle_head_start(2)
   expect spaces_on(laid_out(shown))[2].words().trim() == "HEAD START {spaces[2].words()}".trim()
+}
+
+// Each word is a few letters, repeated.
+type Note = List<(u8, u8)> where it.size <= 6
+
+const syllables = ["a", "il", "do-", "Mm", "W", "é", "Щ", "カエ", "🐉"]
+
+test "a note is printed whole unless its space has no line left, and large enough to read" (
+  choices: Note,
+  stamp: Stamp,
+  has_head_start: Bool,
+) {
+  typed = choices.map(((kind, count)) => syllables[kind % syllables.size].repeat(1 + count % 24))
+  var shown = generated_board([(:right, 3)], [(2, stamp)])
+  if has_head_start { shown.toggle_head_start(2) }
+  heading = spaces_on(laid_out(shown))[2].lines
+  shown.write_note(2, typed.join(" "))
+  space = spaces_on(laid_out(shown))[2]
+  expect space.lines.all(line => line.font_size >= 3.2 * 2.0 / 3.0)
+
+  lines = space.lines[heading.size..].map(line => line.text)
+  letters = lines.join("").replace(" ", "")
+  if letters.strip_suffix("…") is some(start) {
+    expect space.lines.size == if has_head_start { 6 } else { 5 }
+    expect typed.join("").starts_with(start) and typed.join("") != start
+  } else {
+    expect letters == typed.join("")
+
+    // A word is broken only if it's too wide for a line at that size.
+    for word in typed.filter(word => lettering.width(word) * 3.2 * 2.0 / 3.0 < 27.9) {
+      expect " {lines.join(" ")} ".contains(" {word} ")
+    }
+  }
 }
 
 test "a space that's full of words keeps them all with the head start, even in a sheet's corner" {
