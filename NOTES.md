@@ -125,9 +125,12 @@ Files
 
 Printing
 - A draft can be printed, with DRAFT on every sheet and every page of cards.
-- print.html changes only when `p` is pressed. A long note is cut short on its space, and is whole on
-  the rule card.
-- Words that are too wide for their space, or too many for their card, are printed smaller.
+- print.html changes only when `p` is pressed.
+- A word that's too wide for its space is printed smaller, with the rest of its note, down to two thirds of
+  the usual size. If it's still too wide, it's broken over lines, with no hyphen.
+- A space has five lines, for its stamp and its note. A note is cut short only when there's no line left,
+  and is whole on the rule card.
+- Words that are too many for their card are printed smaller.
 - The head start's space has a double outline, and says HEAD START. That takes no room from its words,
   which are printed smaller if they need to be.
 - A shortcut or slide along a row or a column runs along the edge of the spaces that it passes. A

@@ -17,6 +17,9 @@ const border = 6
 const line_width = 14
 const max_lines = 5
 const font_size = 3.2
+const min_font_size = 2.14  // two thirds of that, rounded up
+const line_length = 28.0
+const last_line_length = 22.5  // It's between the rounded corners.
 
 // A jump that runs along the spaces' edge is this far from their middles, and this much narrower.
 // That keeps it within their cells, and so on the sheets that the layout has put it on.
@@ -153,7 +156,10 @@ fn caption(played: Game, number: Int, center: Point) -> Html {
   notes = wrapped(played.spaces[number].note, max_lines - headings.size)
 
   // The mark cuts no words short. If there's no line for it, all of them are closer and smaller.
-  count = max(mark.size + headings.size + notes.size, max_lines)
+  // That's so too if it would push a line that's too long down between the corners.
+  used = mark.size + headings.size + notes.size
+  needs_gap = notes.last() is some(line) and part_that_fits(line, last_line_length) != line
+  count = max(if needs_gap { used + 1 } else { used }, max_lines)
   scale = F64(max_lines - 1) / F64(count - 1)
   var lines = List<Html>()
   for (rows, weight) in [(mark, "bold"), (headings, "bold"), (notes, "normal")] {
@@ -172,21 +178,42 @@ fn caption(played: Game, number: Int, center: Point) -> Html {
 fn size_to_fit(lines: [Text], lines_left: Int) -> F64 {
   var size = font_size
   for index, line in lines {
-    // The last line is between the rounded corners.
-    room = if index == lines_left - 1 { 22.5 } else { 28.0 }
+    room = if index == lines_left - 1 { last_line_length } else { line_length }
     if size * lettering.width(line) > room { size = room / lettering.width(line) }
   }
 
   size
 }
 
-fn wrapped(text: Str, room: Int) -> List<Text> {
-  if text.is_empty() { return [] }
-  var lines = wrapping.at_spaces(text, F64(line_width), word => F64(unicode.display_width(word)))
-  if lines.size > room {
-    lines.truncate(room)
-    lines[room - 1].add("…")
+// Splits the text among a space's last `count` lines, so that each fits at the smallest size.
+fn wrapped(text: Str, count: Int) -> List<Text> {
+  var lines = List<Text>(), rest = rows_of_words(text)
+  while not rest.is_empty() {
+    row = rest.remove(0)
+    if lines.size == count - 1 {
+      return lines + [last_line(row, has_more: not rest.is_empty())]
+    }
+
+    line = part_that_fits(row, line_length)
+    if line != row { rest = rows_of_words("{row[line.size..]} {rest.join(" ")}") }
+    lines.push(line)
   }
 
-  lines.map(line => unicode.truncate(line, line_width))
+  lines
+}
+
+// A long word has a row to itself.
+fn rows_of_words(text: Str) -> List<Text> {
+  if text.is_empty() { return [] }
+  wrapping.at_spaces(text, F64(line_width), word => F64(unicode.display_width(word)))
+}
+
+fn last_line(row: Str, has_more: Bool) -> Text {
+  if not has_more and part_that_fits(row, last_line_length) == row { return row }
+  part_that_fits(row, last_line_length - min_font_size * lettering.width("…")) + "…"
+}
+
+// As much of the row's beginning as a line of this length holds, at the smallest size.
+fn part_that_fits(row: Str, length: F64) -> Text {
+  lettering.rows(row, length / min_font_size).first() else row
 }

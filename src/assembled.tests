@@ -153,11 +153,13 @@ test "the sheets make the board when it just fits, or just doesn't" {
   expect_to_fit(shown)
 }
 
+// Four lines that are as wide as they can be at the smallest size. The last is between the corners.
+const widest_note = "WWWWWWWWWWWWW ".repeat(3) + "WWWWWWWWWW"
+
 // `laid_out` checks that each line is inside its space's outline.
 test "wide letters stay inside their space, and none is left out" {
   var shown = board_with(3, [(2, :roll_again)])
-  note =
-    each("WOW MUMMY WOW MUMMY", "WWWWWWWWWWWWWW ".repeat(4).trim(), "龍龍龍龍龍龍龍 🐉🐉🐉🐉🐉🐉🐉")
+  note = each("WOW MUMMY WOW MUMMY", widest_note, "龍龍龍龍龍龍龍 🐉🐉🐉🐉🐉🐉🐉")
   for number in 0..=3 { shown.write_note(number, note) }
   expect_to_fit(shown)
 }
@@ -212,9 +214,23 @@ test "a note is printed whole unless its space has no line left, and large enoug
 test "a space that's full of words keeps them all with the head start, even in a sheet's corner" {
   number = each(6, 28)
   var shown = board_with(34, [(number, :miss_turn)], columns: 7)
-  shown.write_note(number, each("WWWWWWWWWWWWWW ", "jumpy piggy ").repeat(4).trim())
+  shown.write_note(number, each(widest_note, "jumpy piggy ".repeat(4).trim()))
   shown.toggle_head_start(number)
   expect_to_fit(shown)
+}
+
+test "the head start doesn't push a wide line down between the corners" {
+  var shown = board_with(3, [])
+  shown.write_note(2, "WWWWWWWWWWWWW ".repeat(4).trim())
+  shown.toggle_head_start(2)
+  expect_to_fit(shown)
+  expect spaces_on(laid_out(shown))[2].lines.all(line => line.font_size >= 3.2 * 2.0 / 3.0)
+}
+
+test "a word that's too wide at the smallest size is broken, until there's no line left" {
+  var shown = board_with(3, [(2, :roll_again)])
+  shown.write_note(2, "WWWWWWWWWWWWWW ".repeat(4).trim())
+  expect spaces_on(laid_out(shown))[2].words() == "Roll again WWWWWWWWWWWWW W WWWWWWWWWWWWW W…"
 }
 
 // Many of these pass close to the corner where four sheets meet.

@@ -1,7 +1,6 @@
 // Draws the deck as SVG pictures, one to a page, to cut up and draw on. Lengths are in millimeters.
 import markup
 import unicode
-import unicode/wrapping
 import ./board { Board }
 import ./game { Card, Game }
 import ./lettering
@@ -66,27 +65,9 @@ fn fitted(note: Str) -> (F64, List<Text>) {
   var size = 4.0
   loop {
     room = F64(inner_width) / size
-    rows = wrapping
-      .at_spaces(note, room, word => lettering.width(word))
-      .flat_map(row => broken(row, room))
+    rows = lettering.rows(note, room)
     is_low_enough = F64(rows.size) * size * line_spacing < F64(frame_top - words_top - 1)
     if is_low_enough and rows.all(row => lettering.width(row) <= room) { return (size, rows) }
     size *= 0.95
   }
-}
-
-// A word that's too wide for a line goes on in the next.
-fn broken(row: Str, room: F64) -> List<Text> {
-  if row.contains(" ") { return [row] }
-  var pieces = List<Text>(), piece = ""
-  for letter in unicode.graphemes(row) {
-    if not piece.is_empty() and lettering.width(piece + letter) > room {
-      pieces.push(replace(edit piece, ""))
-    }
-
-    piece.add(letter)
-  }
-
-  pieces.push(piece)
-  pieces
 }
