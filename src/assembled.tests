@@ -3,7 +3,7 @@ import ./board { Board }
 import ./game { Event }
 import ./lettering
 import ./paper { Area, Connector, Kind, Paper, PrintedSpace, Spot, laid_out, spot }
-import ./samples { Stamp, Strokes, board_with, drawn, generated_board, wide_words }
+import ./samples { Stamp, Strokes, board_with, card_board, drawn, generated_board, wide_words }
 import ./track { Direction }
 
 fn expect_to_fit(shown: Board) {
@@ -245,5 +245,29 @@ test "a jump is whole where it crosses sheets that have no spaces" {
   shown.stamp(1, :jump(34))
   shown.stamp(33, :jump(0))
   expect laid_out(shown).any(paper => paper.spaces.is_empty())
+  expect_to_fit(shown)
+}
+
+// The ladders and slides on this sheet, which have to be apart. Returns the spaces that they end
+// on.
+fn separate_ends(shown: Board, index: Int) -> List<Int> {
+  papers = laid_out(shown)
+  jumps = papers[index].connectors.filter(drawing => drawing.kind is not :road)
+  for jump in jumps {
+    expect jumps.count(other => other.extent().overlaps(jump.extent())) == 1
+  }
+
+  jumps.map(jump => space_under(spaces_on(papers), jump.head)).sorted()
+}
+
+test "shortcuts and slides that share a stretch of a row are printed apart, across sheets too" {
+  shown = card_board([], [], [(1, :jump(4)), (2, :jump(5)), (6, :jump(10)), (11, :jump(8))])
+  expect separate_ends(shown, 0) == [4, 5, 10] and separate_ends(shown, 1) == [8, 10]
+  expect_to_fit(shown)
+}
+
+test "shortcuts that share a stretch of a column are printed apart, inside the cutting line" {
+  shown = board_with(27, [(6, :jump(20)), (7, :jump(21))], columns: 7)
+  expect laid_out(shown).size == 1 and separate_ends(shown, 0) == [20, 21]
   expect_to_fit(shown)
 }

@@ -16,7 +16,7 @@ pub fn Area.has(self, spot: Spot) -> Bool {
   0.0 <= spot.x - @corner.x <= @size.x and 0.0 <= spot.y - @corner.y <= @size.y
 }
 
-fn Area.overlaps(self, other: Area) -> Bool {
+pub fn Area.overlaps(self, other: Area) -> Bool {
   (offset, reach) = (other.center() - @center(), (@size + other.size).scale(0.5))
   offset.x.abs() < reach.x and offset.y.abs() < reach.y
 }
@@ -39,6 +39,17 @@ pub type Kind = road | ladder | slide
 
 // A drawing with an arrow, which points from `tail` to `head`. `ink` has points all over it.
 pub data Connector { kind: Kind, tail: Spot, head: Spot, ink: List<Spot> }
+
+// The smallest area that has all of its ink.
+pub fn Connector.extent(self) -> Area {
+  var low = @tail, high = @tail
+  for dot in @ink {
+    low = spot(min(low.x, dot.x), min(low.y, dot.y))
+    high = spot(max(high.x, dot.x), max(high.y, dot.y))
+  }
+
+  Area { corner: low, size: high - low }
+}
 
 // `labels` has the words around the edge, which are cut off.
 pub data Paper {
