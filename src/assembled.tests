@@ -116,7 +116,42 @@ fn expect_connectors(shown: Board, papers: [Paper]) {
     expect_middles_to_be_clear(spaces, link, drawings[link])
     expect drawings[link].ink.first_where(dot => not areas.any(area => area.has(dot))) is none
   }
+
+  for axis in [spot(1.0, 0.0), spot(0.0, 1.0)] { expect_runs_to_be_apart(spaces, drawings, axis) }
 }
+
+// A ladder or a slide along a row or a column. `steps` has the points halfway between the cells
+// that it passes through.
+data Run { link: Link, extent: Area, steps: List<Spot> }
+
+// Two that run along this axis touch only where three or more share the stretch, and one that
+// passes a space keeps off the numbers.
+fn expect_runs_to_be_apart(spaces: [PrintedSpace], drawings: Map<Link, Connector>, axis: Spot) {
+  runs = drawings.filter_map((link, drawing) => {
+    (from, to) = (spaces[link.from].outline.center(), spaces[link.to].outline.center())
+    length = (to - from).length()
+    if link.kind is :road or (to - from).dot(axis).abs() != length { return none }
+    count = (length / 35.0).round().to_int() else panic("a board is finite")
+    steps = List.filled_by(count, at => from + (to - from).scale((F64(at) + 0.5) / F64(count)))
+    some(Run { link, extent: drawing.extent(), steps })
+  })
+
+  for run in runs {
+    if run.steps.size > 1 {
+      expect not spaces.any(space => space.digits.overlaps(run.extent))
+    }
+
+    for other in runs.filter(
+      other => other.link != run.link and other.extent.overlaps(run.extent)
+    ) {
+      shared = run.steps.filter(step => other.passes(step))
+      expect not shared.is_empty()
+      expect shared.all(step => runs.count(any_run => any_run.passes(step)) >= 3)
+    }
+  }
+}
+
+fn Run.passes(self, step: Spot) -> Bool { @steps.any(own => (own - step).length() < 1.0) }
 
 // Along a row or a column, nothing comes within 10 mm of the middle of any space but its own two.
 fn expect_middles_to_be_clear(spaces: [PrintedSpace], link: Link, drawing: Connector) {
@@ -269,5 +304,22 @@ test "shortcuts and slides that share a stretch of a row are printed apart, acro
 test "shortcuts that share a stretch of a column are printed apart, inside the cutting line" {
   shown = board_with(27, [(6, :jump(20)), (7, :jump(21))], columns: 7)
   expect laid_out(shown).size == 1 and separate_ends(shown, 0) == [20, 21]
+  expect_to_fit(shown)
+}
+
+// Each goes from a space to another in its row or its column.
+type StraightJumps = List<(u8, Bool, u8)> where it.size <= 24
+
+test "any jumps along the rows and columns can each be followed" (jumps: StraightJumps) {
+  (columns, rows) = each((7, 5), (14, 2), (3, 10))
+  var shown = board_with(columns * rows - 1, [], columns)
+  cells = copy shown.track.cells
+  for (choice, is_upright, place) in jumps {
+    from = Int(choice) % cells.size
+    var end = copy cells[from]
+    if is_upright { end.row = Int(place) % rows } else { end.column = Int(place) % columns }
+    shown.stamp(from, :jump(cells.find(end) else panic("the track fills the paper"))) catch _ {}
+  }
+
   expect_to_fit(shown)
 }

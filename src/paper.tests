@@ -31,7 +31,8 @@ pub fn Area.holds(self, inner: Area, radius: F64) -> Bool {
 
 pub data PrintedLine { text: Text, font_size: F64 }
 
-pub data PrintedSpace { number: Int, outline: Area, has_ring: Bool, lines: List<PrintedLine> }
+// `digits` is what its number covers.
+pub data PrintedSpace { number: Int, digits: Area, outline: Area, has_ring: Bool, lines: List<PrintedLine> }
 
 pub fn PrintedSpace.words(self) -> Text { @lines.map(line => line.text).join(" ") }
 
@@ -187,6 +188,7 @@ fn cut_out(picture: Element, place: Spot) -> Paper {
 
     paper.spaces.push(PrintedSpace {
       number: lines[0].text.to_int() else panic("a space has no number"),
+      digits: letters_of(lines[0], frame.within(caption), picture),
       outline,
       has_ring: rings.any(ring => ring.holds(outline, radius: 1.0)),
       lines: lines[1..].map(line => PrintedLine { text: line.text, font_size: length_of(line, "font-size") }),
@@ -196,12 +198,13 @@ fn cut_out(picture: Element, place: Spot) -> Paper {
   paper
 }
 
-// What a centered line of words covers. It has the picture's font size unless it has its own.
+// What a line of words covers. It has the picture's font size unless it has its own.
 fn letters_of(line: Element, frame: Frame, picture: Element) -> Area {
   size = length_of(if line.tag.get("font-size") is none { picture } else { line }, "font-size")
   width = size * true_width(line.text, line.tag.get("font-weight") == "bold")
+  before = if line.tag.get("text-anchor") == "start" { 0.0 } else { width / 2.0 }
   Area {
-    corner: frame.place(position_of(line)) - spot(width / 2.0, size * ascent),
+    corner: frame.place(position_of(line)) - spot(before, size * ascent),
     size: spot(width, size * (ascent + descent)),
   }
 }
