@@ -134,6 +134,8 @@ Printing
 - The head start's space has a double outline, and says HEAD START. That takes no room from its words,
   which are printed smaller if they need to be.
 - A shortcut or slide along a row or a column runs along the edge of the spaces that it passes. A
-  slanting one goes straight across.
+  slanting one, or one between neighbors, goes straight across.
+- It runs below them or to their right. If another is there, it takes the opposite edge, and is a little
+  narrower, to keep off the numbers. Two that only meet end to end don't share a stretch.
 - The cards follow the sheets, in order, eight to a page, all one size. The rule card explains them just
   if there's a card space.

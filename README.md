@@ -43,6 +43,9 @@ a shortcut or slide. To scroll as you drag, keep the mouse moving just outside t
 Spaces are marked `!` if they're traps, `*` if sticky, `?` if rarely visited and `x` if never reached.
 Changes are saved as you go, in the folder's board.json.
 
+On the sheets, two shortcuts or slides that share a stretch of a row or a column are printed apart, along
+opposite edges of the spaces. Where three or more share a stretch, they may overlap. So may slanting ones.
+
 If something else replaces board.json while the editor is open, as a restored backup or a synced folder
 may, the next save first keeps that file as kept-1/board.json in the board's folder, or in the first of
 kept-2, kept-3 and so on that's free. The editor says so, and you can open that folder like any other.
@@ -113,7 +116,9 @@ Where all of these proofs stop:
   that game.
 - The sheets. A test lays them out as the card shows. Every space has to be there once, in the shape
   that was drawn, and every road, ladder and slide has to join the right spaces, point the right way,
-  and be on each sheet that it crosses. One along a row or a column has to keep off the spaces' middles.
+  and be on each sheet that it crosses. One along a row or a column has to keep off the spaces' middles
+  and numbers, and clear of any other along that line, except where three or more share a stretch.
+- That a note is whole unless its space has no line left, and at least two thirds of the usual size.
 - That printed words stay inside their space or card, by the widths of one wide font, DejaVu Sans. A rare
   symbol that's much wider than an emoji could still stick out.
 - The screen, the mouse, which change each key asks for, and the chains that a refusal lists.

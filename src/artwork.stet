@@ -6,7 +6,7 @@ import unicode/wrapping
 import ./board { Board }
 import ./game { Event, Game }
 import ./lettering
-import ./sheets { Layout, Point, Sheet, cell_size, sheet_height, sheet_width }
+import ./sheets { Lane, Layout, Point, Sheet, sheet_height, sheet_width }
 import ./track { Direction }
 import ./words
 
@@ -23,15 +23,25 @@ const last_line_length = 22.5  // It's between the rounded corners.
 
 // A jump that runs along the spaces' edge is this far from their middles, and this much narrower.
 // That keeps it within their cells, and so on the sheets that the layout has put it on.
-const edge_offset = 14
-const edge_breadth = 0.6
+// The opposite lane has less room, since it passes the numbers.
+table offset_and_breadth(lane: Lane) -> (F64, F64) {
+  :usual    => (14.0, 0.6)
+  :opposite => (-14.5, 0.4)
+}
 
 pub fn sheet(shown: Board, layout: Layout, index: Int) -> Html {
   part = layout.sheets[index]
   (width, height) = (sheet_width + 2 * border, sheet_height + 2 * border)
   (left, top) = (part.place.column * sheet_width, part.place.row * sheet_height)
   outlines = part.spaces.map(number => outline(shown.game, number, layout.centers[number]))
-  jumps = part.jumps.map(((from, to)) => jump(layout.centers[from], layout.centers[to], to > from))
+  jumps = part.jumps.map(
+    ((from, to)) => jump(
+      layout.centers[from],
+      layout.centers[to],
+      layout.lanes.get(from),
+      to > from,
+    )
+  )
   captions = part.spaces.map(number => caption(shown.game, number, layout.centers[number]))
   draft = if shown.is_ready { "" } else { "DRAFT · " }
   """
@@ -73,11 +83,14 @@ fn roads(layout: Layout, part: Sheet) -> List<Html> {
   )
 }
 
-// Places a drawing so that its x axis runs from one point toward the other.
-fn along(from: Point, to: Point, drawing: Html, breadth: F64 = 1.0) -> Html {
+// Places a drawing so that its x axis runs from one point toward the other, in any lane that it
+// has.
+fn along(from: Point, to: Point, drawing: Html, lane: Lane? = none) -> Html {
+  (offset, breadth) = lane.map(side => offset_and_breadth(side)) else (0.0, 1.0)
+  (across, down) = if from.y == to.y { (0.0, offset) } else { (offset, 0.0) }
   degrees = F64(to.y - from.y).atan2(F64(to.x - from.x)).to_degrees()
   scale = if breadth == 1.0 { "" } else { " scale(1 {breadth})" }
-  "<g transform='translate({from.x} {from.y}) rotate({degrees.to_fixed(4)}){scale}'>{drawing}</g>"
+  "<g transform='translate({F64(from.x) + across} {F64(from.y) + down}) rotate({degrees.to_fixed(4)}){scale}'>{drawing}</g>"
 }
 
 fn outline(played: Game, number: Int, center: Point) -> Html {
@@ -108,20 +121,10 @@ fn emblem(event: Event) -> Html {
   }
 }
 
-fn jump(from: Point, to: Point, is_shortcut: Bool) -> Html {
+fn jump(from: Point, to: Point, lane: Lane?, is_shortcut: Bool) -> Html {
   distance = F64(to.x - from.x).hypot(F64(to.y - from.y)).to_int() else panic("a board is finite")
-  if distance <= cell_size or (from.x != to.x and from.y != to.y) {
-    return along(from, to, arrow(11, distance - 15, is_shortcut))
-  }
-
-  // Going straight along a row or a column would cover the middle of every space between.
-  (across, down) = if from.y == to.y { (0, edge_offset) } else { (edge_offset, 0) }
-  along(
-    Point { x: from.x + across, y: from.y + down },
-    Point { x: to.x + across, y: to.y + down },
-    arrow(3, distance - 9, is_shortcut),
-    edge_breadth,
-  )
+  (first, last) = if lane is none { (11, distance - 15) } else { (3, distance - 9) }
+  along(from, to, arrow(first, last, is_shortcut), lane)
 }
 
 // A shortcut is a ladder, and a slide is a wavy chute. Each ends in an arrowhead.
