@@ -1,8 +1,7 @@
 # Notes
 
 ## Open questions
-- **How should a space be marked if only the youngest can land on it?** "Never reached" would be untrue,
-  and the landings are for pieces that begin on Start, so it has 0 of them, and is marked as rare.
+None.
 
 ## Rules that must always hold
 1. The spaces are numbered in track order, with no gaps, and no two are in the same place.
@@ -61,7 +60,8 @@ The head start
 - A trap that only she can reach is still a trap, and so is her own space if she could never finish from
   there. Such a head start is allowed, but the board can't be marked ready.
 - She has an average if she can't be trapped, even if the others can.
-- A space is "never reached" if neither she nor the others can land on it, even if she begins there.
+- A space is "never reached" if neither she nor the others can land on it, even if she begins there. One
+  that only she can land on is marked as rare, with 0 landings.
 
 Editing
 - A new board's first step goes to the right, and can't be rubbed out.
@@ -69,6 +69,7 @@ Editing
 - Inserting a space moves the later ones along the track, which grows beyond Finish. If Finish is
   boxed in, it grows before Start, and if both are, the insertion is refused.
 - A shortcut to Finish follows Finish as the track is drawn.
+- For the mouse, the gap just under a space, or just to its right, is part of it.
 - The mouse rubs spaces out only when it's straight behind Finish, in the same row or column.
 - Dragging over any edge of the picture scrolls it. The screen's first column is a margin for that.
   A shortcut or slide scrolls it as far as the track goes, and is canceled if it's let go anywhere but
@@ -87,7 +88,7 @@ Editing
   and it never suspends the editor.
 
 The forecast
-- A missed turn counts as a turn, and rolling again doesn't.
+- A missed turn counts as a turn, and rolling again doesn't. So rolling again takes no playing time.
 - A space is rare with under 0.05 landings a game, and sticky with 2 or more, but Start and Finish
   are never either. A trap is a space that a piece can reach and never finish from, or where a card can
   leave a piece that could then never finish. A piece that can reach one has no average length.

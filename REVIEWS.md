@@ -1,4 +1,6 @@
 # Reviews
+All three bugs below have been fixed, and the owner has answered every question. Quitting now rescues a board
+whose file has gone, and two shortcuts along one row are printed apart. The rest stay as built.
 
 ## 2027-01-08, at a8396ad
 Two small bugs, and none in the forecast, the head start or saving. Everything here was seen in the built

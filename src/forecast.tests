@@ -45,6 +45,15 @@ test "a missed turn counts, and another roll doesn't" {
   expect is_near(turns_of(game_with(2, [(1, :roll_again)])).average, 1.0)
 }
 
+test "rolling again takes no playing time, even if one turn takes thousands of rolls" {
+  events = List.filled_by(29, index => {
+    at = index + 1
+    (at, if at <= 2 or at % 3 == 0 { Event.roll_again } else { :jump(1) })
+  })
+
+  expect turns_of(game_with(30, events, :three_sided)).minutes(players: 4) == 1
+}
+
 test "waiting for an exact roll takes turns, but isn't a landing" {
   forecast = Forecast.of(game_with(1, [], ending: :exact_roll))
   expect is_near(forecast.spaces[0].turns_left, 6.0) and is_near(forecast.spaces[0].landings, 0.0)

@@ -959,3 +959,12 @@ test "a terminal that doesn't name buttons keeps the drag, whichever order the o
   sitting.along([(:drag(:left), 6), (:release(none), 6)])
   expect sitting.editor.app.board.value == card_board([], [], [(2, :jump(6))])
 }
+
+test "for the mouse, the gap just under a space or just to its right is part of it" {
+  var sitting = wide_sitting(card_board([], []))
+  (across, below, to) = each((0, 2, 4), (6, 0, 4), (6, 2, 4), (-1, 0, 3), (0, -1, 2))
+  sitting.mouse(:press(:left), (over(2).0 + 6, over(2).1 + 2))
+  sitting.mouse(:release(:left), (over(4).0 + across, over(4).1 + below))
+  expect sitting.editor.app.selected == 2
+  expect sitting.editor.app.board.game.spaces[2].event == if to == 2 { :nothing } else { :jump(to) }
+}
