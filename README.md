@@ -40,6 +40,7 @@ for pieces that begin on Start.
 
 With a mouse, click to choose a space, drag from Finish to draw, and drag from another space to make
 a shortcut or slide. To scroll as you drag, keep the mouse moving just outside the picture, on any side.
+A key cancels a shortcut or slide that the mouse is dragging, and only the left button counts.
 Spaces are marked `!` if they're traps, `*` if sticky, `?` if rarely visited and `x` if never reached.
 Changes are saved as you go, in the folder's board.json.
 
@@ -50,9 +51,10 @@ If something else replaces board.json while the editor is open, as a restored ba
 may, the next save first keeps that file as kept-1/board.json in the board's folder, or in the first of
 kept-2, kept-3 and so on that's free. The editor says so, and you can open that folder like any other.
 If you've changed the board, the editor also looks as it ends, and saves again if the file has been
-replaced or deleted. If it can't, it writes the board to standard output.
-There's one limit: a save takes a last look at board.json and then replaces it at once, and a file that
-arrives in the instant between the two is lost.
+replaced or deleted. If it can't, it writes the board to standard output, though that's no help if the
+terminal has been closed.
+There's one limit to the keeping: a save takes a last look at board.json and then replaces it at once, and
+a file that arrives in the instant between the two is lost.
 
 ## What's proved
 For every board that the program holds, whether it was drawn or read from a file:
