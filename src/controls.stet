@@ -276,7 +276,7 @@ fn Editor.take_other_button(edit self, act: MouseAction) -> Bool {
     :press(:left) | :drag(:left) | :release(some(:left)) => return false
     :release(none) if @other_buttons == 0 => return false
     :press(_) => @other_buttons += 1
-    :drag(_) => @other_buttons = max(@other_buttons, 1)     // It may be the left that was let go.
+    :drag(_) => @other_buttons = max(@other_buttons, 1)  // It may be the left that was let go.
     :release(_) => @other_buttons = max(@other_buttons - 1, 0)  // A dialog may have had the press.
     else => return false
   }

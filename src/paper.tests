@@ -32,7 +32,13 @@ pub fn Area.holds(self, inner: Area, radius: F64) -> Bool {
 pub data PrintedLine { text: Text, font_size: F64 }
 
 // `digits` is what its number covers.
-pub data PrintedSpace { number: Int, digits: Area, outline: Area, has_ring: Bool, lines: List<PrintedLine> }
+pub data PrintedSpace {
+  number: Int,
+  digits: Area,
+  outline: Area,
+  has_ring: Bool,
+  lines: List<PrintedLine>,
+}
 
 pub fn PrintedSpace.words(self) -> Text { @lines.map(line => line.text).join(" ") }
 
@@ -191,7 +197,10 @@ fn cut_out(picture: Element, place: Spot) -> Paper {
       digits: letters_of(lines[0], frame.within(caption), picture),
       outline,
       has_ring: rings.any(ring => ring.holds(outline, radius: 1.0)),
-      lines: lines[1..].map(line => PrintedLine { text: line.text, font_size: length_of(line, "font-size") }),
+      lines: lines[1..].map(line => PrintedLine {
+        text: line.text,
+        font_size: length_of(line, "font-size"),
+      }),
     })
   }
 
