@@ -104,7 +104,7 @@ In the editor:
 Where all of these proofs stop:
 - They don't cover the keys, the mouse, the screen or the printout. It's only tested that the editor makes
   the change that you meant, on the space or card that you chose, and then keeps, shows, saves and prints
-  that board. That goes for the `!` marks on traps, too. REVIEWS.md lists the bugs that were found.
+  that board. That goes for the `!` marks on traps, too.
 - They don't rule out a panic or a hang, in the forecast or anywhere else. That a change names a space or
   a card that exists is checked on every call.
 
