@@ -3,7 +3,7 @@ import ./board { Board }
 import ./game { Event }
 import ./lettering
 import ./paper { Area, Connector, Kind, Paper, PrintedSpace, Spot, laid_out, spot }
-import ./samples { Stamp, Strokes, board_with, card_board, drawn, generated_board, wide_words }
+import ./samples { Stamp, Strokes, board_with, drawn, generated_board, straight_track, wide_words }
 import ./track { Direction }
 
 fn expect_to_fit(shown: Board) {
@@ -296,7 +296,7 @@ fn separate_ends(shown: Board, index: Int) -> List<Int> {
 }
 
 test "shortcuts and slides that share a stretch of a row are printed apart, across sheets too" {
-  shown = card_board([], [], [(1, :jump(4)), (2, :jump(5)), (6, :jump(10)), (11, :jump(8))])
+  shown = straight_track([(1, :jump(4)), (2, :jump(5)), (6, :jump(10)), (11, :jump(8))])
   expect separate_ends(shown, 0) == [4, 5, 10] and separate_ends(shown, 1) == [8, 10]
   expect_to_fit(shown)
 }

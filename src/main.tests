@@ -8,7 +8,7 @@ import server/scenarios {
 }
 import ./game { Event }
 import ./paper { cut_cards, laid_out }
-import ./samples { board_with, card_board }
+import ./samples { board_with, straight_track }
 
 with scenarios
 
@@ -832,13 +832,13 @@ test "a board from before there were head starts has none, and is left untouched
 // The cases that came with the last look at board.json. They open the same track from a file.
 
 fn open_saved_track() -> HostProcess {
-  write_file("race/board.json", saved.encode(card_board([], [])))
+  write_file("race/board.json", saved.encode(straight_track()))
   app = open_editor()
   press(app, "", "START")
   app
 }
 
-fn stamped_track() -> Text { saved.encode(card_board([], [], [(1, :miss_turn)])) }
+fn stamped_track() -> Text { saved.encode(straight_track([(1, :miss_turn)])) }
 
 // An editor that has stamped space 1, and saved that.
 fn open_and_stamp() -> HostProcess {

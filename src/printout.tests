@@ -3,7 +3,9 @@ import ./game { Card, Event, Space, Steps }
 import ./model { average_from, finishes_on }
 import ./page { Element, printed }
 import ./paper { PrintedCard, cut_cards }
-import ./samples { Deck, Stamps, board_with, card_board, cards, game_with, generated_game }
+import ./samples {
+  Deck, Stamps, board_with, card_board, cards, game_with, generated_game, straight_track,
+}
 
 test "the rule card has the board's own rules, and every special space" {
   var shown = board_with(47, [(3, :jump(47)), (9, :miss_turn), (20, :jump(0))])
@@ -230,7 +232,7 @@ test "the rule card says how many cards there are, or that there are none" {
 }
 
 test "the rule card gives no average for a youngest who can be trapped" {
-  var shown = card_board([], [], [(11, :back(2))])
+  var shown = straight_track([(11, :back(2))])
   shown.set_rules(:two_dice, :exact_roll)
   shown.toggle_head_start(11)
   card = printed(shown).only("section").text

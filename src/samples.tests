@@ -33,9 +33,14 @@ pub fn board_with(finish: Int, events: [(Int, Event)], columns: Int = 8) -> Boar
 // Cards with these events, and no words.
 pub fn cards(events: [Event]) -> List<Card> { events.map(event => Card { event }) }
 
-// A straight track whose Finish is 12, as in the cases that came with the cards.
+// A board whose spaces are all in one row.
+pub fn straight_track(events: [(Int, Event)] = [], finish: Int = 12) -> Board {
+  board_with(finish, events, columns: finish + 1)
+}
+
+// The straight track whose Finish is 12, with a deck, and "take a card" on these spaces.
 pub fn card_board(card_spaces: [Int], deck: [Event], others: [(Int, Event)] = []) -> Board {
-  var made = board_with(12, others, columns: 13)
+  var made = straight_track(others)
   made.set_deck(cards(deck))
   for number in card_spaces { made.stamp(number, :take_card) }
   made

@@ -4,7 +4,7 @@ import ./board { Board }
 import ./camera { Camera }
 import ./forecast { Forecast }
 import ./game { Card, Dice, Ending }
-import ./samples { Stamp, board_with, card_board, cards, drawn, event_for }
+import ./samples { Stamp, board_with, card_board, cards, drawn, event_for, straight_track }
 import ./track { Cell, Direction }
 import ./words
 
@@ -612,9 +612,9 @@ test "each key makes its own change, and undo walks along a plain list of boards
 }
 
 test "each key changes the chosen card, and leaves the spaces alone" {
-  var sitting = Sitting(card_board([], []))
+  var sitting = Sitting(straight_track())
   screen = sitting.press(".kaf3ab2amarawSing!\rmca{up}{up}{up}x{down}dithg")
-  expect sitting.editor.app.board.game.spaces == card_board([], []).game.spaces
+  expect sitting.editor.app.board.game.spaces == straight_track().game.spaces
   expect sitting.editor.app.board.game.head_start is none
   for line in [
     "The deck: 5 of 48 cards",
@@ -720,7 +720,7 @@ test "the screen gives the head start to the chosen space, and to no other" {
 }
 
 test "with a head start, Start says that the others begin there, and the report whose turns are whose" {
-  var sitting = Sitting(card_board([], []))
+  var sitting = Sitting(straight_track())
   expect sitting.press("....g\x1b[H").contains("The others begin here")
   screen = sitting.press("l")
   expect screen.contains("landings are for pieces that begin")
@@ -729,7 +729,7 @@ test "with a head start, Start says that the others begin there, and the report 
 }
 
 test "the screen says if the youngest can be trapped, and still gives the others' average" {
-  var sitting = Sitting(card_board([], [], [(11, :back(2))]))
+  var sitting = Sitting(straight_track([(11, :back(2))]))
   expect sitting.press("oey").contains("READY")
   :turns(turns) = Forecast.of(sitting.editor.app.board.game).length else panic("it has no average")
   screen = sitting.press("{keys_to_select(11)}gy")
@@ -748,7 +748,7 @@ test "the screen says if the youngest can be trapped, and still gives the others
 
 test "the youngest has an average even if the others can be trapped" {
   slides = [1, 2, 3].map(_ => ".s{keys_to_select(0)}\r").join("")
-  screen = screen_after(card_board([], []), "oo{slides}{keys_to_select(11)}g")
+  screen = screen_after(straight_track(), "oo{slides}{keys_to_select(11)}g")
   expect screen.contains("trapped, so a game may") and screen.contains("Head start: 1.0 turns")
 }
 
@@ -785,17 +785,17 @@ fn Sitting.click(edit self, number: Int) {
 }
 
 test "a key that's pressed during a click does its usual job, and the next click only selects" {
-  var sitting = wide_sitting(card_board([], [], [(2, :roll_again)]))
+  var sitting = wide_sitting(straight_track([(2, :roll_again)]))
   sitting.along([(:press(:left), 2)])
   _ = sitting.press("m")
   sitting.along([(:release(:left), 2)])
   sitting.click(6)
-  expect sitting.editor.app.board.value == card_board([], [], [(2, :miss_turn)])
+  expect sitting.editor.app.board.value == straight_track([(2, :miss_turn)])
   expect sitting.editor.app.selected == 6
 }
 
 test "a key that's pressed during a drag cancels it" {
-  opened = card_board([], [], [(2, :miss_turn)])
+  opened = straight_track([(2, :miss_turn)])
   var sitting = wide_sitting(opened)
   key = each("h", "\r")
   sitting.along([(:press(:left), 2), (:drag(:left), 4)])
@@ -808,11 +808,11 @@ test "a key that's pressed during a drag cancels it" {
 }
 
 test "a click ends a shortcut that s began" {
-  var sitting = wide_sitting(card_board([], []))
+  var sitting = wide_sitting(straight_track())
   sitting.click(2)
   _ = sitting.press("s")
   sitting.click(6)
-  expect sitting.editor.app.board.value == card_board([], [], [(2, :jump(6))])
+  expect sitting.editor.app.board.value == straight_track([(2, :jump(6))])
 }
 
 test "a key ends drawing with the mouse, and keeps what's drawn" {
@@ -861,16 +861,16 @@ fn click_with(button: Button, number: Int) -> List<(MouseAction, Int)> {
 }
 
 test "a click of another button doesn't end a shortcut" {
-  var sitting = wide_sitting(card_board([], []))
+  var sitting = wide_sitting(straight_track())
   sitting.along([(:press(:left), 2), (:drag(:left), 4)])
   sitting.along(click_with(each(Button.right, :middle), 4))
   sitting.along([(:drag(:left), 6)])
   if each(true, false) {
     sitting.along([(:release(:left), 6)])
-    expect sitting.editor.app.board.value == card_board([], [], [(2, :jump(6))])
+    expect sitting.editor.app.board.value == straight_track([(2, :jump(6))])
   } else {
     sitting.along([(:drag(:left), 13), (:release(:left), 13)])
-    expect sitting.editor.app.board.value == card_board([], [])
+    expect sitting.editor.app.board.value == straight_track()
   }
 }
 
@@ -933,11 +933,11 @@ test "other buttons have no effect on a drag, wherever they're pressed and let g
 }
 
 test "a terminal that doesn't name buttons makes no jump if the left is let go before another" {
-  var sitting = wide_sitting(card_board([], []))
+  var sitting = wide_sitting(straight_track())
   sitting.along([(:press(:left), 2), (:drag(:left), 4), (:press(:right), 4), (:release(none), 4)])
   sitting.along([(:drag(:right), 6), (:release(none), 6)])
   sitting.click(8)
-  expect sitting.editor.app.board.value == card_board([], []) and sitting.editor.app.selected == 8
+  expect sitting.editor.app.board.value == straight_track() and sitting.editor.app.selected == 8
 }
 
 test "the button and the wheel do nothing beside the paper, though a space is hidden there" {
@@ -948,7 +948,7 @@ test "the button and the wheel do nothing beside the paper, though a space is hi
 }
 
 test "a terminal that doesn't name buttons keeps the drag, whichever order the others come up in" {
-  var sitting = wide_sitting(card_board([], []))
+  var sitting = wide_sitting(straight_track())
   sitting.along([(:press(:left), 2), (:drag(:left), 4), (:press(:right), 4), (:press(:middle), 4)])
   sitting.along([
     (:release(none), 4),
@@ -957,11 +957,11 @@ test "a terminal that doesn't name buttons keeps the drag, whichever order the o
     (:release(none), 4),
   ])
   sitting.along([(:drag(:left), 6), (:release(none), 6)])
-  expect sitting.editor.app.board.value == card_board([], [], [(2, :jump(6))])
+  expect sitting.editor.app.board.value == straight_track([(2, :jump(6))])
 }
 
 test "for the mouse, the gap just under a space or just to its right is part of it" {
-  var sitting = wide_sitting(card_board([], []))
+  var sitting = wide_sitting(straight_track())
   (across, below, to) = each((0, 2, 4), (6, 0, 4), (6, 2, 4), (-1, 0, 3), (0, -1, 2))
   sitting.mouse(:press(:left), (over(2).0 + 6, over(2).1 + 2))
   sitting.mouse(:release(:left), (over(4).0 + across, over(4).1 + below))
