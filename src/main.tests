@@ -5,7 +5,7 @@ import server/scenarios {
   HostProcess, count_writes_containing, main_host, power_loss, read_file, remove_file, run_command,
   set_disk_fault, wait, write_file,
 }
-import ./keys { ctrl_z, escape, go_to, home, right }
+import ./keys { ctrl_z, escape, go_to, home, mouse_code, right }
 import ./machine {
   Exit, end_by, extras, file_named, kept_files, named, open_board, press, print_page, quit,
   saved_board, screen, start_editor,
@@ -462,7 +462,7 @@ test "no control key but Ctrl-C takes the editor off the screen, whatever it's d
     program = open_board(named("Old"))
     (columns, rows) = each((80, 24), (20, 3), (1, 1))
     program.resize(columns, rows)
-    setup = each("", "d", "s", "f", "b", "w", "n", "?", "l", "\x1b[<0;10;5M")
+    setup = each("", "d", "s", "f", "b", "w", "n", "?", "l", mouse_code(:press(:left), (9, 4)))
     for byte in 0..32 {
       if byte == 3 { continue }
       program.type_text("{escape}{escape}{home}.{setup}")

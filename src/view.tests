@@ -1,42 +1,22 @@
-// A Session runs the view with no terminal.
-import extra/tui { Button, MouseAction, MouseEvent }
+import extra/tui { Button, MouseAction }
 import ./board { Board }
-import ./camera { Camera }
 import ./forecast { Forecast }
 import ./game { Card, Dice, Ending }
 import ./samples { Stamp, board_with, card_board, cards, drawn, event_for, straight_track }
+import ./keys {
+  Place, arrow_key, backspace, ctrl_u, ctrl_z, down, end_key, escape, go_to, home, left, mouse_code,
+  right, up,
+}
+import ./sitting { Action, Sitting, loose_keys, screen_after, screen_around }
 import ./track { Cell, Direction }
 import ./words
-
-const up = "\x1b[A"
-const down = "\x1b[B"
-const right = "\x1b[C"
-const left = "\x1b[D"
-const escape = "\x1b"
-
-type Sitting { editor: Editor, session: ui.Session }
-
-fn Sitting.new(take opened: Board) -> Sitting {
-  Sitting { editor: Editor.new(opened), session: ui.Session.new((80, 24)) }
-}
-
-// Types the keys, and returns the text on the screen.
-fn Sitting.press(edit self, pressed: Str) -> Text {
-  @session.send_keys(pressed, uses_alt: false)
-  @session.render((edit provider) => with ui.View = edit provider { show(edit @editor) }).text()
-}
-
-fn screen_after(take opened: Board, pressed: Str) -> Text {
-  var sitting = Sitting(opened)
-  sitting.press(pressed)
-}
 
 test "a new board opens with the pen down" {
   var sitting = Sitting(Board.new())
   expect sitting.press("{right}{right}").contains("START › 1    › 2    ›FINISH")
   expect sitting.press("{down}{up}{left}u{up}").contains("START › 1    › 2    › 3")
   expect sitting.press("\r{left}{left}").contains("? keys  q quit")
-  expect sitting.editor.app.board.game.finish() == 4
+  expect sitting.board().game.finish() == 4
 }
 
 test "each stamp has a key" {
@@ -61,14 +41,14 @@ test "a board is ready only once its trap is gone" {
   var sitting = Sitting(board_with(9, []))
   screen = sitting.press("oey")
   expect screen.contains("DRAFT") and screen.contains("can reach space 8, and could never finish")
-  expect sitting.press("\x1b[F,b2y").contains("READY")
+  expect sitting.press("{end_key},b2y").contains("READY")
 }
 
 test "letters that are typed into a dialog aren't commands" {
   var sitting = Sitting(board_with(9, []))
-  expect sitting.press(".wquack\rn\x15Duck Dash\r").contains("Duck Dash")
+  expect sitting.press(".wquack\rn{ctrl_u}Duck Dash\r").contains("Duck Dash")
   expect sitting.press("w twice{escape}").contains("quack")
-  expect sitting.editor.app.board.game.spaces[1].note == "quack" and not sitting.session.has_quit()
+  expect sitting.board().game.spaces[1].note == "quack" and not sitting.has_quit()
 }
 
 test "the help lists every key" {
@@ -80,7 +60,7 @@ test "the help lists every key" {
 
 test "the picture scrolls to keep the selection in view" {
   var sitting = Sitting(board_with(200, [], columns: 20))
-  screen = sitting.press("\x1b[F")
+  screen = sitting.press(end_key)
   expect screen.contains("FINISH") and not screen.contains("START")
 }
 
@@ -118,114 +98,91 @@ test "the report gives the usual length and the playing time" {
   expect screen.contains("needs 6.0 turns on average") and screen.contains("3 players: 2 min")
 }
 
-// Where the mouse is, in a terminal's words, when it points at this cell.
-fn Sitting.pointer(self, column: Int, row: Int) -> Text {
-  (across, below) = @editor.camera_for((56, 21), 0).position(Cell { column, row })
-  "{across + 2};{below + 2}"
-}
-
-fn Sitting.drag(edit self, cells: [(Int, Int)]) -> Text {
-  for index, (column, row) in cells {
-    _ = @press("\x1b[<{if index == 0 { 0 } else { 32 }};{@pointer(column, row)}M")
-  }
-
-  (column, row) = cells[cells.size - 1]
-  @press("\x1b[<0;{@pointer(column, row)}m")
-}
-
 test "the mouse draws a track, selects, and drags a slide" {
   var sitting = Sitting(Board.new())
-  _ = sitting.drag([(1, 0), (3, 0), (3, 2), (1, 2), (2, 2)])
-  expect sitting.editor.app.board.track.steps() == [:right, :right, :right, :down, :down, :left]
-  expect sitting.drag([(2, 0)]).contains("Space 2")
-  expect sitting.drag([(3, 1), (2, 1), (1, 0)]).contains("Slide to 1")
+  _ = sitting.drag([
+    sitting.over(1),
+    sitting.over(3),
+    sitting.over(3, 2),
+    sitting.over(1, 2),
+    sitting.over(2, 2),
+  ])
+  expect sitting.board().track.steps() == [:right, :right, :right, :down, :down, :left]
+  expect sitting.drag([sitting.over(2)]).contains("Space 2")
+  expect sitting.drag([sitting.over(3, 1), sitting.over(2, 1), sitting.over(1)])
+    .contains("Slide to 1")
 }
 
 test "a jump that's dropped on empty paper is canceled" {
   var sitting = Sitting(board_with(9, []))
-  _ = sitting.drag([(1, 0), (3, 0), (3, 4)])
-  expect sitting.editor.app.board.value == board_with(9, [])
+  _ = sitting.drag([sitting.over(1), sitting.over(3), sitting.over(3, 4)])
+  expect sitting.board() == board_with(9, [])
 }
 
 test "a click on a space that's cut off by the screen's edge only selects it" {
   opened = board_with(59, [(13, :miss_turn)], columns: 20)
-  var sitting = Sitting(opened)
-  sitting.session.resize((120, 30))
+  var sitting = Sitting(opened, (120, 30))
   expect sitting.press("").lines()[4].contains("› 13   4 players")
-  _ = sitting.press("\x1b[<0;93;5M\x1b[<0;93;5m")
-  expect sitting.editor.app.selected == 13 and sitting.editor.app.board.value == opened
+  _ = sitting.drag([sitting.over(13)])
+  expect sitting.editor.app.selected == 13 and sitting.board() == opened
 }
 
 test "a double click on a space that's cut off selects that space" {
-  var sitting = Sitting(board_with(59, [], columns: 20))
-  sitting.session.resize((120, 30))
-  _ = sitting.press("\x1b[<0;94;5M\x1b[<0;94;5m".repeat(2))
+  var sitting = Sitting(board_with(59, [], columns: 20), (120, 30))
+  place = (93, 4)  // just inside space 13
+  for _ in 0..2 { _ = sitting.drag([place]) }
   expect sitting.editor.app.selected == 13
 }
 
 test "a key or the wheel brings the selection into view again after a click" {
-  var sitting = Sitting(board_with(59, [], columns: 20))
-  sitting.session.resize((120, 30))
-  _ = sitting.press("\x1b[<0;94;5M\x1b[<0;94;5m")
-  expect sitting.press(each("m", "\x1b[<65;94;5M")).contains("› 13   ›")
+  var sitting = Sitting(board_with(59, [], columns: 20), (120, 30))
+  place = (93, 4)  // just inside space 13
+  _ = sitting.drag([place])
+  expect sitting.press(each("m", mouse_code(:scroll_down, place))).contains("› 13   ›")
 }
 
 test "a click doesn't finish a drag whose end the terminal never reported" {
   var sitting = Sitting(board_with(9, []))
-  _ = sitting.press("\x1b[<0;17;5M\x1b[<32;1;5M")
-  _ = sitting.press("\x1b[<0;38;5M\x1b[<0;38;5m")
-  expect sitting.editor.app.board.value == board_with(9, []) and sitting.editor.app.selected == 5
+  sitting.hold([sitting.over(2), (0, 4)])
+  _ = sitting.drag([sitting.over(5)])
+  expect sitting.board() == board_with(9, []) and sitting.editor.app.selected == 5
 }
 
 test "a jump that's dropped on the sidebar is canceled" {
   opened = board_with(59, [], columns: 20)
   var sitting = Sitting(opened)
-  expect sitting.press("\x1b[<0;9;5M\x1b[<32;58;5M").contains("Space 8")
-  _ = sitting.press("\x1b[<0;58;5m")
-  expect sitting.editor.app.board.value == opened
+  beside = sitting.over(8)  // The picture ends with space 7.
+  sitting.hold([sitting.over(1), beside])
+  expect sitting.press("").contains("Space 8")
+  sitting.mouse(:release(:left), beside)
+  expect sitting.board() == opened
 }
 
 test "dragging over the edge scrolls the paper, so that a jump can end far away" {
   var sitting = Sitting(board_with(59, [], columns: 20))
   expect not sitting.press("").contains("› 10")
-  expect sitting.press("\x1b[<0;9;5M" + "\x1b[<32;58;5M".repeat(3)).contains("› 10")
-  expect sitting.press("\x1b[<32;51;5M\x1b[<0;51;5m").contains("Shortcut to 10")
-}
-
-// Where the picture shows this text, as a column and a row of the screen.
-fn Sitting.find(edit self, text: Str) -> (Int, Int)? {
-  lines = @press("").lines().map(line => "{line} ")  // A line's last spaces are left out.
-  sidebar = lines[1].cut_text("How long?").0.char_count()
-  for row, line in lines[..lines.size - 2] {
-    (before, after) = line.cut_text(text)
-    if row > 0 and after is not none and before.char_count() < sidebar {
-      return (before.char_count(), row)
-    }
-  }
-
-  none
-}
-
-// `place` is a column and a row of the screen.
-fn Sitting.point(edit self, act: MouseAction, place: (Int, Int)) {
-  @session.send_event(:mouse(MouseEvent { act, column: place.0, row: place.1, mods: :plain }))
-  _ = @press("")
+  (last, beside) = (sitting.over(7), sitting.over(8))
+  sitting.hold([sitting.over(1), beside, beside, beside])
+  expect sitting.press("").contains("› 10")
+  sitting.mouse(:drag(:left), last)
+  sitting.mouse(:release(:left), last)
+  expect sitting.press("").contains("Shortcut to 10")
 }
 
 test "a slide can be dragged far to the left" {
   var expected = board_with(29, [], columns: 30), sitting = Sitting(expected)
-  _ = sitting.press("\x1b[F")
+  _ = sitting.press(end_key)
   from = sitting.find(" 27 ") else panic("27 isn't shown")
-  sitting.point(:press(:left), from)
+  sitting.mouse(:press(:left), from)
   for move in 0..30 {
-    if sitting.find(" 3 ") is none { sitting.point(:drag(:left), (0, from.1 + move % 2)) }
+    if sitting.find(" 3 ") is none { sitting.mouse(:drag(:left), (0, from.1 + move % 2)) }
   }
 
   to = sitting.find(" 3 ") else panic("3 isn't shown")
-  sitting.point(:drag(:left), to)
-  sitting.point(:release(:left), to)
+  sitting.mouse(:drag(:left), to)
+  sitting.mouse(:release(:left), to)
   expected.stamp(27, :jump(3))
-  expect sitting.editor.app.board.value == expected
+  expect sitting.board() == expected
 }
 
 // A track that ends with 30 steps in this direction.
@@ -234,7 +191,7 @@ fn long_board(direction: Direction) -> Board {
 }
 
 // The place on the edge of a screen of this size that's in this direction from `place`.
-fn edge_from(place: (Int, Int), direction: Direction, size: (Int, Int)) -> (Int, Int) {
+fn edge_from(place: Place, direction: Direction, size: (Int, Int)) -> Place {
   match direction {
     :right => (size.0 - 1, place.1)
     :down => (place.0, size.1 - 1)
@@ -250,47 +207,40 @@ test "a jump can be dragged far in any direction, from anywhere along the screen
 ) {
   direction = each(Direction.all)
   size = (50 + Int(extra.0) % 70, 12 + Int(extra.1) % 30)
-  var expected = long_board(direction), sitting = Sitting(expected)
-  sitting.session.resize(size)
+  var expected = long_board(direction), sitting = Sitting(expected, size)
   _ = sitting.press("......")
-  sitting.point(:press(:left), sitting.find(" 6 ") else panic("it isn't shown"))
+  sitting.mouse(:press(:left), sitting.find(" 6 ") else panic("it isn't shown"))
   place = (1 + Int(aim.0) % (size.0 - 24), 1 + Int(aim.1) % (size.1 - 3))
   edge = edge_from(place, direction, size)
-  for _ in 0..30 { sitting.point(:drag(:left), edge) }
+  for _ in 0..30 { sitting.mouse(:drag(:left), edge) }
 
   goal = sitting.find(" 30 ") else panic("it didn't scroll that far")
   if lets_go_at_edge {
-    sitting.point(:release(:left), edge)
+    sitting.mouse(:release(:left), edge)
   } else {
-    sitting.point(:drag(:left), goal)
-    sitting.point(:release(:left), goal)
+    sitting.mouse(:drag(:left), goal)
+    sitting.mouse(:release(:left), goal)
     expected.stamp(6, :jump(30))
   }
 
-  expect sitting.editor.app.board.value == expected
+  expect sitting.board() == expected
 }
 
 test "a track can be drawn far in any direction" (extra: (u8, u8)) {
   direction = each(Direction.all)
   size = (50 + Int(extra.0) % 70, 12 + Int(extra.1) % 30)
-  var sitting = Sitting(long_board(direction))
-  sitting.session.resize(size)
-  _ = sitting.press("\x1b[F")
+  var sitting = Sitting(long_board(direction), size)
+  _ = sitting.press(end_key)
   finish = sitting.find("FINISH") else panic("it isn't shown")
-  sitting.point(:press(:left), finish)
+  sitting.mouse(:press(:left), finish)
   for _ in 0..20 {
-    sitting.point(:drag(:left), edge_from(finish, direction, size))
+    sitting.mouse(:drag(:left), edge_from(finish, direction, size))
   }
 
-  steps = sitting.editor.app.board.track.steps()
+  steps = sitting.board().track.steps()
   added = steps[32..]
   expect added.size >= 20 and added.all(step => step == direction)
   expect sitting.find("FINISH") is not none
-}
-
-// `place` is a column and a row, counted from the paper's corner, inside the margin and the title.
-fn Sitting.mouse(edit self, act: MouseAction, place: (Int, Int)) {
-  @point(act, (place.0 + 1, place.1 + 1))
 }
 
 type Places = List<(u8, u8)> where it.size <= 3
@@ -302,52 +252,55 @@ test "on any screen, the mouse joins just the spaces that it was pressed and let
   moves: Places,
 ) {
   (columns, rows) = (10 + Int(extra.0) % 50, 4 + Int(extra.1) % 20)
-  var expected = board_with(99, [], columns: 10), sitting = Sitting(expected)
-  sitting.session.resize((columns + 24, rows + 3))
+  var expected = board_with(99, [], columns: 10)
+  var sitting = Sitting(expected, screen_around(columns, rows))
   _ = sitting.press("")
-  camera = sitting.editor.camera_for((columns, rows), 0)
 
-  // Places are counted from the far corner, since that's where spaces are cut off.
-  var place = (columns - 1 - Int(first.0) % columns, rows - 1 - Int(first.1) % rows)
-  from = expected.track.cells.find(camera.cell_at(place.0, place.1))
-  sitting.mouse(:press(:left), place)
+  // Places are counted back from the picture's far corner, since that's where spaces are cut off.
+  var places: List<Place> = [(columns - Int(first.0) % columns, rows - Int(first.1) % rows)]
   for index, (across, below) in moves {
     beyond = if index == moves.size - 1 { 2 } else { 0 }
     (width, height) = (columns + beyond, rows + beyond)
-    place = (width - 1 - Int(across) % width, height - 1 - Int(below) % height)
-    sitting.mouse(:drag(:left), place)
+    places.push((width - Int(across) % width, height - Int(below) % height))
   }
 
-  sitting.mouse(:release(:left), place)
-  to = expected.track.cells.find(camera.cell_at(place.0, place.1))
-  is_on_paper = place.0 < columns and place.1 < rows
+  last = places[places.size - 1]
+  from = expected.track.cells.find(sitting.cell_at(places[0]))
+  to = expected.track.cells.find(sitting.cell_at(last))
+  _ = sitting.drag(places)
+  is_on_paper = last.0 <= columns and last.1 <= rows
   if from is some(origin) and origin != 0 and to is some(end) and end != origin and is_on_paper {
     expected.stamp(origin, :jump(end))
   }
 
-  expect sitting.editor.app.board.value == expected
+  expect sitting.board() == expected
   expect sitting.editor.app.selected == (from else 0)
 }
 
 test "a mouse that strays onto the row above doesn't rub out the row that it left" {
   opened = board_with(15, [(13, :roll_again), (14, :miss_turn)], columns: 6)
   var sitting = Sitting(opened)
-  expect sitting.drag([(3, 2), (3, 1), (2, 1), (1, 1)]).contains("can't cross itself")
-  expect sitting.editor.app.board.value == opened
+  expect sitting.drag([
+    sitting.over(3, 2),
+    sitting.over(3, 1),
+    sitting.over(2, 1),
+    sitting.over(1, 1),
+  ]).contains("can't cross itself")
+  expect sitting.board() == opened
 }
 
 test "the screen says that a card lost its space, until the next key" {
   var sitting = Sitting(card_board([4], [:jump(11), :jump(12)]))
-  expect sitting.press(each("\x1b[F,x", "d{left}"))
+  expect sitting.press(each("{end_key},x", "d{left}"))
     .contains("Removed space 11. A card lost its space")
   expect not sitting.press("u").contains("lost")
-  expect not sitting.press("\r\x1b[H.x").contains("lost")
+  expect not sitting.press("\r{home}.x").contains("lost")
 }
 
 test "it still says so after the mouse has rubbed out more spaces" {
   var sitting = Sitting(card_board([4], [:jump(11), :jump(10), :jump(12)]))
-  _ = sitting.press("\x1b[F")
-  expect sitting.drag([(12, 0), (11, 0), (8, 0)])
+  _ = sitting.press(end_key)
+  expect sitting.drag([sitting.over(12), sitting.over(11), sitting.over(8)])
     .contains("Removed space 8. 2 cards lost their spaces")
 }
 
@@ -364,39 +317,24 @@ test "drawing with the mouse rubs out just the spaces that it goes straight back
 ) {
   var sitting = Sitting(board_with(2 + Int(finish) % 18, [], columns: 5))
   _ = sitting.press("")
-  camera = sitting.editor.camera_for((56, 21), 0)
-  sitting.mouse(:press(:left), camera.position(sitting.editor.app.board.track.end()))
-  for (across, below) in moves {
-    place = (Int(across) % 8 * 7, Int(below) % 7 * 3)
-    (before, goal) = (copy sitting.editor.app.board.track, camera.cell_at(place.0, place.1))
-    sitting.mouse(:drag(:left), place)
+  places = moves.map(((across, below)) => (1 + Int(across) % 8 * 7, 1 + Int(below) % 7 * 3))
+  goals = places.map(place => sitting.cell_at(place))
+  pen = sitting.board().track.end()
+  sitting.hold([sitting.over(pen.column, pen.row)])
+  for index, goal in goals {
+    before = sitting.board().track
+    sitting.mouse(:drag(:left), places[index])
 
     // Finish goes back as far as it can, but never onto Start.
-    var kept = copy before.cells
-    while kept.size > 2 and is_on_the_way(kept[kept.size - 2], before.end(), goal) {
-      _ = kept.pop()
+    var remaining = copy before.cells
+    while remaining.size > 2 and is_on_the_way(remaining[remaining.size - 2], before.end(), goal) {
+      _ = remaining.pop()
     }
 
-    after = sitting.editor.app.board.track
-    expect after.cells.first_items(kept.size) == kept
-    expect after.cells[kept.size..].all(cell => not before.cells.has(cell))
+    after = sitting.board().track
+    expect after.cells.first_items(remaining.size) == remaining
+    expect after.cells[remaining.size..].all(cell => not before.cells.has(cell))
   }
-}
-
-const loose_keys = [up, down, left, right, "\r", escape, "1", "3", "\x1b[F"]
-
-type Action = command(Command) | key(u8) | mouse(MouseAction, i8, i8) | resize(u8, u8)
-
-fn Sitting.act(edit self, action: Action) {
-  match action {
-    :command(command) => @session.send_keys("{command.key}")
-    :key(choice) => @session.send_keys(loose_keys[choice % loose_keys.size])
-    :mouse(act, column, row) =>
-      @session.send_event(:mouse(MouseEvent { act, column, row, mods: :plain }))
-    :resize(columns, rows) => @session.resize((columns, rows / 4))
-  }
-
-  _ = @press("")
 }
 
 test "no keys, clicks or screen sizes break the editor" (actions: List<Action>) {
@@ -417,25 +355,23 @@ test "whatever came before, a click only selects, and the paper stays still" (
   var sitting = Sitting(board_with(159, [], columns: 16))
   for action in actions.first_items(12) { sitting.act(action) }
   (columns, rows) = (70 + Int(extra.0) % 20, 4 + Int(extra.1) % 20)
-  sitting.session.resize((columns + 24, rows + 3))
+  sitting.resize(screen_around(columns, rows))
   _ = sitting.press("")
 
   // A dialog or the deck hides the paper, and a drag that a key began is meant to be ended by a
   // click.
   before = copy sitting.editor
-  if sitting.session.has_quit() or before.mode is :writing_note | :naming | :help | :report {
-    return
-  }
+  if sitting.has_quit() or before.mode is :writing_note | :naming | :help | :report { return }
 
   if before.is_in_deck or (before.mode is :dragging(_) and not before.is_mouse_down()) { return }
 
-  camera = before.camera_for((columns, rows), 0)
-  place = (columns - 1 - Int(aim.0) % columns, rows - 1 - Int(aim.1) % rows)
-  number = before.app.board.track.cells.find(camera.cell_at(place.0, place.1)) else return
+  camera = sitting.camera()
+  place = (columns - Int(aim.0) % columns, rows - Int(aim.1) % rows)
+  number = before.app.board.track.cells.find(sitting.cell_at(place)) else return
   for act in [MouseAction.press(:left), :drag(:left), :release(:left)] {
     sitting.mouse(act, place)
-    expect sitting.editor.camera_for((columns, rows), 0) == camera
-    expect sitting.editor.app.board.value == before.app.board.value
+    expect sitting.camera() == camera
+    expect sitting.board() == before.app.board.value
     expect sitting.editor.app.selected == number
   }
 }
@@ -451,7 +387,7 @@ test "Ctrl-Z does what u does wherever that undoes, and nothing elsewhere" (acti
   }
 
   same = if twin.editor.mode is :selecting | :drawing { "u" } else { "" }
-  expect sitting.press("\x1a") == twin.press(same) and sitting.editor == twin.editor
+  expect sitting.press(ctrl_z) == twin.press(same) and sitting.editor == twin.editor
 }
 
 test "the title line names the dice and the ending that are in use" {
@@ -464,7 +400,7 @@ test "the title line names the dice and the ending that are in use" {
     (:six_sided, "one die"),
   ] {
     expect sitting.press("o").contains(" {name} (o), any roll finishes (e)")
-    expect sitting.editor.app.board.game.dice == dice
+    expect sitting.board().game.dice == dice
   }
 
   for (ending, name) in [
@@ -473,7 +409,7 @@ test "the title line names the dice and the ending that are in use" {
     (:any_roll, "any roll finishes"),
   ] {
     expect sitting.press("e").contains(" one die (o), {name} (e)")
-    expect sitting.editor.app.board.game.ending == ending
+    expect sitting.board().game.ending == ending
   }
 }
 
@@ -495,15 +431,6 @@ type Edit =
   | stamp_card(u8, Stamp)
   | write_card(u8)
 
-table arrow_key(direction: Direction) -> Str {
-  :right => right
-  :down  => down
-  :left  => left
-  :up    => up
-}
-
-fn keys_to_select(number: Int) -> Text { "\x1b[H{".".repeat(number)}" }
-
 // The keys that README.md gives for an edit to the selected space.
 fn keys_for(step: Edit, shown: Board) -> Text {
   match step {
@@ -511,7 +438,7 @@ fn keys_for(step: Edit, shown: Board) -> Text {
     :remove => "x"
     :stamp(stamp) => match event_for(stamp, shown.game) {
       :nothing => "c"
-      :jump(to) => "s{keys_to_select(to)}\r"
+      :jump(to) => "s{go_to(to)}\r"
       :forward(steps) => "f{steps}"
       :back(steps) => "b{steps}"
       :miss_turn => "m"
@@ -537,7 +464,7 @@ fn keys_for(step: Edit, shown: Board) -> Text {
 // They're the same as on a space.
 fn keys_on_card(choice: u8, step: Edit, shown: Board) -> Text {
   if shown.game.deck.is_empty() { return "" }
-  "k\x1b[H{down.repeat(Int(choice) % shown.game.deck.size)}{keys_for(step, shown)}{escape}"
+  "k{home}{down.repeat(Int(choice) % shown.game.deck.size)}{keys_for(step, shown)}{escape}"
 }
 
 // The change that those keys should ask for. What each change does is proved in board.stet.
@@ -588,7 +515,7 @@ test "each key makes its own change, and undo walks along a plain list of boards
   var sitting = Sitting(boards[0])
   for (choice, step) in edits {
     selected = Int(choice) % boards[at].game.spaces.size
-    _ = sitting.press(keys_to_select(selected) + keys_for(step, boards[at]))
+    _ = sitting.press(go_to(selected) + keys_for(step, boards[at]))
 
     var changed = boards[at]
     apply(edit changed, step, selected) catch _ {}
@@ -600,13 +527,13 @@ test "each key makes its own change, and undo walks along a plain list of boards
 
     if step is :undo { at = max(at - 1, 0) }
     if step is :redo { at = min(at + 1, boards.size - 1) }
-    expect sitting.editor.app.board.value == boards[at]
+    expect sitting.board() == boards[at]
     expect sitting.press("").contains("Head start:") == (boards[at].game.head_start is not none)
   }
 
   _ = sitting.press("U".repeat(boards.size))
   for earlier in reverse boards {
-    expect sitting.editor.app.board.value == earlier
+    expect sitting.board() == earlier
     _ = sitting.press("u")
   }
 }
@@ -614,8 +541,8 @@ test "each key makes its own change, and undo walks along a plain list of boards
 test "each key changes the chosen card, and leaves the spaces alone" {
   var sitting = Sitting(straight_track())
   screen = sitting.press(".kaf3ab2amarawSing!\rmca{up}{up}{up}x{down}dithg")
-  expect sitting.editor.app.board.game.spaces == straight_track().game.spaces
-  expect sitting.editor.app.board.game.head_start is none
+  expect sitting.board().game.spaces == straight_track().game.spaces
+  expect sitting.board().game.head_start is none
   for line in [
     "The deck: 5 of 48 cards",
     "  1  Go forward 3",
@@ -637,13 +564,13 @@ test "an empty deck says how to add a card, and has none to change" {
   var sitting = Sitting(card_board([4], []))
   expect sitting.press("k" + each("x", "s", "f", "b", "m", "r", "c", "w")).count(words.no_cards)
     == 2
-  expect sitting.editor.mode is :selecting and sitting.editor.app.board.value == card_board([4], [])
+  expect sitting.editor.mode is :selecting and sitting.board() == card_board([4], [])
 }
 
 test "a full deck refuses another card, and scrolls with the average in view" {
   var sitting = Sitting(card_board([4], []))
   expect sitting.press("k" + "a".repeat(49)).contains("can't have more than 48 cards")
-  expect sitting.editor.app.board.game.deck.size == 48
+  expect sitting.board().game.deck.size == 48
   for number in reverse 1..=48 {
     screen = sitting.press("")
     expect screen.contains("›{"{number}".pad_start(2)}  Stay where you are")
@@ -656,40 +583,40 @@ test "words that are too long for a card are refused, and stay to be shortened" 
   var sitting = Sitting(card_board([4], [:nothing]))
   screen = sitting.press("kw{"W".repeat(121)}\r")
   expect screen.contains("a card has room for 120 characters") and screen.contains("(121 of 120)")
-  expect sitting.editor.app.board.game.deck[0].note == ""
-  after = sitting.press("\x7f\r")
-  expect sitting.editor.app.board.game.deck[0].note == "W".repeat(120)
+  expect sitting.board().game.deck[0].note == ""
+  after = sitting.press("{backspace}\r")
+  expect sitting.board().game.deck[0].note == "W".repeat(120)
   expect not after.contains("too long") and after.count("W") >= 120
 }
 
 test "the mouse can't change the board while the deck hides it" {
   var sitting = Sitting(card_board([4], [:nothing]))
   _ = sitting.press("k")
-  expect sitting.drag([(1, 0), (3, 0)]).contains("The deck")
-  expect sitting.editor.app.board.value == card_board([4], [:nothing])
+  expect sitting.drag([sitting.over(1), sitting.over(3)]).contains("The deck")
+  expect sitting.board() == card_board([4], [:nothing])
 }
 
 test "s shows the board to pick a card's space, which may be the selected one" {
   var sitting = Sitting(card_board([4], [:nothing]))
   expect sitting.press("ks").contains("START")
   expect sitting.press("\r").contains("› 1  Go to Start (0)")
-  expect sitting.press("s\x1b[F\r").contains("› 1  Go to Finish (12)")
+  expect sitting.press("s{end_key}\r").contains("› 1  Go to Finish (12)")
   expect sitting.press("s{left}{left}{left}\r").contains("› 1  Go to 9")
   expect sitting.press("s{left}{escape}").contains("› 1  Go to 9")
   expect sitting.editor.app.selected == 0
-  expect sitting.editor.app.board.value == card_board([4], [:jump(9)])
+  expect sitting.board() == card_board([4], [:jump(9)])
 }
 
 test "a click picks a card's space, unless it's let go on empty paper or not at all" {
   var sitting = Sitting(card_board([4], [:nothing]))
   _ = sitting.press("ks")
-  expect sitting.drag([(5, 0)]).contains("› 1  Go to 5")
+  expect sitting.drag([sitting.over(5)]).contains("› 1  Go to 5")
   _ = sitting.press("s")
-  expect sitting.drag([(3, 0), (3, 2)]).contains("› 1  Go to 5")
+  expect sitting.drag([sitting.over(3), sitting.over(3, 2)]).contains("› 1  Go to 5")
   _ = sitting.press("s")
-  _ = sitting.press("\x1b[<0;{sitting.pointer(2, 0)}M")
-  expect sitting.drag([(3, 0), (6, 0)]).contains("› 1  Go to 5")
-  expect sitting.editor.app.board.value == card_board([4], [:jump(5)])
+  sitting.hold([sitting.over(2)])
+  expect sitting.drag([sitting.over(3), sitting.over(6)]).contains("› 1  Go to 5")
+  expect sitting.board() == card_board([4], [:jump(5)])
 }
 
 test "no keys, clicks or screen sizes break the deck, or change the spaces from it" (
@@ -700,7 +627,7 @@ test "no keys, clicks or screen sizes break the deck, or change the spaces from 
   _ = sitting.press("k")
   for action in actions {
     sitting.act(action)
-    expect sitting.editor.app.board.game.spaces == opened.game.spaces
+    expect sitting.board().game.spaces == opened.game.spaces
     if not sitting.editor.is_in_deck { _ = sitting.press("k") }
   }
 }
@@ -708,10 +635,10 @@ test "no keys, clicks or screen sizes break the deck, or change the spaces from 
 test "the screen gives the head start to the chosen space, and to no other" {
   var sitting = Sitting(board_with(15, [(3, :jump(11)), (9, :miss_turn)]))
   (earlier, chosen) = (each(1, 9), each(2, 3, 8, 14))
-  screen = sitting.press("{keys_to_select(earlier)}g{keys_to_select(chosen)}g")
+  screen = sitting.press("{go_to(earlier)}g{go_to(chosen)}g")
   expect screen.contains("The youngest begins on space {chosen}.")
   for number in 0..=15 {
-    shown = sitting.press(keys_to_select(number))
+    shown = sitting.press(go_to(number))
     expect shown.contains("★ Youngest begins here") == (number == chosen)
     expect shown.count("★") == shown.count("★ Youngest") + 1
       and sitting.find("★{chosen} ") is not none
@@ -721,7 +648,7 @@ test "the screen gives the head start to the chosen space, and to no other" {
 
 test "with a head start, Start says that the others begin there, and the report whose turns are whose" {
   var sitting = Sitting(straight_track())
-  expect sitting.press("....g\x1b[H").contains("The others begin here")
+  expect sitting.press("....g{home}").contains("The others begin here")
   screen = sitting.press("l")
   expect screen.contains("landings are for pieces that begin")
   expect screen.contains("piece needs 3.9 turns") and screen.contains("youngest needs 2.8 turns")
@@ -731,8 +658,8 @@ test "with a head start, Start says that the others begin there, and the report 
 test "the screen says if the youngest can be trapped, and still gives the others' average" {
   var sitting = Sitting(straight_track([(11, :back(2))]))
   expect sitting.press("oey").contains("READY")
-  :turns(turns) = Forecast.of(sitting.editor.app.board.game).length else panic("it has no average")
-  screen = sitting.press("{keys_to_select(11)}gy")
+  :turns(turns) = Forecast.of(sitting.board().game).length else panic("it has no average")
+  screen = sitting.press("{go_to(11)}gy")
   for text in [
     "DRAFT",
     "Average: {words.amount(turns.average)} turns",
@@ -747,17 +674,17 @@ test "the screen says if the youngest can be trapped, and still gives the others
 }
 
 test "the youngest has an average even if the others can be trapped" {
-  slides = [1, 2, 3].map(_ => ".s{keys_to_select(0)}\r").join("")
-  screen = screen_after(straight_track(), "oo{slides}{keys_to_select(11)}g")
+  slides = [1, 2, 3].map(_ => ".s{go_to(0)}\r").join("")
+  screen = screen_after(straight_track(), "oo{slides}{go_to(11)}g")
   expect screen.contains("trapped, so a game may") and screen.contains("Head start: 1.0 turns")
 }
 
 test "the screen says that the head start went, even after the mouse has rubbed out more spaces" {
   var sitting = Sitting(card_board([4], [:jump(10)]))
-  expect sitting.press("{keys_to_select(11)}gd{left}")
+  expect sitting.press("{go_to(11)}gd{left}")
     .contains("Removed space 11. The head start went with its space.")
   expect not sitting.press("u\r").contains("went")
-  screen = sitting.drag([(12, 0), (11, 0), (8, 0)])
+  screen = sitting.drag([sitting.over(12), sitting.over(11), sitting.over(8)])
   expect screen.contains("Removed space 8. The head start went with its space. A card lost")
   expect not screen.contains("★") and not screen.contains("Head start:")
   expect not sitting.press(",g,x").contains("went")
@@ -766,120 +693,115 @@ test "the screen says that the head start went, even after the mouse has rubbed 
 // The cases that came with keys and other buttons during a drag. Each begins with a straight track,
 // on a screen that shows all of it.
 
-fn wide_sitting(take opened: Board) -> Sitting {
-  var sitting = Sitting(opened)
-  sitting.session.resize((130, 24))
-  expect sitting.find("START") == (over(0).0 + 1, over(0).1 + 1)
-  sitting
-}
+// A screen that shows the whole of a straight track.
+const wide = (130, 24)
 
-// The place on the paper of the cell that's this far to the right of Start.
-fn over(number: Int) -> (Int, Int) { Camera {}.position(Cell { column: number, row: 0 }) }
-
-fn Sitting.along(edit self, acts: [(MouseAction, Int)]) {
-  for (act, number) in acts { @mouse(act, over(number)) }
-}
-
-fn Sitting.click(edit self, number: Int) {
-  @along([(:press(:left), number), (:release(:left), number)])
+test "on the wide screen, a space is shown where the tests point at it" {
+  var sitting = Sitting(straight_track(), wide)
+  expect sitting.find("START") == sitting.over(0) and sitting.find("FINISH") == sitting.over(12)
+  expect sitting.over(16).0 >= wide.0 - 22  // That's in the sidebar.
 }
 
 test "a key that's pressed during a click does its usual job, and the next click only selects" {
-  var sitting = wide_sitting(straight_track([(2, :roll_again)]))
-  sitting.along([(:press(:left), 2)])
+  var sitting = Sitting(straight_track([(2, :roll_again)]), wide)
+  sitting.hold([sitting.over(2)])
   _ = sitting.press("m")
-  sitting.along([(:release(:left), 2)])
-  sitting.click(6)
-  expect sitting.editor.app.board.value == straight_track([(2, :miss_turn)])
+  sitting.mouse(:release(:left), sitting.over(2))
+  _ = sitting.drag([sitting.over(6)])
+  expect sitting.board() == straight_track([(2, :miss_turn)])
   expect sitting.editor.app.selected == 6
 }
 
 test "a key that's pressed during a drag cancels it" {
   opened = straight_track([(2, :miss_turn)])
-  var sitting = wide_sitting(opened)
+  var sitting = Sitting(opened, wide)
   key = each("h", "\r")
-  sitting.along([(:press(:left), 2), (:drag(:left), 4)])
+  sitting.hold([sitting.over(2), sitting.over(4)])
   _ = sitting.press(key)
-  sitting.along([(:drag(:left), 6), (:release(:left), 6)])
+  sitting.mouse(:drag(:left), sitting.over(6))
+  sitting.mouse(:release(:left), sitting.over(6))
   expect sitting.editor.app.selected == 2
-  sitting.click(10)
-  expect sitting.editor.app.board.value == opened and sitting.editor.app.selected == 10
+  _ = sitting.drag([sitting.over(10)])
+  expect sitting.board() == opened and sitting.editor.app.selected == 10
   expect sitting.press("").contains("×17") == (key == "h")
 }
 
 test "a click ends a shortcut that s began" {
-  var sitting = wide_sitting(straight_track())
-  sitting.click(2)
+  var sitting = Sitting(straight_track(), wide)
+  _ = sitting.drag([sitting.over(2)])
   _ = sitting.press("s")
-  sitting.click(6)
-  expect sitting.editor.app.board.value == straight_track([(2, :jump(6))])
+  _ = sitting.drag([sitting.over(6)])
+  expect sitting.board() == straight_track([(2, :jump(6))])
 }
 
 test "a key ends drawing with the mouse, and keeps what's drawn" {
-  var sitting = wide_sitting(board_with(5, []))
-  sitting.along([(:press(:left), 5), (:drag(:left), 7)])
+  var sitting = Sitting(board_with(5, []), wide)
+  sitting.hold([sitting.over(5), sitting.over(7)])
   _ = sitting.press("h")
-  sitting.along([(:drag(:left), 9), (:release(:left), 9)])
-  expect sitting.editor.app.board.value == board_with(7, []) and sitting.editor.shows_heat
+  sitting.mouse(:drag(:left), sitting.over(9))
+  sitting.mouse(:release(:left), sitting.over(9))
+  expect sitting.board() == board_with(7, []) and sitting.editor.shows_heat
 }
 
 // Every command, and some keys that aren't, with Ctrl-Z, Ctrl-X, Ctrl-L, Tab and Shift-Right.
 fn every_key() -> List<Text> {
   var pressed: List<Text> = Command.all.map(command => "{command.key}")
   for key in loose_keys { pressed.push(key) }
-  pressed + [" ", "z", "\x1a", "\x18", "\x0c", "\t", "\x1b[1;2C"]
+  pressed + [" ", "z", ctrl_z, "\x18", "\x0c", "\t", "\x1b[1;2C"]
 }
 
 // The twin never holds the button down. Cell 13 is blank paper, and 16 is in the sidebar.
 test "any key during a drag does just what it would with the pressed space chosen" {
-  var sitting = wide_sitting(card_board([], [:nothing]))
-  var twin = wide_sitting(card_board([], [:nothing]))
+  var sitting = Sitting(card_board([], [:nothing]), wide)
+  var twin = Sitting(card_board([], [:nothing]), wide)
   (from, to) = each((2, 2), (2, 6), (1, 12), (0, 4), (9, 13), (11, 16))
   _ = sitting.press(".m")
-  _ = twin.press(".m{keys_to_select(from)}")
+  _ = twin.press(".m{go_to(from)}")
 
   // The button may go down to end a shortcut, or to pick a card's space, that `s` began.
   before = each("", "s", "ks")
   _ = sitting.press(before)
   _ = twin.press(before.trim_suffix("s"))
 
-  sitting.along([(:press(:left), from), (:drag(:left), to)])
+  sitting.hold([sitting.over(from), sitting.over(to)])
   key = each(every_key())
   expect sitting.press(key) == twin.press(key)
 
-  sitting.along([(:drag(:left), 7), (:release(:left), 7)])
+  sitting.mouse(:drag(:left), sitting.over(7))
+  sitting.mouse(:release(:left), sitting.over(7))
   expect sitting.press("") == twin.press("")
 
-  sitting.click(10)
-  twin.click(10)
+  _ = sitting.drag([sitting.over(10)])
+  _ = twin.drag([twin.over(10)])
   expect sitting.press("") == twin.press("")
-  expect sitting.editor.app.board.value == twin.editor.app.board.value
-}
-
-fn click_with(button: Button, number: Int) -> List<(MouseAction, Int)> {
-  [(:press(button), number), (:release(button), number)]
+  expect sitting.board() == twin.board()
 }
 
 test "a click of another button doesn't end a shortcut" {
-  var sitting = wide_sitting(straight_track())
-  sitting.along([(:press(:left), 2), (:drag(:left), 4)])
-  sitting.along(click_with(each(Button.right, :middle), 4))
-  sitting.along([(:drag(:left), 6)])
+  var sitting = Sitting(straight_track(), wide)
+  sitting.hold([sitting.over(2), sitting.over(4)])
+  button = each(Button.right, :middle)
+  sitting.mouse(:press(button), sitting.over(4))
+  sitting.mouse(:release(button), sitting.over(4))
+  sitting.mouse(:drag(:left), sitting.over(6))
   if each(true, false) {
-    sitting.along([(:release(:left), 6)])
-    expect sitting.editor.app.board.value == straight_track([(2, :jump(6))])
+    sitting.mouse(:release(:left), sitting.over(6))
+    expect sitting.board() == straight_track([(2, :jump(6))])
   } else {
-    sitting.along([(:drag(:left), 13), (:release(:left), 13)])
-    expect sitting.editor.app.board.value == straight_track()
+    sitting.mouse(:drag(:left), sitting.over(13))
+    sitting.mouse(:release(:left), sitting.over(13))
+    expect sitting.board() == straight_track()
   }
 }
 
 test "a click of another button doesn't end drawing" {
-  var sitting = wide_sitting(board_with(5, []))
-  sitting.along([(:press(:left), 5), (:drag(:left), 7)])
-  sitting.along(click_with(:right, 7))
-  sitting.along([(:drag(:left), 9), (:release(:left), 9)])
-  expect sitting.editor.app.board.value == board_with(9, [], columns: 10)
+  var sitting = Sitting(board_with(5, []), wide)
+  sitting.hold([sitting.over(5), sitting.over(7)])
+  sitting.mouse(:press(:right), sitting.over(7))
+  sitting.mouse(:release(:right), sitting.over(7))
+  sitting.mouse(:drag(:left), sitting.over(9))
+  sitting.mouse(:release(:left), sitting.over(9))
+  expect sitting.board() == board_with(9, [], columns: 10)
 }
 
 // The left button is down throughout. Each step moves the mouse, or else presses or lets go of
@@ -897,25 +819,25 @@ test "other buttons have no effect on a drag, wherever they're pressed and let g
 ) {
   opened = board_with(99, [], columns: 10)
   var sitting = Sitting(opened), twin = Sitting(opened)
-  expect sitting.press("\x1b[F") == twin.press("\x1b[F")
+  expect sitting.press(end_key) == twin.press(end_key)
   var place = twin.find(if is_drawing { "FINISH" } else { " 76 " }) else panic("it isn't shown")
   var held: List<Button> = if is_held_first { [:right] } else { [] }
-  for button in held { sitting.point(:press(button), place) }
-  sitting.point(:press(:left), place)
-  twin.point(:press(:left), place)
+  for button in held { sitting.mouse(:press(button), place) }
+  sitting.mouse(:press(:left), place)
+  twin.mouse(:press(:left), place)
   for step in steps {
     if step is :move(column, row) {
       place = (79 - Int(column) % 80, 23 - Int(row) % 24)
-      sitting.point(:drag(:left), place)
-      twin.point(:drag(:left), place)
+      sitting.mouse(:drag(:left), place)
+      twin.mouse(:drag(:left), place)
     } else {
       button: Button = if step is :right { :right } else { :middle }
       if held.find(button) is some(at) {
         _ = held.remove(at)
-        sitting.point(:release(if names_buttons { button } else { none }), place)
+        sitting.mouse(:release(if names_buttons { button } else { none }), place)
       } else {
         held.push(button)
-        sitting.point(:press(button), place)
+        sitting.mouse(:press(button), place)
       }
     }
 
@@ -924,47 +846,52 @@ test "other buttons have no effect on a drag, wherever they're pressed and let g
 
   held.insert(0, :left)
   for button in held {
-    sitting.point(:release(if names_buttons { button } else { none }), place)
+    sitting.mouse(:release(if names_buttons { button } else { none }), place)
   }
 
-  twin.point(:release(:left), place)
+  twin.mouse(:release(:left), place)
   expect sitting.press("") == twin.press("")
-  expect sitting.editor.app.board.value == twin.editor.app.board.value
+  expect sitting.board() == twin.board()
 }
 
 test "a terminal that doesn't name buttons makes no jump if the left is let go before another" {
-  var sitting = wide_sitting(straight_track())
-  sitting.along([(:press(:left), 2), (:drag(:left), 4), (:press(:right), 4), (:release(none), 4)])
-  sitting.along([(:drag(:right), 6), (:release(none), 6)])
-  sitting.click(8)
-  expect sitting.editor.app.board.value == straight_track() and sitting.editor.app.selected == 8
+  var sitting = Sitting(straight_track(), wide)
+  sitting.hold([sitting.over(2), sitting.over(4)])
+  sitting.mouse(:press(:right), sitting.over(4))
+  sitting.mouse(:release(none), sitting.over(4))
+  sitting.mouse(:drag(:right), sitting.over(6))
+  sitting.mouse(:release(none), sitting.over(6))
+  _ = sitting.drag([sitting.over(8)])
+  expect sitting.board() == straight_track() and sitting.editor.app.selected == 8
 }
 
 test "the button and the wheel do nothing beside the paper, though a space is hidden there" {
   var sitting = Sitting(board_with(59, [], columns: 20))
   before = sitting.press("")
-  sitting.point(each(MouseAction.press(:left), :scroll_down), (60, 4))
+  sitting.mouse(each(MouseAction.press(:left), :scroll_down), (60, 4))
   expect sitting.press("") == before
 }
 
 test "a terminal that doesn't name buttons keeps the drag, whichever order the others come up in" {
-  var sitting = wide_sitting(straight_track())
-  sitting.along([(:press(:left), 2), (:drag(:left), 4), (:press(:right), 4), (:press(:middle), 4)])
-  sitting.along([
-    (:release(none), 4),
-    (:press(:right), 4),
-    (:release(none), 4),
-    (:release(none), 4),
-  ])
-  sitting.along([(:drag(:left), 6), (:release(none), 6)])
-  expect sitting.editor.app.board.value == straight_track([(2, :jump(6))])
+  var sitting = Sitting(straight_track(), wide)
+  sitting.hold([sitting.over(2), sitting.over(4)])
+  sitting.mouse(:press(:right), sitting.over(4))
+  sitting.mouse(:press(:middle), sitting.over(4))
+  sitting.mouse(:release(none), sitting.over(4))
+  sitting.mouse(:press(:right), sitting.over(4))
+  sitting.mouse(:release(none), sitting.over(4))
+  sitting.mouse(:release(none), sitting.over(4))
+  sitting.mouse(:drag(:left), sitting.over(6))
+  sitting.mouse(:release(none), sitting.over(6))
+  expect sitting.board() == straight_track([(2, :jump(6))])
 }
 
 test "for the mouse, the gap just under a space or just to its right is part of it" {
-  var sitting = wide_sitting(straight_track())
+  var sitting = Sitting(straight_track(), wide)
   (across, below, to) = each((0, 2, 4), (6, 0, 4), (6, 2, 4), (-1, 0, 3), (0, -1, 2))
-  sitting.mouse(:press(:left), (over(2).0 + 6, over(2).1 + 2))
-  sitting.mouse(:release(:left), (over(4).0 + across, over(4).1 + below))
+  (two, four) = (sitting.over(2), sitting.over(4))
+  sitting.mouse(:press(:left), (two.0 + 6, two.1 + 2))
+  sitting.mouse(:release(:left), (four.0 + across, four.1 + below))
   expect sitting.editor.app.selected == 2
-  expect sitting.editor.app.board.game.spaces[2].event == if to == 2 { :nothing } else { :jump(to) }
+  expect sitting.board().game.spaces[2].event == if to == 2 { :nothing } else { :jump(to) }
 }
