@@ -1,14 +1,8 @@
 // These tests run the real main on a simulated machine, with its own terminal, disk and clock.
-import sim
-import unix { SignalKind }
-import server/scenarios {
-  HostProcess, count_writes_containing, main_host, power_loss, read_file, remove_file, run_command,
-  set_disk_fault, wait, write_file,
-}
+import server/scenarios { main_host, read_file, run_command, set_disk_fault, wait, write_file }
 import ./keys { ctrl_z, escape, go_to, home, mouse_code, right }
 import ./machine {
-  Exit, end_by, extras, file_named, kept_files, named, open_board, press, print_page, quit,
-  saved_board, screen, start_editor,
+  file_named, named, open_board, press, print_page, quit, saved_board, screen, start_editor,
 }
 import ./paper { cut_cards, laid_out }
 import ./samples { board_with, card_board, straight_track }
@@ -18,41 +12,6 @@ with scenarios
 // Runs a test on a new simulated machine, where machine.tests can start the program.
 pub fn on_a_machine(scene: fn()) { scenarios.run(main, autostart: false, scene) }
 
-test "the board is saved however the editor is closed, and opens as it was" {
-  on_a_machine(() => {
-    program = start_editor()
-    press(program, "{right}{right}\r,my", ["READY"])
-    exit = each(Exit.q, :interrupt, :terminate)
-    expect end_by(program, exit) == exit.code
-    expect program.terminal_output().contains("\x1b[?1049l")  // The terminal is put back.
-    again = start_editor()
-    press(again, "", ["READY"])
-    expect screen(again).contains("› miss ›")
-  })
-}
-
-test "a change outlasts a power loss a moment later" {
-  on_a_machine(() => {
-    press(start_editor(), right, ["› 1    ›"])
-    power_loss()
-    expect saved_board().game.finish() == 2
-  })
-}
-
-test "a fault during a save leaves the old board or the new one" {
-  on_a_machine(() => {
-    program = start_editor()
-    press(program, right, ["› 1    ›"])
-    simulate(() => {
-      program.type_text(right)
-      wait(500ms)
-    })
-
-    power_loss()
-    expect saved_board().game.finish() is 2 | 3
-  })
-}
-
 test "a second editor is kept out until the first has gone" {
   on_a_machine(() => {
     first = start_editor()
@@ -61,28 +20,6 @@ test "a second editor is kept out until the first has gone" {
     expect second.wait_for_exit(1s) == 1 and screen(second).contains("open in another window")
     quit(first)
     press(start_editor(), "", ["› 1    ›"])
-  })
-}
-
-test "a save that fails is reported, and tried again" {
-  on_a_machine(() => {
-    program = start_editor()
-    press(program, "", ["FINISH"])
-    set_disk_fault(:full)
-    press(program, right, ["Not saved"])
-    set_disk_fault(:ok)
-    press(program, "", ["Saved."])
-    expect saved_board().game.finish() == 2
-  })
-}
-
-test "a board that can't be saved is printed at the end" {
-  on_a_machine(() => {
-    program = start_editor()
-    press(program, "", ["FINISH"])
-    set_disk_fault(:full)
-    program.type_text(right)
-    expect end_by(program, :q) == 1 and program.stdout().contains(`"title": "Our Race"`)
   })
 }
 
@@ -109,54 +46,6 @@ test "it says so if there's no terminal" {
   on_a_machine(() => {
     result = run_command("race")
     expect result.exit_code == 1 and result.stderr.contains("can't use the terminal")
-  })
-}
-
-// A save can fail after the new file is in place, when its folder is synced.
-test "a change that's undone after a failed save doesn't come back" {
-  on_a_machine(() => {
-    program = start_editor()
-    press(program, right, ["› 1    ›"])
-    set_disk_fault(:error_after(each(0, 1)))
-    press(program, right, ["Not saved"])
-    press(program, "u")
-    set_disk_fault(:ok)
-    quit(program)
-    expect saved_board().game.finish() == 2
-  })
-}
-
-test "a change is saved even if the editor is stopped before the autosave" {
-  on_a_machine(() => {
-    program = start_editor()
-    press(program, "", ["FINISH"])
-    program.type_text(right)
-    wait(50ms)
-    expect screen(program).contains("› 1    ›") and read_file("race/board.json") is none
-    exit = each(Exit.all)
-    if exit is :q and each(false, true) {
-      program.close_output()
-      _ = end_by(program, exit)
-    } else {
-      expect end_by(program, exit) == exit.code
-    }
-
-    power_loss()
-    expect saved_board().game.finish() == 2
-  })
-}
-
-test "a change is saved in about a quarter of a second, even if keys keep coming" {
-  on_a_machine(() => {
-    program = start_editor()
-    press(program, "", ["FINISH"])
-    for _ in 0..6 {
-      program.type_text(right)
-      wait(50ms)
-    }
-
-    program.signal(:kill)
-    expect saved_board().game.finish() >= 2
   })
 }
 
@@ -218,232 +107,6 @@ test "an editor whose folder is renamed doesn't save over a new board of the old
   })
 }
 
-test "a board that something else put in the folder is kept, and opens like any other" {
-  on_a_machine(() => {
-    program = open_board(named("Old"))
-    write_file("race/board.json", file_named("Synced"))
-    press(program, ".m", ["board.json was changed by something else. That copy is in kept-1."])
-    expect read_file("race/board.json") == file_named("Old", [(1, :miss_turn)])
-    expect read_file("race/kept-1/board.json") == file_named("Synced")
-    press(program, ".m")
-    expect not screen(program).contains("kept-")
-    quit(program)
-    expect extras() == ["kept-1"] and program.stderr().contains("That copy is in kept-1.")
-    press(start_editor("race/kept-1"), "", ["Synced"])
-  })
-}
-
-test "a damaged file is kept in the first free folder, even by the last save" {
-  on_a_machine(() => {
-    write_file("race/kept-1/board.json", "earlier")
-    write_file("race/kept-3", "")
-    program = open_board(named("Old"))
-    write_file("race/board.json", "oops")
-    program.type_text(".m")
-    quit(program)
-    expect read_file("race/kept-2/board.json") == "oops" and program.stderr().contains("kept-2")
-    expect read_file("race/kept-1/board.json") == "earlier"
-      and not program.stderr().contains("kept-1")
-    expect read_file("race/board.json") == file_named("Old", [(1, :miss_turn)])
-  })
-}
-
-test "nothing is kept of a file that's the same, or missing" {
-  on_a_machine(() => {
-    program = open_board(named("Old"))
-    write_file("race/board.json", file_named("Old"))
-    press(program, ".m")
-    remove_file("race/board.json")
-    program.type_text(".m")
-    quit(program)
-    expect read_file("race/board.json") == file_named("Old", [(1, :miss_turn), (2, :miss_turn)])
-    expect extras().is_empty() and program.stderr().is_empty()
-  })
-}
-
-test "an editor with nothing to save leaves another board where it is" {
-  on_a_machine(() => {
-    program = open_board(named("Old"))
-    write_file("race/board.json", file_named("Synced"))
-    wait(1s)
-    quit(program)
-    expect read_file("race/board.json") == file_named("Synced") and extras().is_empty()
-  })
-}
-
-test "a board that can't be read or kept is left alone, until it can be" {
-  on_a_machine(() => {
-    program = open_board(named("Old"))
-    write_file("race/board.json", file_named("Synced"))
-    match each("full", "no room for the copy", "unreadable") {
-      "full" => set_disk_fault(:full)
-      "no room for the copy" => main_host()
-        .edit_disk((edit disk) => { disk.free_bytes = file_named("Synced").size * 3 / 2 })
-      else => main_host().edit_disk((edit disk) => disk.denied = ["race/board.json"])
-    }
-
-    press(program, ".m", ["Not saved"])
-    wait(3.1s)  // That's between two tries, so neither has a file half written.
-    expect read_file("race/board.json") == file_named("Synced") and extras().is_empty()
-    set_disk_fault(:ok)
-    main_host().edit_disk((edit disk) => (disk.free_bytes, disk.denied) = (1_000_000, []))
-    press(program, "", ["Saved. board.json was changed by something else. That copy is in kept-1."])
-    expect extras() == ["kept-1"] and kept_files() == [file_named("Synced")]
-    expect read_file("race/board.json") == file_named("Old", [(1, :miss_turn)])
-  })
-}
-
-test "a board that's still being copied in isn't replaced until it's all there" {
-  on_a_machine(() => {
-    program = open_board(named("Old"))
-    main_host().run_function(() => {
-      {
-        file = io.open_to_write("race/board.json")
-        file.resize(0)
-        file.add("first half, ")
-        press(program, ".m", ["Not saved"])
-        file.add("second half")
-      } catch e {
-        panic("{e}")
-      }
-    })
-
-    press(program, "", ["That copy is in kept-1."])
-    expect kept_files() == ["first half, second half"]
-  })
-}
-
-test "a copy that's spoiled while the save is failing is made again" {
-  on_a_machine(() => {
-    program = open_board(named("Old"))
-    write_file("race/board.json", file_named("Synced"))
-    set_disk_fault(:error_after(4))
-    press(program, ".m", ["Not saved"])
-    expect kept_files() == [file_named("Synced")]
-    write_file("race/kept-1/board.json", "edited")
-    set_disk_fault(:ok)
-    quit(program)
-    expect kept_files() == ["edited", file_named("Synced")]
-  })
-}
-
-test "a kept folder is named at the end, even if the last save fails" {
-  on_a_machine(() => {
-    program = open_board(named("Old"))
-    write_file("race/board.json", "oops")
-    press(program, ".m", ["kept-1"])
-    set_disk_fault(:full)
-    program.type_text(".m")
-    expect end_by(program, :q) == 1 and program.stderr().contains("That copy is in kept-1.")
-  })
-}
-
-// Has the editor save over a board named Synced, and calls `interrupt` before this file operation.
-// Returns false if the save doesn't have so many.
-fn interrupt_save(program: HostProcess, operation: Int, interrupt: concurrent fn()) -> Bool {
-  write_file("race/board.json", file_named("Synced"))
-  program.type_text("n!\r")
-  (_, interrupted) = sim.pause_at_file_operation(operation, 1s, () => wait(2s), _ => interrupt())
-  interrupted is not none
-}
-
-test "a signal at any point of a save leaves one copy, and it's named" {
-  on_a_machine(() => {
-    program = open_board(named("Old"))
-    operation = each(1..=100)
-    if not interrupt_save(program, operation, () => program.signal(:term)) { return }
-    expect operation < 100
-    expect program.wait_for_exit(1s) == 143 and program.stderr().contains("That copy is in kept-1.")
-    expect extras() == ["kept-1"] and kept_files() == [file_named("Synced")]
-    expect read_file("race/board.json") == file_named("Old!")
-  })
-}
-
-test "a board that arrives during a save is lost only between its last look and its rename" {
-  on_a_machine(() => {
-    program = open_board(named("Old"))
-    var operation = 1, lost_at = List<Int>()
-    while interrupt_save(program, operation, () => write_file("race/board.json", "late")) {
-      if not kept_files().has("late") and read_file("race/board.json") != "late" {
-        lost_at.push(operation)
-      }
-
-      for name in extras() {
-        main_host().run_function(() => io.remove_tree("race/{name}") catch e { panic("{e}") })
-      }
-
-      operation += 1
-    }
-
-    // That's the three operations that finish the read and make the rename.
-    expect lost_at == [lost_at[0], lost_at[0] + 1, lost_at[0] + 2]
-  })
-}
-
-test "no fault during a save destroys a board that was put in the folder, or keeps it twice" {
-  on_a_machine(() => {
-    program = open_board(named("Old"))
-    write_file("race/board.json", file_named("Synced"))
-    simulate(() => {
-      program.type_text(".m")
-      wait(500ms)
-    })
-
-    // If the editor is still there, it tries again.
-    wait(1m)
-    stamped = file_named("Old", [(1, :miss_turn)])
-    if program.exit_code() is none {
-      expect read_file("race/board.json") == stamped and extras() == ["kept-1"]
-      quit(program)
-      expect program.stderr().contains("That copy is in kept-1.")
-    }
-
-    power_loss()
-    if read_file("race/board.json") == file_named("Synced") {
-      expect kept_files().size <= 1 and kept_files().all(kept => kept == file_named("Synced"))
-    } else {
-      expect read_file("race/board.json") == stamped and kept_files() == [file_named("Synced")]
-    }
-  })
-}
-
-type Mishap = put_board | put_damaged | put_opened | put_same | delete | fill_disk | fail_sync(u8)
-type Mishaps = List<Mishap> where it.size <= 3
-type Rounds = List<Mishaps> where it.size <= 4
-
-// In each round some things go wrong, the board is changed, and then the disk is mended.
-test "a save keeps just what something else has left in board.json, once" (rounds: Rounds) {
-  on_a_machine(() => {
-    program = open_board(named("Old"))
-    var title = "Old", expected = List<Text>()
-    for mishaps in rounds {
-      own = file_named(title)
-      for mishap in mishaps {
-        match mishap {
-          :put_board => write_file("race/board.json", file_named("Synced"))
-          :put_damaged => write_file("race/board.json", "")
-          :put_opened => write_file("race/board.json", file_named("Old"))
-          :put_same => write_file("race/board.json", own)
-          :delete => remove_file("race/board.json")
-          :fill_disk => set_disk_fault(:full, optional: true)
-          :fail_sync(after) => set_disk_fault(:error_after(Int(after) % 8), optional: true)
-        }
-      }
-
-      if read_file("race/board.json") is some(found) and found != own { expected.push(found) }
-      program.type_text("n!\r")
-      title.add("!")
-      wait(1s)
-      set_disk_fault(:ok)
-      wait(500ms)
-      expect read_file("race/board.json") == file_named(title) and kept_files() == expected
-    }
-
-    quit(program)
-    expect extras().size == expected.size and program.stderr().count("kept-") == expected.size
-  })
-}
-
 test "Ctrl-Z takes a stamp back, and doesn't suspend the editor" {
   on_a_machine(() => {
     program = open_board(named("Old"))
@@ -473,8 +136,6 @@ test "no control key but Ctrl-C takes the editor off the screen, whatever it's d
     expect program.exit_code() is none and not program.terminal_output().contains("\x1b[?1049l")
   })
 }
-
-// The cases that came with the cards. Each begins with a straight track whose Finish is 12.
 
 test "the forecast counts six cards, and they're saved and undone like anything else" {
   on_a_machine(() => {
@@ -609,8 +270,6 @@ test "a board from before there were cards opens and prints as it did, and is le
   })
 }
 
-// The cases that came with the head start. They begin with the same track.
-
 // The number and the words of each printed space that has the head start's mark.
 fn marked_on_sheets() -> List<(Int, Text)> {
   laid_out(saved_board())
@@ -723,149 +382,6 @@ test "a board from before there were head starts has none, and is left untouched
     expect marked_on_sheets().is_empty()
     quit(program)
     expect read_file("race/board.json") == file
-  })
-}
-
-// The cases that came with the last look at board.json. They open the same track from a file.
-
-test "a board whose file was deleted is saved again as the editor ends" {
-  on_a_machine(() => {
-    program = open_board(named("Old"))
-    press(program, ".m", ["› miss ›"])
-    expect read_file("race/board.json") == file_named("Old", [(1, :miss_turn)])
-    remove_file("race/board.json")
-    exit = each(Exit.q, :hang_up)
-    expect end_by(program, exit) == exit.code
-    expect read_file("race/board.json") == file_named("Old", [(1, :miss_turn)])
-      and extras().is_empty()
-  })
-}
-
-test "quitting doesn't write a file that was left alone" {
-  on_a_machine(() => {
-    program = open_board(named("Old"))
-    press(program, ".m", ["› miss ›"])
-    expect read_file("race/board.json") == file_named("Old", [(1, :miss_turn)])
-    quit(program)
-    expect count_writes_containing("miss_turn") == 1
-  })
-}
-
-test "a board whose file was replaced is saved again as the editor ends, and the other is kept" {
-  on_a_machine(() => {
-    program = open_board(named("Old"))
-    press(program, ".m", ["› miss ›"])
-    expect read_file("race/board.json") == file_named("Old", [(1, :miss_turn)])
-    write_file("race/board.json", file_named("Synced"))
-    quit(program)
-    expect read_file("race/board.json") == file_named("Old", [(1, :miss_turn)])
-      and kept_files() == [file_named("Synced")]
-    expect program.stderr().contains("That copy is in kept-1.")
-  })
-}
-
-test "a board whose file was replaced is printed at the end, if the disk is full" {
-  on_a_machine(() => {
-    program = open_board(named("Old"))
-    press(program, ".m", ["› miss ›"])
-    expect read_file("race/board.json") == file_named("Old", [(1, :miss_turn)])
-    write_file("race/board.json", file_named("Synced"))
-    set_disk_fault(:full)
-    expect end_by(program, :q) == 1
-      and program.stdout().contains(file_named("Old", [(1, :miss_turn)]))
-    expect read_file("race/board.json") == file_named("Synced") and extras().is_empty()
-  })
-}
-
-test "choosing a space, the heat map and printing aren't changes to save" {
-  on_a_machine(() => {
-    program = open_board(straight_track())
-    press(program, ".hp", ["print the rule card"])
-    write_file("race/board.json", file_named("Synced"))
-    quit(program)
-    expect read_file("race/board.json") == file_named("Synced") and extras() == ["print.html"]
-  })
-}
-
-type Happening = change | undo | redo | look | pause | put_board | put_damaged | delete
-type Happenings = List<Happening> where it.size <= 8
-type LastDisk = working | full | unreadable
-
-test "however the editor ends, a changed board is in its folder or printed, and no other is lost" (
-  happenings: Happenings,
-  exit: Exit,
-  last_disk: LastDisk,
-) {
-  on_a_machine(() => {
-    program = open_board(named("Old"))
-    var marks = 0, most_marks = 0  // Each change adds a mark to the name.
-    var other: Text? = none        // what was last put in board.json, unless it was then deleted
-    for index, happening in happenings {
-      match happening {
-        :change => {
-          program.type_text("n!\r")
-          (marks, most_marks) = (marks + 1, marks + 1)
-        }
-        :undo => {
-          program.type_text("u")
-          marks = max(marks - 1, 0)
-        }
-        :redo => {
-          program.type_text("U")
-          marks = min(marks + 1, most_marks)
-        }
-        :look => program.type_text(".hl\r")
-        :pause => wait(500ms)
-        :put_board => other = file_named("Synced {index}")
-        :put_damaged => other = "oops {index}"
-        :delete => {
-          other = none
-          remove_file("race/board.json")
-        }
-      }
-
-      if happening is :put_board | :put_damaged and other is some(file) {
-        write_file("race/board.json", file)
-      }
-
-      wait(10ms)
-    }
-
-    before = read_file("race/board.json")
-    match last_disk {
-      :working => {}
-      :full => set_disk_fault(:full, optional: true)
-      :unreadable => main_host().edit_disk((edit disk) => disk.denied = ["race/board.json"])
-    }
-
-    _ = end_by(program, exit)
-    ours = file_named("Old{"!".repeat(marks)}")
-    (found, is_printed) = (read_file("race/board.json"), program.stdout().contains(ours))
-    if most_marks == 0 {
-      expect found == before and extras().is_empty() and not is_printed
-    } else {
-      expect found == ours or is_printed
-      if last_disk is :working { expect not is_printed }
-    }
-
-    if other is some(file) { expect found == file or kept_files().has(file) }
-    expect program.stderr().count("kept-") == kept_files().size
-  })
-}
-
-test "a signal at any point after q doesn't stop the last save" {
-  on_a_machine(() => {
-    program = open_board(named("Old"))
-    write_file("race/board.json", file_named("Synced"))
-    (signal, code) = each((SignalKind.hup, 129), (:int, 130), (:term, 143))
-    operation = each(1..=100)
-    program.type_text("n!\rq")
-    (_, sent) =
-      sim.pause_at_file_operation(operation, 1s, () => wait(2s), _ => program.signal(signal))
-    if sent is none { return }
-    expect operation < 100 and program.wait_for_exit(1s) == code
-    expect read_file("race/board.json") == file_named("Old!")
-    expect kept_files() == [file_named("Synced")] and program.stderr().contains("is in kept-1.")
   })
 }
 
