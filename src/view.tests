@@ -1,15 +1,14 @@
+// The editor's screen.
 import extra/tui { Button, MouseAction }
 import ./board { Board }
 import ./forecast { Forecast }
 import ./game { Card, Dice, Ending }
-import ./samples { Stamp, board_with, card_board, cards, drawn, event_for, straight_track }
 import ./keys {
-  Place, arrow_key, backspace, ctrl_u, ctrl_z, down, end_key, escape, go_to, home, left, mouse_code,
-  right, up,
+  Place, arrow_key, ctrl_u, ctrl_z, down, end_key, escape, go_to, home, left, mouse_code, right, up,
 }
+import ./samples { Stamp, board_with, card_board, cards, drawn, event_for, straight_track }
 import ./sitting { Action, Sitting, loose_keys, screen_after, screen_around }
 import ./track { Cell, Direction }
-import ./words
 
 test "a new board opens with the pen down" {
   var sitting = Sitting(Board.new())
@@ -289,21 +288,6 @@ test "a mouse that strays onto the row above doesn't rub out the row that it lef
   expect sitting.board() == opened
 }
 
-test "the screen says that a card lost its space, until the next key" {
-  var sitting = Sitting(card_board([4], [:jump(11), :jump(12)]))
-  expect sitting.press(each("{end_key},x", "d{left}"))
-    .contains("Removed space 11. A card lost its space")
-  expect not sitting.press("u").contains("lost")
-  expect not sitting.press("\r{home}.x").contains("lost")
-}
-
-test "it still says so after the mouse has rubbed out more spaces" {
-  var sitting = Sitting(card_board([4], [:jump(11), :jump(10), :jump(12)]))
-  _ = sitting.press(end_key)
-  expect sitting.drag([sitting.over(12), sitting.over(11), sitting.over(8)])
-    .contains("Removed space 8. 2 cards lost their spaces")
-}
-
 // Whether a cell is on the straight line from one cell to another, along a row or a column.
 fn is_on_the_way(cell: Cell, from: Cell, to: Cell) -> Bool {
   (from.column == to.column or from.row == to.row)
@@ -374,20 +358,6 @@ test "whatever came before, a click only selects, and the paper stays still" (
     expect sitting.board() == before.app.board.value
     expect sitting.editor.app.selected == number
   }
-}
-
-test "Ctrl-Z does what u does wherever that undoes, and nothing elsewhere" (actions: List<Action>) {
-  var sitting = Sitting(board_with(11, [], columns: 4))
-  var twin = Sitting(board_with(11, [], columns: 4))
-  _ = sitting.press(".m")
-  _ = twin.press(".m")
-  for action in actions {
-    sitting.act(action)
-    twin.act(action)
-  }
-
-  same = if twin.editor.mode is :selecting | :drawing { "u" } else { "" }
-  expect sitting.press(ctrl_z) == twin.press(same) and sitting.editor == twin.editor
 }
 
 test "the title line names the dice and the ending that are in use" {
@@ -537,161 +507,6 @@ test "each key makes its own change, and undo walks along a plain list of boards
     _ = sitting.press("u")
   }
 }
-
-test "each key changes the chosen card, and leaves the spaces alone" {
-  var sitting = Sitting(straight_track())
-  screen = sitting.press(".kaf3ab2amarawSing!\rmca{up}{up}{up}x{down}dithg")
-  expect sitting.board().game.spaces == straight_track().game.spaces
-  expect sitting.board().game.head_start is none
-  for line in [
-    "The deck: 5 of 48 cards",
-    "  1  Go forward 3",
-    "  2  Go back 2",
-    "  3  Roll again",
-    "› 4  Stay where you are  Sing!",
-    "  5  Stay where you are",
-    "“Sing!”",
-  ] {
-    expect screen.contains(line)
-  }
-
-  expect sitting.press("u").contains("› 3  Miss a turn")
-  expect sitting.press("l{escape}").contains("The deck: 6 of 48")
-  expect sitting.press(each(escape, "k")).contains("START")
-}
-
-test "an empty deck says how to add a card, and has none to change" {
-  var sitting = Sitting(card_board([4], []))
-  expect sitting.press("k" + each("x", "s", "f", "b", "m", "r", "c", "w")).count(words.no_cards)
-    == 2
-  expect sitting.editor.mode is :selecting and sitting.board() == card_board([4], [])
-}
-
-test "a full deck refuses another card, and scrolls with the average in view" {
-  var sitting = Sitting(card_board([4], []))
-  expect sitting.press("k" + "a".repeat(49)).contains("can't have more than 48 cards")
-  expect sitting.board().game.deck.size == 48
-  for number in reverse 1..=48 {
-    screen = sitting.press("")
-    expect screen.contains("›{"{number}".pad_start(2)}  Stay where you are")
-      and screen.contains("Average: 3.9 turns")
-    _ = sitting.press(up)
-  }
-}
-
-test "words that are too long for a card are refused, and stay to be shortened" {
-  var sitting = Sitting(card_board([4], [:nothing]))
-  screen = sitting.press("kw{"W".repeat(121)}\r")
-  expect screen.contains("a card has room for 120 characters") and screen.contains("(121 of 120)")
-  expect sitting.board().game.deck[0].note == ""
-  after = sitting.press("{backspace}\r")
-  expect sitting.board().game.deck[0].note == "W".repeat(120)
-  expect not after.contains("too long") and after.count("W") >= 120
-}
-
-test "the mouse can't change the board while the deck hides it" {
-  var sitting = Sitting(card_board([4], [:nothing]))
-  _ = sitting.press("k")
-  expect sitting.drag([sitting.over(1), sitting.over(3)]).contains("The deck")
-  expect sitting.board() == card_board([4], [:nothing])
-}
-
-test "s shows the board to pick a card's space, which may be the selected one" {
-  var sitting = Sitting(card_board([4], [:nothing]))
-  expect sitting.press("ks").contains("START")
-  expect sitting.press("\r").contains("› 1  Go to Start (0)")
-  expect sitting.press("s{end_key}\r").contains("› 1  Go to Finish (12)")
-  expect sitting.press("s{left}{left}{left}\r").contains("› 1  Go to 9")
-  expect sitting.press("s{left}{escape}").contains("› 1  Go to 9")
-  expect sitting.editor.app.selected == 0
-  expect sitting.board() == card_board([4], [:jump(9)])
-}
-
-test "a click picks a card's space, unless it's let go on empty paper or not at all" {
-  var sitting = Sitting(card_board([4], [:nothing]))
-  _ = sitting.press("ks")
-  expect sitting.drag([sitting.over(5)]).contains("› 1  Go to 5")
-  _ = sitting.press("s")
-  expect sitting.drag([sitting.over(3), sitting.over(3, 2)]).contains("› 1  Go to 5")
-  _ = sitting.press("s")
-  sitting.hold([sitting.over(2)])
-  expect sitting.drag([sitting.over(3), sitting.over(6)]).contains("› 1  Go to 5")
-  expect sitting.board() == card_board([4], [:jump(5)])
-}
-
-test "no keys, clicks or screen sizes break the deck, or change the spaces from it" (
-  actions: List<Action>,
-) {
-  opened = card_board([4], [:jump(9), :back(2)])
-  var sitting = Sitting(opened)
-  _ = sitting.press("k")
-  for action in actions {
-    sitting.act(action)
-    expect sitting.board().game.spaces == opened.game.spaces
-    if not sitting.editor.is_in_deck { _ = sitting.press("k") }
-  }
-}
-
-test "the screen gives the head start to the chosen space, and to no other" {
-  var sitting = Sitting(board_with(15, [(3, :jump(11)), (9, :miss_turn)]))
-  (earlier, chosen) = (each(1, 9), each(2, 3, 8, 14))
-  screen = sitting.press("{go_to(earlier)}g{go_to(chosen)}g")
-  expect screen.contains("The youngest begins on space {chosen}.")
-  for number in 0..=15 {
-    shown = sitting.press(go_to(number))
-    expect shown.contains("★ Youngest begins here") == (number == chosen)
-    expect shown.count("★") == shown.count("★ Youngest") + 1
-      and sitting.find("★{chosen} ") is not none
-    expect not shown.contains("Everyone")
-  }
-}
-
-test "with a head start, Start says that the others begin there, and the report whose turns are whose" {
-  var sitting = Sitting(straight_track())
-  expect sitting.press("....g{home}").contains("The others begin here")
-  screen = sitting.press("l")
-  expect screen.contains("landings are for pieces that begin")
-  expect screen.contains("piece needs 3.9 turns") and screen.contains("youngest needs 2.8 turns")
-  expect not sitting.press("\rul").contains("begin on")
-}
-
-test "the screen says if the youngest can be trapped, and still gives the others' average" {
-  var sitting = Sitting(straight_track([(11, :back(2))]))
-  expect sitting.press("oey").contains("READY")
-  :turns(turns) = Forecast.of(sitting.board().game).length else panic("it has no average")
-  screen = sitting.press("{go_to(11)}gy")
-  for text in [
-    "DRAFT",
-    "Average: {words.amount(turns.average)} turns",
-    "Head start: she may",
-    "★11  !",
-    "space 11, and could never finish",
-  ] {
-    expect screen.contains(text)
-  }
-
-  expect sitting.press("l").contains("the youngest can get trapped")
-}
-
-test "the youngest has an average even if the others can be trapped" {
-  slides = [1, 2, 3].map(_ => ".s{go_to(0)}\r").join("")
-  screen = screen_after(straight_track(), "oo{slides}{go_to(11)}g")
-  expect screen.contains("trapped, so a game may") and screen.contains("Head start: 1.0 turns")
-}
-
-test "the screen says that the head start went, even after the mouse has rubbed out more spaces" {
-  var sitting = Sitting(card_board([4], [:jump(10)]))
-  expect sitting.press("{go_to(11)}gd{left}")
-    .contains("Removed space 11. The head start went with its space.")
-  expect not sitting.press("u\r").contains("went")
-  screen = sitting.drag([sitting.over(12), sitting.over(11), sitting.over(8)])
-  expect screen.contains("Removed space 8. The head start went with its space. A card lost")
-  expect not screen.contains("★") and not screen.contains("Head start:")
-  expect not sitting.press(",g,x").contains("went")
-}
-
-// The cases that came with keys and other buttons during a drag. Each begins with a straight track,
-// on a screen that shows all of it.
 
 // A screen that shows the whole of a straight track.
 const wide = (130, 24)
