@@ -5,6 +5,7 @@ import ./board { Board }
 import ./camera { Camera }
 import ./controls { Command, Editor }
 import ./keys { Place, down, end_key, escape, left, mouse_code, right, up }
+import ./samples { straight_track }
 import ./track { Cell }
 import ./view
 
@@ -98,4 +99,13 @@ pub fn Sitting.act(edit self, action: Action) {
   }
 
   _ = @press("")
+}
+
+// A screen that shows the whole of a straight track.
+pub const wide = (130, 24)
+
+test "on the wide screen, a space is shown where the tests point at it" {
+  var sitting = Sitting(straight_track(), wide)
+  expect sitting.find("START") == sitting.over(0) and sitting.find("FINISH") == sitting.over(12)
+  expect sitting.over(16).0 >= wide.0 - 22  // That's in the sidebar.
 }
