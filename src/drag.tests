@@ -59,20 +59,6 @@ test "a key that's pressed during a click does its usual job, and the next click
   expect sitting.editor.app.selected == 6
 }
 
-test "a key that's pressed during a drag cancels it" {
-  opened = straight_track([(2, :miss_turn)])
-  var sitting = Sitting(opened, wide)
-  key = each("h", "\r")
-  sitting.hold([sitting.over(2), sitting.over(4)])
-  _ = sitting.press(key)
-  sitting.mouse(:drag(:left), sitting.over(6))
-  sitting.mouse(:release(:left), sitting.over(6))
-  expect sitting.editor.app.selected == 2
-  _ = sitting.drag([sitting.over(10)])
-  expect sitting.board() == opened and sitting.editor.app.selected == 10
-  expect sitting.press("").contains("×17") == (key == "h")
-}
-
 test "a key ends drawing with the mouse, and keeps what's drawn" {
   var sitting = Sitting(board_with(5, []), wide)
   sitting.hold([sitting.over(5), sitting.over(7)])

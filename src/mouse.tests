@@ -23,19 +23,13 @@ test "the mouse draws a track, selects, and drags a slide" {
 
 // Clicking.
 
-test "a click on a space that's cut off by the screen's edge only selects it" {
+test "a click or a double click on a space that's cut off by the screen's edge only selects it" {
   opened = board_with(59, [(13, :miss_turn)], columns: 20)
   var sitting = Sitting(opened, (120, 30))
   expect sitting.press("").lines()[4].contains("› 13   4 players")
-  _ = sitting.drag([sitting.over(13)])
+  place = (sitting.over(13).0 + each(0, 1), 4)
+  for _ in 0..each(1, 2) { _ = sitting.drag([place]) }
   expect sitting.editor.app.selected == 13 and sitting.board() == opened
-}
-
-test "a double click on a space that's cut off selects that space" {
-  var sitting = Sitting(board_with(59, [], columns: 20), (120, 30))
-  place = (93, 4)  // just inside space 13
-  for _ in 0..2 { _ = sitting.drag([place]) }
-  expect sitting.editor.app.selected == 13
 }
 
 test "a key or the wheel brings the selection into view again after a click" {

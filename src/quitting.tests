@@ -123,21 +123,12 @@ test "a board whose file was replaced is printed at the end, if the disk is full
   })
 }
 
-test "an editor with nothing to save leaves another board where it is" {
-  on_a_machine(() => {
-    program = open_board(named("Old"))
-    write_file("race/board.json", file_named("Synced"))
-    wait(1s)
-    quit(program)
-    expect read_file("race/board.json") == file_named("Synced") and extras().is_empty()
-  })
-}
-
 test "choosing a space, the heat map and printing aren't changes to save" {
   on_a_machine(() => {
     program = open_board(straight_track())
     press(program, ".hp", ["print the rule card"])
     write_file("race/board.json", file_named("Synced"))
+    wait(1s)
     quit(program)
     expect read_file("race/board.json") == file_named("Synced") and extras() == ["print.html"]
   })
