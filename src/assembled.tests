@@ -307,6 +307,18 @@ test "shortcuts that share a stretch of a column are printed apart, inside the c
   expect_to_fit(shown)
 }
 
+test "shortcuts that only meet end to end both run along the lower edge, and are equally wide" {
+  shown = straight_track([(1, :jump(4)), (4, :jump(6))], finish: 6)
+  [paper] = laid_out(shown)[..] else panic("it isn't one sheet")
+  [first, second] = paper.connectors
+      .filter(drawing => drawing.kind is :ladder)
+      .map(drawing => drawing.extent())[..]
+    else panic("there aren't two ladders")
+  expect first.corner.y > paper.spaces[0].outline.center().y + 10.0
+  expect first.corner.y == second.corner.y and first.size.y == second.size.y
+  expect_to_fit(shown)
+}
+
 // Each goes from a space to another in its row or its column.
 type StraightJumps = List<(u8, Bool, u8)> where it.size <= 24
 

@@ -2,8 +2,8 @@
 import ./forecast { Forecast }
 import ./game { Card, Dice, Ending }
 import ./keys { arrow_key, ctrl_u, down, end_key, escape, go_to, home, left, right, up }
-import ./samples { Stamp, board_with, cards, event_for }
-import ./sitting { Action, Sitting }
+import ./samples { Stamp, board_with, cards, event_for, straight_track }
+import ./sitting { Action, Sitting, screen_after }
 
 test "a new board opens with the pen down" {
   var sitting = Sitting(Board.new())
@@ -16,6 +16,23 @@ test "a new board opens with the pen down" {
 test "each stamp has a key" {
   var sitting = Sitting(board_with(9, []))
   expect sitting.press(".m.r.f3.b1.mc.t").contains("› miss › again› +3   › -1   ›      › card ›")
+}
+
+test "a key that can't do its job says why, at once" {
+  (key, reason) = each(
+    ("u", "There's nothing to undo."),
+    ("U", "There's nothing to redo."),
+    ("a", "Press k to see the deck, and then a to add a card."),
+    ("f", "Start and Finish can't be stamped or removed."),
+    ("s", "Start and Finish can't be stamped or removed."),
+  )
+  expect screen_after(straight_track(), key).contains(reason)
+}
+
+test "any key but 1 to 9 cancels a stamp that needs a number" {
+  var sitting = Sitting(straight_track())
+  expect sitting.press(".f0bmu").contains("There's nothing to undo.")
+  expect sitting.board() == straight_track()
 }
 
 test "a board is ready only once its trap is gone" {

@@ -1,7 +1,10 @@
 // What ends a drag, and what doesn't. deck.tests has the picking of a card's space.
 import extra/tui { Button }
+import server/scenarios
 import ./controls { Command }
 import ./keys { ctrl_z, down, end_key, escape, go_to, right }
+import ./machine { open_board, press, quit, saved_board }
+import ./main { on_a_machine }
 import ./samples { board_with, card_board, straight_track }
 import ./sitting { Sitting, loose_keys, wide }
 
@@ -12,6 +15,21 @@ test "a shortcut is dragged with the keys, and stays attached" {
   expect sitting.press(".s{down}{right}\r").contains("▲13")
   expect sitting.press("i").contains("▲14")
   expect not sitting.press("s{down}{escape}").contains("▲13")
+}
+
+test "the space bar or s also ends a shortcut, a stamp's key doesn't, and q makes none"
+    with scenarios {
+  on_a_machine(() => {
+    program = open_board(straight_track())
+    both = straight_track([(2, :jump(6)), (3, :jump(5))])
+    press(program, "{go_to(2)}s{go_to(6)} {go_to(3)}s{go_to(5)}s", ["Space 3"])
+    expect saved_board() == both
+    press(program, "{go_to(4)}sm\r", ["Space 4"])
+    expect saved_board() == both
+    press(program, "s{go_to(6)}", ["Move to where it should end"])
+    quit(program)
+    expect saved_board() == both
+  })
 }
 
 test "a click ends a shortcut that s began" {

@@ -1,7 +1,8 @@
 // Starting the editor, and opening its folder.
+import file_details
 import server/scenarios { main_host, read_file, run_command, wait, write_file }
 import ./keys { right }
-import ./machine { file_named, open_board, press, quit, saved_board, screen, start_editor }
+import ./machine { file_named, named, open_board, press, quit, saved_board, screen, start_editor }
 import ./samples { board_with }
 
 with scenarios
@@ -78,5 +79,36 @@ test "an editor whose folder is renamed doesn't save over a new board of the old
     for program in [first, second] { quit(program) }
 
     expect saved_board().game.finish() == 3 and saved_board("old").game.finish() == 10
+  })
+}
+
+fn make_link(target: Path, at: Path) {
+  main_host().run_function(() => file_details.make_symlink(target, at) catch e { panic("{e}") })
+}
+
+test "the folder may be reached through a link" {
+  on_a_machine(() => {
+    write_file("race/board.json", file_named("Old"))
+    make_link("race", "link")
+    press(start_editor("link"), ".m", ["Old", "› miss ›"])
+    expect saved_board("race") == named("Old", [(1, :miss_turn)])
+  })
+}
+
+test "print.html can't be a link" {
+  on_a_machine(() => {
+    write_file("race/other.txt", "shopping list")
+    make_link("other.txt", "race/print.html")
+    press(open_board(named("Old")), "p", ["Can't write the page to print"])
+    expect read_file("race/other.txt") == "shopping list"
+  })
+}
+
+test "board.json can't be a link" {
+  on_a_machine(() => {
+    write_file("race/other.json", file_named("Old"))
+    make_link("other.json", "race/board.json")
+    program = start_editor()
+    expect program.wait_for_exit(1s) == 1 and screen(program).contains("can't read the board")
   })
 }

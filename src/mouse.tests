@@ -21,7 +21,7 @@ test "the mouse draws a track, selects, and drags a slide" {
     .contains("Slide to 1")
 }
 
-// Clicking.
+// Clicking, and the wheel.
 
 test "a click or a double click on a space that's cut off by the screen's edge only selects it" {
   opened = board_with(59, [(13, :miss_turn)], columns: 20)
@@ -37,6 +37,25 @@ test "a key or the wheel brings the selection into view again after a click" {
   place = (93, 4)  // just inside space 13
   _ = sitting.drag([place])
   expect sitting.press(each("m", mouse_code(:scroll_down, place))).contains("› 13   ›")
+}
+
+test "the wheel chooses a space above or below, but not during a shortcut" {
+  var sitting = Sitting(board_with(20, [], columns: 7))
+  _ = sitting.press("..")
+  place = sitting.over(2)
+  for (act, chosen) in [
+    (MouseAction.scroll_down, 11),
+    (:scroll_down, 16),
+    (:scroll_down, 16),
+    (:scroll_up, 11),
+  ] {
+    sitting.mouse(act, place)
+    expect sitting.editor.app.selected == chosen
+  }
+
+  before = sitting.press("s")
+  sitting.mouse(each(MouseAction.scroll_up, :scroll_down), place)
+  expect sitting.press("") == before and sitting.editor.app.selected == 11
 }
 
 test "the button and the wheel do nothing beside the paper, though a space is hidden there" {

@@ -1,6 +1,6 @@
 // What p does. The tests of the page itself are beside the modules that make it.
 import server/scenarios { read_file, set_disk_fault, wait }
-import ./keys { escape, go_to, right }
+import ./keys { ctrl_u, escape, go_to, right }
 import ./machine { open_board, press, print_page, saved_board, screen, start_editor }
 import ./main { on_a_machine }
 import ./paper { cut_cards, laid_out }
@@ -57,6 +57,18 @@ test "p prints the cards, and counts their pages" {
     press(program, "k{"a".repeat(40)}", ["48 of 48", "can't have more than 48 cards"])
     press(program, "p", ["2 sheets and 6 pages\nof cards."])
     expect read_file("race/print.html") is some(all) and all.count(`class="cards"`) == 6
+  })
+}
+
+test "a long name is whole on the rule card, and cut short on the other pages" {
+  on_a_machine(() => {
+    program = open_board(straight_track())
+    name = "The Great Big Race from the Kitchen Table to the Moon and Back"
+    press(program, "n{ctrl_u}{name}\rka")
+    page = print_page(program)
+    expect page.contains("<h1>{name}</h1>")
+    expect page.count(`class="sheet"`) == 2 and page.count(`class="cards"`) == 1
+    expect page.count(">The Great Big Race from the Kitchen Table to…</text>") == 3
   })
 }
 

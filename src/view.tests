@@ -2,7 +2,7 @@
 import ./board { Board }
 import ./game { Dice, Ending }
 import ./keys { end_key }
-import ./samples { board_with }
+import ./samples { board_with, straight_track }
 import ./sitting { Sitting, screen_after }
 
 test "the title line names the dice and the ending that are in use" {
@@ -56,8 +56,25 @@ test "the forecast follows each change, and each undo" {
   expect sitting.press("u").contains("Average: 1.2 turns")
 }
 
+test "the sidebar gives the chosen space's turns to go" {
+  expect screen_after(straight_track(), "").contains("Turns to go: 3.9")
+}
+
 test "the heat map shows landings in 100 games" {
   expect screen_after(board_with(9, []), "h").contains(" ×0   › ×17  › ×19  › ×23  ›")
+}
+
+test "a very long game has its averages, and a heat map that says lots" {
+  slides = List.filled_by(18, at => (at, game.Event.jump(0))).filter(((at, _)) => at % 3 != 0)
+  var long = straight_track(slides, finish: 18)
+  long.set_rules(:three_sided, :any_roll)
+  long.toggle_head_start(15)
+  screen = screen_after(long, "h")
+  for text in ["Average: 1,092 turns", "Head start: 729 turns", "Sticky: 15"] {
+    expect screen.contains(text)
+  }
+
+  expect screen.contains("  lots › lots › lots › lots › ×8100› ×8100› ×8100›")
 }
 
 test "Start says that everyone begins there, unless a piece can return" {
