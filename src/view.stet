@@ -1,18 +1,18 @@
 // What the screen shows.
 import unicode
 import extra/term_ui as ui
-import extra/tui { Event, MouseEvent, Style }
+import extra/tui { Style }
 import ./controls { Command, Editor, Mode }
 import ./deck_view
 import ./game { max_card_characters }
+import ./input
 import ./picture { Focus }
 import ./report
 
 const bold = Style { bold: true }
 
 // The paper begins beside the margin, and under the title.
-const paper_left = 1
-const paper_top = 1
+const paper_corner = (1, 1)
 
 // This runs again after every key, so the state changes only inside a handler.
 pub fn show(edit editor: Editor) {
@@ -23,16 +23,13 @@ pub fn show(edit editor: Editor) {
     ui.label("", width: :fixed(0))
     ui.with_size((columns, rows) => {
       paper_size = (columns, rows)
-      paper(edit editor, paper_size)
+      paper(editor, paper_size)
     })
 
     ui.column(width: :fixed(22), () => report.sidebar(editor.app, editor.shows_deck()))
   })
 
-  // This listens to the whole screen. A handler on the paper would follow a drag beyond its edge
-  // only until any button was let go.
-  ui.on_event(event => handle(edit editor, event, paper_size))
-
+  input.listen(edit editor, paper_corner, paper_size)
   status_lines(editor)
   match editor.mode {
     :writing_note => {
@@ -64,12 +61,7 @@ fn title_line(editor: Editor) {
   })
 }
 
-fn paper(edit editor: Editor, size: (Size, Size)) {
-  ui.intercept_keys(event => {
-    if event is :key(_, _) { editor.interrupt_drag() }
-    take_ctrl_z(edit editor, event, size)
-  })
-
+fn paper(editor: Editor, size: (Size, Size)) {
   if editor.shows_deck() {
     return ui.canvas((edit frame) => deck_view.draw(edit frame, editor.app))
   }
@@ -91,35 +83,6 @@ fn paper(edit editor: Editor, size: (Size, Size)) {
       focus,
     )
   )
-}
-
-// Ctrl-Z is taken even where it does nothing, as in a dialog, or it would suspend the editor.
-fn take_ctrl_z(edit editor: Editor, event: Event, size: (Size, Size)) -> Bool {
-  if event is not :key(:char('z'), :ctrl) { return false }
-  if editor.mode is :selecting | :drawing {
-    _ = handle(edit editor, :key(:char(Command.undo.key), :plain), size)
-  }
-
-  true
-}
-
-// Returns false if the event isn't for the paper, which has this size.
-fn handle(edit editor: Editor, event: Event, size: (Size, Size)) -> Bool {
-  editor.camera = editor.camera_for(size, 0)  // This is the one that the user is looking through.
-  match event {
-    :key(key, :plain) => {
-      editor.press(key)
-      editor.camera = editor.camera_for(size, 1)
-    }
-    :mouse(mouse) => editor.use_mouse(
-      MouseEvent { ..mouse, column: mouse.column - paper_left, row: mouse.row - paper_top },
-      size,
-    )
-    else => return false
-  }
-
-  if editor.wants_to_quit { ui.quit() }
-  true
 }
 
 table hint(mode: Mode, is_in_deck: Bool) -> Str {

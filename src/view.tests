@@ -1,6 +1,6 @@
 // What the screen shows.
 import ./board { Board }
-import ./game { Dice, Ending }
+import ./game { Dice, Ending, Event }
 import ./keys { end_key }
 import ./samples { board_with, straight_track }
 import ./sitting { Sitting, screen_after }
@@ -65,7 +65,7 @@ test "the heat map shows landings in 100 games" {
 }
 
 test "a very long game has its averages, and a heat map that says lots" {
-  slides = List.filled_by(18, at => (at, game.Event.jump(0))).filter(((at, _)) => at % 3 != 0)
+  slides = List.filled_by(18, at => (at, Event.jump(0))).filter(((at, _)) => at % 3 != 0)
   var long = straight_track(slides, finish: 18)
   long.set_rules(:three_sided, :any_roll)
   long.toggle_head_start(15)
