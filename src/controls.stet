@@ -1,4 +1,4 @@
-// What each key does, and the mouse.
+// What each key does. The part named mouse has the mouse, and drag has what they both can drag.
 import extra/tui { Key, MouseAction, MouseEvent }
 import ./app { App, Message }
 import ./board { Board, Refusal }
@@ -7,11 +7,12 @@ import ./game { Event, Steps, max_cards }
 import ./track { Bounds, Cell, Direction }
 import ./words
 
+part drag, mouse
+
 pub type Mode =
   | selecting
-  | drawing
-  // In the deck it's a card's jump, and `from` is only where the selection was.
-  | dragging(from: Int)
+  | drawing  // with the arrows
+  | dragging(Drag)
   | choosing_forward
   | choosing_back
   | writing_note
@@ -26,9 +27,7 @@ pub data Editor {
   typed: Text = "",  // the note or the name that's being written
   shows_heat: Bool = false,
   is_in_deck: Bool = false,  // whether the keys are about cards, in place of spaces
-  grabbed: Int? = none,  // the space that the left button went down on, until the drag ends
-  other_buttons: Int = 0,  // how many are down, besides the left
-  size_at_click: (Size, Size)? = none,  // the picture's, if a click made the selection
+  mouse: Mouse = Mouse {},
   wants_to_print: Bool = false,
   wants_to_quit: Bool = false,
 }
@@ -42,9 +41,7 @@ pub fn Editor.new(take opened: Board) -> Editor {
 }
 
 // The board is shown again while a card's space is picked.
-pub fn Editor.shows_deck(self) -> Bool { @is_in_deck and @mode is not :dragging(_) }
-
-pub fn Editor.is_mouse_down(self) -> Bool { @grabbed is not none }
+pub fn Editor.shows_deck(self) -> Bool { @is_in_deck and @mode is not :dragging(:card_space(_, _)) }
 
 pub table Command | key: Char | help: Str {
   draw            | 'd'       | "Draw more track"
@@ -86,7 +83,7 @@ table arrow(key: Key) -> Direction? {
 
 pub fn Editor.press(edit self, key: Key) {
   @app.message = Message {}
-  @size_at_click = none
+  @mouse.size_at_click = none
   command = if key is :char(char) {
     Command.all.first_where(each => each.key == char)
   } else {
@@ -95,7 +92,7 @@ pub fn Editor.press(edit self, key: Key) {
 
   match @mode {
     :drawing => @press_while_drawing(key, command)
-    :dragging(from) => @press_while_dragging(from, key, command)
+    :dragging(_) => @press_while_dragging(key, command)
     :choosing_forward | :choosing_back => @choose_steps(key)
     :selecting if @is_in_deck => @press_in_deck(key, command)
     :selecting => if command is some(chosen) { @run(chosen) } else { @move(key) }
@@ -127,7 +124,7 @@ fn Editor.run_in_deck(edit self, command: Command) {
     :add_card => @app.add_card()
     :remove => @app.remove_card()
     :jump => {
-      @mode = :dragging(@app.selected)
+      @mode = :dragging(:card_space(@app.selected, :keys))
       if @app.board.game.deck[@app.card].event is :jump(to) { @app.select(to) }
     }
     :forward => @mode = :choosing_forward
@@ -162,27 +159,6 @@ fn Editor.press_while_drawing(edit self, key: Key, command: Command?) {
   if command is some(:undo | :redo) { @run(:draw) }
 }
 
-fn Editor.press_while_dragging(edit self, from: Int, key: Key, command: Command?) {
-  if key is :enter | :char(' ') or command is some(:jump) {
-    @drop(from)
-  } else if key is :escape {
-    @app.select(from)
-    @mode = :selecting
-  } else if command is some(chosen) and chosen is :previous | :next | :quit {
-    @run(chosen)
-  } else {
-    @move(key)
-  }
-}
-
-// Ends a drag on the selected space. Dropping a space's jump where it began changes nothing.
-fn Editor.drop(edit self, from: Int) {
-  to = @app.selected
-  @mode = :selecting
-  @app.select(from)
-  if @is_in_deck or to != from { @stamp(:jump(to)) }
-}
-
 fn Editor.choose_steps(edit self, key: Key) {
   is_forward = @mode is :choosing_forward
   @mode = :selecting
@@ -200,7 +176,7 @@ fn Editor.run(edit self, command: Command) {
     }
     :insert => @app.insert()
     :remove => @app.remove(selected)
-    :jump => @begin_stamp(:dragging(selected))
+    :jump => @begin_stamp(:dragging(:jump(selected, :keys)))
     :forward => @begin_stamp(:choosing_forward)
     :back => @begin_stamp(:choosing_back)
     :miss_turn => @stamp(:miss_turn)
@@ -241,107 +217,10 @@ fn Editor.begin_stamp(edit self, mode: Mode) {
   }
 }
 
-// A click selects. Dragging from Finish draws, and dragging from another space makes a jump.
-// `size` is the picture's, and the mouse may be outside it.
-pub fn Editor.use_mouse(edit self, mouse: MouseEvent, size: (Size, Size)) {
-  if @take_other_button(mouse.act) or @shows_deck() { return }
-  cell = @camera.cell_at(mouse.column, mouse.row)
-  number = @app.board.track.cells.find(cell)
-  is_inside = 0 <= mouse.column < size.0 and 0 <= mouse.row < size.1
-  match mouse.act {
-    :press(:left) => {
-      if @is_mouse_down() { @let_go(none) }  // The terminal didn't say where the last drag ended.
-      if is_inside and not @shows_deck() { @grab(number else return) }
-    }
-    :drag(:left) if @is_mouse_down() => {
-      if @mode is :drawing { @draw_to(cell) } else if number is some(to) { @app.select(to) }
-      if not is_inside { @scroll_toward(cell, size) }
-    }
-    :release(_) if @is_mouse_down() => {
-      @let_go(if is_inside { number } else { none })
-      if is_inside and number == @app.selected { @size_at_click = size }
-    }
-    :scroll_up | :scroll_down if is_inside and not @is_mouse_down() and @mode is :selecting => {
-      @size_at_click = none
-      @app.move(if mouse.act is :scroll_up { :up } else { :down })
-    }
-    else => {}
-  }
-}
-
-// Returns true if this is about any button but the left. The oldest terminals don't say which was
-// let go, so it's taken for the left only if no other is down.
-fn Editor.take_other_button(edit self, act: MouseAction) -> Bool {
-  match act {
-    :press(:left) | :drag(:left) | :release(some(:left)) => return false
-    :release(none) if @other_buttons == 0 => return false
-    :press(_) => @other_buttons += 1
-    :drag(_) => @other_buttons = max(@other_buttons, 1)  // It may be the left that was let go.
-    :release(_) => @other_buttons = max(@other_buttons - 1, 0)  // A dialog may have had the press.
-    else => return false
-  }
-
-  true
-}
-
-// The paper follows the pen, or else the mouse, as far as the track goes.
-fn Editor.scroll_toward(edit self, cell: Cell, size: (Size, Size)) {
-  goal = if @mode is :drawing { @selected_cell() } else { @app.board.track.bounds().nearest(cell) }
-  @camera = @camera.following(goal, 0, none, size)
-}
-
-fn Editor.grab(edit self, number: Int) {
-  @app.message = Message {}
-  @app.select(number)
-  @grabbed = number
-  @size_at_click = none
-  if @mode is :dragging(_) { return }  // The click ends a drag that a key began.
-  @mode = if number == @app.board.game.finish() { :drawing } else { :dragging(number) }
-}
-
-// Ends any drag of the mouse, as every key does. What it has drawn stays, but it makes no jump.
-pub fn Editor.interrupt_drag(edit self) {
-  number = @grabbed.take() else return
-  if @mode is :dragging(_) {
-    @mode = :selecting
-    @app.select(number)
-  }
-}
-
-fn Editor.let_go(edit self, number: Int?) {
-  @grabbed = none
-  if @mode is :dragging(from) {
-    @app.select(number else from)
-    if number is not none { @drop(from) }
-  }
-
-  @mode = :selecting
-}
-
-// A fast mouse skips cells, so this draws the ones in between, until the track is in the way.
-fn Editor.draw_to(edit self, goal: Cell) {
-  while @app.board.track.end() != goal {
-    end = @app.board.track.end()
-    (columns, rows) = (goal.column - end.column, goal.row - end.row)
-    across: Direction = if columns > 0 { :right } else { :left }
-    upright: Direction = if rows > 0 { :down } else { :up }
-    (longer, shorter) = if columns.abs() >= rows.abs() {
-      (across, upright)
-    } else {
-      (upright, across)
-    }
-
-    // Only a mouse that's straight behind Finish rubs anything out.
-    is_straight = columns == 0 or rows == 0
-    @app.draw(if is_straight or not @app.would_rub_out(longer) { longer } else { shorter })
-    if @app.board.track.end() == end { return }
-  }
-}
-
 // The camera for a picture of this size, which keeps `margin` cells in view around the selection.
 pub fn Editor.camera_for(self, size: (Size, Size), margin: Size) -> Camera {
   // The paper mustn't slip under the mouse, even after a click. Dragging over the edge scrolls it.
-  if @is_mouse_down() or @size_at_click == size { return @camera }
+  if @is_mouse_down() or @mouse.size_at_click == size { return @camera }
   var bounds = @app.board.track.bounds()
   if @mode is :drawing {
     bounds = Bounds {

@@ -7,7 +7,7 @@ import ./controls { Command, Editor }
 pub fn listen(edit editor: Editor, corner: (Int, Int), size: (Size, Size)) {
   // This sees every key first, even one that a dialog or term_ui would take.
   ui.intercept_keys(event => {
-    if event is :key(_, _) { editor.interrupt_drag() }
+    if event is :key(_, _) and editor.is_mouse_down() { editor.end_drag(:interrupted) }
     if event is not :key(:char('z'), :ctrl) { return false }
 
     // Ctrl-Z is taken even where it does nothing, or it would suspend the editor.

@@ -66,12 +66,7 @@ fn paper(editor: Editor, size: (Size, Size)) {
     return ui.canvas((edit frame) => deck_view.draw(edit frame, editor.app))
   }
 
-  dragged_from: Int? = if editor.mode is :dragging(from) and not editor.is_in_deck {
-    from
-  } else {
-    none
-  }
-
+  dragged_from: Int? = if editor.mode is :dragging(:jump(from, _)) { from } else { none }
   focus = Focus { selected: editor.app.selected, dragged_from, shows_heat: editor.shows_heat }
   camera = editor.camera_for(size, 0)
   ui.canvas(
@@ -85,28 +80,26 @@ fn paper(editor: Editor, size: (Size, Size)) {
   )
 }
 
-table hint(mode: Mode, is_in_deck: Bool) -> Str {
-  :selecting               | true  => "a add  x remove  s go to  m miss  r again  f forward  b back  w write  c clear"
-  :selecting               | false => "s shortcut or slide  m miss  r roll again  f forward  b back  w write  c clear"
-  :drawing                 | _     => "Draw with the arrows. Go back to rub out. Press Enter when the track is done."
-  :dragging(_)             | true  => "Move to the space that the card goes to, and press Enter. Esc cancels."
-  :dragging(_)             | false => "Move to where it should end, and press Enter. Esc cancels."
-  :choosing_forward        | _     => "Go forward how many spaces? Press 1 to 9. Esc cancels."
-  :choosing_back           | _     => "Go back how many spaces? Press 1 to 9. Esc cancels."
-  :writing_note or :naming | _     => "Enter keeps it. Esc cancels."
-  :help or :report         | _     => "The arrows scroll. Esc goes back."
+fn hint(editor: Editor) -> Str {
+  match editor.mode {
+    :selecting if editor.is_in_deck =>
+      "a add  x remove  s go to  m miss  r again  f forward  b back  w write  c clear"
+    :selecting => "s shortcut or slide  m miss  r roll again  f forward  b back  w write  c clear"
+    :drawing => "Draw with the arrows. Go back to rub out. Press Enter when the track is done."
+    :dragging(:jump(_, :keys)) => "Move to where it should end, and press Enter. Esc cancels."
+    :dragging(:card_space(_, :keys)) =>
+      "Move to the space that the card goes to, and press Enter. Esc cancels."
+    :dragging(_) => "Drag, and let go where it should end."
+    :choosing_forward => "Go forward how many spaces? Press 1 to 9. Esc cancels."
+    :choosing_back => "Go back how many spaces? Press 1 to 9. Esc cancels."
+    :writing_note | :naming => "Enter keeps it. Esc cancels."
+    :help | :report => "The arrows scroll. Esc goes back."
+  }
 }
 
 fn status_lines(editor: Editor) {
   is_selecting = editor.mode is :selecting
-  ui.label(
-    if editor.is_mouse_down() {
-      "Drag, and let go where it should end."
-    } else {
-      hint(editor.mode, editor.is_in_deck)
-    },
-    style: Style { color: :cyan, bold: not is_selecting },
-  )
+  ui.label(hint(editor), style: Style { color: :cyan, bold: not is_selecting })
 
   message = editor.app.message
   if not message.text.is_empty() {
