@@ -6,12 +6,10 @@ import unicode/wrapping
 import ./board { Board }
 import ./game { Event, Game }
 import ./lettering
+import ./page_frame { border }
 import ./sheets { Lane, Layout, Point, Sheet, sheet_height, sheet_width }
 import ./track { Direction }
 import ./words
-
-// The strip around the board's edge, which has the labels and is cut off.
-const border = 6
 
 // What fits on a space. The rule card has the rest of a long note.
 const line_width = 14
@@ -31,7 +29,6 @@ table offset_and_breadth(lane: Lane) -> (F64, F64) {
 
 pub fn sheet(shown: Board, layout: Layout, index: Int) -> Html {
   part = layout.sheets[index]
-  (width, height) = (sheet_width + 2 * border, sheet_height + 2 * border)
   (left, top) = (part.place.column * sheet_width, part.place.row * sheet_height)
   outlines = part.spaces.map(number => outline(shown.game, number, layout.centers[number]))
   jumps = part.jumps.map(
@@ -43,19 +40,16 @@ pub fn sheet(shown: Board, layout: Layout, index: Int) -> Html {
     )
   )
   captions = part.spaces.map(number => caption(shown.game, number, layout.centers[number]))
-  draft = if shown.is_ready { "" } else { "DRAFT · " }
-  """
-    <svg xmlns="http://www.w3.org/2000/svg" class="sheet" width="{width}mm" height="{height}mm" viewBox="0 0 {width} {height}" font-family="sans-serif" font-size="{font_size}" text-anchor="middle">
-    <text x="{border}" y="4" text-anchor="start" font-weight="bold">{unicode.truncate(shown.title, 45)}</text>
-    <text x="{width - border}" y="4" text-anchor="end">{draft}Sheet {index + 1} of {layout.sheets.size}</text>
+  content: Html = """
     {joins(layout, part)}
     <rect x="{border}" y="{border}" width="{sheet_width}" height="{sheet_height}" fill="none" stroke="gray" stroke-width="0.2" stroke-dasharray="2 2"/>
     <svg x="{border}" y="{border}" width="{sheet_width}" height="{sheet_height}" viewBox="{left} {top} {sheet_width} {sheet_height}">
     <g fill="white" stroke="black" stroke-width="0.5" stroke-linejoin="round">{roads(layout, part)}{outlines}{jumps}</g>
     <g stroke="white" stroke-width="1.2" stroke-linejoin="round" paint-order="stroke">{captions}</g>
-    </svg></svg>
-
+    </svg>
     """
+  label = "Sheet {index + 1} of {layout.sheets.size}"
+  page_frame.around(content, (sheet_width, sheet_height), shown, class: "sheet", label)
 }
 
 // Says which sheet goes beyond each edge.

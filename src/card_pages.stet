@@ -1,9 +1,9 @@
 // Draws the deck as SVG pictures, one to a page, to cut up and draw on. Lengths are in millimeters.
 import markup
-import unicode
 import ./board { Board }
 import ./game { Card, Game }
 import ./lettering
+import ./page_frame { border }
 import ./words
 
 // This many cards of this size fit both A4 and Letter paper, sideways.
@@ -11,7 +11,6 @@ const cards_across = 4
 const cards_down = 2
 const card_width = 61
 const card_height = 87
-const border = 6
 
 // From the top, a card has its effect, its words, and a frame to draw in.
 const margin = 4
@@ -29,20 +28,13 @@ pub fn pages(shown: Board) -> List<Html> {
 }
 
 fn page(shown: Board, cards: [Card], number: Str) -> Html {
-  (width, height) = (cards_across * card_width + 2 * border, cards_down * card_height + 2 * border)
   faces: List<Html> = List.filled_by(cards.size, index => {
     (x, y) = (index % cards_across * card_width, index / cards_across * card_height)
     "<g transform='translate({border + x} {border + y})'>{face(shown.game, cards[index])}</g>\n"
   })
 
-  draft = if shown.is_ready { "" } else { "DRAFT · " }
-  """
-    <svg xmlns="http://www.w3.org/2000/svg" class="cards" width="{width}mm" height="{height}mm" viewBox="0 0 {width} {height}" font-family="sans-serif" font-size="3.2" text-anchor="middle">
-    <text x="{border}" y="4" text-anchor="start" font-weight="bold">{unicode.truncate(shown.title, 45)}</text>
-    <text x="{width - border}" y="4" text-anchor="end">{draft}Cards, page {number}</text>
-    {faces}</svg>
-
-    """
+  size = (cards_across * card_width, cards_down * card_height)
+  page_frame.around("{faces}", size, shown, class: "cards", label: "Cards, page {number}")
 }
 
 fn face(played: Game, card: Card) -> Html {

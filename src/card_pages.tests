@@ -1,3 +1,4 @@
+import unicode
 import ./game { Event }
 import ./page { printed }
 import ./paper { cut_cards }
