@@ -1,23 +1,12 @@
 // Draws one sheet of the board as an SVG picture, in outlines to color in. Lengths are in
 // millimeters.
 import markup
-import unicode
-import unicode/wrapping
 import ./board { Board }
 import ./game { Event, Game }
-import ./lettering
 import ./page_frame { border }
 import ./sheets { Lane, Layout, Point, Sheet, sheet_height, sheet_width }
+import ./space_words
 import ./track { Direction }
-import ./words
-
-// What fits on a space. The rule card has the rest of a long note.
-const line_width = 14
-const max_lines = 5
-const font_size = 3.2
-const min_font_size = 2.14  // two thirds of that, rounded up
-const line_length = 28.0
-const last_line_length = 22.5  // It's between the rounded corners.
 
 // A jump that runs along the spaces' edge is this far from their middles, and this much narrower.
 // That keeps it within their cells, and so on the sheets that the layout has put it on.
@@ -142,75 +131,10 @@ fn chute(first: Int, last: Int) -> Html {
 }
 
 fn caption(played: Game, number: Int, center: Point) -> Html {
-  heading = if played.is_inner(number) {
-    words.instruction(played, number) else ""
-  } else {
-    words.space_name(played, number).upper_ascii()
-  }
-
-  mark: List<Text> = if played.head_start == number { ["HEAD START"] } else { [] }
-  headings = wrapped(heading, max_lines)
-  notes = wrapped(played.spaces[number].note, max_lines - headings.size)
-
-  // The mark cuts no words short. If there's no line for it, all of them are closer and smaller.
-  // That's so too if it would push a line that's too long down between the corners.
-  used = mark.size + headings.size + notes.size
-  needs_gap = notes.last() is some(line) and part_that_fits(line, last_line_length) != line
-  count = max(if needs_gap { used + 1 } else { used }, max_lines)
-  scale = F64(max_lines - 1) / F64(count - 1)
-  var lines = List<Html>()
-  for (rows, weight) in [(mark, "bold"), (headings, "bold"), (notes, "normal")] {
-    size = min(size_to_fit(rows, count - lines.size), font_size * scale).to_fixed(2)
-    for line in rows {
-      lines.push(
-        "<text y='{(3.5 * scale * F64(lines.size) - 0.5).to_fixed(1)}' font-size='{size}' font-weight='{weight}'>{line}</text>"
-      )
-    }
-  }
+  lines: List<Html> = space_words.fitted(played, number).map(line => {
+    weight = if line.is_bold { "bold" } else { "normal" }
+    "<text y='{line.baseline.to_fixed(1)}' font-size='{line.font_size.to_fixed(2)}' font-weight='{weight}'>{line.text}</text>"
+  })
 
   "<g transform='translate({center.x} {center.y})'><text class='number' x='-12' y='-6.5' font-size='6.5' font-weight='bold' text-anchor='start'>{number}</text>{lines}</g>\n"
-}
-
-// The font size that keeps these lines inside a space, which has `lines_left` for them.
-fn size_to_fit(lines: [Text], lines_left: Int) -> F64 {
-  var size = font_size
-  for index, line in lines {
-    room = if index == lines_left - 1 { last_line_length } else { line_length }
-    if size * lettering.width(line) > room { size = room / lettering.width(line) }
-  }
-
-  size
-}
-
-// Splits the text among a space's last `count` lines, so that each fits at the smallest size.
-fn wrapped(text: Str, count: Int) -> List<Text> {
-  var lines = List<Text>(), rest = rows_of_words(text)
-  while not rest.is_empty() {
-    row = rest.remove(0)
-    if lines.size == count - 1 {
-      return lines + [last_line(row, has_more: not rest.is_empty())]
-    }
-
-    line = part_that_fits(row, line_length)
-    if line != row { rest = rows_of_words("{row[line.size..]} {rest.join(" ")}") }
-    lines.push(line)
-  }
-
-  lines
-}
-
-// A long word has a row to itself.
-fn rows_of_words(text: Str) -> List<Text> {
-  if text.is_empty() { return [] }
-  wrapping.at_spaces(text, F64(line_width), word => F64(unicode.display_width(word)))
-}
-
-fn last_line(row: Str, has_more: Bool) -> Text {
-  if not has_more and part_that_fits(row, last_line_length) == row { return row }
-  part_that_fits(row, last_line_length - min_font_size * lettering.width("…")) + "…"
-}
-
-// As much of the row's beginning as a line of this length holds, at the smallest size.
-fn part_that_fits(row: Str, length: F64) -> Text {
-  lettering.rows(row, length / min_font_size).first() else row
 }
