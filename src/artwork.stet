@@ -8,6 +8,19 @@ import ./sheets { Lane, Layout, Point, Sheet, sheet_height, sheet_width }
 import ./space_words
 import ./track { Direction }
 
+// From a space's middle to its outline.
+const half_space = 15
+
+const arrowhead_length = 6
+
+// A jump that goes straight across begins this far inside its space, and only its arrowhead is in
+// the other. So it covers little of their words.
+const tail_overlap = 4
+
+// One that's in a lane passes the words by, and stops just this short of the middle at each end.
+// That leaves a gap between two that meet end to end.
+const lane_gap = 3
+
 // A jump that runs along the spaces' edge is this far from their middles, and this much narrower.
 // That keeps it within their cells, and so on the sheets that the layout has put it on.
 // The opposite lane has less room, since it passes the numbers.
@@ -106,14 +119,21 @@ fn emblem(event: Event) -> Html {
 
 fn jump(from: Point, to: Point, lane: Lane?, is_shortcut: Bool) -> Html {
   distance = F64(to.x - from.x).hypot(F64(to.y - from.y)).to_int() else panic("a board is finite")
-  (first, last) = if lane is none { (11, distance - 15) } else { (3, distance - 9) }
+
+  // Where its body begins and ends, measured from the middle of the space that it leaves.
+  (first, last) = if lane is none {
+    (half_space - tail_overlap, distance - half_space)
+  } else {
+    (lane_gap, distance - lane_gap - arrowhead_length)
+  }
+
   along(from, to, arrow(first, last, is_shortcut), lane)
 }
 
 // A shortcut is a ladder, and a slide is a wavy chute. Each ends in an arrowhead.
 fn arrow(first: Int, last: Int, is_shortcut: Bool) -> Html {
   body = if is_shortcut { ladder(first, last) } else { chute(first, last) }
-  "{body}<path d='M{last} -5l6 5l-6 5Z'/>\n"
+  "{body}<path d='M{last} -5l{arrowhead_length} 5l-{arrowhead_length} 5Z'/>\n"
 }
 
 fn ladder(first: Int, last: Int) -> Html {
