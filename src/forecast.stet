@@ -3,7 +3,7 @@
 // A piece's game is a random walk whose states are the spaces that it lands on.
 import ./game { Game }
 import ./markov { Link, State, Walk }
-import ./routes { can_return_to_start, finishable, reachable, traps }
+import ./routes { Piece, can_return_to_start, finishable, reachable, traps }
 
 // Landings in an average game.
 const rare_landings = 0.05
@@ -43,94 +43,95 @@ pub data Forecast {
   length: Length,
   spaces: List<SpaceForecast>,
   can_return_to_start: Bool,
-  head_start: HeadStart? = none,
+  head_start: HeadStart?,
 }
 
 pub fn Forecast.of(played: Game) -> Forecast {
-  is_reached = reachable(played, :usual)
   finishes = finishable(played)
+  (usual, youngest) = (Reach.of(played, :usual, finishes), Reach.of(played, :youngest, finishes))
+  figures = Figures.from_start(played, usual, finishes)
+  spaces = List.filled_by(played.spaces.size, at => SpaceForecast {
+    standing: standing(
+      usual.is_reached[at] or youngest.is_reached[at],
+      usual.is_trap[at] or youngest.is_trap[at],
+      if played.is_inner(at) { figures.landings[at] } else { none },
+    ),
+    landings: figures.landings[at],
+    turns_left: figures.turns_left[at],
+  })
+
+  Forecast {
+    length: figures.length,
+    spaces,
+    can_return_to_start: can_return_to_start(played, usual.is_reached),
+    head_start: played.head_start.map(from => length_from(played, from, youngest)),
+  }
+}
+
+// Where one piece can get to, space by space. The youngest may reach spaces that the others can't,
+// and avoid some that they can. With no head start, she reaches none.
+data Reach {
+  is_reached: List<Bool>,
+  is_trap: List<Bool>,
+  goes_on: List<Bool>,  // Its walk ends at Finish, or once it can't finish.
+}
+
+fn Reach.of(played: Game, piece: Piece, finishes: [Bool]) -> Reach {
+  (size, is_reached) = (played.spaces.size, reachable(played, piece))
+  Reach {
+    is_trap: List.filled_by(size, at => traps(played, piece, is_reached[at], finishes, at)),
+    goes_on: List.filled_by(size, at => is_reached[at] and finishes[at] and at != played.finish()),
+    is_reached,
+  }
+}
+
+// One piece's walk from landing to landing, and the average turns that are left after each.
+data Journey { states: List<State>, walk: Walk, turns_left: List<F64> }
+
+fn Journey.of(played: Game, reach: Reach) -> Journey {
   size = played.spaces.size
-  is_trap = List.filled_by(size, at => traps(played, :usual, is_reached[at], finishes, at))
-
-  // The walk ends at Finish, or once the piece can't finish.
-  goes_on = List.filled_by(size, at => is_reached[at] and finishes[at] and at != played.finish())
-  states = landing_states(played, goes_on)
+  states =
+    List.filled_by(size, at => if reach.goes_on[at] { next_landing(played, at) } else { State {} })
+  costs = List.filled_by(size, at => if reach.goes_on[at] { turns_spent(played, at) } else { 0.0 })
   walk = Walk.new(states)
-  visits = walk.visits(on_start(played))
-  turns_left = walk.totals(turn_costs(played, goes_on))
+  Journey { turns_left: walk.totals(costs), states, walk }
+}
 
+// For a piece that begins on Start. The lists are by space, with none for what can't be counted.
+data Figures { length: Length, landings: List<F64?>, turns_left: List<F64?> }
+
+fn Figures.from_start(played: Game, reach: Reach, finishes: [Bool]) -> Figures {
+  Journey { states, walk, turns_left } = Journey.of(played, reach)
+  visits = walk.visits(on_start(played))
   is_countable =
     visits.all(count => count.is_finite()) and turns_left.all(count => count.is_finite())
-  length: Length = if is_trap.has(true) {
+  length: Length = if reach.is_trap.has(true) {
     :trapped
   } else if is_countable {
-    :turns(Turns { average: turns_left[0], finished_by: finished_by(played, goes_on) })
+    :turns(Turns { average: turns_left[0], finished_by: finished_by(played, reach.goes_on) })
   } else {
     :uncountable
   }
 
-  spaces = List.filled_by(size, at => {
-    landings: F64? = if (is_reached[at] and not finishes[at]) or not is_countable {
-      none
-    } else if at == 0 {
-      returns_to_start(states, visits)
-    } else {
-      visits[at]
-    }
-
-    SpaceForecast {
-      standing: standing(
-        is_reached[at],
-        is_trap[at],
-        if played.is_inner(at) { landings } else { none },
-      ),
-      landings,
-      turns_left: if length is :turns(_) and is_reached[at] { turns_left[at] } else { none },
-    }
-  })
-
-  var made = Forecast {
+  Figures {
+    landings: List.filled_by(visits.size, at => {
+      if not is_countable or (reach.is_reached[at] and not finishes[at]) { return none }
+      if at == 0 { returns_to_start(states, visits) } else { visits[at] }
+    }),
+    turns_left: List.filled_by(visits.size, at => {
+      if length is :turns(_) and reach.is_reached[at] { turns_left[at] } else { none }
+    }),
     length,
-    spaces,
-    can_return_to_start: can_return_to_start(played, is_reached),
   }
-
-  if played.head_start is some(from) { made.add_head_start(played, from, finishes) }
-  made
 }
 
-// The youngest has a walk of her own, since she may reach spaces that the others can't, and avoid
-// some that they can.
-fn Forecast.add_head_start(edit self, played: Game, from: Int, finishes: [Bool]) {
-  is_reached = reachable(played, :youngest)
-  var is_trapped = false
-  for at, edit space in @spaces {
-    if traps(played, :youngest, is_reached[at], finishes, at) {
-      (space.standing, is_trapped) = (:trap, true)
-    } else if is_reached[at] and space.standing is :unreachable {
-      space.standing =
-        standing(true, false, if played.is_inner(at) { space.landings } else { none })
-    }
-  }
-
-  @head_start = if is_trapped { :trapped } else { turns_from(played, from, is_reached) }
-}
-
-// For a piece that begins on `from`, just rolls, and can't be trapped.
-fn turns_from(played: Game, from: Int, is_reached: [Bool]) -> HeadStart {
-  goes_on = List.filled_by(is_reached.size, at => is_reached[at] and at != played.finish())
-  turns_left = Walk.new(landing_states(played, goes_on)).totals(turn_costs(played, goes_on))
-  roll = one_roll(played, from)
-  average = (1.0 + roll.links.sum(link => link.weight * turns_left[link.to])) / (1.0 - roll.ends)
+// For the youngest, who begins on `from` and just rolls.
+fn length_from(played: Game, from: Int, reach: Reach) -> HeadStart {
+  if reach.is_trap.has(true) { return :trapped }
+  (journey, roll) = (Journey.of(played, reach), one_roll(played, from))
+  after_roll = roll.links.sum(link => link.weight * journey.turns_left[link.to])
+  average = (1.0 + after_roll) / (1.0 - roll.ends)
   if average.is_finite() { :average(average) } else { :uncountable }
-}
-
-fn landing_states(played: Game, goes_on: [Bool]) -> List<State> {
-  List.filled_by(goes_on.size, at => if goes_on[at] { next_landing(played, at) } else { State {} })
-}
-
-fn turn_costs(played: Game, goes_on: [Bool]) -> List<F64> {
-  List.filled_by(goes_on.size, at => if goes_on[at] { turns_spent(played, at) } else { 0.0 })
 }
 
 // Being put on Start isn't a landing. Taking 1 from its visits would leave a rounding error in
@@ -146,9 +147,10 @@ fn returns_to_start(states: [State], visits: [F64]) -> F64 {
   total
 }
 
+// A trap comes first, since the youngest's own space can be one though no piece lands there.
 fn standing(is_reached: Bool, is_trap: Bool, landings: F64?) -> Standing {
-  if not is_reached { return :unreachable }
   if is_trap { return :trap }
+  if not is_reached { return :unreachable }
   count = (landings else return :usual) + allowance
   if count < rare_landings { :rare } else if count >= sticky_landings { :sticky } else { :usual }
 }
