@@ -3,7 +3,7 @@
 // A piece's game is a random walk whose states are the spaces that it lands on.
 import ./game { Game }
 import ./markov { Link, State, Walk }
-import ./routes { Piece, can_return_to_start, finishable, reachable, traps }
+import ./routes { Piece, can_return_to_start, finishable, reachable, is_trapped_at }
 
 // Landings in an average game.
 const rare_landings = 0.05
@@ -35,15 +35,15 @@ pub type Length =
   | uncountable  // Every game ends, but the average is too large for a float.
 
 // The turns that the youngest needs on average, or why there's no such number.
-pub type HeadStart = average(F64) | trapped | uncountable
+pub type YoungestLength = average(F64) | trapped | uncountable
 
-// It's for a piece that begins on Start, except that `head_start` is the youngest's, and a space's
-// standing also says if it can trap her, or if she alone can reach it.
+// It's for a piece that begins on Start, except for `youngest_length`. A space's standing also
+// says if it can trap the youngest, or if she alone can reach it.
 pub data Forecast {
   length: Length,
   spaces: List<SpaceForecast>,
   can_return_to_start: Bool,
-  head_start: HeadStart?,
+  youngest_length: YoungestLength?,
 }
 
 pub fn Forecast.of(played: Game) -> Forecast {
@@ -64,7 +64,7 @@ pub fn Forecast.of(played: Game) -> Forecast {
     length: figures.length,
     spaces,
     can_return_to_start: can_return_to_start(played, usual.is_reached),
-    head_start: played.head_start.map(from => length_from(played, from, youngest)),
+    youngest_length: played.head_start.map(from => length_from(played, from, youngest)),
   }
 }
 
@@ -79,7 +79,7 @@ data Reach {
 fn Reach.of(played: Game, piece: Piece, finishes: [Bool]) -> Reach {
   (size, is_reached) = (played.spaces.size, reachable(played, piece))
   Reach {
-    is_trap: List.filled_by(size, at => traps(played, piece, is_reached[at], finishes, at)),
+    is_trap: List.filled_by(size, at => is_trapped_at(played, piece, is_reached[at], finishes, at)),
     goes_on: List.filled_by(size, at => is_reached[at] and finishes[at] and at != played.finish()),
     is_reached,
   }
@@ -126,7 +126,7 @@ fn Figures.from_start(played: Game, reach: Reach, finishes: [Bool]) -> Figures {
 }
 
 // For the youngest, who begins on `from` and just rolls.
-fn length_from(played: Game, from: Int, reach: Reach) -> HeadStart {
+fn length_from(played: Game, from: Int, reach: Reach) -> YoungestLength {
   if reach.is_trap.has(true) { return :trapped }
   (journey, roll) = (Journey.of(played, reach), one_roll(played, from))
   after_roll = roll.links.sum(link => link.weight * journey.turns_left[link.to])

@@ -138,7 +138,7 @@ fn with_head_start(take played: Game, number: Int) -> Forecast {
 test "the youngest doesn't obey her space at first, even after a wasted roll" {
   event = each(Event.miss_turn, :roll_again, :jump(0), :forward(1))
   forecast = with_head_start(game_with(2, [(1, event)], ending: :exact_roll), 1)
-  expect forecast.head_start is some(:average(turns)) and is_near(turns, 6.0)
+  expect forecast.youngest_length is some(:average(turns)) and is_near(turns, 6.0)
 }
 
 test "a space that only the youngest can land on has no landings, but isn't never reached" {
@@ -150,9 +150,9 @@ test "a space that only the youngest can land on has no landings, but isn't neve
 
 test "the youngest's game may be too long for a float, or short while the others' is too long" {
   var played = gauntlet(2100)
-  expect with_head_start(played, 3).head_start is some(:uncountable)
+  expect with_head_start(played, 3).youngest_length is some(:uncountable)
   played.stamp(2099, :nothing)
   forecast = with_head_start(played, 2099)
   expect forecast.length is :uncountable
-  expect forecast.head_start is some(:average(turns)) and is_near(turns, 1.0)
+  expect forecast.youngest_length is some(:average(turns)) and is_near(turns, 1.0)
 }

@@ -369,7 +369,7 @@ fn expect_to_agree(played: Game) {
   expect result.spaces_that_are(:trap) == traps and find_trap(played) == traps.first()
   expect result.spaces_that_are(:unreachable) == numbers.filter(at => not reached.has(at))
   expect result.can_return_to_start == reached.any(from => outcomes(played, from).has(0))
-  expect result.head_start is none
+  expect result.youngest_length is none
   expect_landings_to_balance(played, result, traps)
   if not traps.is_empty() {
     expect result.length is :trapped
@@ -402,10 +402,10 @@ fn expect_head_starts_to_agree(plain: Game) {
     expect result.spaces_that_are(:unreachable)
       == numbers.filter(at => not (usual.has(at) or hers.has(at) or traps.has(at)))
     if her_traps.is_empty() {
-      expect result.head_start is some(:average(turns))
+      expect result.youngest_length is some(:average(turns))
         and is_near(turns, average_from(played, begin))
     } else {
-      expect result.head_start is some(:trapped)
+      expect result.youngest_length is some(:trapped)
     }
 
     // Nothing changes for a piece that begins on Start.

@@ -89,7 +89,7 @@ fn how_to_draw(played: Game) -> Html {
 }
 
 fn how_long(outlook: Forecast) -> Html {
-  hers = outlook.head_start else return usual_length(outlook)
+  hers = outlook.youngest_length else return usual_length(outlook)
   "<p>{words.usual_figures}</p>{usual_length(outlook)}<p>{words.youngest_length(hers)}</p>"
 }
 

@@ -3,7 +3,7 @@ import extra/term_ui as ui
 import extra/tui { Color, Style }
 import ./app { App }
 import ./deck_view
-import ./forecast { Forecast, HeadStart, Standing, Turns, max_turns, seconds_per_turn }
+import ./forecast { Forecast, YoungestLength, Standing, Turns, max_turns, seconds_per_turn }
 import ./words
 
 const heading = Style { bold: true, underline: true }
@@ -26,11 +26,11 @@ pub fn sidebar(shown: App, shows_deck: Bool) {
   ui.label("How long?", style: heading)
   if shown.forecast.length is :turns(turns) {
     ui.text("Average: {words.amount(turns.average)} turns")
-    head_start_line(shown.forecast.head_start)
+    head_start_line(shown.forecast.youngest_length)
     for players in [2, 4] { ui.text(words.playing_time(turns, players)) }
   } else {
     ui.text(words.length(shown.forecast.value), style: Style { color: :red })
-    head_start_line(shown.forecast.head_start)
+    head_start_line(shown.forecast.youngest_length)
   }
 
   for warning in Warning.all {
@@ -47,7 +47,7 @@ pub fn sidebar(shown: App, shows_deck: Bool) {
   ui.label("t card space  k deck", style: Style { color: :cyan })
 }
 
-fn head_start_line(outlook: HeadStart?) {
+fn head_start_line(outlook: YoungestLength?) {
   hers = outlook else return
   match hers {
     :average(turns) => ui.text("Head start: {words.amount(turns)} turns")
@@ -82,7 +82,7 @@ fn selected_space(shown: App) {
 }
 
 pub fn in_full(outlook: Forecast) {
-  if outlook.head_start is not none { ui.text(words.usual_figures) }
+  if outlook.youngest_length is not none { ui.text(words.usual_figures) }
   ui.text(words.length(outlook))
   if outlook.length is :turns(turns) {
     chart(turns)
@@ -90,7 +90,7 @@ pub fn in_full(outlook: Forecast) {
     ui.text("Half of all games are over by then, if a turn takes {seconds_per_turn} seconds.")
   }
 
-  if outlook.head_start is some(hers) { ui.text(words.youngest_length(hers)) }
+  if outlook.youngest_length is some(hers) { ui.text(words.youngest_length(hers)) }
 
   for warning in Warning.all {
     numbers = outlook.spaces_that_are(warning.standing)

@@ -87,15 +87,21 @@ pub fn find_trap(played: Game) -> Int? {
   (usual, youngest) = (reachable(played, :usual), reachable(played, :youngest))
   finishes = finishable(played)
   for at in 0..played.spaces.size {
-    if traps(played, :usual, usual[at], finishes, at) { return at }
-    if traps(played, :youngest, youngest[at], finishes, at) { return at }
+    if is_trapped_at(played, :usual, usual[at], finishes, at) { return at }
+    if is_trapped_at(played, :youngest, youngest[at], finishes, at) { return at }
   }
 
   none
 }
 
 // Whether this space is a trap for this piece. `finishes` is from `finishable`.
-pub fn traps(played: Game, piece: Piece, is_reached: Bool, finishes: [Bool], at: Int) -> Bool {
+pub fn is_trapped_at(
+  played: Game,
+  piece: Piece,
+  is_reached: Bool,
+  finishes: [Bool],
+  at: Int,
+) -> Bool {
   require played.has(at), finishes.size == played.spaces.size
   claim if is_reached == can_reach(played, piece, at)
       and every to in 0..finishes.size { finishes[to] == can_finish(played, to) } {

@@ -1,6 +1,6 @@
 // The wording that the screen and the printout share.
 import ./board { Refusal }
-import ./forecast { Forecast, HeadStart, Turns, max_turns }
+import ./forecast { Forecast, YoungestLength, Turns, max_turns }
 import ./game { Card, Event, Game, max_card_characters, max_cards }
 
 // "Start", "Finish" or the number.
@@ -82,7 +82,7 @@ pub fn length(outlook: Forecast) -> Text {
 pub const usual_figures =
   "The usual average, playing times and landings are for pieces that begin on Start."
 
-pub table youngest_length(outlook: HeadStart) -> Text {
+pub table youngest_length(outlook: YoungestLength) -> Text {
   :average(turns) => "With her head start, the youngest needs {amount(turns)} turns on average."
   :trapped        => "With her head start, the youngest can get trapped, and may never finish."
   :uncountable    => "With her head start, the youngest would need more turns than can be counted."
