@@ -48,9 +48,6 @@ pub fn App.new(take opened: Board) -> App {
   App { forecast: Frozen.of(Forecast.of(opened.game)), board: Frozen.of(opened) }
 }
 
-// Whether the board has been changed since it was opened, even if that was then undone.
-pub fn App.was_changed(self) -> Bool { not (@past.is_empty() and @future.is_empty()) }
-
 pub fn App.say(edit self, text: Str) { @message = Message { ..@message, text, is_problem: false } }
 
 pub fn App.complain(edit self, text: Str) {

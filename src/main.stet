@@ -28,9 +28,9 @@ const save_delay = 250ms
 // Nothing is written unless this editor has locked the folder, and then opened its board. There's
 // only one folder, and it's held open, since its name may come to mean another.
 claim before io.Folder.open_or_create(_) { io.Folder.open_or_create never called }
-claim before load(_) { io.Folder.lock returned _ }
-claim before io.Folder.save(_, _, _, _, _) { load returned _ }
-claim before storage.save(_, _) { load returned _ }
+claim before storage.load(_) { io.Folder.lock returned _ }
+claim before io.Folder.save(_, _, _, _, _) { storage.load returned _ }
+claim before storage.save(_, _, _) { storage.load returned _ }
 
 // Only storage.save replaces board.json.
 claim before io.Folder.save(_, name, _, _, _) { name != board_file }
@@ -45,39 +45,18 @@ claim never uses files except [
 
 type Failure { message: LogLine }
 
-// `on_disk` is the board that opening the folder again would give. It's none after a save has
-// failed, since that may or may not have replaced the file.
-type State { editor: Editor, on_disk: Frozen<Board>? }
+type State { editor: Editor, status: storage.Status }
 
-fn State.is_saved(self) -> Bool {
-  @on_disk is some(kept) and kept.value == @editor.app.board.value
-}
-
-fn load(folder: io.Folder) -> Board {
-  // A file that's damaged or can't be read is never taken for a new board.
-  claim if succeeds {
-    saved.decode returned _ or io.Folder.read failed io.Error { reason: :missing, .. }
-  }
-
-  bytes = folder.read(board_file) catch e {
-    if e.reason is :missing { return Board.new() }
-    fail Failure { message: "can't read the board: {e}" }
-  }
-
-  Ledger.set_own(bytes)
-  saved.decode(bytes) catch damage {
-    fail Failure {
-      message: "board.json isn't a valid board: {system.unquoted_line(damage.reason)}",
+fn load_board(folder: io.Folder) -> Board {
+  storage.load(folder) catch e {
+    message: LogLine = match e {
+      io.Error(reason) => "can't read the board: {reason}"
+      saved.Damaged(damage) =>
+        "board.json isn't a valid board: {system.unquoted_line(damage.reason)}"
     }
-  }
-}
 
-// Returns the folders that files were kept in, as `storage.save` does.
-fn save(folder: io.Folder, edit state: State) -> List<Text> {
-  state.on_disk = none
-  kept = storage.save(folder, saved.encode(state.editor.app.board.value))
-  state.on_disk = state.editor.app.board
-  kept
+    fail Failure { message }
+  }
 }
 
 fn kept_notice(name: Str) -> Text {
@@ -86,20 +65,24 @@ fn kept_notice(name: Str) -> Text {
 
 // Editing goes on after a failure, and the save is tried again.
 fn autosave(folder: io.Folder, edit state: State) {
-  if state.is_saved() or not ui.every("save", save_delay) { return }
-  is_retry = state.on_disk is none
-  kept = save(folder, edit state) catch e { return state.editor.app.complain("Not saved: {e}") }
+  ours = state.editor.app.board
+  state.status.watch(ours.value)
+  if not state.status.needs_save(ours.value) or not ui.every("save", save_delay) { return }
+  is_retry = state.status.has_failed()
+  kept = storage.save(folder, ours, edit state.status) catch e {
+    return state.editor.app.complain("Not saved: {e}")
+  }
+
   var news = kept.map(name => kept_notice(name))
   if is_retry { news.insert(0, "Saved.") }
   if not news.is_empty() { state.editor.app.say(news.join(" ")) }
 }
 
-// Something else may have removed or replaced board.json since the board was saved.
 fn save_at_end(folder: io.Folder, edit state: State) {
-  if not state.editor.app.was_changed() { return }
-  if state.is_saved() and storage.is_intact(folder) { return }
-  _ = save(folder, edit state) catch e {
-    Console.print(saved.encode(state.editor.app.board.value))
+  ours = state.editor.app.board
+  if not state.status.needs_last_save(folder, ours.value) { return }
+  _ = storage.save(folder, ours, edit state.status) catch e {
+    Console.print(saved.encode(ours.value))
     fail Failure { message: "can't save the board, so it's printed above: {e}" }
   }
 }
@@ -134,8 +117,8 @@ fn edit_board(path: Path) -> ui.Ending {
     fail Failure { message: "can't lock the folder: {e}" }
   }
 
-  editor = Editor.new(load(folder))
-  var state = State { on_disk: editor.app.board, editor }
+  editor = Editor.new(load_board(folder))
+  var state = State { status: storage.Status.new(editor.app.board), editor }
   (ending, _) = terminal.full_screen(time_to_stop, screen => with ScreenIo = screen.io() {
     ui.run(
       edit state,

@@ -123,6 +123,17 @@ test "a board whose file was replaced is printed at the end, if the disk is full
   })
 }
 
+test "a change that's undone at once still calls for the last save" {
+  on_a_machine(() => {
+    program = open_board(named("Old"))
+    write_file("race/board.json", file_named("Synced"))
+    program.type_text(".mu")
+    quit(program)
+    expect read_file("race/board.json") == file_named("Old")
+      and kept_files() == [file_named("Synced")]
+  })
+}
+
 test "choosing a space, the heat map and printing aren't changes to save" {
   on_a_machine(() => {
     program = open_board(straight_track())

@@ -1,6 +1,9 @@
-// Replaces board.json, and first keeps any file that something else has put there.
+// Opens and saves board.json, and knows whether our board is saved. Our board is "saved", and a
+// file that something else put in its place is "kept".
 import file_changes { PendingFile, SaveOptions }
 import io
+import ./board { Board }
+import ./saved
 
 pub const board_file = "board.json"
 
@@ -8,8 +11,37 @@ pub const board_file = "board.json"
 const scratch_folder = ".keeping"
 const scratch_file = ".keeping/board.json"
 
-// What this editor has done on the disk. It's apart from the editor's state, since that is put back
-// after a panic, and the disk isn't.
+// How the board on the screen compares with the saves so far. It's part of the editor's state.
+pub type Status {
+  // The board that was last opened or saved, though something else may have replaced its file
+  // since. It's none after a save has failed, since that may or may not have replaced the file.
+  last_saved: Frozen<Board>?,
+  was_changed: Bool = false,  // since it was opened, even if that was then undone
+}
+
+pub fn Status.new(opened: Frozen<Board>) -> Status { Status { last_saved: opened } }
+
+// This has to see the board after every event, since the next one may undo a change.
+pub fn Status.watch(edit self, ours: Board) { @was_changed = @was_changed or @needs_save(ours) }
+
+// This goes by what the editor has done, and doesn't look at the disk.
+pub fn Status.needs_save(self, ours: Board) -> Bool {
+  not (@last_saved is some(last) and last.value == ours)
+}
+
+pub fn Status.has_failed(self) -> Bool { @last_saved is none }
+
+// As the editor ends, a changed board also needs saving if its file has been removed or replaced,
+// or can't be read.
+pub fn Status.needs_last_save(self, folder: io.Folder, ours: Board) -> Bool {
+  if @needs_save(ours) { return true }
+  if not @was_changed { return false }
+  found = folder.read(board_file) catch _ { return true }
+  not Ledger.is_own(found)
+}
+
+// What this editor has done on the disk. It's apart from `Status`, since the editor's state is put
+// back after a panic, and the disk isn't.
 pub shared port Ledger = Entries {
   is_own,
   set_own,
@@ -20,9 +52,9 @@ pub shared port Ledger = Entries {
 }
 
 pub type Entries {
-  own: List<u8>? = none,    // what it last opened or wrote in board.json
-  kept: List<Text> = [],    // the folders that it has kept files in
-  recent: List<Text> = [],  // those since a save last succeeded
+  own: List<u8>? = none,        // what it last opened or wrote in board.json
+  kept: List<Text> = [],        // the folders that it has kept files in
+  newly_kept: List<Text> = [],  // those since a save last succeeded
 }
 
 pub fn Entries.new() -> Entries { Entries {} }
@@ -33,14 +65,26 @@ fn Entries.set_own(edit self, bytes: [u8]) { @own = bytes }
 
 fn Entries.add_kept(edit self, name: Str) {
   @kept.push_unique(name)
-  @recent.push_unique(name)
+  @newly_kept.push_unique(name)
 }
 
 fn Entries.all_kept(self) -> List<Text> { @kept }
 
-fn Entries.newly_kept(self) -> List<Text> { @recent }
+fn Entries.newly_kept(self) -> List<Text> { @newly_kept }
 
-fn Entries.take_newly_kept(edit self) -> List<Text> { replace(edit @recent, []) }
+fn Entries.take_newly_kept(edit self) -> List<Text> { replace(edit @newly_kept, []) }
+
+// The board in the folder, or a new one if there's no file.
+pub fn load(folder: io.Folder) -> Board {
+  // A file that's damaged or can't be read is never taken for a new board.
+  claim if succeeds {
+    saved.decode returned _ or io.Folder.read failed io.Error { reason: :missing, .. }
+  }
+
+  bytes = read_if_there(folder, board_file) else return Board.new()
+  Ledger.set_own(bytes)
+  saved.decode(bytes)
+}
 
 spec fn is_safe_to_replace() -> Bool {
   last read_if_there(_, name) returned found
@@ -51,7 +95,7 @@ spec fn is_safe_to_replace() -> Bool {
 }
 
 // Returns the folders in which this save, and those that failed just before it, have kept files.
-pub fn save(folder: io.Folder, bytes: [u8]) -> List<Text> {
+pub fn save(folder: io.Folder, ours: Frozen<Board>, edit status: Status) -> List<Text> {
   // board.json is replaced only if what was last seen there is this editor's own, or has been kept.
   claim before PendingFile.commit_unsynced(_) { is_safe_to_replace() }
   claim before PendingFile.commit(_) { PendingFile.commit_unsynced returned _ }
@@ -73,6 +117,8 @@ pub fn save(folder: io.Folder, bytes: [u8]) -> List<Text> {
     io.Folder.remove_tree,
   ]
 
+  status.last_saved = none
+  bytes = saved.encode(ours.value).into_bytes()
   file_changes.with_uncommitted_file_in(folder, board_file, SaveOptions { mode: 0o666 }, draft => {
     fill(draft, bytes) catch reason { fail folder.error(board_file, reason) }
 
@@ -85,13 +131,8 @@ pub fn save(folder: io.Folder, bytes: [u8]) -> List<Text> {
     draft.commit()
   })
 
+  status.last_saved = ours
   Ledger.take_newly_kept()
-}
-
-// Whether board.json is there, can be read, and is what this editor last opened or wrote.
-pub fn is_intact(folder: io.Folder) -> Bool {
-  found = folder.read(board_file) catch _ { return false }
-  Ledger.is_own(found)
 }
 
 fn fill(draft: PendingFile, bytes: [u8]) {
