@@ -1,4 +1,4 @@
-// The JSON file that a board is kept in. It's checked as it's read, since anyone can edit it.
+// The JSON file that a board is saved in. It's checked as it's read, since anyone can edit it.
 import json { Json }
 import ./board { Board }
 import ./game { Card, Dice, Ending, Game, Space }
@@ -21,7 +21,7 @@ SavedBoard is Json { is_saved = true }
 
 pub data Damaged { reason: Text }
 
-pub fn encode(kept: Board) -> Text { json.pretty(json.encode(SavedBoard.of(kept))) + "\n" }
+pub fn encode(ours: Board) -> Text { json.pretty(json.encode(SavedBoard.of(ours))) + "\n" }
 
 pub fn decode(bytes: [u8]) -> Board {
   file = json.decode_saved<SavedBoard>(bytes) catch e { fail Damaged { reason: "{e}" } }
@@ -29,41 +29,41 @@ pub fn decode(bytes: [u8]) -> Board {
 }
 
 // Whether the file has all of this board.
-spec fn holds(file: SavedBoard, kept: Board) -> Bool {
-  file.title == kept.title
-    and file.dice == kept.game.dice
-    and file.ending == kept.game.ending
-    and file.is_ready == kept.is_ready
-    and has_steps(kept.track.cells, file.steps)
-    and file.spaces == kept.game.spaces
-    and file.deck == kept.game.deck
-    and file.head_start == kept.game.head_start
+spec fn holds(file: SavedBoard, ours: Board) -> Bool {
+  file.title == ours.title
+    and file.dice == ours.game.dice
+    and file.ending == ours.game.ending
+    and file.is_ready == ours.is_ready
+    and has_steps(ours.track.cells, file.steps)
+    and file.spaces == ours.game.spaces
+    and file.deck == ours.game.deck
+    and file.head_start == ours.game.head_start
 }
 
-fn SavedBoard.of(kept: Board) -> SavedBoard {
-  claim holds(result, kept)
+fn SavedBoard.of(ours: Board) -> SavedBoard {
+  claim holds(result, ours)
 
   SavedBoard {
-    title: kept.title,
-    dice: kept.game.dice,
-    ending: kept.game.ending,
-    is_ready: kept.is_ready,
-    steps: kept.track.steps(),
-    spaces: kept.game.spaces,
-    deck: kept.game.deck,
-    head_start: kept.game.head_start,
+    title: ours.title,
+    dice: ours.game.dice,
+    ending: ours.game.ending,
+    is_ready: ours.is_ready,
+    steps: ours.track.steps(),
+    spaces: ours.game.spaces,
+    deck: ours.game.deck,
+    head_start: ours.game.head_start,
   }
 }
 
 fn SavedBoard.open(self) -> Board {
   // Whatever board was saved, it's never taken for damaged, and opens as it was.
-  claim every kept: Board {
-    if holds(self, kept) {
+  claim every ours: Board {
+    if holds(self, ours) {
       succeeds
-        and result.title == kept.title
-        and result.game == kept.game
-        and result.is_ready == kept.is_ready
-        and is_same_shape(result.track.cells, kept.track.cells)
+        and result.title == ours.title
+        and result.game == ours.game
+        and result.is_ready == ours.is_ready
+        and is_same_shape(result.track.cells, ours.track.cells)
     }
   }
 

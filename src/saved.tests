@@ -12,13 +12,13 @@ test "a board reads back as it was saved" (
 ) {
   played = generated_game(stamps, deck, dice, ending)
   if find_endless(played) is not none { return }
-  var kept = Board.of(board_with(played.finish(), [], columns: 3).track, played)
-  kept.title = title
-  kept.write_note(1, note)
-  kept.set_deck(played.deck.map(card => Card { ..card, note })) catch :card_full {}
-  kept.toggle_head_start(Int(head_start) % played.spaces.size) catch :head_start_at_end {}
-  kept.mark_ready() catch :trap(_) | :empty_deck {}
-  expect decode(encode(kept).bytes) == kept
+  var ours = Board.of(board_with(played.finish(), [], columns: 3).track, played)
+  ours.title = title
+  ours.write_note(1, note)
+  ours.set_deck(played.deck.map(card => Card { ..card, note })) catch :card_full {}
+  ours.toggle_head_start(Int(head_start) % played.spaces.size) catch :head_start_at_end {}
+  ours.mark_ready() catch :trap(_) | :empty_deck {}
+  expect decode(encode(ours).bytes) == ours
 }
 
 fn file_with(steps: Str, spaces: Str) -> Text {
@@ -101,9 +101,9 @@ test "nor one that would trap the youngest" {
 }
 
 test "a track that grew before Start reads back in the same shape" {
-  var kept = drawn([(:right, 1), (:down, 2), (:left, 2), (:up, 1), (:right, 1)])
-  kept.insert(3)
-  expect kept.track.cells[0] != Board.new().track.cells[0]
-  opened = decode(encode(kept).bytes)
-  expect opened.track.steps() == kept.track.steps() and opened.game == kept.game
+  var ours = drawn([(:right, 1), (:down, 2), (:left, 2), (:up, 1), (:right, 1)])
+  ours.insert(3)
+  expect ours.track.cells[0] != Board.new().track.cells[0]
+  opened = decode(encode(ours).bytes)
+  expect opened.track.steps() == ours.track.steps() and opened.game == ours.game
 }
