@@ -70,17 +70,17 @@ pub data Paper {
 pub fn laid_out(shown: Board) -> List<Paper> {
   body = printed(shown).only("body")
   pictures = body.children.filter(child => child.tag.get("class") == "sheet")
-  places = places_on_card(body.only("section"))
+  places = places_in_diagram(body.only("section"))
   expect places.size == pictures.size
   List.filled_by(pictures.size, index => cut_out(pictures[index], places[index]))
 }
 
-// The column and row of each sheet, in the card's diagram.
-fn places_on_card(card: Element) -> List<Spot> {
-  if card.text.contains("The board is one sheet.") { return [spot(0.0, 0.0)] }
-  diagram = card.only("svg")
+// The column and row of each sheet, in the rule card's diagram.
+fn places_in_diagram(rule_card: Element) -> List<Spot> {
+  if rule_card.text.contains("The board is one sheet.") { return [spot(0.0, 0.0)] }
+  diagram = rule_card.only("svg")
   boxes = diagram.all("rect").map(box => area_of(box))
-  expect card.text.contains("Lay out the {boxes.size} sheets")
+  expect rule_card.text.contains("Lay out the {boxes.size} sheets")
   expect boxes.all(
     box => view_of(diagram).has(box.corner) and view_of(diagram).has(box.corner + box.size)
   )

@@ -8,6 +8,7 @@ import ./game { Dice, Ending, Game }
 import ./sheets { Layout }
 import ./words
 
+// In it, the class "card" is the rule card's, and "cards" is that of a page of the deck.
 const style: Html = embed "style.html"
 
 pub data Printout { html: Text, sheet_count: Size, card_page_count: Size }

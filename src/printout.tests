@@ -12,24 +12,24 @@ test "the rule card has the board's own rules, and every special space" {
   shown.set_rules(:four_sided, :exact_roll)
   shown.write_note(9, "Stuck in the swamp, up to your knees in mud and <frogs>")
   shown.write_note(10, "Sing!")
-  card = rule_card(shown, Layout.of(shown)).into_text()
-  expect card.contains("roll a 4-sided die and move") and card.contains("You need an exact roll.")
-  expect card.contains("<b>3:</b> Shortcut to Finish.")
-    and card.contains("<b>20:</b> Slide to Start.")
-  expect card.contains(
+  text = rule_card(shown, Layout.of(shown)).into_text()
+  expect text.contains("roll a 4-sided die and move") and text.contains("You need an exact roll.")
+  expect text.contains("<b>3:</b> Shortcut to Finish.")
+    and text.contains("<b>20:</b> Slide to Start.")
+  expect text.contains(
     "Miss a turn. <i>Stuck in the swamp, up to your knees in mud and &lt;frogs&gt;</i>"
   )
-  expect card.contains("<b>10:</b> <i>Sing!</i>") and card.count("<li><b>") == 4
-  expect card.contains(words.length(Forecast.of(shown.game))) and card.contains("the 4 sheets")
+  expect text.contains("<b>10:</b> <i>Sing!</i>") and text.count("<li><b>") == 4
+  expect text.contains(words.length(Forecast.of(shown.game))) and text.contains("the 4 sheets")
 }
 
-test "the printout has the card and every sheet" {
+test "the printout has the rule card and every sheet" {
   printout = Printout.of(board_with(47, []))
   expect printout.sheet_count == 4 and printout.html.count(`class="sheet"`) == 4
   expect printout.html.count(`class="card"`) == 1
 }
 
-test "a draft with a trap says so on its card" {
+test "a draft with a trap says so on its rule card" {
   var shown = board_with(9, [])
   shown.set_rules(:two_dice, :exact_roll)
   html = Printout.of(shown).html
@@ -38,9 +38,9 @@ test "a draft with a trap says so on its card" {
 
 // The game that a family would play if all they had was this rule card, this deck and a track of
 // this length.
-fn game_on_card(card: Element, deck: [PrintedCard], finish: Int) -> Game {
-  [begin, roll, obey, win] = card.only("ol").all("li").map(rule => rule.text)[..] else {
-    panic("the card has other rules")
+fn game_as_printed(rules: Element, deck: [PrintedCard], finish: Int) -> Game {
+  [begin, roll, obey, win] = rules.only("ol").all("li").map(rule => rule.text)[..] else {
+    panic("the rule card has other rules")
   }
 
   expect obey
@@ -48,8 +48,8 @@ fn game_on_card(card: Element, deck: [PrintedCard], finish: Int) -> Game {
 
   var played = game_with(finish, [], dice_in(roll), ending_in(win))
   played.set_head_start(head_start_in(begin))
-  expect card.all("p").any(rule => rule.text == whose_figures) == (played.head_start is not none)
-  for item in card.all("ul").flat_map(list => list.all("li")) {
+  expect rules.all("p").any(rule => rule.text == whose_figures) == (played.head_start is not none)
+  for item in rules.all("ul").flat_map(list => list.all("li")) {
     (name, note) = (item.only("b").text, item.only("i").text)
     number = number_of(name.trim_suffix(":"), finish)
     instruction = item.text.trim_prefix("{name} ").trim_suffix(note)
@@ -64,7 +64,7 @@ fn game_on_card(card: Element, deck: [PrintedCard], finish: Int) -> Game {
     note: face.lines.join(" "),
   }))
 
-  expect card.all("p").any(rule => rule.text == how_cards_work)
+  expect rules.all("p").any(rule => rule.text == how_cards_work)
     == played.spaces.any(space => space.event is :take_card)
   played
 }
@@ -134,7 +134,7 @@ fn number_of(name: Str, finish: Int) -> Int {
   }
 }
 
-test "the card describes the board's game, whatever its stamps and cards" (
+test "the rule card and the deck describe the board's game, whatever its stamps and cards" (
   stamps: Stamps,
   deck: Deck,
   dice: Dice,
@@ -151,7 +151,7 @@ test "the card describes the board's game, whatever its stamps and cards" (
     shown.toggle_head_start(Int(choice) % played.spaces.size) catch :head_start_at_end {}
   }
 
-  expect game_on_card(printed(shown).only("section"), cut_cards(shown), played.finish())
+  expect game_as_printed(printed(shown).only("section"), cut_cards(shown), played.finish())
     == shown.game
 }
 
@@ -162,7 +162,7 @@ fn turns_for(finishes: [F64], chance: F64, players: Int) -> Int {
     else panic("the model didn't play long enough")
 }
 
-test "the card's forecast is the model's, for the game that's read from the card" {
+test "the rule card's forecast is the model's, for the game that's read from the printout" {
   // Two dice couldn't finish exactly from space 18, so it has a stamp.
   var shown = board_with(19, [
     (2, :jump(11)),
@@ -188,8 +188,8 @@ test "the card's forecast is the model's, for the game that's read from the card
 
   shown.set_rules(each(Dice.all), each(Ending.all))
   if each(false, true) { shown.toggle_head_start(15) }
-  card = printed(shown).only("section")
-  played = game_on_card(card, cut_cards(shown), 19)
+  rules = printed(shown).only("section")
+  played = game_as_printed(rules, cut_cards(shown), 19)
   expect played == shown.game
 
   finishes = finishes_on(played, 1000)
@@ -201,7 +201,7 @@ test "the card's forecast is the model's, for the game that's read from the card
     "{players} players: {seconds.ceil_div(60)} min"
   })
 
-  paragraphs = card.all("p").map(paragraph => paragraph.text)
+  paragraphs = rules.all("p").map(paragraph => paragraph.text)
   expect paragraphs.has(
     "A lone piece needs {average.to_fixed(1)} turns on average. Half of its games are over within {half} turns, and 9 in 10 within {most} turns."
   )
@@ -216,14 +216,14 @@ test "the card's forecast is the model's, for the game that's read from the card
     }
 }
 
-test "the card doesn't make up a length for a game that's too long to work out" {
+test "the rule card doesn't make up a length for a game that's too long to work out" {
   slides = List.filled_by(60, at => (at, Event.jump(0))).filter(((at, _)) => at % 3 != 0)
   var shown = board_with(60, slides)
   shown.set_rules(:three_sided, :any_roll)
-  card = printed(shown).only("section").text
-  expect card.contains("needs over a million turns on average")
-  expect card.contains("over only after more than 1,000 turns")
-    and card.contains("2 players: many hours")
+  rules = printed(shown).only("section").text
+  expect rules.contains("needs over a million turns on average")
+  expect rules.contains("over only after more than 1,000 turns")
+    and rules.contains("2 players: many hours")
 }
 
 test "the rule card says how many cards there are, or that there are none" {
@@ -235,7 +235,7 @@ test "the rule card gives no average for a youngest who can be trapped" {
   var shown = straight_track([(11, :back(2))])
   shown.set_rules(:two_dice, :exact_roll)
   shown.toggle_head_start(11)
-  card = printed(shown).only("section").text
-  expect card.contains("the youngest can get trapped") and card.contains("A lone piece needs")
-  expect not card.contains("youngest needs") and not card.contains("veryone")
+  rules = printed(shown).only("section").text
+  expect rules.contains("the youngest can get trapped") and rules.contains("A lone piece needs")
+  expect not rules.contains("youngest needs") and not rules.contains("veryone")
 }
