@@ -1,5 +1,4 @@
 // Shows the deck on the screen, in place of the board.
-import extra/term_ui as ui
 import extra/tui { Frame, Style }
 import ./app { App }
 import ./game { max_cards }
@@ -22,12 +21,4 @@ pub fn draw(edit frame: Frame, shown: App) {
     line = "{if is_chosen { "›" } else { " " }}{number}  {effect} {deck[index].note}"
     frame.put(0, 1 + index - first, tui.truncate(line, frame.columns), Style { reverse: is_chosen })
   }
-}
-
-// The whole of the chosen card, for the sidebar.
-pub fn chosen_card(shown: App) {
-  card = shown.board.game.deck.get(shown.card) else return
-  ui.label("Card {shown.card + 1}", style: heading)
-  ui.text(words.effect(shown.board.game, card))
-  if not card.note.is_empty() { ui.text("“{card.note}”", style: Style { italic: true }) }
 }

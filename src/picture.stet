@@ -4,7 +4,7 @@ import ./board { Board }
 import ./camera { Camera, tile_height, tile_width }
 import ./forecast { Forecast, SpaceForecast }
 import ./game { Game }
-import ./report
+import ./marks
 import ./track { Direction }
 
 const ink = Color.numbered(16)
@@ -70,7 +70,7 @@ fn tile(played: Game, number: Int) -> Tile {
     :take_card => (" card", :numbered(218))
   }
 
-  lead = if played.head_start == number { report.head_start_mark } else { " " }
+  lead = if played.head_start == number { marks.head_start_mark } else { " " }
   Tile { top: "{lead}{number}", bottom, style: Style { color: ink, background } }
 }
 
@@ -93,7 +93,7 @@ fn with_forecast(take plain: Tile, space: SpaceForecast, shows_heat: Bool) -> Ti
     shown.style.background = :numbered(heat_color(count))
   }
 
-  if report.warning_for(space.standing) is some(warning) { shown.mark = warning.mark }
+  if marks.warning_for(space.standing) is some(warning) { shown.mark = warning.mark }
   if space.standing is :trap {
     shown.style = Style { color: :numbered(231), background: :numbered(160) }
   }

@@ -1,87 +1,11 @@
-// Shows the forecast: briefly beside the board, and in full on a page of its own.
+// Shows the whole forecast, on a page of its own.
 import extra/term_ui as ui
-import extra/tui { Color, Style }
-import ./app { App }
-import ./deck_view
-import ./forecast { Forecast, YoungestLength, Standing, Turns, max_turns, seconds_per_turn }
+import extra/tui { Style }
+import ./forecast { Forecast, Turns, max_turns, seconds_per_turn }
+import ./marks { Warning }
 import ./words
 
-const heading = Style { bold: true, underline: true }
-
-pub const head_start_mark = "★"
-
-// The kinds of space that are pointed out. Each has a mark, since a terminal may have no colors.
-pub table Warning | standing: Standing | mark: Str | color: Color | title: Str      | meaning: Str {
-  trap            | :trap              | "!"       | :red         | "Trap"          | "a piece here can never finish"
-  sticky          | :sticky            | "*"       | :yellow      | "Sticky"        | "landed on twice a game or more"
-  rare            | :rare              | "?"       | :cyan        | "Rare"          | "landed on less than once in 20 games"
-  unreachable     | :unreachable       | "x"       | :magenta     | "Never reached" | "no piece can land here"
-}
-
-pub fn warning_for(standing: Standing) -> Warning? {
-  Warning.all.first_where(warning => warning.standing == standing)
-}
-
-pub fn sidebar(shown: App, shows_deck: Bool) {
-  ui.label("How long?", style: heading)
-  if shown.forecast.length is :turns(turns) {
-    ui.text("Average: {words.amount(turns.average)} turns")
-    head_start_line(shown.forecast.youngest_length)
-    for players in [2, 4] { ui.text(words.playing_time(turns, players)) }
-  } else {
-    ui.text(words.length(shown.forecast.value), style: Style { color: :red })
-    head_start_line(shown.forecast.youngest_length)
-  }
-
-  for warning in Warning.all {
-    count = shown.forecast.spaces.count(space => space.standing == warning.standing)
-    if count > 0 {
-      ui.label("{warning.mark} {warning.title}: {count}", style: Style { color: warning.color })
-    }
-  }
-
-  ui.label("")
-  if shows_deck { return deck_view.chosen_card(shown) }
-  selected_space(shown)
-  ui.spacer()
-  ui.label("t card space  k deck", style: Style { color: :cyan })
-}
-
-fn head_start_line(outlook: YoungestLength?) {
-  hers = outlook else return
-  match hers {
-    :average(turns) => ui.text("Head start: {words.amount(turns)} turns")
-    :trapped => ui.text("Head start: she may never finish", style: Style { color: :red })
-    :uncountable => ui.text("Head start: too many turns to count", style: Style { color: :red })
-  }
-}
-
-fn selected_space(shown: App) {
-  number = shown.selected
-  name = words.space_name(shown.board.game, number)
-  ui.label(if shown.board.game.is_inner(number) { "Space {name}" } else { name }, style: heading)
-  if words.instruction(shown.board.game, number) is some(instruction) { ui.text(instruction) }
-  head_start = shown.board.game.head_start
-  if head_start == number { ui.text("{head_start_mark} Youngest begins here") }
-
-  space = shown.forecast.spaces[number]
-  if warning_for(space.standing) is some(warning) {
-    ui.text("{warning.title}: {warning.meaning}", style: Style { color: warning.color })
-  }
-
-  if number == 0 and not shown.forecast.can_return_to_start {
-    ui.text(if head_start is none { "Everyone begins here" } else { "The others begin here" })
-  } else if space.landings is some(landings) {
-    ui.text("Landed on {words.amount(landings * 100.0)} times in 100 games")
-  }
-
-  if space.turns_left is some(turns) { ui.text("Turns to go: {words.amount(turns)}") }
-
-  note = shown.board.game.spaces[number].note
-  if not note.is_empty() { ui.text("“{note}”", style: Style { italic: true }) }
-}
-
-pub fn in_full(outlook: Forecast) {
+pub fn show(outlook: Forecast) {
   if outlook.youngest_length is not none { ui.text(words.usual_figures) }
   ui.text(words.length(outlook))
   if outlook.length is :turns(turns) {

@@ -8,6 +8,7 @@ import ./game { max_card_characters }
 import ./input
 import ./picture { Focus }
 import ./report
+import ./sidebar
 
 const bold = Style { bold: true }
 
@@ -26,7 +27,7 @@ pub fn show(edit editor: Editor) {
       paper(editor, paper_size)
     })
 
-    ui.column(width: :fixed(22), () => report.sidebar(editor.app, editor.shows_deck()))
+    ui.column(width: :fixed(22), () => sidebar.show(editor.app, editor.shows_deck()))
   })
 
   input.listen(edit editor, paper_corner, paper_size)
@@ -38,11 +39,8 @@ pub fn show(edit editor: Editor) {
     }
     :naming => if ask(edit editor, "What's the board called?") { editor.app.rename(editor.typed) }
     :help => page(edit editor.mode, "Keys", () => keys())
-    :report => page(
-      edit editor.mode,
-      "How long will it take?",
-      () => report.in_full(editor.app.forecast.value),
-    )
+    :report =>
+      page(edit editor.mode, "How long will it take?", () => report.show(editor.app.forecast.value))
     :selecting | :drawing | :dragging(_) | :choosing_forward | :choosing_back => {}
   }
 }
