@@ -67,8 +67,8 @@ type Ruling { line_count: Int }
 // There's a line for each row, and a blank one below if the last is too long to go between the
 // corners.
 fn Ruling.for_rows(rows: [Text]) -> Ruling {
-  blanks = if rows.last() is some(row) and not fits_last_line(row) { 1 } else { 0 }
-  Ruling { line_count: max(rows.size + blanks, max_lines) }
+  if rows.size < max_lines { return Ruling { line_count: max_lines } }
+  Ruling { line_count: if fits_last_line(rows[rows.size - 1]) { rows.size } else { rows.size + 1 } }
 }
 
 fn Ruling.scale(self) -> F64 { F64(max_lines - 1) / F64(@line_count - 1) }
