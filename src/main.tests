@@ -1,14 +1,30 @@
 // Starting the editor, and opening its folder.
 import file_details
 import server/scenarios { main_host, read_file, run_command, wait, write_file }
-import ./keys { right }
-import ./machine { file_named, named, open_board, press, quit, saved_board, screen, start_editor }
+import ./keys { down, home, left, right }
+import ./machine {
+  file_named, named, open_board, press, print_page, quit, saved_board, screen, start_editor,
+}
 import ./samples { board_with }
 
 with scenarios
 
 // Runs a test on a new simulated machine, where machine.tests can start the program.
 pub fn on_a_machine(scene: fn()) { scenarios.run(main, autostart: false, scene) }
+
+test "the example in README.md runs as shown" {
+  on_a_machine(() => {
+    program = start_editor()
+    press(program, "{right.repeat(5)}{down}{left.repeat(5)}\r", ["FINISH‹ 11"])
+    press(program, "{home}....s{down}\r", ["Shortcut to 9"])
+    press(program, ".m", ["› ▲9   › miss ›", "Average: 3.8 turns", "Landed on 26.5 times", "DRAFT"])
+    press(program, "y", ["Ready! Every piece can finish.", "READY"])
+    expect not print_page(program).contains("DRAFT")
+    expect screen(program).contains("print the rule card and 1 sheet.")
+    quit(program)
+    press(start_editor(), "", ["READY", "Average: 3.8 turns"])
+  })
+}
 
 test "it says so if there's no terminal" {
   on_a_machine(() => {
