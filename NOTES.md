@@ -50,9 +50,9 @@ These are the ones that neither SPEC.md nor README.md gives.
 - Its space keeps its stamp and words, which the youngest obeys if she lands there later. "Go to Start"
   means Start for her too.
 - A trap that only she can reach is still a trap, and so is her own space if she could never finish from
-  there. Such a head start is allowed on a draft.
-- She has an average if she can't be trapped, and so do the others, whatever may happen to her. A space's
-  turns to go are theirs.
+  there. Such a head start is allowed, but keeps the board from being ready.
+- She has an average if she can't be trapped, even if the others can. A head start changes none of their
+  figures, such as a space's turns to go, even if she can be trapped.
 
 ### Editing
 - A new board's first step goes to the right, and can't be rubbed out.
