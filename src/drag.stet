@@ -33,7 +33,7 @@ fn Editor.grab(edit self, number: Int) {
   })
 }
 
-// The keys steer a drag that `s` began, and most commands wait until it has ended.
+// The keys steer a drag that `s` began. Most commands do nothing until it has ended.
 fn Editor.press_while_dragging(edit self, key: Key, command: Command?) {
   if key is :enter | :char(' ') or command is some(:jump) {
     @end_drag(:dropped(@app.selected))
